@@ -1,0 +1,119 @@
+// The shape of one move, in millimetres. A place on it is a fraction, from 0 at its start to 1.
+import math { tau }
+import vectors { Axis, Vec2, Vec3, vec2, vec3 }
+
+pub type Point = Vec3<F64>
+pub type FlatPoint = Vec2<F64>
+
+// The plane that an arc turns in. Counterclockwise is from the first axis toward the second.
+pub table Plane | first: Axis | second: Axis | normal: Axis {
+  xy            | 0           | 1            | 2
+  zx            | 2           | 0            | 1
+  yz            | 1           | 2            | 0
+}
+
+pub fn Plane.flatten(self, point: Point) -> FlatPoint {
+  vec2(point.component(@first), point.component(@second))
+}
+
+fn Plane.lift(self, flat: FlatPoint, height: F64) -> Point {
+  match self {
+    :xy => vec3(flat.x, flat.y, height)
+    :zx => vec3(flat.y, height, flat.x)
+    :yz => vec3(height, flat.x, flat.y)
+  }
+}
+
+// A program's numbers are rounded, so an arc's two ends are seldom at quite the same radius. The
+// difference is its `widening`, which is spread evenly along it, as its `rise` is in a helix.
+pub data Arc {
+  plane: Plane,
+  centre: FlatPoint,
+  radius: F64,
+  widening: F64,
+  start_angle: F64,
+  sweep: F64,  // In radians, and negative if it's clockwise.
+  rise: F64,
+}
+
+pub data Path { from: Point, to: Point, arc: Arc? = none }
+
+// An arc that ends where it starts is a full circle.
+pub fn arc(from: Point, to: Point, plane: Plane, centre: FlatPoint, is_clockwise: Bool) -> Path {
+  start = plane.flatten(from) - centre
+  end = plane.flatten(to) - centre
+  start_angle = start.y.atan2(start.x)
+  direction = if is_clockwise { -1.0 } else { 1.0 }
+  turn = (direction * (end.y.atan2(end.x) - start_angle)).floor_mod(tau)
+  shape = Arc {
+    plane,
+    centre,
+    radius: start.length(),
+    widening: end.length() - start.length(),
+    start_angle,
+    sweep: direction * (if turn == 0.0 { tau } else { turn }),
+    rise: (to - from).component(plane.normal),
+  }
+
+  Path { from, to, arc: shape }
+}
+
+// The centre of an arc that's given by its radius, which is negative for the long way round. If the
+// radius can't span the two ends, this is halfway between them.
+pub fn centre_by_radius(
+  from: FlatPoint,
+  to: FlatPoint,
+  radius: F64,
+  is_clockwise: Bool,
+) -> FlatPoint {
+  require from != to
+
+  half = (to - from) / 2.0
+  depth = max(radius * radius - half.length_squared(), 0.0).sqrt()
+  left = vec2(-half.y, half.x) * (depth / half.length())
+  if is_clockwise == (radius < 0.0) { from + half + left } else { from + half - left }
+}
+
+fn Arc.outward(self, fraction: F64) -> FlatPoint {
+  angle = @start_angle + @sweep * fraction
+  vec2(angle.cos(), angle.sin())
+}
+
+fn Arc.radius_at(self, fraction: F64) -> F64 { @radius + @widening * fraction }
+
+pub fn Path.point_at(self, fraction: F64) -> Point {
+  straight = @from + (@to - @from) * fraction
+  curve = @arc else return straight
+  flat = curve.centre + curve.outward(fraction) * curve.radius_at(fraction)
+  curve.plane.lift(flat, straight.component(curve.plane.normal))
+}
+
+fn Path.velocity_at(self, fraction: F64) -> Point {
+  curve = @arc else return @to - @from
+  outward = curve.outward(fraction)
+  around = vec2(-outward.y, outward.x) * (curve.sweep * curve.radius_at(fraction))
+  curve.plane.lift(around + outward * curve.widening, curve.rise)
+}
+
+// The direction of travel, with a length of 1.
+pub fn Path.heading_at(self, fraction: F64) -> Point {
+  @velocity_at(fraction).normalize() else panic("a move that goes nowhere has no heading")
+}
+
+pub fn Path.length(self) -> F64 { @velocity_at(0.5).length() }
+
+// How far a path may be from the equal chords that stand in for it.
+pub const chord_error = 0.005
+
+const widest_chord_degrees = 3.0
+
+pub fn Path.chord_count(self) -> Size {
+  curve = @arc else return 1
+  sweep = curve.sweep.abs()
+  widening = curve.widening.abs()
+
+  // A chord is off by at most an eighth of the curve's second derivative over it.
+  bend = (curve.radius + widening) * sweep * sweep + 2.0 * widening * sweep
+  count = max((bend / (8.0 * chord_error)).sqrt(), sweep.to_degrees() / widest_chord_degrees)
+  Size(count.ceil().to_int() else panic("an arc's size is bounded by its coordinates"))
+}
