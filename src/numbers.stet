@@ -8,3 +8,8 @@ pub type Coordinate = Number where -1_000_000 <= it <= 1_000_000
 
 // A travel speed, in the program's own units per minute.
 pub type Feed = Number where 0 < it <= 1_000_000
+
+pub table Units | millimetres: F64 {
+  mm            | 1.0
+  inch          | 25.4
+}
