@@ -1,0 +1,212 @@
+// Follows a program as the controller would, to learn what each line does.
+import vectors { Axis, vec2, vec3 }
+import ./codes { Code, Measure, Motion }
+import ./numbers { Coordinate, Feed, Number, Units }
+import ./paths { FlatPoint, Path, Plane, Point }
+import ./refusal { because }
+import ./words { Line, Word }
+
+// X, Y and Z, in the program's own units.
+pub type Position = [Coordinate; 3]
+
+pub const axis_letters: [u8; 3] = ['X', 'Y', 'Z']
+pub const centre_letters: [u8; 3] = ['I', 'J', 'K']
+
+// The settings that say how a move's numbers are read.
+pub data Modes {
+  units: Units = :mm,
+  plane: Plane = :xy,
+  endpoints: Measure = :absolute,
+  centres: Measure = :relative,
+}
+
+pub fn Modes.point(self, position: Position) -> Point {
+  vec3(F64(position[0]), F64(position[1]), F64(position[2])) * @units.millimetres
+}
+
+// A move at a feed: G1, G2 or G3.
+pub data Move { from: Position, to: Position, path: Path, motion: Motion, feed: Feed, modes: Modes }
+
+pub type Action =
+  | stay
+  | feed(Move)
+  | rapid(Path)
+  | untracked  // The tool moves, or its coordinates change, in a way that the program doesn't give.
+
+pub type Machine {
+  tolerance: F64,
+  modes: Modes = Modes {},
+  position: [Coordinate?; 3] = [none; 3],
+  motion: Motion? = none,
+  feed: Feed? = none,
+  work_offset: Number = 54,
+  has_cut: Bool = false,
+  has_ended: Bool = false,
+}
+
+pub fn Machine.new(tolerance: F64) -> Machine { Machine { tolerance } }
+
+pub fn Machine.run(edit self, line: Line) -> Action {
+  given = codes.of_line(line)
+  was_tracked = @tracked_position() is not none
+
+  // G80 comes first, so that a G0 on the same line still counts.
+  if given.has(:no_motion) { @motion = none }
+  for code in given { @apply(code) }
+  if line.word('F') is some(word) { @feed = feed_in(word) }
+  is_lost = was_tracked and @tracked_position() is none
+
+  action = @move(line, given)
+  if given.has(:end) { @has_ended = true }
+  if action is :stay and is_lost { :untracked } else { action }
+}
+
+fn Machine.tracked_position(self) -> Position? {
+  [try @position[0], try @position[1], try @position[2]]
+}
+
+fn Machine.apply(edit self, code: Code) {
+  match code {
+    :motion(motion) => @motion = motion
+    :plane(plane) => @modes.plane = plane
+    :endpoints(measure) => @modes.endpoints = measure
+    :centres(measure) => @modes.centres = measure
+    :units(units) => if units != @modes.units {
+      if @has_cut or @feed is not none or @position.any(axis => axis is not none) {
+        fail because("the units can't change once a position or a feed has been given")
+      }
+
+      @modes.units = units
+    }
+    :work_offset(offset) => if offset != @work_offset {
+      if @has_cut {
+        fail because("the slab is in one work offset, which can't change after a cut")
+      }
+
+      @work_offset = offset
+      @position = [none; 3]
+    }
+    :tool_length => @position[2] = none
+    :tool_change => @position = [none; 3]
+    :no_motion | :dwell | :go_home | :machine_coordinates => {}
+    :pause_or_switch_off | :end | :harmless | :custom => {}
+  }
+}
+
+fn Machine.move(edit self, line: Line, given: [Code]) -> Action {
+  has_axes = axis_letters.any(letter => line.has(letter))
+  has_centre = centre_letters.any(letter => line.has(letter)) or line.has('R')
+  if given.has(:go_home) {
+    @lose_track(letter => line.has(letter) or not has_axes)
+    return :untracked
+  }
+
+  if not has_axes and not has_centre { return :stay }
+  if given.has(:dwell) {
+    fail because("G4 takes its time in P, on a line with no move")
+  }
+
+  if given.has(:custom) {
+    fail because("one of the machine's own M codes can't share a move's line")
+  }
+
+  motion = @motion else fail because("a move needs G0, G1, G2 or G3")
+  if has_centre and motion is :rapid | :straight { fail because("I, J, K and R are only for arcs") }
+  if given.has(:machine_coordinates) {
+    if motion is not :rapid { fail because("G53 is only supported with G0") }
+    @lose_track(letter => line.has(letter))
+    return :untracked
+  }
+
+  start = @tracked_position()
+  for axis in 0..3 { @advance(axis, line) }
+  (some(from), some(to)) = (start, @tracked_position()) else {
+    if motion is :rapid { return :untracked }
+    fail because("it isn't known where this cut starts: give X, Y and Z by G0 first")
+  }
+
+  straight = Path { from: @modes.point(from), to: @modes.point(to) }
+  if straight.from == straight.to and motion is :rapid | :straight { return :stay }
+  if motion is :rapid { return :rapid(straight) }
+
+  if @has_ended { fail because("there's a cut after the end of the program") }
+  feed = @feed else fail because("a cut needs a feed above zero")
+  path = if motion is :straight { straight } else { @arc(line, straight, motion is :clockwise) }
+  @has_cut = true
+  :feed(Move { from, to, path, motion, feed, modes: @modes })
+}
+
+fn Machine.lose_track(edit self, is_moved: fn(u8) -> Bool) {
+  for axis, letter in axis_letters {
+    if is_moved(letter) { @position[axis] = none }
+  }
+}
+
+fn Machine.advance(edit self, axis: Axis, line: Line) {
+  word = line.word(axis_letters[axis]) else return
+  value = coordinate_in(word)
+  if @modes.endpoints is :absolute {
+    @position[axis] = value
+  } else if @position[axis] is some(current) {
+    @position[axis] = Coordinate.of(current + value) else fail out_of_range(word)
+  }
+}
+
+fn Machine.arc(self, line: Line, ends: Path, is_clockwise: Bool) -> Path {
+  plane = @modes.plane
+  (from, to) = (plane.flatten(ends.from), plane.flatten(ends.to))
+  if line.has('P') { fail because("an arc with P turns isn't supported") }
+  if line.word(centre_letters[plane.normal]) is some(word) and word.value != 0 {
+    fail because("{word.name()} isn't in the arc's plane")
+  }
+
+  has_offsets = line.has(centre_letters[plane.first]) or line.has(centre_letters[plane.second])
+  if has_offsets == line.has('R') { fail because("an arc needs either a centre or a radius") }
+
+  (centre, radius) = if line.word('R') is some(word) {
+    if from == to {
+      fail because("a full circle needs a centre, and not a radius")
+    }
+
+    signed = @millimetres_in(word)
+    (paths.centre_by_radius(from, to, signed, is_clockwise), signed.abs())
+  } else {
+    given = vec2(@centre_on(plane.first, line, from.x), @centre_on(plane.second, line, from.y))
+    (given, (from - given).length())
+  }
+
+  if radius == 0.0 or centre == from or centre == to { fail because("an arc has no radius") }
+
+  // Controllers differ on how they close this gap, so past the tolerance there's no one path.
+  gap = ((to - centre).length() - radius).abs()
+  if gap > @tolerance {
+    fail because("the arc misses its endpoint by {gap.to_fixed(4)} mm, which is over --tolerance")
+  }
+
+  paths.arc(ends.from, ends.to, plane, centre, is_clockwise)
+}
+
+fn Machine.centre_on(self, axis: Axis, line: Line, start: F64) -> F64 {
+  match (line.word(centre_letters[axis]), @modes.centres) {
+    (some(word), :relative) => start + @millimetres_in(word)
+    (some(word), :absolute) => @millimetres_in(word)
+    (none, :relative) => start
+    (none, :absolute) => fail because("after G90.1, an arc needs both coordinates of its centre")
+  }
+}
+
+fn Machine.millimetres_in(self, word: Word) -> F64 {
+  F64(coordinate_in(word)) * @modes.units.millimetres
+}
+
+fn coordinate_in(word: Word) -> Coordinate {
+  Coordinate.of(word.value) else fail out_of_range(word)
+}
+
+// Some programs begin with F0, which leaves no feed in force.
+fn feed_in(word: Word) -> Feed? {
+  if word.value == 0 { return none }
+  Feed.of(word.value) else fail out_of_range(word)
+}
+
+fn out_of_range(word: Word) -> refusal.Refusal { because("{word.name()} is out of range") }
