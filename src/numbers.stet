@@ -9,7 +9,14 @@ pub type Coordinate = Number where -1_000_000 <= it <= 1_000_000
 // A travel speed, in the program's own units per minute.
 pub type Feed = Number where 0 < it <= 1_000_000
 
-pub table Units | millimetres: F64 {
-  mm            | 1.0
-  inch          | 25.4
+// `places` is how many decimal places a new point is written with.
+pub table Units | millimetres: F64 | places: Int {
+  mm            | 1.0              | 4
+  inch          | 25.4             | 5
+}
+
+// Returns none if the length is out of range.
+pub fn Units.round(self, millimetres: F64) -> Coordinate? {
+  exact = try Number.from_float(millimetres / @millimetres, :half_even)
+  Coordinate.of(try exact.round(@places, :half_even))
 }

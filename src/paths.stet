@@ -102,6 +102,10 @@ pub fn Path.heading_at(self, fraction: F64) -> Point {
 
 pub fn Path.length(self) -> F64 { @velocity_at(0.5).length() }
 
+pub fn Path.turns_on(self, axis: Axis) -> Bool {
+  @arc is some(curve) and curve.plane.normal != axis
+}
+
 // How far a path may be from the equal chords that stand in for it.
 pub const chord_error = 0.005
 

@@ -1,0 +1,106 @@
+// Turns the pieces of a move into legs, which are the shorter moves that replace it, with their
+// numbers rounded as they'll be written.
+import vectors { vec2 }
+import ./feeds { Stretch }
+import ./machine { Move, Position }
+import ./numbers { Coordinate, Feed }
+import ./paths { Arc, FlatPoint, Path }
+
+// For a part of an arc, `centre` has the values of its two centre words, such as I and J.
+pub data Leg { to: Position, feed: Feed, centre: [Coordinate; 2]? = none }
+
+// If an arc's ends were closer than this, in millimetres, a controller that rounds them more
+// coarsely could take it for a full circle.
+const least_arc_opening = 0.02
+
+// If the move can't be split without straying from its path, all of it runs at its slowest feed.
+pub fn of_move(move: Move, pieces: [Stretch], tolerance: F64) -> List<Leg> {
+  require pieces.size > 0
+
+  claim result.size > 0 and result[result.size - 1].to == move.to
+  claim has_feeds_of(result, pieces)
+    or (result.size == 1 and every piece in pieces { result[0].feed <= piece.feed })
+
+  if pieces.size > 1 and split(move, pieces, tolerance) is some(legs) { return legs }
+  slowest = pieces.min_by(piece => piece.feed) else panic("there's at least one piece")
+  [Leg { to: move.to, feed: slowest.feed }]
+}
+
+spec fn has_feeds_of(legs: [Leg], pieces: [Stretch]) -> Bool {
+  legs.size == pieces.size and every i in 0..legs.size { legs[i].feed == pieces[i].feed }
+}
+
+fn split(move: Move, pieces: [Stretch], tolerance: F64) -> List<Leg>? {
+  require pieces.size > 0
+
+  claim if result is some(legs) {
+    has_feeds_of(legs, pieces) and legs[legs.size - 1].to == move.to
+  }
+
+  start = pieces[0].from
+  length = F64(pieces[pieces.size - 1].to - start)
+  var legs = List<Leg>(), from = move.from
+  for i, piece in pieces {
+    invariant has_feeds_of(legs, pieces[..i])
+    invariant if i == pieces.size { legs[i - 1].to == move.to }
+
+    (first, last) = (F64(piece.from - start) / length, F64(piece.to - start) / length)
+    to = if i == pieces.size - 1 { move.to } else { try position_at(move, last) }
+    var leg = Leg { to, feed: piece.feed }
+    if move.path.arc is some(arc) { leg.centre = try centre_words(move, arc, from) }
+    if not follows(try path_of(move, from, leg), move.path, first, last, tolerance) { return none }
+    legs.push(leg)
+    from = to
+  }
+
+  legs
+}
+
+// An axis that the move leaves alone keeps its exact value.
+fn position_at(move: Move, fraction: F64) -> Position? {
+  point = move.path.point_at(fraction)
+  var position = move.from
+  for axis in 0..3 {
+    if move.from[axis] != move.to[axis] or move.path.turns_on(axis) {
+      position[axis] = try move.modes.units.round(point.component(axis))
+    }
+  }
+
+  position
+}
+
+// The point that an arc's centre words are measured from.
+fn centre_origin(move: Move, from: Position) -> FlatPoint {
+  match move.modes.centres {
+    :relative => move.modes.plane.flatten(move.modes.point(from))
+    :absolute => vec2(0.0, 0.0)
+  }
+}
+
+fn centre_words(move: Move, arc: Arc, from: Position) -> [Coordinate; 2]? {
+  offset = arc.centre - centre_origin(move, from)
+  [try move.modes.units.round(offset.x), try move.modes.units.round(offset.y)]
+}
+
+// The path that a controller will make of the leg, or none if it might be misread.
+fn path_of(move: Move, from: Position, leg: Leg) -> Path? {
+  ends = Path { from: move.modes.point(from), to: move.modes.point(leg.to) }
+  [first, second] = leg.centre else return ends
+  plane = move.modes.plane
+  if plane.flatten(ends.to - ends.from).length() < least_arc_opening { return none }
+
+  centre = centre_origin(move, from) + vec2(F64(first), F64(second)) * move.modes.units.millimetres
+  paths.arc(ends.from, ends.to, plane, centre, move.motion is :clockwise)
+}
+
+// Compares a leg with its part of the original, at least every 45 degrees. Half of the tolerance is
+// kept back for what lies between those points.
+fn follows(leg: Path, original: Path, first: F64, last: F64, tolerance: F64) -> Bool {
+  for eighth in 0..=8 {
+    fraction = F64(eighth) / 8.0
+    gap = leg.point_at(fraction) - original.point_at(first + (last - first) * fraction)
+    if gap.length() > tolerance / 2.0 { return false }
+  }
+
+  true
+}

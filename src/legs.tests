@@ -1,0 +1,43 @@
+import vectors { vec3 }
+import ./words
+
+// Splits the program's last move at this fraction, and slows the rest.
+fn legs_of(program: Str, fraction: F64) -> List<Leg> {
+  var follower = machine.Machine.new(0.01), action = machine.Action.stay
+  for line in program.lines() { action = follower.run(words.read(line)) }
+  :feed(move) = action else panic("the last line should cut")
+  at = (fraction * 1e9).to_int() else panic("that's a fraction")
+  pieces = [
+    Stretch { from: 0, to: at, feed: 900 },
+    Stretch { from: at, to: 1_000_000_000, feed: 200 },
+  ]
+  of_move(move, pieces, 0.01)
+}
+
+test "a new point is rounded, but an endpoint and an idle axis aren't" {
+  expect legs_of("G0 X0 Y0 Z-1.23456789\nG1 X10.00000001 Y1 F900", 1.0 / 3.0) == [
+    Leg { to: [3.3333, 0.3333, -1.23456789], feed: 900 },
+    Leg { to: [10.00000001, 1, -1.23456789], feed: 200 },
+  ]
+}
+
+test "each leg of a circle points to the same centre" {
+  expect legs_of("G0 X15 Y5 Z0\nG3 I-10 F900", 0.25) == [
+    Leg { to: [5, 15, 0], feed: 900, centre: [-10, 0] },
+    Leg { to: [15, 5, 0], feed: 200, centre: [0, -10] },
+  ]
+  expect legs_of("G90.1 G0 X15 Y5 Z0\nG3 I5 J5 F900", 0.25).all(leg => leg.centre == [5, 5])
+}
+
+test "a helix too tight to split runs whole at its slowest feed" {
+  expect legs_of("G0 X0 Y0 Z0\nG2 Z-50 I0.01 F900", 0.01) == [Leg { to: [0, 0, -50], feed: 200 }]
+}
+
+test "a leg that strays, or goes the wrong way round, doesn't follow its path" {
+  (east, north) = (vec3(10.0, 0.0, 0.0), vec3(0.0, 10.0, 0.0))
+  half = paths.arc(east, -east, :xy, vec2(0.0, 0.0), is_clockwise: false)
+  expect follows(paths.arc(east, north, :xy, vec2(0.0, 0.0), false), half, 0.0, 0.5, 0.01)
+  expect not follows(paths.arc(east, north, :xy, vec2(0.0, 0.0), true), half, 0.0, 0.5, 0.01)
+  expect not follows(paths.arc(east, north, :xy, vec2(0.02, 0.02), false), half, 0.0, 0.5, 0.01)
+  expect not follows(Path { from: east, to: north }, half, 0.0, 0.5, 0.01)
+}
