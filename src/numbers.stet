@@ -20,3 +20,19 @@ pub fn Units.round(self, millimetres: F64) -> Coordinate? {
   exact = try Number.from_float(millimetres / @millimetres, :half_even)
   Coordinate.of(try exact.round(@places, :half_even))
 }
+
+// One of the operator's speed limits, in millimetres per minute whatever the program's units.
+pub type Limit = Number where 1 <= it <= 1_000_000, "must be from 1 to 1000000"
+
+// In inches, this rounds down to three places.
+pub fn Units.feed(self, limit: Limit) -> Feed {
+  claim if self is :mm { result == limit }
+  claim if self is :inch { result * 254 <= limit * 10 < (result + 0.001) * 254 }
+
+  match self {
+    :mm => limit
+    :inch => Number.units(limit.units / 25_400_000 * 1_000_000)
+  }
+}
+
+expect Units.inch.feed(300) == 11.811 and Units.inch.feed(254) == 10

@@ -1,0 +1,51 @@
+const outline = "outline 0,0 9,0 0,9\n"
+
+fn mistake_in(text: Str) -> Text {
+  _ = read(text) catch Mistake(mistake) { return "{mistake.line_number else 0}: {mistake.reason}" }
+  "accepted"
+}
+
+test "a slab needs only a top and an outline" {
+  slab = read("\u{feff}top 20\r\n" + outline)
+  expect slab.top == 20.0 and slab.bottom is none and slab.edge_width == 10.0
+  expect slab.edges.size == 1 and slab.zones.is_empty()
+}
+
+test "a slab with everything" {
+  slab = read("""
+    # Slab 14
+    top 0
+    bottom -25.5  # measured
+    edge-width 4
+    outline 0,0 600,0
+      600,900
+
+      -0.5,900
+    hole 10,10 20,10 20,20
+    zone 1,1 2,1 2,2
+    zone feed 120
+      1,1 2,1 2,2
+    """)
+  expect slab.bottom == -25.5 and slab.edge_width == 4.0 and slab.edges.size == 2
+  expect slab.zones.map(zone => zone.feed) == [none, 120]
+}
+
+test "a mistake is reported with its line" {
+  (line, reason) = each(
+    ("zoen 1,1 2,1 2,2", "expected top, bottom, edge-width, outline, hole or zone"),
+    ("top 1", "top is given twice"),
+    ("bottom", "bottom takes one number"),
+    ("bottom nan", "`nan` isn't a number of millimetres"),
+    ("hole 1,1 2,1", "a shape needs at least three corners"),
+    ("hole 1,1 2,1 2, 2", "`2,` isn't a point, X,Y"),
+    ("zone feed 0 1,1 2,1 2,2", "a zone's feed must be from 1 to 1000000"),
+  )
+  expect mistake_in("top 0\n{outline}{line}") == "3: {reason}"
+}
+
+test "a slab that's incomplete or impossible is refused" {
+  expect mistake_in(outline) == "0: it needs a top, the Z of the slab's upper face"
+  expect mistake_in("top 0\nhole 0,0 9,0 0,9") == "0: it needs an outline"
+  expect mistake_in("top 0\nbottom 20\n" + outline) == "0: the bottom has to be below the top"
+  expect mistake_in("top 0\nedge-width -1\n" + outline) == "0: the edge-width can't be negative"
+}
