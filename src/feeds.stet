@@ -4,6 +4,11 @@ import ./numbers { Feed }
 
 pub type Distance = Int where 0 <= it <= 1 << 62
 
+pub fn nanometres(millimetres: F64) -> Distance {
+  (millimetres * 1e6).round().to_int(0, 1 << 62)
+    else panic("a length is bounded by its coordinates")
+}
+
 // A split never leaves a piece under 0.1 mm. A sliver would stall the controller, and a sliver of
 // an arc could round to a full circle.
 pub const shortest_piece = 100_000

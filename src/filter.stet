@@ -1,0 +1,110 @@
+// Takes a program a line at a time, and gives back the revised one. It holds a move only until it
+// has seen far enough past it to know that nothing more can slow it.
+import ./feeds { Distance, Stretch }
+import ./hazards { Hazard }
+import ./legs
+import ./limits { Limits }
+import ./machine { Machine, Move }
+import ./numbers { Units }
+import ./refusal { because }
+import ./schedule { Schedule }
+import ./slab { Slab }
+import ./words { Line }
+import ./writer { Writer }
+
+// A line that's been read and not yet written. One that doesn't cut only waits for its turn.
+type Held = other(Line) | move(Line, Move, Stretch)
+
+// A cut is a run of moves at a feed, with no rapid among them.
+type Cut { length: Distance = 0, schedule: Schedule = Schedule.new() }
+
+pub type Filter {
+  stone: Slab,
+  limits: Limits,
+  machine: Machine,
+  cut: Cut = Cut {},
+  held: Deque<Held> = Deque(),
+  writer: Writer = Writer.new(),
+}
+
+pub fn Filter.new(take stone: Slab, limits: Limits) -> Filter {
+  Filter { stone, limits, machine: Machine(limits.tolerance) }
+}
+
+// `raw` has no LF. If it's refused, neither it nor the moves that are held get written.
+pub fn Filter.add_line(edit self, raw: [u8]) {
+  line = words.read(raw)
+  match @machine.run(line) {
+    :stay => @held.push_back(:other(line))
+    :feed(move) => @add_move(line, move)
+    :rapid(_) | :untracked => {
+      @end_cut()
+      @held.push_back(:other(line))
+    }
+  }
+
+  @release(through: @cut.length - @look_ahead())
+}
+
+// Call this at the end of the program.
+pub fn Filter.end_cut(edit self) {
+  @release(through: @cut.length)
+  @cut = Cut {}
+}
+
+// Returns the lines that are ready, and that haven't been taken yet.
+pub fn Filter.take_output(edit self) -> List<u8> { @writer.take_output() }
+
+// How far back from the end of what's been read a later line could start a slowdown.
+fn Filter.look_ahead(self) -> Int { feeds.nanometres(@limits.lead) }
+
+fn Filter.add_move(edit self, take line: Line, move: Move) {
+  length = feeds.nanometres(move.path.length())
+
+  // A move that's under a nanometre still needs a place of its own along the cut.
+  end = Distance.of(@cut.length + max(length, 1)) else fail because("the cut is too long")
+  stretch = Stretch { from: @cut.length, to: end, feed: move.feed }
+  @cut.length = end
+  @held.push_back(:move(line, move, stretch))
+  for hazard in hazards.along(move.path, stretch, @stone, @limits) {
+    @slow_for(hazard, move.modes.units)
+  }
+}
+
+fn Filter.slow_for(edit self, hazard: Hazard, units: Units) {
+  if slowdown_for(hazard, feeds.nanometres(@limits.lead), units) is some(slowdown) {
+    @cut.schedule.slow(slowdown)
+  }
+}
+
+// A slowdown starts a lead before its hazard, or with the cut if that's sooner.
+fn slowdown_for(hazard: Hazard, lead: Distance, units: Units) -> Stretch? {
+  claim every at in max(hazard.from - lead, 0)..hazard.to {
+    result is some(slowdown) and slowdown.from <= at < slowdown.to
+  }
+
+  claim if result is some(slowdown) { slowdown.feed == units.feed(hazard.limit) }
+
+  from = max(hazard.from - lead, 0)
+  if from < hazard.to {
+    Stretch { from, to: hazard.to, feed: units.feed(hazard.limit) }
+  } else {
+    none
+  }
+}
+
+// Writes the lines that are held, as far as this distance along the cut.
+fn Filter.release(edit self, through: Int) {
+  while @held.first() is some(first)
+      and not (first is :move(_, _, stretch) and stretch.to > through) {
+    match @held.pop_front() else panic("there's a first line") {
+      :other(line) => @writer.write_unchanged(line)
+      :move(line, move, stretch) => @write_move(line, move, stretch)
+    }
+  }
+}
+
+fn Filter.write_move(edit self, line: Line, move: Move, stretch: Stretch) {
+  pieces = @cut.schedule.release(stretch)
+  @writer.write_move(line, move, legs.of_move(move, pieces, @limits.tolerance))
+}

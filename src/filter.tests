@@ -1,0 +1,57 @@
+const square = "top 0\noutline 0,0 200,0 200,200 0,200\n"
+
+// With these, the band along an edge is 13 mm on each side, and its margin is 0.015 mm.
+const usual = Limits { cutter: 6.0, edge_feed: 250, lead: 5.0, tolerance: 0.01 }
+
+// The first line only places the tool, so it's left out.
+fn eased(program: Str, slab_text: Str = square, chosen: Limits = usual) -> List<Text> {
+  var filter = Filter(slab.read(slab_text), chosen)
+  for line in program.lines() { filter.add_line(line) }
+  filter.end_cut()
+  lines = filter.take_output().utf8_lossy().lines().map(line => Text(line))
+  copy lines[1..]
+}
+
+test "the feed drops a lead before the slab's edge zone, and comes back after it" {
+  expect eased("G0 X100 Y100 Z-2\nG1 X300 F1000\nZ9")[..3]
+    == ["G1 X181.985 F1000", "G1 X213.015 F250", "G1 X300.0 F1000"]
+}
+
+test "a slowdown reaches back over earlier moves, and the lines between them" {
+  expect eased("G0 X100 Y100 Z-2\nG1 X184 F1000\n(rib)\nF900\nX185\nX190")
+    == ["G1 X181.985 F1000", "G1 X184.0 F250", "(rib)", "F900", "X185 F250", "X190"]
+}
+
+test "a slowdown doesn't reach back over a rapid" {
+  expect eased("G0 X100 Y100 Z1\nG1 X150 F1000\nG0 X195 Z-1\nG1 X196")
+    == ["G1 X150 F1000", "G0 X195 Z-1", "G1 X196 F250"]
+}
+
+test "a move above the slab, or one that's slow already, is left alone" {
+  expect eased("G0 X100 Y100 Z1\nG1 X300 F1000") == ["G1 X300 F1000"]
+  expect eased("G0 X100 Y100 Z-1\nG1 X300 F200") == ["G1 X300 F200"]
+}
+
+test "a marked zone is slow from when the cutter's side touches it, and never above the edge feed" {
+  (own, feed) = each(("", 250), ("feed 90", 90), ("feed 600", 250))
+  marked = square + "zone {own} 80,80 120,80 120,120 80,120"
+  expect eased("G0 X50 Y100 Z-2\nG1 X150 F1000", marked)[..2]
+    == ["G1 X71.985 F1000", "G1 X123.015 F{feed}"]
+}
+
+test "an arc that bulges into the zone is slowed there, though its ends are clear of it" {
+  lines = eased("G0 X150 Y60 Z-2\nG3 Y140 J40 F1000")
+  expect lines[..3].map(line => line.cut('F').1) == ["1000", "250", "1000"]
+}
+
+test "limits are in millimetres, even for a program in inches" {
+  expect eased("G20 G0 X4 Y4 Z-0.1\nG1 X8 F40") == ["G1 X7.16476 F40", "G1 X8.0 F9.842"]
+}
+
+test "a move is written as soon as the look-ahead has passed it" {
+  var filter = Filter(slab.read(square), usual)
+  for line in ["G0 X50 Y50 Z-1", "G1 X60 F900", "X64"] { filter.add_line(line) }
+  expect filter.take_output() == "G0 X50 Y50 Z-1\n".bytes
+  filter.add_line("X68")
+  expect filter.take_output() == "G1 X60 F900\n".bytes
+}

@@ -1,0 +1,71 @@
+// Finds the places along a move where the stone could chip.
+import ./feeds { Distance, Stretch }
+import ./limits { Limits }
+import ./numbers { Limit }
+import ./paths { Path, Point }
+import ./shapes { Part, Segment }
+import ./slab { Slab }
+
+// A part of the cut, or just a point on it, that the tool has to be slow for.
+pub data Hazard { from: Distance, to: Distance, limit: Limit }
+
+// A straight move, or a short part of an arc, and how far along the cut it starts and ends.
+data Chord { from: Point, to: Point, start: Distance, end: Distance }
+
+fn chord(path: Path, stretch: Stretch, index: Int, count: Int) -> Chord {
+  length = stretch.to - stretch.from
+  Chord {
+    from: path.point_at(F64(index) / F64(count)),
+    to: path.point_at(F64(index + 1) / F64(count)),
+    start: stretch.from + share(length, index, count),
+    end: stretch.from + share(length, index + 1, count),
+  }
+}
+
+fn share(length: Int, index: Int, count: Int) -> Int { Int(i128(length) * index / count) }
+
+fn Chord.hazard(self, part: Part, limit: Limit) -> Hazard {
+  length = F64(@end - @start) / 1e6
+  Hazard {
+    from: @start + feeds.nanometres(length * part.from),
+    to: @start + feeds.nanometres(length * part.to),
+    limit,
+  }
+}
+
+fn Chord.part_at_height(self, low: F64, high: F64) -> Part? {
+  shapes.part_between(@from.z, @to.z, low, high)
+}
+
+// Every boundary is pushed out by this much, so that neither a chord nor a rounded split point can
+// put the tool on the wrong side of it.
+fn margin(limits: Limits) -> F64 { limits.tolerance + paths.chord_error }
+
+// `stretch` says where the move is along the cut.
+pub fn along(path: Path, stretch: Stretch, stone: Slab, limits: Limits) -> List<Hazard> {
+  var found = List<Hazard>()
+  count = path.chord_count()
+  for index in 0..count {
+    step = chord(path, stretch, index, count)
+    cutting = step.part_at_height(-F64.infinity(), stone.top + margin(limits)) else continue
+    for_each_zone(step.from, step.to, stone, limits, (part, limit) => {
+      if part.shared_with(cutting) is some(inside) { found.push(step.hazard(inside, limit)) }
+    })
+  }
+
+  found
+}
+
+// Visits each part of a straight move that has any of the cutter over an edge zone.
+fn for_each_zone(from: Point, to: Point, stone: Slab, limits: Limits, visit: fn(Part, Limit)) {
+  move = Segment { from: from.xy(), to: to.xy() }
+  reach = limits.cutter / 2.0 + margin(limits)
+  for edge in stone.edges {
+    for part in edge.parts_near(move, reach + stone.edge_width) { visit(part, limits.edge_feed) }
+  }
+
+  for zone in stone.zones {
+    limit = min(zone.feed else limits.edge_feed, limits.edge_feed)
+    for part in zone.shape.parts_near_or_inside(move, reach) { visit(part, limit) }
+  }
+}
