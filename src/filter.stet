@@ -16,7 +16,7 @@ import ./writer { Writer }
 type Held = other(Line) | move(Line, Move, Stretch)
 
 // A cut is a run of moves at a feed, with no rapid among them.
-type Cut { length: Distance = 0, schedule: Schedule = Schedule.new() }
+type Cut { length: Distance = 0, schedule: Schedule = Schedule.new(), ends_in_stone: Bool = false }
 
 pub type Filter {
   stone: Slab,
@@ -48,6 +48,11 @@ pub fn Filter.add_line(edit self, raw: [u8]) {
 
 // Call this at the end of the program.
 pub fn Filter.end_cut(edit self) {
+  // The tool is about to be lifted out, by a move that has no feed to lower.
+  if @cut.ends_in_stone {
+    @slow_for(Hazard { from: @cut.length, to: @cut.length, limit: @limits.edge_feed })
+  }
+
   @release(through: @cut.length)
   @cut = Cut {}
 }
@@ -65,14 +70,13 @@ fn Filter.add_move(edit self, take line: Line, move: Move) {
   end = Distance.of(@cut.length + max(length, 1)) else fail because("the cut is too long")
   stretch = Stretch { from: @cut.length, to: end, feed: move.feed }
   @cut.length = end
+  @cut.ends_in_stone = move.path.to.z <= hazards.cutting_height(@stone, @limits)
   @held.push_back(:move(line, move, stretch))
-  for hazard in hazards.along(move.path, stretch, @stone, @limits) {
-    @slow_for(hazard, move.modes.units)
-  }
+  for hazard in hazards.along(move.path, stretch, @stone, @limits) { @slow_for(hazard) }
 }
 
-fn Filter.slow_for(edit self, hazard: Hazard, units: Units) {
-  if slowdown_for(hazard, feeds.nanometres(@limits.lead), units) is some(slowdown) {
+fn Filter.slow_for(edit self, hazard: Hazard) {
+  if slowdown_for(hazard, feeds.nanometres(@limits.lead), @machine.units()) is some(slowdown) {
     @cut.schedule.slow(slowdown)
   }
 }

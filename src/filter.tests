@@ -1,7 +1,14 @@
 const square = "top 0\noutline 0,0 200,0 200,200 0,200\n"
 
 // With these, the band along an edge is 13 mm on each side, and its margin is 0.015 mm.
-const usual = Limits { cutter: 6.0, edge_feed: 250, lead: 5.0, tolerance: 0.01 }
+const usual = Limits {
+  cutter: 6.0,
+  edge_feed: 250,
+  plunge_feed: 150,
+  plunge_angle: 30.0,
+  lead: 5.0,
+  tolerance: 0.01,
+}
 
 // The first line only places the tool, so it's left out.
 fn eased(program: Str, slab_text: Str = square, chosen: Limits = usual) -> List<Text> {
@@ -13,8 +20,8 @@ fn eased(program: Str, slab_text: Str = square, chosen: Limits = usual) -> List<
 }
 
 test "the feed drops a lead before the slab's edge zone, and comes back after it" {
-  expect eased("G0 X100 Y100 Z-2\nG1 X300 F1000\nZ9")[..3]
-    == ["G1 X181.985 F1000", "G1 X213.015 F250", "G1 X300.0 F1000"]
+  expect eased("G0 X100 Y100 Z-2\nG1 X300 F1000")
+    == ["G1 X181.985 F1000", "G1 X213.015 F250", "G1 X295.0 F1000", "G1 X300.0 F250"]
 }
 
 test "a slowdown reaches back over earlier moves, and the lines between them" {
@@ -54,4 +61,35 @@ test "a move is written as soon as the look-ahead has passed it" {
   expect filter.take_output() == "G0 X50 Y50 Z-1\n".bytes
   filter.add_line("X68")
   expect filter.take_output() == "G1 X60 F900\n".bytes
+}
+
+test "a plunge is slow from a lead above the stone" {
+  expect eased("G0 X100 Y100 Z20\nG1 Z-3 F1000") == ["G1 Z5.015 F1000", "G1 Z-3.0 F150"]
+}
+
+test "inside the stone, a descent is a plunge from the operator's angle on" {
+  ramp = "G0 X100 Y100 Z-1\nG1 X110 Z-11 F1000"
+  expect eased(ramp, square, Limits { ..usual, plunge_angle: 45.0 }) == ["G1 X110 Z-11 F150"]
+  expect eased(ramp, square, Limits { ..usual, plunge_angle: 46.0 })[0].ends_with("F1000")
+}
+
+fn feeds_of(lines: [Text]) -> Text { lines.filter_map(line => line.cut('F').1).join(" ") }
+
+test "a gentle ramp is slow only as it goes through a face" {
+  through = square + "bottom -2"
+  expect feeds_of(eased("G0 X20 Y100 Z1\nG1 X180 Z-3 F1000", through))
+    == "1000 150 1000 250 1000 250"
+  expect feeds_of(eased("G0 X20 Y100 Z-3\nG1 X180 Z1 F1000", through)) == "1000 250 1000"
+}
+
+test "the top needn't be at zero" {
+  raised = "top 20\noutline 0,0 200,0 200,200 0,200"
+  expect eased("G0 X100 Y100 Z10\nG1 Z40 F1000", raised)
+    == ["G1 Z14.985 F1000", "G1 Z20.015 F250", "G1 Z40.0 F1000"]
+}
+
+test "a cut that ends in the stone slows before the tool is lifted out" {
+  lift = each("G0 Z5", "G28", "M6 T2", "M30")
+  expect eased("G0 X100 Y100 Z-2\nG1 X150 F1000\n{lift}")
+    == ["G1 X145.0 F1000", "G1 X150.0 F250", lift]
 }

@@ -47,14 +47,45 @@ pub fn along(path: Path, stretch: Stretch, stone: Slab, limits: Limits) -> List<
   count = path.chord_count()
   for index in 0..count {
     step = chord(path, stretch, index, count)
-    cutting = step.part_at_height(-F64.infinity(), stone.top + margin(limits)) else continue
+    cutting = step.part_at_height(-F64.infinity(), cutting_height(stone, limits)) else continue
     for_each_zone(step.from, step.to, stone, limits, (part, limit) => {
       if part.shared_with(cutting) is some(inside) { found.push(step.hazard(inside, limit)) }
     })
+
+    if step.is_plunge(limits) { found.push(step.hazard(cutting, limits.plunge_feed)) }
+    add_face_crossings(edit found, step, stone, limits)
   }
 
   found
 }
+
+// The allowance keeps a slope of exactly the operator's angle from being lost to rounding.
+fn Chord.is_plunge(self, limits: Limits) -> Bool {
+  travel = @to - @from
+  (-travel.z).atan2(travel.xy().length()).to_degrees() >= limits.plunge_angle - 1e-6
+}
+
+// The tool chips a face as it passes through it, however gently it slopes.
+fn add_face_crossings(edit found: List<Hazard>, step: Chord, stone: Slab, limits: Limits) {
+  if step.to.z == step.from.z { return }
+  is_descending = step.to.z < step.from.z
+  if step.part_at_face(stone.top, limits) is some(part) {
+    found.push(step.hazard(part, if is_descending { limits.plunge_feed } else { limits.edge_feed }))
+  }
+
+  if is_descending
+      and stone.bottom is some(bottom)
+      and step.part_at_face(bottom, limits) is some(part) {
+    found.push(step.hazard(part, limits.edge_feed))
+  }
+}
+
+fn Chord.part_at_face(self, height: F64, limits: Limits) -> Part? {
+  @part_at_height(height - margin(limits), height + margin(limits))
+}
+
+// The tool is taken to be cutting wherever it's no higher than this, even beyond the outline.
+pub fn cutting_height(stone: Slab, limits: Limits) -> F64 { stone.top + margin(limits) }
 
 // Visits each part of a straight move that has any of the cutter over an edge zone.
 fn for_each_zone(from: Point, to: Point, stone: Slab, limits: Limits, visit: fn(Part, Limit)) {

@@ -3,6 +3,14 @@ import ./numbers { Limit }
 
 pub type Length = F64 where 0.0 <= it <= 1000.0, "must be from 0 to 1000"
 pub type Lead = F64 where 0.1 <= it <= 1000.0, "must be from 0.1 to 1000"
+pub type Slope = F64 where 1.0 <= it <= 90.0, "must be from 1 to 90"
 pub type Tolerance = F64 where 0.001 <= it <= 1.0, "must be from 0.001 to 1"
 
-pub data Limits { cutter: Length, edge_feed: Limit, lead: Lead, tolerance: Tolerance }
+pub data Limits {
+  cutter: Length,
+  edge_feed: Limit,
+  plunge_feed: Limit,
+  plunge_angle: Slope,
+  lead: Lead,
+  tolerance: Tolerance,
+}

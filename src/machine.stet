@@ -46,6 +46,8 @@ pub type Machine {
 
 pub fn Machine.new(tolerance: F64) -> Machine { Machine { tolerance } }
 
+pub fn Machine.units(self) -> Units { @modes.units }
+
 pub fn Machine.run(edit self, line: Line) -> Action {
   given = codes.of_line(line)
   was_tracked = @tracked_position() is not none

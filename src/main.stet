@@ -3,7 +3,7 @@ import cli
 import io
 import system
 import ./filter { Filter }
-import ./limits { Lead, Length, Limits, Tolerance }
+import ./limits { Lead, Length, Limits, Slope, Tolerance }
 import ./numbers { Limit }
 import ./slab { Slab }
 
@@ -15,6 +15,8 @@ data Options {
   out: cli.File?,               // write here, all or nothing, and not to standard output
   cutter: Length,               // the cutter's diameter
   edge_feed: Limit,             // the top feed in edge zones, and where the tool leaves the stone
+  plunge_feed: Limit,           // the top feed in plunges, and where the tool enters the top
+  plunge_angle: Slope = 30.0,   // a descent this steep is a plunge
   lead: Lead = 5.0,             // how far ahead to slow down
   tolerance: Tolerance = 0.01,  // how far the path may move
 }
@@ -25,12 +27,21 @@ Options is cli.Cli {
   out as "-o --out FILE",
   cutter as "--cutter MM",
   edge_feed as "--edge-feed FEED",
+  plunge_feed as "--plunge-feed FEED",
+  plunge_angle as "--plunge-angle DEGREES",
   lead as "--lead MM",
   tolerance as "--tolerance MM"
 }
 
 fn Options.limits(self) -> Limits {
-  Limits { cutter: @cutter, edge_feed: @edge_feed, lead: @lead, tolerance: @tolerance }
+  Limits {
+    cutter: @cutter,
+    edge_feed: @edge_feed,
+    plunge_feed: @plunge_feed,
+    plunge_angle: @plunge_angle,
+    lead: @lead,
+    tolerance: @tolerance,
+  }
 }
 
 table Trouble     | exit_code: u8 {
