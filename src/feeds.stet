@@ -18,6 +18,13 @@ pub data Stretch { from: Distance, to: Distance, feed: Feed } where from < to
 
 pub fn Stretch.overlaps(self, from: Int, to: Int) -> Bool { @from < to and from < @to }
 
+// The distance after this many of `count` equal steps.
+pub fn Stretch.at_step(self, step: Int, count: Int) -> Distance {
+  require 0 <= step <= count and count > 0
+
+  @from + Int(i128(@to - @from) * step / count)
+}
+
 // Whether the slowdown is the reason for running at this feed here. It may be a little way off,
 // since what would have been a sliver is slowed too.
 spec fn explains(slowdown: Stretch, at: Int, feed: Feed) -> Bool {

@@ -9,6 +9,7 @@ import ./numbers { Units }
 import ./refusal { because }
 import ./schedule { Schedule }
 import ./slab { Slab }
+import ./turns { Turns }
 import ./words { Line }
 import ./writer { Writer }
 
@@ -16,7 +17,12 @@ import ./writer { Writer }
 type Held = other(Line) | move(Line, Move, Stretch)
 
 // A cut is a run of moves at a feed, with no rapid among them.
-type Cut { length: Distance = 0, schedule: Schedule = Schedule.new(), ends_in_stone: Bool = false }
+type Cut {
+  length: Distance = 0,
+  schedule: Schedule = Schedule.new(),
+  turns: Turns = Turns.new(),
+  ends_in_stone: Bool = false,
+}
 
 pub type Filter {
   stone: Slab,
@@ -61,7 +67,9 @@ pub fn Filter.end_cut(edit self) {
 pub fn Filter.take_output(edit self) -> List<u8> { @writer.take_output() }
 
 // How far back from the end of what's been read a later line could start a slowdown.
-fn Filter.look_ahead(self) -> Int { feeds.nanometres(@limits.lead) }
+fn Filter.look_ahead(self) -> Int {
+  feeds.nanometres(@limits.lead) + feeds.nanometres(@limits.turn_span)
+}
 
 fn Filter.add_move(edit self, take line: Line, move: Move) {
   length = feeds.nanometres(move.path.length())
@@ -73,6 +81,7 @@ fn Filter.add_move(edit self, take line: Line, move: Move) {
   @cut.ends_in_stone = move.path.to.z <= hazards.cutting_height(@stone, @limits)
   @held.push_back(:move(line, move, stretch))
   for hazard in hazards.along(move.path, stretch, @stone, @limits) { @slow_for(hazard) }
+  for turn in @cut.turns.follow(move.path, stretch, @stone, @limits) { @slow_for(turn) }
 }
 
 fn Filter.slow_for(edit self, hazard: Hazard) {

@@ -6,6 +6,9 @@ const usual = Limits {
   edge_feed: 250,
   plunge_feed: 150,
   plunge_angle: 30.0,
+  corner_feed: 400,
+  turn_angle: 30.0,
+  turn_span: 2.0,
   lead: 5.0,
   tolerance: 0.01,
 }
@@ -92,4 +95,40 @@ test "a cut that ends in the stone slows before the tool is lifted out" {
   lift = each("G0 Z5", "G28", "M6 T2", "M30")
   expect eased("G0 X100 Y100 Z-2\nG1 X150 F1000\n{lift}")
     == ["G1 X145.0 F1000", "G1 X150.0 F250", lift]
+}
+
+test "the feed drops a lead before a corner, and comes back after it" {
+  expect eased("G0 X50 Y50 Z-2\nG1 X100 F1000\nY100")[..3]
+    == ["G1 X95.0 F1000", "G1 X100.0 F400", "G1 Y95.0 F1000"]
+}
+
+// Goes east to 100,100, and then on by these lines. The last slowdown is for lifting out.
+fn feeds_turning(lines: Str, chosen: Limits = usual) -> Text {
+  feeds_of(eased("G0 X50 Y100 Z-2\nG1 X100 F1000\n{lines}", square, chosen))
+}
+
+test "a turn is sharp from the operator's angle on" {
+  expect feeds_turning("X130 Y130", Limits { ..usual, turn_angle: 45.0 }) == "1000 400 1000 250"
+  expect feeds_turning("X130 Y130", Limits { ..usual, turn_angle: 45.1 }) == "1000 1000 250"
+  expect feeds_turning("X50", Limits { ..usual, turn_angle: 180.0 }) == "1000 400 1000 250"
+}
+
+test "a corner isn't hidden by a repeated point, a pause or a tiny move" {
+  expect feeds_turning("{each("X100", "G4 P1", "G0 Z-2", "X100.000000001")}\nG1 Y150")
+    == "1000 400 1000 250"
+}
+
+test "a rounded corner is sharp only if it's tight" {
+  expect feeds_turning("G3 X101 Y101 J1\nG1 Y150") == "1000 400 1000 250"
+  expect feeds_turning("G3 X120 Y120 J20\nG1 Y150") == "1000 1000 250"
+}
+
+test "small turns that are close together add up" {
+  steps = "X100.47 Y100.17\nX100.85 Y100.49\nX125 Y142"
+  expect feeds_turning(steps) == "1000 400 1000 250"
+  expect feeds_turning(steps, Limits { ..usual, turn_span: 0.0 }) == "1000 1000 250"
+}
+
+test "a corner in the air is left alone" {
+  expect eased("G0 X50 Y50 Z2\nG1 X100 F1000\nY100") == ["G1 X100 F1000", "Y100"]
 }

@@ -13,16 +13,13 @@ pub data Hazard { from: Distance, to: Distance, limit: Limit }
 data Chord { from: Point, to: Point, start: Distance, end: Distance }
 
 fn chord(path: Path, stretch: Stretch, index: Int, count: Int) -> Chord {
-  length = stretch.to - stretch.from
   Chord {
     from: path.point_at(F64(index) / F64(count)),
     to: path.point_at(F64(index + 1) / F64(count)),
-    start: stretch.from + share(length, index, count),
-    end: stretch.from + share(length, index + 1, count),
+    start: stretch.at_step(index, count),
+    end: stretch.at_step(index + 1, count),
   }
 }
-
-fn share(length: Int, index: Int, count: Int) -> Int { Int(i128(length) * index / count) }
 
 fn Chord.hazard(self, part: Part, limit: Limit) -> Hazard {
   length = F64(@end - @start) / 1e6

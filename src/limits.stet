@@ -4,6 +4,7 @@ import ./numbers { Limit }
 pub type Length = F64 where 0.0 <= it <= 1000.0, "must be from 0 to 1000"
 pub type Lead = F64 where 0.1 <= it <= 1000.0, "must be from 0.1 to 1000"
 pub type Slope = F64 where 1.0 <= it <= 90.0, "must be from 1 to 90"
+pub type Turn = F64 where 1.0 <= it <= 180.0, "must be from 1 to 180"
 pub type Tolerance = F64 where 0.001 <= it <= 1.0, "must be from 0.001 to 1"
 
 pub data Limits {
@@ -11,6 +12,9 @@ pub data Limits {
   edge_feed: Limit,
   plunge_feed: Limit,
   plunge_angle: Slope,
+  corner_feed: Limit,
+  turn_angle: Turn,
+  turn_span: Length,
   lead: Lead,
   tolerance: Tolerance,
 }

@@ -3,7 +3,7 @@ import cli
 import io
 import system
 import ./filter { Filter }
-import ./limits { Lead, Length, Limits, Slope, Tolerance }
+import ./limits { Lead, Length, Limits, Slope, Tolerance, Turn }
 import ./numbers { Limit }
 import ./slab { Slab }
 
@@ -17,6 +17,9 @@ data Options {
   edge_feed: Limit,             // the top feed in edge zones, and where the tool leaves the stone
   plunge_feed: Limit,           // the top feed in plunges, and where the tool enters the top
   plunge_angle: Slope = 30.0,   // a descent this steep is a plunge
+  corner_feed: Limit,           // the top feed going into a sharp turn
+  turn_angle: Turn = 30.0,      // a turn of this much is sharp
+  turn_span: Length = 2.0,      // if it's made within this distance
   lead: Lead = 5.0,             // how far ahead to slow down
   tolerance: Tolerance = 0.01,  // how far the path may move
 }
@@ -29,6 +32,9 @@ Options is cli.Cli {
   edge_feed as "--edge-feed FEED",
   plunge_feed as "--plunge-feed FEED",
   plunge_angle as "--plunge-angle DEGREES",
+  corner_feed as "--corner-feed FEED",
+  turn_angle as "--turn-angle DEGREES",
+  turn_span as "--turn-span MM",
   lead as "--lead MM",
   tolerance as "--tolerance MM"
 }
@@ -39,6 +45,9 @@ fn Options.limits(self) -> Limits {
     edge_feed: @edge_feed,
     plunge_feed: @plunge_feed,
     plunge_angle: @plunge_angle,
+    corner_feed: @corner_feed,
+    turn_angle: @turn_angle,
+    turn_span: @turn_span,
     lead: @lead,
     tolerance: @tolerance,
   }

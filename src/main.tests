@@ -1,7 +1,7 @@
 // These tests run the real main on a simulated machine.
 import server/scenarios { CommandResult, read_file, run_command, start_command, write_file }
 
-const options = "--slab slab --cutter 6 --edge-feed 250 --plunge-feed 150"
+const options = "--slab slab --cutter 6 --edge-feed 250 --plunge-feed 150 --corner-feed 400"
 const square = "top 0\noutline 0,0 200,0 200,200 0,200\n"
 const program = "G0 X100 Y100 Z-2\nG1 X200 F1000\n"
 const revised = "G0 X100 Y100 Z-2\nG1 X181.985 F1000\nG1 X200.0 F250\n"

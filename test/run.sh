@@ -4,7 +4,8 @@ set -eu
 
 printf 'top 0\noutline 0,0 200,0 200,200 0,200\n' > slab
 mkfifo to_filter from_filter
-timeout 60 "$PROGRAM" --slab slab --cutter 6 --edge-feed 250 --plunge-feed 150 < to_filter > from_filter &
+timeout 60 "$PROGRAM" --slab slab --cutter 6 --edge-feed 250 --plunge-feed 150 --corner-feed 400 \
+  < to_filter > from_filter &
 filter=$!
 exec 3> to_filter 4< from_filter
 
