@@ -7,6 +7,7 @@ import ./limits { Limits }
 import ./machine { Machine, Move }
 import ./numbers { Units }
 import ./refusal { because }
+import ./report { Report }
 import ./schedule { Schedule }
 import ./slab { Slab }
 import ./turns { Turns }
@@ -31,6 +32,7 @@ pub type Filter {
   cut: Cut = Cut {},
   held: Deque<Held> = Deque(),
   writer: Writer = Writer.new(),
+  pub readonly report: Report = Report.new(),
 }
 
 pub fn Filter.new(take stone: Slab, limits: Limits) -> Filter {
@@ -119,5 +121,7 @@ fn Filter.release(edit self, through: Int) {
 
 fn Filter.write_move(edit self, line: Line, move: Move, stretch: Stretch) {
   pieces = @cut.schedule.release(stretch)
-  @writer.write_move(line, move, legs.of_move(move, pieces, @limits.tolerance))
+  planned = legs.of_move(move, pieces, @limits.tolerance)
+  @writer.write_move(line, move, planned)
+  @report.add_move(move, planned)
 }

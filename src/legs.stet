@@ -1,13 +1,13 @@
 // Turns the pieces of a move into legs, which are the shorter moves that replace it, with their
 // numbers rounded as they'll be written.
 import vectors { vec2 }
-import ./feeds { Stretch }
+import ./feeds { Distance, Stretch }
 import ./machine { Move, Position }
 import ./numbers { Coordinate, Feed }
 import ./paths { Arc, FlatPoint, Path }
 
 // For a part of an arc, `centre` has the values of its two centre words, such as I and J.
-pub data Leg { to: Position, feed: Feed, centre: [Coordinate; 2]? = none }
+pub data Leg { to: Position, length: Distance, feed: Feed, centre: [Coordinate; 2]? = none }
 
 // If an arc's ends were closer than this, in millimetres, a controller that rounds them more
 // coarsely could take it for a full circle.
@@ -23,7 +23,7 @@ pub fn of_move(move: Move, pieces: [Stretch], tolerance: F64) -> List<Leg> {
 
   if pieces.size > 1 and split(move, pieces, tolerance) is some(legs) { return legs }
   slowest = pieces.min_by(piece => piece.feed) else panic("there's at least one piece")
-  [Leg { to: move.to, feed: slowest.feed }]
+  [Leg { to: move.to, length: pieces.sum(piece => piece.to - piece.from), feed: slowest.feed }]
 }
 
 spec fn has_feeds_of(legs: [Leg], pieces: [Stretch]) -> Bool {
@@ -46,7 +46,7 @@ fn split(move: Move, pieces: [Stretch], tolerance: F64) -> List<Leg>? {
 
     (first, last) = (F64(piece.from - start) / length, F64(piece.to - start) / length)
     to = if i == pieces.size - 1 { move.to } else { try position_at(move, last) }
-    var leg = Leg { to, feed: piece.feed }
+    var leg = Leg { to, length: piece.to - piece.from, feed: piece.feed }
     if move.path.arc is some(arc) { leg.centre = try centre_words(move, arc, from) }
     if not follows(try path_of(move, from, leg), move.path, first, last, tolerance) { return none }
     legs.push(leg)

@@ -16,21 +16,22 @@ fn legs_of(program: Str, fraction: F64) -> List<Leg> {
 
 test "a new point is rounded, but an endpoint and an idle axis aren't" {
   expect legs_of("G0 X0 Y0 Z-1.23456789\nG1 X10.00000001 Y1 F900", 1.0 / 3.0) == [
-    Leg { to: [3.3333, 0.3333, -1.23456789], feed: 900 },
-    Leg { to: [10.00000001, 1, -1.23456789], feed: 200 },
+    Leg { to: [3.3333, 0.3333, -1.23456789], length: 333_333_333, feed: 900 },
+    Leg { to: [10.00000001, 1, -1.23456789], length: 666_666_667, feed: 200 },
   ]
 }
 
 test "each leg of a circle points to the same centre" {
   expect legs_of("G0 X15 Y5 Z0\nG3 I-10 F900", 0.25) == [
-    Leg { to: [5, 15, 0], feed: 900, centre: [-10, 0] },
-    Leg { to: [15, 5, 0], feed: 200, centre: [0, -10] },
+    Leg { to: [5, 15, 0], length: 250_000_000, feed: 900, centre: [-10, 0] },
+    Leg { to: [15, 5, 0], length: 750_000_000, feed: 200, centre: [0, -10] },
   ]
   expect legs_of("G90.1 G0 X15 Y5 Z0\nG3 I5 J5 F900", 0.25).all(leg => leg.centre == [5, 5])
 }
 
 test "a helix too tight to split runs whole at its slowest feed" {
-  expect legs_of("G0 X0 Y0 Z0\nG2 Z-50 I0.01 F900", 0.01) == [Leg { to: [0, 0, -50], feed: 200 }]
+  expect legs_of("G0 X0 Y0 Z0\nG2 Z-50 I0.01 F900", 0.01)
+    == [Leg { to: [0, 0, -50], length: 1_000_000_000, feed: 200 }]
 }
 
 test "a leg that strays, or goes the wrong way round, doesn't follow its path" {

@@ -8,6 +8,7 @@ import ./numbers { Limit }
 import ./slab { Slab }
 
 // Rewrites G-code so that the cutter slows before corners, plunges and the slab's edges.
+// The added time goes to standard error.
 // Lengths are in mm, and feeds in mm per minute, whatever the program's own units.
 data Options {
   program: cli.FileOrDash?,     // the G-code, or else standard input
@@ -109,6 +110,8 @@ fn run(options: Options) {
   ) catch io.Error(e) {
     fail Failure { trouble: :lost_output, message: "can't write the program: {e}" }
   }
+
+  io.print_error(easer.report.text())
 }
 
 fn main() -> u8 {

@@ -6,6 +6,15 @@ const square = "top 0\noutline 0,0 200,0 200,200 0,200\n"
 const program = "G0 X100 Y100 Z-2\nG1 X200 F1000\n"
 const revised = "G0 X100 Y100 Z-2\nG1 X181.985 F1000\nG1 X200.0 F250\n"
 
+// 18.015 mm takes 4.32 s at F250, in place of 1.08 s at F1000.
+const summary = """
+  Slowed 1 of 1 move.
+    18.0 mm at F250 adds 3.2s
+  Cutting time: 6.0s before, 9.2s after
+  Added time: 3.2s
+
+  """
+
 fn with_tool(scene: fn()) {
   scenarios.run(main, autostart: false, files: [("slab", square), ("in.nc", program)], scene)
 }
@@ -16,10 +25,17 @@ fn failure(exit_code: u8, message: Str) -> CommandResult {
 
 test "it reads a file or standard input, and writes a file or standard output" with scenarios {
   with_tool(() => {
-    expect run_command("{options} in.nc") == CommandResult { stdout: revised }
+    expect run_command("{options} in.nc") == CommandResult { stdout: revised, stderr: summary }
     expect run_command(options, input: "\u{feff}{program.trim()}").stdout == revised
     expect run_command("{options} - -o out.nc", input: program).stdout == ""
     expect read_file("out.nc") == revised
+  })
+}
+
+test "an empty program adds no time" with scenarios {
+  with_tool(() => {
+    stderr = "Slowed 0 of 0 moves.\nCutting time: 0.0s before, 0.0s after\nAdded time: 0.0s\n"
+    expect run_command(options) == CommandResult { stderr }
   })
 }
 

@@ -1,0 +1,62 @@
+// Adds up the time that was added. It's distance over feed, so it leaves out acceleration.
+import ./legs { Leg }
+import ./machine { Move }
+import ./numbers { Feed, Units }
+
+type Slowed { millimetres: F64 = 0.0, added_seconds: F64 = 0.0 }
+
+pub type Report {
+  moves: Int = 0,
+  slowed_moves: Int = 0,
+  original_seconds: F64 = 0.0,
+  by_feed: Map<Feed, Slowed> = Map(),
+}
+
+pub fn Report.new() -> Report { Report {} }
+
+pub fn Report.add_move(edit self, move: Move, legs: [Leg]) {
+  @moves += 1
+  if legs.any(leg => leg.feed < move.feed) { @slowed_moves += 1 }
+  for leg in legs {
+    millimetres = F64(leg.length) / 1e6
+    original = seconds(millimetres, move.feed, move.modes.units)
+    @original_seconds += original
+    if leg.feed == move.feed { continue }
+
+    edit slowed = @by_feed.get_or_insert(leg.feed, Slowed {})
+    slowed.millimetres += millimetres
+    slowed.added_seconds += seconds(millimetres, leg.feed, move.modes.units) - original
+  }
+}
+
+fn seconds(millimetres: F64, feed: Feed, units: Units) -> F64 {
+  60.0 * millimetres / (F64(feed) * units.millimetres)
+}
+
+pub fn Report.text(self) -> Text {
+  var text = "Slowed {@slowed_moves} of {@moves.with_noun("move", "moves")}.\n", added = 0.0
+  for entry in @by_feed.entry_list().sorted_by(entry => entry.key) {
+    (feed, slowed) = (entry.key.text().without_trailing_zeros(), entry.value)
+    text.add(
+      "  {slowed.millimetres.to_fixed(1)} mm at F{feed} adds {clock(slowed.added_seconds)}\n"
+    )
+    added += slowed.added_seconds
+  }
+
+  text.add("Cutting time: {clock(@original_seconds)} before, ")
+  text.add("{clock(@original_seconds + added)} after\nAdded time: {clock(added)}")
+  text
+}
+
+// As in 1h 02m 03.4s. This stays in floats, since a tiny feed can make a time too long for an Int.
+fn clock(total_seconds: F64) -> Text {
+  tenths = (total_seconds * 10.0).round()
+  hours = (tenths / 36_000.0).floor().to_fixed(0)
+  minutes = (tenths.floor_mod(36_000.0) / 600.0).floor().to_fixed(0)
+  rest = (tenths.floor_mod(600.0) / 10.0).to_fixed(1)
+  if tenths < 600.0 { return "{rest}s" }
+  if tenths < 36_000.0 { return "{minutes}m {rest.pad_start(4, '0')}s" }
+  "{hours}h {minutes.pad_start(2, '0')}m {rest.pad_start(4, '0')}s"
+}
+
+expect clock(0.04) == "0.0s" and clock(59.96) == "1m 00.0s" and clock(3723.4) == "1h 02m 03.4s"
