@@ -32,6 +32,7 @@ pub type Filter {
   cut: Cut = Cut {},
   held: Deque<Held> = Deque(),
   writer: Writer = Writer.new(),
+  pub readonly line_number: Int = 0,
   pub readonly report: Report = Report.new(),
 }
 
@@ -39,15 +40,20 @@ pub fn Filter.new(take stone: Slab, limits: Limits) -> Filter {
   Filter { stone, limits, machine: Machine(limits.tolerance) }
 }
 
+const byte_order_mark = "\u{feff}"
+
 // `raw` has no LF. If it's refused, neither it nor the moves that are held get written.
 pub fn Filter.add_line(edit self, raw: [u8]) {
-  line = words.read(raw)
+  @line_number += 1
+  line =
+    words.read(if @line_number == 1 { raw.strip_prefix(byte_order_mark) else raw } else { raw })
   match @machine.run(line) {
     :stay => @held.push_back(:other(line))
     :feed(move) => @add_move(line, move)
-    :rapid(_) | :untracked => {
-      @end_cut()
-      @held.push_back(:other(line))
+    :untracked => @add_travel(line)
+    :rapid(path) => {
+      if hazards.is_risky_rapid(path, @stone, @limits) { @report.add_risky_rapid(@line_number) }
+      @add_travel(line)
     }
   }
 
@@ -71,6 +77,11 @@ pub fn Filter.take_output(edit self) -> List<u8> { @writer.take_output() }
 // How far back from the end of what's been read a later line could start a slowdown.
 fn Filter.look_ahead(self) -> Int {
   feeds.nanometres(@limits.lead) + feeds.nanometres(@limits.turn_span)
+}
+
+fn Filter.add_travel(edit self, take line: Line) {
+  @end_cut()
+  @held.push_back(:other(line))
 }
 
 fn Filter.add_move(edit self, take line: Line, move: Move) {

@@ -84,6 +84,21 @@ fn Chord.part_at_face(self, height: F64, limits: Limits) -> Part? {
 // The tool is taken to be cutting wherever it's no higher than this, even beyond the outline.
 pub fn cutting_height(stone: Slab, limits: Limits) -> F64 { stone.top + margin(limits) }
 
+// Whether a rapid moves sideways or down in an edge zone, below the top. A rapid has no feed to
+// lower, and it's harmless if it stays in a slot that's been cut, so this only earns a warning.
+pub fn is_risky_rapid(path: Path, stone: Slab, limits: Limits) -> Bool {
+  if path.from.xy() == path.to.xy() and path.to.z > path.from.z { return false }
+  below = shapes.part_between(path.from.z, path.to.z, -F64.infinity(), stone.top - margin(limits))
+    else return false
+
+  var is_risky = false
+  for_each_zone(path.from, path.to, stone, limits, (part, _) => {
+    if part.shared_with(below) is not none { is_risky = true }
+  })
+
+  is_risky
+}
+
 // Visits each part of a straight move that has any of the cutter over an edge zone.
 fn for_each_zone(from: Point, to: Point, stone: Slab, limits: Limits, visit: fn(Part, Limit)) {
   move = Segment { from: from.xy(), to: to.xy() }

@@ -81,16 +81,11 @@ fn protect_inputs(options: Options) {
   }
 }
 
-const byte_order_mark = "\u{feff}"
-
 fn ease(edit input: io.Reader, edit easer: Filter, write: fn([u8]) fails io.Error) {
-  var line_number = 0
   loop {
-    raw = (input.read_until('\n') catch e { fail bad_setup("{e}") }) else break
-    line_number += 1
-    line = if line_number == 1 { raw.strip_prefix(byte_order_mark) else raw[..] } else { raw[..] }
+    line = (input.read_until('\n') catch e { fail bad_setup("{e}") }) else break
     easer.add_line(line) catch e {
-      fail Failure { trouble: :refused_program, message: "line {line_number}: {e.reason}" }
+      fail Failure { trouble: :refused_program, message: "line {easer.line_number}: {e.reason}" }
     }
 
     write(easer.take_output())

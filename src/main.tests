@@ -39,6 +39,16 @@ test "an empty program adds no time" with scenarios {
   })
 }
 
+test "a rapid in an edge zone is kept, with a warning unless it's lifting out" with scenarios {
+  with_tool(() => {
+    rapids = "G0 X100 Y100 Z5\nZ-2\nX195\nZ5\nX0\nZ-1\n"
+    result = run_command(options, input: rapids)
+    expect result.exit_code == 0 and result.stdout == rapids
+    expect result.stderr.lines().last()
+      == "Warning: 2 rapids run below the top in an edge zone, starting at line 3. Rapids aren't slowed."
+  })
+}
+
 test "a refused line stops the output, and leaves an output file as it was" with scenarios {
   with_tool(() => {
     bad = program + "G41 X5\nG1 X0\n"

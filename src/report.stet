@@ -4,12 +4,14 @@ import ./machine { Move }
 import ./numbers { Feed, Units }
 
 type Slowed { millimetres: F64 = 0.0, added_seconds: F64 = 0.0 }
+type RiskyRapids { first_line: Int, count: Int }
 
 pub type Report {
   moves: Int = 0,
   slowed_moves: Int = 0,
   original_seconds: F64 = 0.0,
   by_feed: Map<Feed, Slowed> = Map(),
+  risky_rapids: RiskyRapids? = none,
 }
 
 pub fn Report.new() -> Report { Report {} }
@@ -29,6 +31,11 @@ pub fn Report.add_move(edit self, move: Move, legs: [Leg]) {
   }
 }
 
+pub fn Report.add_risky_rapid(edit self, line_number: Int) {
+  earlier = @risky_rapids else RiskyRapids { first_line: line_number, count: 0 }
+  @risky_rapids = RiskyRapids { ..earlier, count: earlier.count + 1 }
+}
+
 fn seconds(millimetres: F64, feed: Feed, units: Units) -> F64 {
   60.0 * millimetres / (F64(feed) * units.millimetres)
 }
@@ -45,6 +52,11 @@ pub fn Report.text(self) -> Text {
 
   text.add("Cutting time: {clock(@original_seconds)} before, ")
   text.add("{clock(@original_seconds + added)} after\nAdded time: {clock(added)}")
+  if @risky_rapids is some(rapids) {
+    text.add("\nWarning: {rapids.count.with_noun("rapid runs", "rapids run")} below the top in an ")
+    text.add("edge zone, starting at line {rapids.first_line}. Rapids aren't slowed.")
+  }
+
   text
 }
 
