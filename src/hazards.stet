@@ -103,8 +103,8 @@ pub fn is_risky_rapid(path: Path, stone: Slab, limits: Limits) -> Bool {
 fn for_each_zone(from: Point, to: Point, stone: Slab, limits: Limits, visit: fn(Part, Limit)) {
   move = Segment { from: from.xy(), to: to.xy() }
   reach = limits.cutter / 2.0 + margin(limits)
-  for edge in stone.edges {
-    for part in edge.parts_near(move, reach + stone.edge_width) { visit(part, limits.edge_feed) }
+  for part in stone.edges.parts_near(move, reach + stone.edge_width) {
+    visit(part, limits.edge_feed)
   }
 
   for zone in stone.zones {

@@ -1,4 +1,6 @@
 // Finds which parts of a straight move are near a shape on the slab, as seen from above.
+import vectors { vec2 }
+import ./boxes { Bounds, BoxTree }
 import ./paths { FlatPoint }
 
 // A part of a straight move, in fractions of the way along it.
@@ -46,25 +48,37 @@ fn Segment.part_beside(self, side: Segment, reach: F64) -> Part? {
   level.shared_with(try part_between(along.cross(start), along.cross(end), -reach, reach))
 }
 
-// A closed shape, whose last corner joins its first.
-pub type Polygon { sides: List<Segment> }
+// One or more closed loops of sides.
+pub type Polygon { sides: List<Segment>, tree: BoxTree }
 
+// The last corner joins the first.
 pub fn Polygon.new(corners: [FlatPoint]) -> Polygon {
   var sides = List<Segment>()
   for i, from in corners {
     sides.push(Segment { from, to: corners[(i + 1) % corners.size] })
   }
 
-  Polygon { sides }
+  with_sides(sides)
+}
+
+pub fn joined(polygons: [Polygon]) -> Polygon {
+  with_sides(polygons.flat_map(polygon => polygon.sides))
+}
+
+fn with_sides(take sides: List<Segment>) -> Polygon {
+  tree = BoxTree(sides.map(side => boxes.around(side.from, side.to)))
+  Polygon { sides, tree }
 }
 
 // The parts of the move that are within reach of a side, in order. None of them touch.
 pub fn Polygon.parts_near(self, move: Segment, reach: F64) -> List<Part> {
   var parts = List<Part>()
-  for side in @sides {
-    if move.part_near_point(side.from, reach) is some(part) { parts.push(part) }
-    if move.part_beside(side, reach) is some(part) { parts.push(part) }
-  }
+  swept = boxes.around(move.from, move.to)
+  slack = vec2(reach, reach)
+  @tree.for_each_overlap(Bounds { low: swept.low - slack, high: swept.high + slack }, i => {
+    if move.part_near_point(@sides[i].from, reach) is some(part) { parts.push(part) }
+    if move.part_beside(@sides[i], reach) is some(part) { parts.push(part) }
+  })
 
   merged(parts)
 }
@@ -87,11 +101,12 @@ pub fn Polygon.parts_near_or_inside(self, move: Segment, reach: F64) -> List<Par
 // This counts windings, so that a shape that crosses itself has no gap where it overlaps.
 fn Polygon.encloses(self, point: FlatPoint) -> Bool {
   var windings = 0
-  for side in @sides {
+  @tree.for_each_overlap(boxes.around(point, vec2(F64.infinity(), point.y)), i => {
+    side = @sides[i]
     is_left = (side.to - side.from).cross(point - side.from) > 0.0
     if side.from.y <= point.y < side.to.y and is_left { windings += 1 }
     if side.to.y <= point.y < side.from.y and not is_left { windings -= 1 }
-  }
+  })
 
   windings != 0
 }

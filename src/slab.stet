@@ -11,7 +11,7 @@ pub data Slab {
   edge_width: F64,
 
   // The outline, and any holes. It doesn't matter which side the stone is on.
-  edges: List<Polygon>,
+  edges: Polygon,
   zones: List<Zone>,
 }
 
@@ -49,7 +49,7 @@ pub fn read(text: Str) -> Slab {
   if not given.any(entry => entry.keyword == "outline") { fail overall("it needs an outline") }
   if bottom is some(z) and z >= top { fail overall("the bottom has to be below the top") }
   if edge_width < 0.0 { fail overall("the edge-width can't be negative") }
-  Slab { top, bottom, edge_width, edges, zones }
+  Slab { top, bottom, edge_width, edges: shapes.joined(edges), zones }
 }
 
 fn overall(reason: Str) -> Mistake { Mistake { line_number: none, reason } }

@@ -1,3 +1,9 @@
+import vectors { vec2 }
+
+fn has_edge_at(slab: Slab, x: F64, y: F64) -> Bool {
+  not slab.edges.parts_near(shapes.Segment { from: vec2(x, y), to: vec2(x, y) }, 0.01).is_empty()
+}
+
 const outline = "outline 0,0 9,0 0,9\n"
 
 fn mistake_in(text: Str) -> Text {
@@ -8,7 +14,7 @@ fn mistake_in(text: Str) -> Text {
 test "a slab needs only a top and an outline" {
   slab = read("\u{feff}top 20\r\n" + outline)
   expect slab.top == 20.0 and slab.bottom is none and slab.edge_width == 10.0
-  expect slab.edges.size == 1 and slab.zones.is_empty()
+  expect has_edge_at(slab, 0.0, 5.0) and slab.zones.is_empty()
 }
 
 test "a slab with everything" {
@@ -26,7 +32,9 @@ test "a slab with everything" {
     zone feed 120
       1,1 2,1 2,2
     """)
-  expect slab.bottom == -25.5 and slab.edge_width == 4.0 and slab.edges.size == 2
+  expect slab.bottom == -25.5 and slab.edge_width == 4.0
+  expect has_edge_at(slab, 300.0, 900.0) and has_edge_at(slab, 15.0, 15.0)
+  expect not has_edge_at(slab, 5.0, 5.0)
   expect slab.zones.map(zone => zone.feed) == [none, 120]
 }
 
