@@ -132,3 +132,11 @@ test "small turns that are close together add up" {
 test "a corner in the air is left alone" {
   expect eased("G0 X50 Y50 Z2\nG1 X100 F1000\nY100") == ["G1 X100 F1000", "Y100"]
 }
+
+test "the largest and smallest moves" {
+  expect feeds_of(eased("G20 G0 X-1000000 Y4 Z-1\nG1 X1000000 F1000000"))
+    == "1000000 9.842 1000000 9.842 1000000 9.842"
+  crawl = "G2 I1000000 J1000000 F0.000000001"
+  expect eased("G20 G0 X0 Y0 Z-1\n{crawl}") == [crawl]
+  expect eased("G0 X50 Y50 Z-1\nG2 I0.000000001 F900") == ["G2 I0.000000001 F250"]
+}
