@@ -1,5 +1,17 @@
 # Notes
 
+## Open questions
+- **Which controller does the yard use?** The spec names no format, so this reads the G-code that
+  Grbl, LinuxCNC and Mach3 share. New points have 4 decimal places in mm, and 5 in inches.
+- **Should a rapid through an edge zone, below the top, be refused?** It has no feed to lower, and
+  may be in a slot that's already cut. It's kept, with a warning, so rule 4 covers only G1 to G3.
+- **Do openings that the same program cuts count as edges?** They don't, since what's been cut away
+  isn't tracked. The operator can mark them as holes or zones.
+- **What is a "marked edge zone"?** It's taken to be both the band along the outline and the holes,
+  and any area that's marked as a zone, at or below the slab's top.
+- **Do the defaults suit this stone?** The lead, the angles, the turn span and the edge width are
+  guesses. The feeds and the cutter have no defaults.
+
 ## Rules that must always hold
 1. The cutter follows my path, within the tolerance that I state.
 2. Every endpoint that I programmed is kept exactly, and in order.
@@ -8,3 +20,27 @@
 5. The tool is already slow when it reaches a sharp turn, plunges or leaves the stone.
 6. The time that it says it added is the time that it added.
 7. A line that it can't be sure of is refused, and never reaches the cutter.
+
+## Other rules that a user would notice
+- The tool counts as cutting wherever it's at or below the top, even beyond the outline.
+- The feed drops in one step, and comes back as soon as the place is passed.
+- A lead doesn't reach back over a rapid. A cut that starts closer than that just starts slow.
+- Zones and faces are widened by the tolerance plus 0.005 mm.
+- Arcs are examined every 3°, so a curve within 6° of the turn angle may not count as sharp, and an
+  arc within 2° of the plunge angle may not count as a plunge.
+- A split leaves no piece under 0.1 mm. What would be shorter runs at the slower feed.
+- Times are distance over feed. They leave out acceleration, rapids and dwells.
+- A line that isn't split keeps its bytes, apart from its F word. A byte-order mark is dropped, and
+  the last line gets a line ending.
+- In a split line, M0, M1, M2, M5, M9 and M30 go on the last piece. Other words and comments go on
+  the first. An arc that was given by its radius is written with its centre.
+- Until a program says otherwise, it's in G17, G21, G54, G90 and G91.1. X10 means 10 whole units.
+- A cut is refused unless X, Y and Z are known. They're unknown at the start, and after M6 or a new
+  work offset. G28, G30 and G53 lose the axes that they move, and G43 and G49 lose Z.
+- An arc is refused if it misses its endpoint by more than the tolerance, or has a P word.
+- The units can't change after a position or a feed, nor the work offset after a cut. A cut after M2
+  or M30 is refused.
+- A number with over 9 decimal places is refused, and so is a coordinate or a feed over 1,000,000.
+- An unknown G code is refused. An unknown M code passes on a line with no move, and is taken not to
+  move the tool.
+- `--out` can't be the named program or the slab file.
