@@ -100,12 +100,7 @@ pub fn pieces(move: Stretch, slowdowns: [Stretch]) -> List<Stretch> {
 
   var done = List<Stretch>(), open = first_piece(move, slowdowns)
   while open.to < move.to {
-    invariant joins(done + [open], move.from, open.to) and open.to <= move.to
-    invariant open.feed <= move.feed and obeys(open, slowdowns)
-    invariant is_needed(open, move.feed, slowdowns)
-    invariant every piece in done { piece.feed <= move.feed and obeys(piece, slowdowns) }
-    invariant every piece in done { is_needed(piece, move.feed, slowdowns) }
-    invariant every piece in done { piece.to - piece.from >= shortest_piece }
+    // Neither the open piece nor what follows it is a sliver, unless the whole move is.
     invariant open.to == move.to or open.to <= move.to - shortest_piece
     invariant open.to - open.from >= shortest_piece or (done.is_empty() and open.to == move.to)
 

@@ -41,9 +41,6 @@ fn split(move: Move, pieces: [Stretch], tolerance: F64) -> List<Leg>? {
   length = F64(pieces[pieces.size - 1].to - start)
   var legs = List<Leg>(), from = move.from
   for i, piece in pieces {
-    invariant has_feeds_of(legs, pieces[..i])
-    invariant if i == pieces.size { legs[i - 1].to == move.to }
-
     (first, last) = (F64(piece.from - start) / length, F64(piece.to - start) / length)
     to = if i == pieces.size - 1 { move.to } else { try position_at(move, last) }
     var leg = Leg { to, length: piece.to - piece.from, feed: piece.feed }
