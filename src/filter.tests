@@ -49,6 +49,15 @@ test "a marked zone is slow from when the cutter's side touches it, and never ab
     == ["G1 X71.985 F1000", "G1 X123.015 F{feed}"]
 }
 
+test "every marked zone is slowed, each to its own feed" {
+  marked = square
+    + "zone feed 90 40,90 50,90 50,110 40,110\n"
+    + "zone 90,90 100,90 100,110 90,110\n"
+    + "zone feed 60 140,90 150,90 150,110 140,110"
+  expect feeds_of(eased("G0 X20 Y100 Z-2\nG1 X180 F1000", marked))
+    == "1000 90 1000 250 1000 60 1000 250"
+}
+
 test "an arc that bulges into the zone is slowed there, though its ends are clear of it" {
   lines = eased("G0 X150 Y60 Z-2\nG3 Y140 J40 F1000")
   expect lines[..3].map(line => line.cut('F').1) == ["1000", "250", "1000"]
@@ -89,6 +98,13 @@ test "the top needn't be at zero" {
   raised = "top 20\noutline 0,0 200,0 200,200 0,200"
   expect eased("G0 X100 Y100 Z10\nG1 Z40 F1000", raised)
     == ["G1 Z14.985 F1000", "G1 Z20.015 F250", "G1 Z40.0 F1000"]
+}
+
+test "the bottom is a Z of its own, and not a depth below the top" {
+  raised = "top 20\nbottom 5\noutline 0,0 200,0 200,200 0,200"
+  steep_only = Limits { ..usual, plunge_angle: 90.0 }
+  expect eased("G0 X50 Y100 Z17\nG1 X82 Z-7 F1000", raised, steep_only)[..2]
+    == ["G1 X61.98 Z8.015 F1000", "G1 X66.02 Z4.985 F250"]
 }
 
 test "a cut that ends in the stone slows before the tool is lifted out" {

@@ -41,6 +41,13 @@ Options is cli.Cli {
 }
 
 fn Options.limits(self) -> Limits {
+  // The filter gets just what the operator asked for.
+  claim result.cutter == @cutter and result.lead == @lead and result.tolerance == @tolerance
+  claim result.edge_feed == @edge_feed
+  claim result.plunge_feed == @plunge_feed and result.plunge_angle == @plunge_angle
+  claim result.corner_feed == @corner_feed and result.turn_angle == @turn_angle
+  claim result.turn_span == @turn_span
+
   Limits {
     cutter: @cutter,
     edge_feed: @edge_feed,

@@ -85,3 +85,48 @@ test "a reader that goes away ends the tool with 141" with scenarios {
     expect process.wait_for_exit(1m) == 141
   })
 }
+
+// Runs the program with these options too, and returns the revised lines after its first.
+fn eased_with(more: Str, input: Str) -> Text {
+  result = run_command("{options} {more}", input)
+  expect result.exit_code == 0
+  result.stdout.lines()[1..].join(", ")
+}
+
+test "the lead and the tolerance that I give both move the start of a slowdown" with scenarios {
+  (more, x) = each(
+    ("--lead 0.1", "186.885"),
+    ("--lead 20", "166.985"),
+    ("--tolerance 0.001", "181.994"),
+    ("--tolerance 1", "180.995"),
+  )
+  with_tool(() => expect eased_with(more, program) == "G1 X{x} F1000, G1 X200.0 F250")
+}
+
+test "the angles and the span that I give decide what's a corner or a plunge" with scenarios {
+  (bend, square_corner, two_bends) = ("X140 Y110", "Y140", "X103 Y101\nX133 Y131")
+  (lines, more, feed, is_slowed) = each(
+    (bend, "--turn-angle 14", "F400", true),
+    (bend, "--turn-angle 15", "F400", false),
+    (square_corner, "--turn-angle 90", "F400", true),
+    (square_corner, "--turn-angle 91", "F400", false),
+    (two_bends, "--turn-span 3.2", "F400", true),
+    (two_bends, "--turn-span 3.1", "F400", false),
+    ("X140 Z-12", "--plunge-angle 14", "F150", true),
+    ("X140 Z-12", "--plunge-angle 15", "F150", false),
+    ("X110 Z-22", "--plunge-angle 63", "F150", true),
+    ("X110 Z-22", "--plunge-angle 64", "F150", false),
+  )
+  with_tool(() => {
+    expect eased_with(more, "G0 X50 Y100 Z-2\nG1 X100 F1000\n{lines}").contains(feed) == is_slowed
+  })
+}
+
+test "a rapid is judged by the slab's own top" with scenarios {
+  (top, z, is_warned) = each((20, 19, true), (20, 20, false), (-20, -19, false), (-20, -21, true))
+  with_tool(() => {
+    write_file("slab", square.replace("top 0", "top {top}"))
+    stderr = run_command(options, input: "G0 X2 Y2 Z50\nZ{z}").stderr
+    expect stderr.contains("Warning") == is_warned
+  })
+}
