@@ -5,6 +5,8 @@
   Grbl, LinuxCNC and Mach3 share. New points have 4 decimal places in mm, and 5 in inches.
 - **Should a rapid through an edge zone, below the top, be refused?** It has no feed to lower, and
   may be in a slot that's already cut. It's kept, with a warning, so rule 4 covers only G1 to G3.
+- **Is the tool above the stone whenever its height isn't known?** It's taken to be. So a first line
+  of `G0 X100 Y100 Z-2` is judged only by where it ends, and `G53 G0 Z0` counts as a lift.
 - **Do openings that the same program cuts count as edges?** They don't, since what's been cut away
   isn't tracked. The operator can mark them as holes or zones.
 - **What is a "marked edge zone"?** It's taken to be both the band along the outline and the holes,
@@ -37,6 +39,8 @@
 - Until a program says otherwise, it's in G17, G21, G54, G90 and G91.1. X10 means 10 whole units.
 - A cut is refused unless X, Y and Z are known. They're unknown at the start, and after M6 or a new
   work offset. G28, G30 and G53 lose the axes that they move, and G43 and G49 lose Z.
+- For the warning about rapids, G28 and G30 go by way of the point on their line, and then home in
+  one straight move. A line counts once.
 - An arc is refused if it misses its endpoint by more than the tolerance, or has a P word.
 - The units can't change after a position or a feed, nor the work offset after a cut. A cut after M2
   or M30 is refused.

@@ -47,7 +47,11 @@ and mm per minute, even for a program in inches.
 | Rising out through the top, breaking through the bottom, or ending a cut before a rapid | `--edge-feed` |
 
 `--cutter` is the diameter of the widest tool, and `--tolerance` (0.01 mm) is how far the path may
-move. Rapids are never changed, but you're warned of any that run below the top in an edge zone.
+move.
+
+Rapids are never changed, but you're warned of any that run sideways or down below the top, either
+in an edge zone or to or from a place that the program doesn't give. While the tool's height isn't
+known, as at the start, it's taken to be above the stone, and to come straight down from there.
 
 ## The slab file
 

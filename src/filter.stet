@@ -4,7 +4,7 @@ import ./feeds { Distance, Stretch }
 import ./hazards { Hazard }
 import ./legs
 import ./limits { Limits }
-import ./machine { Machine, Move }
+import ./machine { Machine, Move, Rapid }
 import ./numbers { Units }
 import ./refusal { because }
 import ./report { Report }
@@ -50,11 +50,7 @@ pub fn Filter.add_line(edit self, raw: [u8]) {
   match @machine.run(line) {
     :stay => @held.push_back(:other(line))
     :feed(move) => @add_move(line, move)
-    :untracked => @add_travel(line)
-    :rapid(path) => {
-      if hazards.is_risky_rapid(path, @stone, @limits) { @report.add_risky_rapid(@line_number) }
-      @add_travel(line)
-    }
+    :travel(rapids) => @add_travel(line, rapids)
   }
 
   @release(through: @cut.length - @look_ahead())
@@ -79,7 +75,9 @@ fn Filter.look_ahead(self) -> Int {
   feeds.nanometres(@limits.lead) + feeds.nanometres(@limits.turn_span)
 }
 
-fn Filter.add_travel(edit self, take line: Line) {
+fn Filter.add_travel(edit self, take line: Line, rapids: [Rapid]) {
+  risks = rapids.filter_map(rapid => hazards.risk_of(rapid, @stone, @limits))
+  if risks.first() is some(risk) { @report.add_risky_rapid(risk, @line_number) }
   @end_cut()
   @held.push_back(:other(line))
 }

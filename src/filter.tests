@@ -149,6 +149,56 @@ test "a corner in the air is left alone" {
   expect eased("G0 X50 Y50 Z2\nG1 X100 F1000\nY100") == ["G1 X100 F1000", "Y100"]
 }
 
+fn warnings(program: Str, chosen: Limits = usual) -> List<Text> {
+  var filter = Filter(slab.read(square), chosen)
+  for line in program.lines() { filter.add_line(line) }
+  filter.report.text().lines().filter_map(line => line.strip_prefix("Warning: ").map(s => Text(s)))
+}
+
+fn warning(place: Str, line_number: Int) -> Text {
+  "1 rapid runs below the top {place}, starting at line {line_number}. Rapids aren't slowed."
+}
+
+test "a rapid down into an edge zone is warned of, even from a height that isn't known" {
+  program = each(
+    "G0 X2 Y2\nG0 Z-3",
+    "G0 Z5\nG0 X2 Y2 Z5\nG43 H1 Z-3",
+    "G0 X100 Y100 Z5\nM6 T2\nG0 X2 Y2 Z-3",
+    "G0 X2 Y2 Z5\nG53 G0 Z0\nG0 Z-3",
+    "G20 G0 X0.4 Y4\nZ-0.1",
+    "G0 X2 Y2 Z5\nG28 Z-3",
+  )
+  expect warnings(program) == [warning("in an edge zone", program.lines().size)]
+}
+
+test "the tolerance doesn't hide a shallow rapid" {
+  expect warnings("G0 X2 Y2 Z5\nZ-0.001", Limits { ..usual, tolerance: 1.0 }).size == 1
+}
+
+test "a rapid below the top is warned of if it isn't known what it crosses" {
+  program = each(
+    "G0 Z-3",
+    "G0 Z5\nG0 X100 Y100 Z-3",
+    "G0 X100 Y100 Z-3\nG28",
+    "G0 X100 Y100 Z-3\nG53 G0 X0",
+    "G0 X100 Y100 Z-3\nG91 G30 Y0",
+  )
+  expect warnings(program) == [warning("to or from an unknown place", program.lines().size)]
+}
+
+test "a rapid that lifts, stays above the stone or comes down clear of the edge isn't warned of" {
+  expect warnings(
+    each(
+      "G0 X2 Y2\nG0 Z5\nG28",
+      "G0 Z5\nX2 Y2",
+      "G0 X100 Y100\nZ-3",
+      "G0 X2 Y2 Z5\nG1 Z-3 F100\nG91 G28 Z0\nG28 X0 Y0",
+      "G0 X2 Y2 Z5\nG1 Z-3 F100\nG53 G0 Z0",
+      "G0 X2 Y2 Z5\nG1 Z-3 F100\nG0 X2 Y2 Z-1",
+    )
+  ) == []
+}
+
 test "the largest and smallest moves" {
   expect feeds_of(eased("G20 G0 X-1000000 Y4 Z-1\nG1 X1000000 F1000000"))
     == "1000000 9.842 1000000 9.842 1000000 9.842"

@@ -1,6 +1,8 @@
 // Finds the places along a move where the stone could chip.
+import vectors { vec3 }
 import ./feeds { Distance, Stretch }
 import ./limits { Limits }
+import ./machine { Rapid }
 import ./numbers { Limit }
 import ./paths { Path, Point }
 import ./shapes { Part, Segment }
@@ -84,20 +86,30 @@ fn Chord.part_at_face(self, height: F64, limits: Limits) -> Part? {
 // The tool is taken to be cutting wherever it's no higher than this, even beyond the outline.
 pub fn cutting_height(stone: Slab, limits: Limits) -> F64 { stone.top + margin(limits) }
 
-// Whether a rapid moves sideways or down in an edge zone, below the top. A rapid has no feed to
-// lower, and it's harmless if it stays in a slot that's been cut, so this only earns a warning.
-pub fn is_risky_rapid(path: Path, stone: Slab, limits: Limits) -> Bool {
-  if path.from.xy() == path.to.xy() and path.to.z > path.from.z { return false }
-  below = shapes.part_between(path.from.z, path.to.z, -F64.infinity(), stone.top - margin(limits))
-    else return false
+// Why a rapid earns a warning. It has no feed to lower, and it's harmless if it stays in a slot
+// that's been cut, so it isn't refused.
+pub type Risk = edge_zone | unknown_place
 
-  var is_risky = false
-  for_each_zone(path.from, path.to, stone, limits, (part, _) => {
-    if part.shared_with(below) is not none { is_risky = true }
+// Judges a rapid that moves sideways or down below the top. Where the tool's height isn't known,
+// it's taken to be above the stone, and to come straight down from there.
+pub fn risk_of(rapid: Rapid, stone: Slab, limits: Limits) -> Risk? {
+  // The allowance keeps a rapid that's level with the top from being rounded below it.
+  depth = stone.top - 1e-6
+  (start, end) = (rapid.from[2] else F64.infinity(), rapid.to[2] else F64.infinity())
+  if min(start, end) > depth or (end >= start and not rapid.is_sideways) { return none }
+
+  from = known(if rapid.from[2] is none { rapid.to } else { rapid.from }) else return :unknown_place
+  to = known(rapid.to) else return :unknown_place
+  below = try shapes.part_between(from.z, to.z, -F64.infinity(), depth)
+  var risk: Risk? = none
+  for_each_zone(from, to, stone, limits, (part, _) => {
+    if part.shared_with(below) is not none { risk = :edge_zone }
   })
 
-  is_risky
+  risk
 }
+
+fn known(place: [F64?; 3]) -> Point? { vec3(try place[0], try place[1], try place[2]) }
 
 // Visits each part of a straight move that has any of the cutter over an edge zone.
 fn for_each_zone(from: Point, to: Point, stone: Slab, limits: Limits, visit: fn(Part, Limit)) {

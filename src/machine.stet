@@ -1,4 +1,5 @@
 // Follows a program as the controller would, to learn what each line does.
+import arrays
 import vectors { Axis, vec2, vec3 }
 import ./codes { Code, Measure, Motion }
 import ./numbers { Coordinate, Feed, Number, Units }
@@ -27,11 +28,13 @@ pub fn Modes.point(self, position: Position) -> Point {
 // A move at a feed: G1, G2 or G3.
 pub data Move { from: Position, to: Position, path: Path, motion: Motion, feed: Feed, modes: Modes }
 
+// A move at full speed. Its ends are in millimetres, on the axes that are known there.
+pub data Rapid { from: [F64?; 3], to: [F64?; 3], is_sideways: Bool }
+
 pub type Action =
   | stay
   | feed(Move)
-  | rapid(Path)
-  | untracked  // The tool moves, or its coordinates change, in a way that the program doesn't give.
+  | travel(List<Rapid>)  // There are none if the tool is changed, or just its coordinates are.
 
 pub type Machine {
   tolerance: F64,
@@ -60,7 +63,7 @@ pub fn Machine.run(edit self, line: Line) -> Action {
 
   action = @move(line, given)
   if given.has(:end) { @has_ended = true }
-  if action is :stay and is_lost { :untracked } else { action }
+  if action is :stay and is_lost { :travel([]) } else { action }
 }
 
 fn Machine.tracked_position(self) -> Position? {
@@ -99,8 +102,9 @@ fn Machine.move(edit self, line: Line, given: [Code]) -> Action {
   has_axes = axis_letters.any(letter => line.has(letter))
   has_centre = centre_letters.any(letter => line.has(letter)) or line.has('R')
   if given.has(:go_home) {
-    @lose_track(letter => line.has(letter) or not has_axes)
-    return :untracked
+    // The tool goes home by way of the point that the line gives.
+    by_way_of = @rapid(line)
+    return :travel([by_way_of, @lose_track(letter => line.has(letter) or not has_axes)])
   }
 
   if not has_axes and not has_centre { return :stay }
@@ -116,20 +120,22 @@ fn Machine.move(edit self, line: Line, given: [Code]) -> Action {
   if has_centre and motion is :rapid | :straight { fail because("I, J, K and R are only for arcs") }
   if given.has(:machine_coordinates) {
     if motion is not :rapid { fail because("G53 is only supported with G0") }
-    @lose_track(letter => line.has(letter))
-    return :untracked
+    return :travel([@lose_track(letter => line.has(letter))])
+  }
+
+  if motion is :rapid {
+    rapid = @rapid(line)
+    is_still = @tracked_position() is not none and rapid.from == rapid.to
+    return if is_still { :stay } else { :travel([rapid]) }
   }
 
   start = @tracked_position()
   for axis in 0..3 { @advance(axis, line) }
-  (some(from), some(to)) = (start, @tracked_position()) else {
-    if motion is :rapid { return :untracked }
-    fail because("it isn't known where this cut starts: give X, Y and Z by G0 first")
-  }
+  (some(from), some(to)) = (start, @tracked_position())
+    else fail because("it isn't known where this cut starts: give X, Y and Z by G0 first")
 
   straight = Path { from: @modes.point(from), to: @modes.point(to) }
-  if straight.from == straight.to and motion is :rapid | :straight { return :stay }
-  if motion is :rapid { return :rapid(straight) }
+  if straight.from == straight.to and motion is :straight { return :stay }
 
   if @has_ended { fail because("there's a cut after the end of the program") }
   feed = @feed else fail because("a cut needs a feed above zero")
@@ -138,9 +144,30 @@ fn Machine.move(edit self, line: Line, given: [Code]) -> Action {
   :feed(Move { from, to, path, motion, feed, modes: @modes })
 }
 
-fn Machine.lose_track(edit self, is_moved: fn(u8) -> Bool) {
+fn Machine.rapid(edit self, line: Line) -> Rapid {
+  start = @position
+  for axis in 0..3 { @advance(axis, line) }
+  @rapid_from(start, letter => line.has(letter))
+}
+
+// Moves some of the axes to a place that the program doesn't give.
+fn Machine.lose_track(edit self, is_moved: fn(u8) -> Bool) -> Rapid {
+  start = @position
   for axis, letter in axis_letters {
     if is_moved(letter) { @position[axis] = none }
+  }
+
+  @rapid_from(start, is_moved)
+}
+
+fn Machine.rapid_from(self, start: [Coordinate?; 3], is_moved: fn(u8) -> Bool) -> Rapid {
+  scale = @modes.units.millimetres
+  Rapid {
+    from: arrays.map(start, axis => axis.map(value => F64(value) * scale)),
+    to: arrays.map(@position, axis => axis.map(value => F64(value) * scale)),
+    is_sideways: [0, 1].any(axis => {
+      is_moved(axis_letters[axis]) and (start[axis] is none or start[axis] != @position[axis])
+    }),
   }
 }
 

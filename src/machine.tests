@@ -40,7 +40,7 @@ test "a line that doesn't move the tool stays" {
 
 test "homing, a tool change or a new offset loses track of the tool" {
   line = each("G28", "G91 G28 Z0", "G53 G0 Z0", "T2 M6", "G43 H2", "G55")
-  expect last_action(placed + line) == :untracked
+  expect last_action(placed + line) is :travel(_)
   expect reason("{placed}{line}\nG90 G1 X5").starts_with("it isn't known where this cut starts")
   expect reason("{placed}{line}\nG90 G0 X1 Y1 Z1\nG1 X5") == "accepted"
 }

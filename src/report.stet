@@ -1,4 +1,5 @@
 // Adds up the time that was added. It's distance over feed, so it leaves out acceleration.
+import ./hazards { Risk }
 import ./legs { Leg }
 import ./machine { Move }
 import ./numbers { Feed, Units }
@@ -11,7 +12,7 @@ pub type Report {
   slowed_moves: Int = 0,
   original_seconds: F64 = 0.0,
   by_feed: Map<Feed, Slowed> = Map(),
-  risky_rapids: RiskyRapids? = none,
+  risky_rapids: Map<Risk, RiskyRapids> = Map(),
 }
 
 pub fn Report.new() -> Report { Report {} }
@@ -31,9 +32,13 @@ pub fn Report.add_move(edit self, move: Move, legs: [Leg]) {
   }
 }
 
-pub fn Report.add_risky_rapid(edit self, line_number: Int) {
-  earlier = @risky_rapids else RiskyRapids { first_line: line_number, count: 0 }
-  @risky_rapids = RiskyRapids { ..earlier, count: earlier.count + 1 }
+pub fn Report.add_risky_rapid(edit self, risk: Risk, line_number: Int) {
+  @risky_rapids.get_or_insert(risk, RiskyRapids { first_line: line_number, count: 0 }).count += 1
+}
+
+table place_of(risk: Risk) -> Str {
+  :edge_zone     => "in an edge zone"
+  :unknown_place => "to or from an unknown place"
 }
 
 fn seconds(millimetres: F64, feed: Feed, units: Units) -> F64 {
@@ -52,9 +57,9 @@ pub fn Report.text(self) -> Text {
 
   text.add("Cutting time: {clock(@original_seconds)} before, ")
   text.add("{clock(@original_seconds + added)} after\nAdded time: {clock(added)}")
-  if @risky_rapids is some(rapids) {
-    text.add("\nWarning: {rapids.count.with_noun("rapid runs", "rapids run")} below the top in an ")
-    text.add("edge zone, starting at line {rapids.first_line}. Rapids aren't slowed.")
+  for risk, rapids in @risky_rapids {
+    text.add("\nWarning: {rapids.count.with_noun("rapid runs", "rapids run")} below the top ")
+    text.add("{place_of(risk)}, starting at line {rapids.first_line}. Rapids aren't slowed.")
   }
 
   text
