@@ -27,9 +27,13 @@ and the added time goes to standard error:
     Cutting time: 32.0s before, 1m 16.0s after
     Added time: 44.0s
 
-With no file and no `-o`, it's a filter from standard input to standard output, and holds back only
-the moves in the last few millimetres. If it refuses a line there, the output just stops, perhaps
-with the spindle still on. With `-o`, you get the whole program or nothing.
+With no file and no `-o`, it's a filter from standard input to standard output. If it refuses a line
+there, the output just stops, perhaps with the spindle still on. With `-o`, you get the whole
+program or nothing.
+
+It holds back the moves in the last few millimetres (`--lead` plus `--turn-span`), since what comes
+next may slow them. Lines that don't move the tool wait behind those, and take about twice their own
+size: two million of them, in 23 MB of text, took 44 MB.
 
 It exits with 1 if it refuses a line, 2 for a wrong option, a wrong slab file or input that it can't
 read, and 3 if it can't write the output.

@@ -12,10 +12,10 @@ import ./schedule { Schedule }
 import ./slab { Slab }
 import ./turns { Turns }
 import ./words { Line }
-import ./writer { Writer }
+import ./writer { Passage, Writer }
 
-// A line that's been read and not yet written. One that doesn't cut only waits for its turn.
-type Held = other(Line) | move(Line, Move, Stretch)
+// A move that's been read and not yet written, with the lines that wait behind it.
+type Held { line: Line, move: Move, stretch: Stretch, after: Passage = Passage.new() }
 
 // A cut is a run of moves at a feed, with no rapid among them.
 type Cut {
@@ -48,7 +48,7 @@ pub fn Filter.add_line(edit self, raw: [u8]) {
   line =
     words.read(if @line_number == 1 { raw.strip_prefix(byte_order_mark) else raw } else { raw })
   match @machine.run(line) {
-    :stay => @held.push_back(:other(line))
+    :stay => @add_unchanged(line)
     :feed(move) => @add_move(line, move)
     :travel(rapids) => @add_travel(line, rapids)
   }
@@ -75,11 +75,15 @@ fn Filter.look_ahead(self) -> Int {
   feeds.nanometres(@limits.lead) + feeds.nanometres(@limits.turn_span)
 }
 
-fn Filter.add_travel(edit self, take line: Line, rapids: [Rapid]) {
+fn Filter.add_unchanged(edit self, line: Line) {
+  if edit @held.last() is some(last) { last.after.add(line) } else { @writer.write_unchanged(line) }
+}
+
+fn Filter.add_travel(edit self, line: Line, rapids: [Rapid]) {
   risks = rapids.filter_map(rapid => hazards.risk_of(rapid, @stone, @limits))
   if risks.first() is some(risk) { @report.add_risky_rapid(risk, @line_number) }
   @end_cut()
-  @held.push_back(:other(line))
+  @add_unchanged(line)
 }
 
 fn Filter.add_move(edit self, take line: Line, move: Move) {
@@ -90,7 +94,7 @@ fn Filter.add_move(edit self, take line: Line, move: Move) {
   stretch = Stretch { from: @cut.length, to: end, feed: move.feed }
   @cut.length = end
   @cut.ends_in_stone = move.path.to.z <= hazards.cutting_height(@stone, @limits)
-  @held.push_back(:move(line, move, stretch))
+  @held.push_back(Held { line, move, stretch })
   for hazard in hazards.along(move.path, stretch, @stone, @limits) { @slow_for(hazard) }
   for turn in @cut.turns.follow(move.path, stretch, @stone, @limits) { @slow_for(turn) }
 }
@@ -119,18 +123,15 @@ fn slowdown_for(hazard: Hazard, lead: Distance, units: Units) -> Stretch? {
 
 // Writes the lines that are held, as far as this distance along the cut.
 fn Filter.release(edit self, through: Int) {
-  while @held.first() is some(first)
-      and not (first is :move(_, _, stretch) and stretch.to > through) {
-    match @held.pop_front() else panic("there's a first line") {
-      :other(line) => @writer.write_unchanged(line)
-      :move(line, move, stretch) => @write_move(line, move, stretch)
-    }
+  while @held.first() is some(first) and first.stretch.to <= through {
+    @write(@held.pop_front() else panic("there's a first move"))
   }
 }
 
-fn Filter.write_move(edit self, line: Line, move: Move, stretch: Stretch) {
-  pieces = @cut.schedule.release(stretch)
-  planned = legs.of_move(move, pieces, @limits.tolerance)
-  @writer.write_move(line, move, planned)
-  @report.add_move(move, planned)
+fn Filter.write(edit self, held: Held) {
+  pieces = @cut.schedule.release(held.stretch)
+  planned = legs.of_move(held.move, pieces, @limits.tolerance)
+  @writer.write_move(held.line, held.move, planned)
+  @writer.write_passage(held.after)
+  @report.add_move(held.move, planned)
 }

@@ -75,6 +75,15 @@ test "a move is written as soon as the look-ahead has passed it" {
   expect filter.take_output() == "G1 X60 F900\n".bytes
 }
 
+test "the lines that wait behind a move share its entry, and come out as they went in" {
+  var filter = Filter(slab.read(square), usual)
+  waiting = "M8 (water)\nF700\r\n\nG1 X60\n".repeat(100)
+  for line in "G0 X50 Y50 Z-1\nG1 X60 F900\n{waiting}X90".split('\n') { filter.add_line(line) }
+  expect filter.take_output() == "G0 X50 Y50 Z-1\nG1 X60 F900\n{waiting}".bytes
+  for line in waiting.replace("X60", "X90").lines() { filter.add_line(line) }
+  expect filter.held.size == 1
+}
+
 test "a plunge is slow from a lead above the stone" {
   expect eased("G0 X100 Y100 Z20\nG1 Z-3 F1000") == ["G1 Z5.015 F1000", "G1 Z-3.0 F150"]
 }

@@ -5,6 +5,18 @@ import ./machine { Move, Position, axis_letters, centre_letters }
 import ./numbers { Feed, Number }
 import ./words { Line, Span, Word }
 
+// Lines that go out as they came in. Any number may have to wait behind a move, so this keeps only
+// their bytes, and the last feed that they set.
+pub type Passage { bytes: List<u8> = [], feed: Number? = none }
+
+pub fn Passage.new() -> Passage { Passage {} }
+
+pub fn Passage.add(edit self, line: Line) {
+  if line.word('F') is some(word) { @feed = word.value }
+  @bytes.extend(line.text)
+  @bytes.extend(line.ending.text)
+}
+
 pub type Writer {
   output: List<u8> = [],
 
@@ -21,6 +33,11 @@ pub fn Writer.write_unchanged(edit self, line: Line) {
   if line.word('F') is some(word) { @feed = word.value }
   @output.extend(line.text)
   @output.extend(line.ending.text)
+}
+
+pub fn Writer.write_passage(edit self, passage: Passage) {
+  if passage.feed is some(feed) { @feed = feed }
+  @output.extend(passage.bytes)
 }
 
 pub fn Writer.write_move(edit self, line: Line, move: Move, legs: [Leg]) {
