@@ -1,5 +1,5 @@
 // A plain model of a controller, which tests use to see what a program does. It shares no code with
-// the filter, and reads only upper-case words with spaces between them.
+// the filter.
 import math { tau }
 
 pub type Exact = Decimal(9)
@@ -39,13 +39,32 @@ pub fn Travel.heading(self, fraction: F64) -> Spot {
   [(b[0] - a[0]) / size, (b[1] - a[1]) / size, (b[2] - a[2]) / size]
 }
 
+// A word that switches something or numbers a line, or else a comment, and where the tool is then.
+pub data Event { text: Text, place: [Exact; 3] }
+
+pub data Run { travels: List<Travel>, events: List<Event> }
+
+// A comment has to be the last thing on its line.
+fn words_and_comment(line: Str) -> (List<Text>, Str) {
+  code = line.cut('(').0.cut(';').0
+  var words = List<Text>()
+  for byte in code.upper_ascii().bytes {
+    if byte.is_letter() { words.push("") }
+    if byte != ' ' and edit words.last() is some(word) { word.push_char(Char(byte)) }
+  }
+
+  (words, line[code.size..])
+}
+
 // The tool starts at the origin.
-pub fn run(program: Str) -> List<Travel> {
-  var travels = List<Travel>(), endpoint: [Exact; 3] = [0, 0, 0], axes = [0, 1]
-  var scale = 1.0, feed = 0.0, motion = "G0", is_relative = false
+pub fn run(program: Str) -> Run {
+  var travels = List<Travel>(), events = List<Event>(), endpoint: [Exact; 3] = [0, 0, 0]
+  var scale = 1.0, feed = 0.0, motion = "G0", axes = [0, 1]
+  var is_relative = false, has_absolute_centres = false
   for line in program.lines() {
     var values = Map<u8, Exact>()
-    for word in line.cut('(').0.words() {
+    (words, comment) = words_and_comment(line)
+    for word in words {
       values[word[0]] = Exact.read(word[1..]) else panic("the model can't read a word")
       match word {
         "G0" | "G1" | "G2" | "G3" => motion = word
@@ -54,12 +73,14 @@ pub fn run(program: Str) -> List<Travel> {
         "G19" => axes = [1, 2]
         "G20" => scale = 25.4
         "G90" | "G91" => is_relative = word == "G91"
-        else => {}
+        "G90.1" | "G91.1" => has_absolute_centres = word == "G90.1"
+        "M5" | "M9" => {}
+        else => if word[0] is 'M' | 'N' | 'S' { events.push(Event { text: word, place: endpoint }) }
       }
     }
 
+    if not comment.is_empty() { events.push(Event { text: comment, place: endpoint }) }
     if values.get('F') is some(value) { feed = F64(value) * scale }
-    if not "XYZ".bytes.any(letter => values.has(letter)) { continue }
 
     var from = [0.0; 3], to = [0.0; 3]
     for axis, letter in "XYZ".bytes {
@@ -73,20 +94,25 @@ pub fn run(program: Str) -> List<Travel> {
 
     var travel = Travel { from, to, endpoint, feed: none, turn: none }
     if motion != "G0" { travel.feed = feed }
-    if motion is "G2" | "G3" {
-      travel.turn = turn_of(travel, axes, values, scale, motion == "G2")
+    if motion is "G2" | "G3" and "XYZIJK".bytes.any(letter => values.has(letter)) {
+      origin = if has_absolute_centres { [0.0; 3] } else { from }
+      travel.turn = turn_of(travel, axes, values, origin, scale, motion == "G2")
     }
 
     if travel.turn is not none or from != to { travels.push(travel) }
+    for word in words {
+      if word is "M5" | "M9" { events.push(Event { text: word, place: endpoint }) }
+    }
   }
 
-  travels
+  Run { travels, events }
 }
 
 fn turn_of(
   travel: Travel,
   axes: [Int; 2],
   values: Map<u8, Exact>,
+  origin: Spot,
   scale: F64,
   is_clockwise: Bool,
 ) -> Turn {
@@ -99,7 +125,7 @@ fn turn_of(
     [u + radius * angle.cos(), v + radius * angle.sin()]
   } else {
     (i, j) = (values.get("IJK"[axes[0]]) else 0, values.get("IJK"[axes[1]]) else 0)
-    [u + F64(i) * scale, v + F64(j) * scale]
+    [origin[axes[0]] + F64(i) * scale, origin[axes[1]] + F64(j) * scale]
   }
 
   var sweep = polar(travel.to, axes, centre).1 - polar(travel.from, axes, centre).1

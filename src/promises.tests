@@ -155,8 +155,10 @@ fn check(program: Str) {
   var easer = Filter(slab.read(slab_text()), chosen)
   for line in program.lines() { easer.add_line(line) }
   easer.end_cut()
-  before = controller.run(program)
-  after = controller.run(easer.take_output().utf8_lossy())
+  original = controller.run(program)
+  revised = controller.run(easer.take_output().utf8_lossy())
+  expect revised.events == original.events
+  (before, after) = (original.travels, revised.travels)
 
   var next = 0, cut = List<Sample>()
   for move in before {
