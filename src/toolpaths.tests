@@ -3,10 +3,13 @@
 import math { tau }
 import random { Rng }
 import ./controller { Exact }
+import ./setups { Setup }
 
 type Author {
   rng: Rng,
   scale: F64,
+  places: Int,
+  top: F64,
   is_relative: Bool = false,
   has_absolute_centres: Bool = false,
   motion: Int = 0,
@@ -17,7 +20,7 @@ fn Author.between(edit self, low: F64, high: F64) -> F64 { low + (high - low) * 
 
 fn Author.number(self, millimetres: F64) -> Exact {
   exact = Exact.from_float(millimetres / @scale, :half_up) else panic("that's a small number")
-  exact.round(if @scale == 1.0 { 3 } else { 5 }, :half_up) else panic("that's a small number")
+  exact.round(@places, :half_up) else panic("that's a small number")
 }
 
 fn Author.here(self, axis: Int) -> F64 { F64(@position[axis]) * @scale }
@@ -34,8 +37,9 @@ fn Author.go_by(edit self, axis: Int, most: F64) -> Text {
   @go(axis, @here(axis) + step)
 }
 
+// Heights are from the slab's top.
 fn Author.go_between(edit self, axis: Int, low: F64, high: F64) -> Text {
-  to = @between(low, high)
+  to = @between(low, high) + if axis == 2 { @top } else { 0.0 }
   @go(axis, to)
 }
 
@@ -104,11 +108,15 @@ fn Author.line(edit self, number: Int) -> Text {
   text + if @rng.chance(0.1) { "\r\n" } else { "\n" }
 }
 
-pub fn from_seed(seed: Int, lines: Int) -> Text {
+pub fn from_seed(seed: Int, lines: Int, setup: Setup) -> Text {
   var rng = random.new(seed)
   is_inch = rng.chance(0.3)
-  var author = Author { rng, scale: if is_inch { 25.4 } else { 1.0 } }
-  var text = "G{if is_inch { 20 } else { 21 }} G0 X0 Y0 Z0 F{author.number(1500.0)}\n"
+
+  // Rounding mustn't make an arc miss its endpoint by more than the tolerance, or it's refused.
+  places = if is_inch { 5 } else if setup.limits.tolerance < 0.003 { 4 } else { 3 }
+  var author = Author { rng, scale: if is_inch { 25.4 } else { 1.0 }, places, top: setup.top }
+  var text = "G{if is_inch { 20 } else { 21 }} G0 X0 Y0{author.go(2, setup.top)}"
+  text += " F{author.number(1500.0)}\n"
   for number in 0..lines { text += author.line(number) }
   text
 }

@@ -1,0 +1,133 @@
+// Makes up a slab of about 60 mm and the operator's limits, and measures how far a spot is from the
+// slab's edges and zones. It shares no geometry with the filter.
+import math { pi }
+import random { Rng }
+import ./controller { Spot }
+import ./limits { Limits }
+import ./numbers { Limit }
+
+pub type Shape = List<(F64, F64)>
+pub data Marked { shape: Shape, feed: Limit? }
+
+pub data Setup {
+  top: F64,
+  bottom: F64?,
+  edge_width: F64,
+  outline: Shape,
+  holes: List<Shape>,
+  zones: List<Marked>,
+  limits: Limits,
+}
+
+pub const usual = Setup {
+  top: 0.0,
+  bottom: -6.0,
+  edge_width: 2.0,
+  outline: [(0.0, 0.0), (60.0, 0.0), (60.0, 35.0), (40.0, 40.0), (38.0, 60.0), (0.0, 60.0)],
+  holes: [[(15.0, 40.0), (20.0, 42.0), (16.0, 46.0)]],
+  zones: [Marked { shape: [(20.0, 10.0), (45.0, 14.0), (30.0, 30.0)], feed: 120 }],
+  limits: Limits {
+    cutter: 3.0,
+    edge_feed: 250,
+    plunge_feed: 150,
+    plunge_angle: 30.0,
+    corner_feed: 400,
+    turn_angle: 30.0,
+    turn_span: 2.0,
+    lead: 4.0,
+    tolerance: 0.01,
+  },
+}
+
+fn one_of(edit rng: Rng, choices: [F64]) -> F64 { choices[rng.below(choices.size)] }
+
+fn any_feed(edit rng: Rng) -> Limit { Limit(numbers.Number(50 + rng.below(600))) }
+
+// Its corners are in no order, so it may be concave, go either way round or cross itself.
+fn any_shape(edit rng: Rng, size: Int) -> Shape {
+  (x, y) = (rng.below(66 - size) - 5, rng.below(66 - size) - 5)
+  List.filled_by(3 + rng.below(5), _ => (F64(x + rng.below(size)), F64(y + rng.below(size))))
+}
+
+pub fn from_seed(seed: Int) -> Setup {
+  var rng = random.new(~seed)
+  top = one_of(edit rng, [0.0, 3.5, 25.0, -40.0])
+  thickness = one_of(edit rng, [0.5, 3.0, 6.0])
+  Setup {
+    top,
+    bottom: if rng.chance(0.7) { top - thickness } else { none },
+    edge_width: one_of(edit rng, [0.0, 0.5, 2.0, 6.0]),
+    outline: if rng.chance(0.5) { usual.outline } else { any_shape(edit rng, 65) },
+    holes: List.filled_by(rng.below(3), _ => any_shape(edit rng, 8)),
+    zones: List.filled_by(rng.below(4), _ => {
+      shape = any_shape(edit rng, 40)
+      Marked { shape, feed: if rng.chance(0.8) { any_feed(edit rng) } else { none } }
+    }),
+    limits: Limits {
+      cutter: one_of(edit rng, [0.0, 1.0, 3.0, 10.0]),
+      edge_feed: any_feed(edit rng),
+      plunge_feed: any_feed(edit rng),
+      plunge_angle: one_of(edit rng, [1.0, 10.0, 30.0, 60.0, 90.0]),
+      corner_feed: any_feed(edit rng),
+      turn_angle: one_of(edit rng, [1.0, 12.0, 30.0, 100.0, 180.0]),
+      turn_span: one_of(edit rng, [0.0, 0.5, 2.0, 8.0]),
+      lead: one_of(edit rng, [0.1, 1.0, 4.0, 15.0]),
+      tolerance: one_of(edit rng, [0.001, 0.003, 0.01, 0.1, 1.0]),
+    },
+  }
+}
+
+fn corners(shape: Shape) -> Text { shape.map(((x, y)) => "{x},{y}").join(" ") }
+
+pub fn Setup.slab_text(self) -> Text {
+  var text = "top {@top}\nedge-width {@edge_width}\noutline {corners(@outline)}\n"
+  if @bottom is some(z) { text += "bottom {z}\n" }
+  for hole in @holes { text += "hole {corners(hole)}\n" }
+  for zone in @zones {
+    text += "zone {zone.feed.map(feed => "feed {feed}") else ""} {corners(zone.shape)}\n"
+  }
+
+  text
+}
+
+fn distance_to_sides(shape: Shape, spot: Spot) -> F64 {
+  var nearest = F64.infinity()
+  for i, (x, y) in shape {
+    next = shape[(i + 1) % shape.size]
+    (dx, dy, px, py) = (next.0 - x, next.1 - y, spot[0] - x, spot[1] - y)
+    along = ((px * dx + py * dy) / max(dx * dx + dy * dy, 1e-9)).clamp(0.0, 1.0)
+    nearest = min(nearest, (px - dx * along).hypot(py - dy * along))
+  }
+
+  nearest
+}
+
+// Adds up the angles that the sides span, as seen from the spot.
+fn goes_around(shape: Shape, spot: Spot) -> Bool {
+  var angle = 0.0
+  for i, (x, y) in shape {
+    next = shape[(i + 1) % shape.size]
+    (ax, ay, bx, by) = (x - spot[0], y - spot[1], next.0 - spot[0], next.1 - spot[1])
+    angle += (ax * by - ay * bx).atan2(ax * bx + ay * by)
+  }
+
+  angle.abs() > pi
+}
+
+// The limits of the edge zones that the cutter is over, or within `slack` of, at any height.
+pub fn Setup.zone_limits(self, spot: Spot, slack: F64 = 0.0) -> List<Limit> {
+  var found = List<Limit>()
+  reach = @limits.cutter / 2.0 + slack
+  if distance_to_sides(@outline, spot) <= reach + @edge_width
+      or @holes.any(hole => distance_to_sides(hole, spot) <= reach + @edge_width) {
+    found.push(@limits.edge_feed)
+  }
+
+  for zone in @zones {
+    if distance_to_sides(zone.shape, spot) <= reach or goes_around(zone.shape, spot) {
+      found.push(min(zone.feed else @limits.edge_feed, @limits.edge_feed))
+    }
+  }
+
+  found
+}
