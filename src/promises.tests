@@ -13,7 +13,21 @@ fn degrees_between(a: Spot, b: Spot) -> F64 {
 }
 
 // The tool at a moment in a cut: where the revised program has it, and the original's heading.
-data Sample { travelled: F64, spot: Spot, heading: Spot, feed: F64 }
+data Sample {
+  travelled: F64,
+  spot: Spot,
+  heading: Spot,
+  feed: F64,
+  is_slowed: Bool,
+  spread: F64,  // How far a slowdown may have grown to get here.
+}
+
+// A helix this steep may run whole at its slowest feed. The ends of a 0.1 mm piece of it could be
+// within 0.02 mm of each other in its plane, and a controller might take that for a full circle.
+fn is_steep_helix(move: Travel) -> Bool {
+  turn = move.turn else return false
+  move.heading(0.5)[3 - turn.axes[0] - turn.axes[1]].abs() > 0.97
+}
 
 // Checks that the legs follow the move and are no faster, and samples them.
 fn sample(move: Travel, legs: [Travel], edit cut: List<Sample>, tolerance: F64) {
@@ -24,7 +38,10 @@ fn sample(move: Travel, legs: [Travel], edit cut: List<Sample>, tolerance: F64) 
   for leg in legs {
     feed = leg.feed else panic("a cut became a rapid")
     expect 0.0 < feed <= programmed
-    steps = 8 + (leg.length() * 4.0).to_int_clamped(0, 10_000)
+
+    // Samples are at most 0.25 mm and 2 degrees apart.
+    degrees = (leg.turn?.sweep else 0.0).abs().to_degrees()
+    steps = 8 + max(leg.length() * 4.0, degrees / 2.0).to_int_clamped(0, 10_000)
     for step in 0..=steps {
       fraction = F64(step) / F64(steps)
       along = (done + leg.length() * fraction) / total
@@ -35,6 +52,8 @@ fn sample(move: Travel, legs: [Travel], edit cut: List<Sample>, tolerance: F64) 
         spot,
         heading: move.heading(along),
         feed,
+        is_slowed: feed < programmed,
+        spread: if legs.size == 1 and is_steep_helix(move) { total + 0.21 } else { 0.21 },
       })
     }
 
@@ -90,6 +109,95 @@ fn Setup.expect_slow_in_curve(self, cut: [Sample], first: Int) {
   }
 }
 
+// A part of the cut that a rule may slow, from a lead before it.
+data Reason { from: F64, to: F64, limit: Limit }
+
+// The limits that could apply between two samples. This errs toward finding one, by the filter's
+// margin and by the gap between the samples.
+fn Setup.limits_between(self, a: Sample, b: Sample) -> List<Limit> {
+  margin = @limits.tolerance + 0.012
+  (low, high) = (min(a.spot[2], b.spot[2]) - margin, max(a.spot[2], b.spot[2]) + margin)
+  if low > @top { return [] }
+
+  var found = @zone_limits(a.spot, margin + b.travelled - a.travelled)
+  slope = (-a.heading[2]).clamp(-1.0, 1.0).asin().to_degrees()
+  (may_descend, may_rise) = (slope > -5.0, slope < 5.0)
+  if slope >= @limits.plunge_angle - 5.0 or (may_descend and @top <= high) {
+    found.push(@limits.plunge_feed)
+  }
+
+  if (may_rise and @top <= high) or (may_descend and @bottom is some(z) and low <= z <= high) {
+    found.push(@limits.edge_feed)
+  }
+
+  found
+}
+
+// The longest turn ending at this sample that could be sharp.
+fn Setup.turn_ending_at(self, cut: [Sample], last: Int) -> Reason? {
+  now = cut[last]
+  first = cut.partition_point(early => early.travelled < now.travelled - @limits.turn_span - 0.5)
+  start = try cut[first..last].first_where(early => {
+    min(early.spot[2], now.spot[2]) <= @top + @limits.tolerance + 0.25
+      and degrees_between(early.heading, now.heading) >= @limits.turn_angle - 4.0
+  })
+
+  Reason { from: start.travelled, to: now.travelled, limit: @limits.corner_feed }
+}
+
+fn Setup.reasons_in(self, cut: [Sample]) -> List<Reason> {
+  var reasons = List<Reason>()
+  for i in 1..cut.size {
+    for limit in @limits_between(cut[i - 1], cut[i]) {
+      reasons.push(Reason { from: cut[i - 1].travelled, to: cut[i].travelled, limit })
+    }
+
+    if @turn_ending_at(cut, i) is some(turn) { reasons.push(turn) }
+  }
+
+  if cut.last() is some(end) and end.spot[2] <= @top + @limits.tolerance + 0.006 {
+    reasons.push(Reason { from: end.travelled, to: end.travelled, limit: @limits.edge_feed })
+  }
+
+  reasons
+}
+
+// Wherever the feed isn't the programmed one, it's the limit of a place that's within the lead. A
+// slowdown may grow by 0.2 mm so as to leave no sliver, and in inches a limit is rounded down.
+fn Setup.expect_slow_only_for_reasons(self, cut: [Sample]) {
+  reasons = @reasons_in(cut)
+  for now in cut {
+    if not now.is_slowed { continue }
+    expect reasons.any(reason => {
+      reason.from - @limits.lead - now.spread <= now.travelled <= reason.to + now.spread
+        and now.feed <= F64(reason.limit) < now.feed + 0.0255
+    })
+  }
+}
+
+fn Setup.check_cut(self, cut: [Sample]) {
+  @expect_slow_at_hazards(cut)
+  @expect_slow_only_for_reasons(cut)
+}
+
+// Whether a rapid goes sideways or down below the top, in an edge zone or within `slack` of one.
+fn Setup.is_risky(self, rapid: Travel, slack: F64) -> Bool {
+  (from, to) = (rapid.from, rapid.to)
+  if from[..2] == to[..2] and to[2] > from[2] { return false }
+  for step in 0..=500 {
+    spot = rapid.at(F64(step) / 500.0)
+    if spot[2] < @top - 1e-6 and not @zone_limits(spot, slack).is_empty() { return true }
+  }
+
+  false
+}
+
+fn warned_rapids(report: Str) -> Int {
+  report.lines()
+    .filter_map(line => line.strip_prefix("Warning: "))
+    .sum(warning => { warning.cut(' ').0.to_int() else panic("that's a number") })
+}
+
 fn cutting_seconds(travels: [Travel]) -> F64 {
   travels.sum(travel => if travel.feed is some(feed) { 60.0 * travel.length() / feed } else { 0.0 })
 }
@@ -122,15 +230,25 @@ fn check(setup: Setup, seed: Int, lines: Int) {
     next += legs.size
     if move.feed is none {
       expect legs == [move]
-      setup.expect_slow_at_hazards(cut)
+      setup.check_cut(cut)
       cut.clear()
     } else {
       sample(move, legs, edit cut, setup.limits.tolerance)
     }
   }
 
-  setup.expect_slow_at_hazards(cut)
+  setup.check_cut(cut)
   expect next == after.size
+
+  // The first move starts from the model's origin, and for the filter from an unknown place.
+  var rapids = before.filter(move => move.feed is none)
+  if edit rapids.first() is some(first) and first.from == [0.0; 3] and setup.top != 0.0 {
+    first.from = first.to
+  }
+
+  expect rapids.count(rapid => setup.is_risky(rapid, 0.0))
+    <= warned_rapids(easer.report.text())
+    <= rapids.count(rapid => setup.is_risky(rapid, setup.limits.tolerance + 0.25))
 
   // The report is rounded to a tenth of a second.
   added = cutting_seconds(after) - cutting_seconds(before)
