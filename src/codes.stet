@@ -1,5 +1,6 @@
 // What each G and M code means to this program. A code that isn't here could move the tool or
 // change what the numbers mean, so it's refused.
+import ./meaning
 import ./numbers { Number, Units }
 import ./paths { Plane }
 import ./refusal { because }
@@ -78,6 +79,12 @@ const value_letters = ascii_set("XYZIJKRFNOSTDHPQ")
 
 // Returns a line's codes, if all its words are supported and none contradicts another.
 pub fn of_line(line: Line) -> List<Code> {
+  claim if succeeds {
+    result.has(:endpoints(:absolute)) == meaning.has_g(line, 90)
+      and result.has(:endpoints(:relative)) == meaning.has_g(line, 91)
+      and not (result.has(:endpoints(:absolute)) and result.has(:endpoints(:relative)))
+  }
+
   var codes = List<Code>()
   for i, word in line.words {
     if value_letters.has(word.letter) {

@@ -2,10 +2,11 @@
 import arrays
 import vectors { Axis, vec2, vec3 }
 import ./codes { Code, Measure, Motion }
+import ./meaning
 import ./numbers { Coordinate, Feed, Number, Units }
 import ./paths { FlatPoint, Path, Plane, Point }
 import ./refusal { because }
-import ./words { Line, Word }
+import ./words { Line, Word, value_of }
 
 // X, Y and Z, in the program's own units.
 pub type Position = [Coordinate; 3]
@@ -27,6 +28,18 @@ pub fn Modes.point(self, position: Position) -> Point {
 
 // A move at a feed: G1, G2 or G3.
 pub data Move { from: Position, to: Position, path: Path, motion: Motion, feed: Feed, modes: Modes }
+
+pub spec fn is_given_by(move: Move, line: Line) -> Bool {
+  meaning.goes(line, move.from, move.to, move.modes.endpoints)
+}
+
+spec fn is_at(tracked: [Coordinate?; 3], position: Position) -> Bool {
+  every axis in 0..3 { tracked[axis] == position[axis] }
+}
+
+spec fn only_forgets(before: [Coordinate?; 3], after: [Coordinate?; 3]) -> Bool {
+  every axis in 0..3 { after[axis] is none or after[axis] == before[axis] }
+}
 
 // A move at full speed. Its ends are in millimetres, on the axes that are known there.
 pub data Rapid { from: [F64?; 3], to: [F64?; 3], is_sideways: Bool }
@@ -52,12 +65,36 @@ pub fn Machine.new(tolerance: F64) -> Machine { Machine { tolerance } }
 pub fn Machine.units(self) -> Units { @modes.units }
 
 pub fn Machine.run(edit self, line: Line) -> Action {
+  // A cut starts where the last line left the tool, and ends where its own words say.
+  claim if succeeds and result is :feed(move) {
+    is_at(old @position, move.from) and is_at(@position, move.to) and is_given_by(move, line)
+  }
+
+  // It has the feed and the measure that were given last.
+  claim if succeeds and result is :feed(move) { @feed == move.feed and @modes == move.modes }
+  claim if succeeds {
+    if value_of(line, 'F') is some(given) { (@feed else 0) == given } else { @feed == old @feed }
+  }
+
+  claim if succeeds {
+    @modes.endpoints == (meaning.measure_in(line) else old @modes.endpoints)
+  }
+
   given = codes.of_line(line)
   was_tracked = @tracked_position() is not none
 
   // G80 comes first, so that a G0 on the same line still counts.
   if given.has(:no_motion) { @motion = none }
-  for code in given { @apply(code) }
+  for i, code in given {
+    invariant @feed == old @feed and only_forgets(old @position, @position)
+    invariant if given[..i].has(:endpoints(:relative)) { @modes.endpoints is :relative }
+    invariant if given[..i].has(:endpoints(:absolute)) { @modes.endpoints is :absolute }
+    invariant given[..i].any(done => done is :endpoints(_))
+      or @modes.endpoints == old @modes.endpoints
+
+    @apply(code)
+  }
+
   if line.word('F') is some(word) { @feed = feed_in(word) }
   is_lost = was_tracked and @tracked_position() is none
 
@@ -71,6 +108,9 @@ fn Machine.tracked_position(self) -> Position? {
 }
 
 fn Machine.apply(edit self, code: Code) {
+  claim @feed == old @feed and only_forgets(old @position, @position)
+  claim @modes.endpoints == if code is :endpoints(measure) { measure } else { old @modes.endpoints }
+
   match code {
     :motion(motion) => @motion = motion
     :plane(plane) => @modes.plane = plane
@@ -99,6 +139,13 @@ fn Machine.apply(edit self, code: Code) {
 }
 
 fn Machine.move(edit self, line: Line, given: [Code]) -> Action {
+  claim @feed == old @feed and @modes == old @modes
+  claim if succeeds and result is :feed(move) {
+    is_at(old @position, move.from) and is_at(@position, move.to) and is_given_by(move, line)
+  }
+
+  claim if succeeds and result is :feed(move) { @feed == move.feed and @modes == move.modes }
+
   has_axes = axis_letters.any(letter => line.has(letter))
   has_centre = centre_letters.any(letter => line.has(letter)) or line.has('R')
   if given.has(:go_home) {
@@ -130,7 +177,7 @@ fn Machine.move(edit self, line: Line, given: [Code]) -> Action {
   }
 
   start = @tracked_position()
-  for axis in 0..3 { @advance(axis, line) }
+  @advance(line)
   (some(from), some(to)) = (start, @tracked_position())
     else fail because("it isn't known where this cut starts: give X, Y and Z by G0 first")
 
@@ -146,7 +193,7 @@ fn Machine.move(edit self, line: Line, given: [Code]) -> Action {
 
 fn Machine.rapid(edit self, line: Line) -> Rapid {
   start = @position
-  for axis in 0..3 { @advance(axis, line) }
+  @advance(line)
   @rapid_from(start, letter => line.has(letter))
 }
 
@@ -171,7 +218,11 @@ fn Machine.rapid_from(self, start: [Coordinate?; 3], is_moved: fn(u8) -> Bool) -
   }
 }
 
-fn Machine.advance(edit self, axis: Axis, line: Line) {
+fn Machine.advance(edit self, line: Line) {
+  for axis in 0..3 { @advance_axis(axis, line) }
+}
+
+fn Machine.advance_axis(edit self, axis: Axis, line: Line) {
   word = line.word(axis_letters[axis]) else return
   value = coordinate_in(word)
   if @modes.endpoints is :absolute {

@@ -69,9 +69,23 @@ fn Line.read_word(edit self, from: Size) -> Size {
   to
 }
 
-pub fn Line.word(self, letter: u8) -> Word? { @words.first_where(word => word.letter == letter) }
+// The number in the line's first word that has this letter.
+pub spec fn value_of(line: Line, letter: u8) -> Number? {
+  at = line.words.find_where(word => word.letter == letter) else return none
+  line.words[at].value
+}
 
-pub fn Line.has(self, letter: u8) -> Bool { @words.any(word => word.letter == letter) }
+pub fn Line.word(self, letter: u8) -> Word? {
+  claim result?.value == value_of(self, letter)
+
+  @words.first_where(word => word.letter == letter)
+}
+
+pub fn Line.has(self, letter: u8) -> Bool {
+  claim result == (value_of(self, letter) is not none)
+
+  @words.any(word => word.letter == letter)
+}
 
 pub fn Line.text_of(self, span: Span) -> [u8] { @text[span.from..span.to] }
 
