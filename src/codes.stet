@@ -1,16 +1,15 @@
 // What each G and M code means to this program. A code that isn't here could move the tool or
 // change what the numbers mean, so it's refused.
-import ./meaning
 import ./numbers { Number, Units }
 import ./paths { Plane }
 import ./refusal { because }
-import ./words { Line, Word }
+import ./words { Line, Word, has_g }
 
-pub table Motion   | word: Str {
-  rapid            | "G0"
-  straight         | "G1"
-  clockwise        | "G2"
-  counterclockwise | "G3"
+pub table Motion   | g_number: Number {
+  rapid            | 0
+  straight         | 1
+  clockwise        | 2
+  counterclockwise | 3
 }
 
 pub type Measure = absolute | relative
@@ -80,8 +79,8 @@ const value_letters = ascii_set("XYZIJKRFNOSTDHPQ")
 // Returns a line's codes, if all its words are supported and none contradicts another.
 pub fn of_line(line: Line) -> List<Code> {
   claim if succeeds {
-    result.has(:endpoints(:absolute)) == meaning.has_g(line, 90)
-      and result.has(:endpoints(:relative)) == meaning.has_g(line, 91)
+    result.has(:endpoints(:absolute)) == has_g(line, 90)
+      and result.has(:endpoints(:relative)) == has_g(line, 91)
       and not (result.has(:endpoints(:absolute)) and result.has(:endpoints(:relative)))
   }
 

@@ -16,6 +16,7 @@ import ./writer { Passage, Writer }
 
 // A move that's been read and not yet written, with the lines that wait behind it.
 type Held { line: Line, move: Move, stretch: Stretch, after: Passage = Passage.new() }
+  claim machine.is_given_by(@move, @line)
 
 // A cut is a run of moves at a feed, with no rapid among them.
 type Cut {
@@ -87,6 +88,8 @@ fn Filter.add_travel(edit self, line: Line, rapids: [Rapid]) {
 }
 
 fn Filter.add_move(edit self, take line: Line, move: Move) {
+  proved require machine.is_given_by(move, line)
+
   length = feeds.nanometres(move.path.length())
 
   // A move that's under a nanometre still needs a place of its own along the cut.

@@ -17,13 +17,28 @@ const least_arc_opening = 0.02
 pub fn of_move(move: Move, pieces: [Stretch], tolerance: F64) -> List<Leg> {
   require pieces.size > 0
 
-  claim result.size > 0 and result[result.size - 1].to == move.to
+  claim make_up(result, move)
   claim has_feeds_of(result, pieces)
     or (result.size == 1 and every piece in pieces { result[0].feed <= piece.feed })
 
   if pieces.size > 1 and split(move, pieces, tolerance) is some(legs) { return legs }
   slowest = pieces.min_by(piece => piece.feed) else panic("there's at least one piece")
   [Leg { to: move.to, length: pieces.sum(piece => piece.to - piece.from), feed: slowest.feed }]
+}
+
+// Whether the legs end at the move's endpoint, and none shifts an axis that the move leaves alone.
+pub spec fn make_up(legs: [Leg], move: Move) -> Bool {
+  legs.size > 0
+    and legs[legs.size - 1].to == move.to
+    and every leg in legs { keeps_idle_axes(leg.to, move) }
+}
+
+pub spec fn keeps_idle_axes(position: Position, move: Move) -> Bool {
+  every axis in 0..3 {
+    move.from[axis] != move.to[axis]
+      or move.path.turns_on(axis)
+      or position[axis] == move.from[axis]
+  }
 }
 
 spec fn has_feeds_of(legs: [Leg], pieces: [Stretch]) -> Bool {
@@ -33,9 +48,7 @@ spec fn has_feeds_of(legs: [Leg], pieces: [Stretch]) -> Bool {
 fn split(move: Move, pieces: [Stretch], tolerance: F64) -> List<Leg>? {
   require pieces.size > 0
 
-  claim if result is some(legs) {
-    has_feeds_of(legs, pieces) and legs[legs.size - 1].to == move.to
-  }
+  claim if result is some(legs) { has_feeds_of(legs, pieces) and make_up(legs, move) }
 
   start = pieces[0].from
   length = F64(pieces[pieces.size - 1].to - start)
@@ -53,8 +66,9 @@ fn split(move: Move, pieces: [Stretch], tolerance: F64) -> List<Leg>? {
   legs
 }
 
-// An axis that the move leaves alone keeps its exact value.
 fn position_at(move: Move, fraction: F64) -> Position? {
+  claim if result is some(position) { keeps_idle_axes(position, move) }
+
   point = move.path.point_at(fraction)
   var position = move.from
   for axis in 0..3 {

@@ -3,11 +3,7 @@
 import ./codes { Measure }
 import ./machine { Position }
 import ./numbers { Number }
-import ./words { Line, value_of }
-
-pub spec fn has_g(line: Line, number: Number) -> Bool {
-  any word in line.words { word.letter == 'G' and word.value == number }
-}
+import ./words { Line, has_g, value_of }
 
 // Whether the line switches to absolute or to relative endpoints.
 pub spec fn measure_in(line: Line) -> Measure? {
@@ -24,4 +20,18 @@ pub spec fn goes(line: Line, from: Position, to: Position, measure: Measure) -> 
   moves_axis(value_of(line, 'X'), from[0], to[0], measure)
     and moves_axis(value_of(line, 'Y'), from[1], to[1], measure)
     and moves_axis(value_of(line, 'Z'), from[2], to[2], measure)
+}
+
+// The feed that's in force after these lines, since it carries over from one to the next.
+pub spec fn feed_after(lines: [Line]) -> Number? {
+  last = lines.last() else return none
+  value_of(last, 'F') else feed_after(lines[..lines.size - 1])
+}
+
+pub spec fn bytes_of(lines: [Line]) -> [u8] {
+  lines.flat_map(line => line.text + line.ending.text.bytes)
+}
+
+pub proof fn feed_carries_over(earlier: [Line], later: [Line]) {
+  claim feed_after(earlier + later) == (feed_after(later) else feed_after(earlier))
 }

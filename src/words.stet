@@ -1,5 +1,5 @@
 // Reads a line of G-code into its words, such as G1 and X12.5. It keeps where each one is, so that
-// the line can be rewritten without disturbing the rest.
+// the line can be rewritten without disturbing the rest. It also makes the lines that are written.
 import ./numbers { Number }
 import ./refusal { because }
 
@@ -75,6 +75,10 @@ pub spec fn value_of(line: Line, letter: u8) -> Number? {
   line.words[at].value
 }
 
+pub spec fn has_g(line: Line, number: Number) -> Bool {
+  any word in line.words { word.letter == 'G' and word.value == number }
+}
+
 pub fn Line.word(self, letter: u8) -> Word? {
   claim result?.value == value_of(self, letter)
 
@@ -91,3 +95,86 @@ pub fn Line.text_of(self, span: Span) -> [u8] { @text[span.from..span.to] }
 
 // The word as a message names it, such as G41.
 pub fn Word.name(self) -> Text { "{Char(@letter)}{@value.text().without_trailing_zeros()}" }
+
+pub fn Line.blank(ending: Ending) -> Line { Line { text: [], ending } }
+
+// Whether a line reads as it did, with one more word at its end.
+pub spec fn has_gained(before: Line, after: Line, letter: u8, value: Number) -> Bool {
+  value_of(after, letter) == (value_of(before, letter) else value)
+    and every other: u8 {
+      other == letter or value_of(after, other) == value_of(before, other)
+    }
+    and every number: Number {
+      has_g(after, number) == (has_g(before, number) or (letter == 'G' and value == number))
+    }
+}
+
+pub fn Line.add_word(edit self, letter: u8, value: Number) {
+  claim has_gained(old self, self, letter, value)
+
+  span = @add_text(spelled(letter, value))
+  @words.push(Word { letter, value, span })
+}
+
+// Adds a word of another line, spelled as it is there.
+pub fn Line.copy_word(edit self, other: Line, word: Word) {
+  claim has_gained(old self, self, word.letter, word.value)
+
+  span = @add_text(other.text_of(word.span))
+  @words.push(Word { ..word, span })
+}
+
+pub fn Line.copy_comments(edit self, other: Line) {
+  claim @words == old @words
+
+  for comment in other.comments {
+    span = @add_text(other.text_of(comment))
+    @comments.push(span)
+  }
+}
+
+fn Line.add_text(edit self, text: [u8]) -> Span {
+  if not @text.is_empty() { @text.push(' ') }
+  from = @text.size
+  @text.extend(text)
+  Span { from, to: @text.size }
+}
+
+// Replaces the line's F word, or else adds one after its last word, and keeps every other byte.
+pub fn Line.with_feed(self, feed: Number) -> Line {
+  claim value_of(result, 'F') == feed
+  claim every letter: u8 {
+    letter == 'F' or value_of(result, letter) == value_of(self, letter)
+  }
+
+  claim every number: Number { has_g(result, number) == has_g(self, number) }
+
+  own = @words.find_where(word => word.letter == 'F')
+  end = @words.last()?.span.to else 0
+  (place, gap) = if own is some(at) {
+    (@words[at].span, "")
+  } else {
+    (Span { from: end, to: end }, " ")
+  }
+
+  text = concat([@text[..place.from], gap, spelled('F', feed), @text[place.to..]])
+  growth = text.size - @text.size
+  span = Span { from: place.from + gap.size, to: place.to + growth }
+
+  var words = @words.map(word => Word { ..word, span: word.span.moved(place.to, growth) })
+  new = Word { letter: 'F', value: feed, span }
+  if own is some(at) { words[at] = new } else { words.push(new) }
+  comments = @comments.map(comment => comment.moved(place.to, growth))
+  Line { text, ending: @ending, words, comments }
+}
+
+fn Span.moved(self, edit_end: Size, growth: Int) -> Span {
+  if @from < edit_end { self } else { Span { from: @from + growth, to: @to + growth } }
+}
+
+// A length always has a decimal point, since some controllers read X95 as 95 thousandths.
+fn spelled(letter: u8, value: Number) -> Text {
+  digits = value.text().without_trailing_zeros()
+  needs_point = letter is not 'F' | 'G' and not digits.has('.')
+  "{Char(letter)}{digits}{if needs_point { ".0" } else { "" }}"
+}

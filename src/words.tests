@@ -34,3 +34,29 @@ test "any bytes are either refused or kept" (raw: List<u8>) {
   line = read(raw) catch _ { return }
   expect concat([line.text, line.ending.text]) == concat([raw, "\n"])
 }
+
+// The writer's claims are about a line's words, and the controller gets its bytes.
+fn expect_reads_back(line: Line) {
+  expect read(line.text + line.ending.text.trim_suffix("\n").bytes) == line
+}
+
+const samples = ["g1x5y-.5", " N1 G01 X 1 (F3) f900.00 Y2(a)(b) ; F1\r", "F1X2;", "X1 F123456.789"]
+
+type Digits = Number where -999_999_999 <= it <= 999_999_999
+
+test "a line with a new feed reads back as its words say" (feed: Digits) {
+  expect_reads_back(read(samples[each(0..samples.size)]).with_feed(feed))
+}
+
+test "a line that's built reads back as its words say" (added: List<(u8, Digits)>) {
+  source = read(samples[each(0..samples.size)])
+  var line = Line.blank(source.ending)
+  for (pick, value) in added {
+    letters = "GXYZIJKF"
+    line.add_word(letters[Int(pick) % letters.size], value)
+    line.copy_word(source, source.words[Int(pick) % source.words.size])
+  }
+
+  line.copy_comments(source)
+  expect_reads_back(line)
+}

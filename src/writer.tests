@@ -1,4 +1,5 @@
 import ./feeds { Stretch }
+import ./numbers { Feed }
 import ./words
 
 // Writes each line after the first. It cuts the nth move into equal legs, at the nth list of feeds.
