@@ -4,7 +4,7 @@ import ./feeds { Distance, Stretch }
 import ./hazards { Hazard }
 import ./legs
 import ./limits { Limits }
-import ./machine { Machine, Move, Rapid }
+import ./machine { Action, Machine, Move, Rapid }
 import ./numbers { Units }
 import ./refusal { because }
 import ./report { Report }
@@ -12,11 +12,15 @@ import ./schedule { Schedule }
 import ./slab { Slab }
 import ./turns { Turns }
 import ./words { Line }
-import ./writer { Passage, Writer }
+import ./writer { Original, Passage, Writer }
 
 // A move that's been read and not yet written, with the lines that wait behind it.
 type Held { line: Line, move: Move, stretch: Stretch, after: Passage = Passage.new() }
-  claim machine.is_given_by(@move, @line)
+  claim machine.is_given_by(@move, @line) and @stretch.feed == @move.feed
+
+spec fn Held.originals(self) -> [Original] {
+  [Original { line: @line, move: @move }] + writer.without_moves(@after.lines)
+}
 
 // A cut is a run of moves at a feed, with no rapid among them.
 type Cut {
@@ -32,22 +36,49 @@ pub type Filter {
   machine: Machine,
   cut: Cut = Cut {},
   held: Deque<Held> = Deque(),
-  writer: Writer = Writer.new(),
+  pub readonly writer: Writer = Writer.new(),
   pub readonly line_number: Int = 0,
   pub readonly report: Report = Report.new(),
 }
+  claim every held in @held { held.stretch.to <= @cut.length }
+
+// The lines that have gone to the writer, and then those that are held. Each line that's read joins
+// the end of this, and nothing else changes it. So none is lost, repeated or written out of turn.
+pub spec fn Filter.originals(self) -> [Original] {
+  @writer.given + @held.items().flat_map(held => held.originals())
+}
 
 pub fn Filter.new(take stone: Slab, limits: Limits) -> Filter {
+  claim result.originals().is_empty()
+
   Filter { stone, limits, machine: Machine(limits.tolerance) }
 }
 
-const byte_order_mark = "\u{feff}"
+// Drops a byte-order mark from the start of the program.
+fn without_mark(raw: [u8], line_number: Int) -> [u8] {
+  if line_number == 1 { raw.strip_prefix("\u{feff}") else raw } else { raw }
+}
+
+spec fn cut_in(action: Action) -> Move? {
+  if action is :feed(move) { move } else { none }
+}
 
 // `raw` has no LF. If it's refused, neither it nor the moves that are held get written.
 pub fn Filter.add_line(edit self, raw: [u8]) {
+  claim if succeeds {
+    last words.read(text) returned line
+      and text == without_mark(raw, @line_number)
+      and last Machine.run(_, followed) returned action
+      and followed == line
+      and identical(@originals(), old @originals() + [Original { line, move: cut_in(action) }])
+  }
+
+  claim if fails {
+    identical(@originals(), old @originals()) and @writer.sent == old @writer.sent
+  }
+
   @line_number += 1
-  line =
-    words.read(if @line_number == 1 { raw.strip_prefix(byte_order_mark) else raw } else { raw })
+  line = words.read(without_mark(raw, @line_number))
   match @machine.run(line) {
     :stay => @add_unchanged(line)
     :feed(move) => @add_move(line, move)
@@ -59,6 +90,8 @@ pub fn Filter.add_line(edit self, raw: [u8]) {
 
 // Call this at the end of the program.
 pub fn Filter.end_cut(edit self) {
+  claim identical(@writer.given, old @originals()) and @held.is_empty()
+
   // The tool is about to be lifted out, by a move that has no feed to lower.
   if @cut.ends_in_stone {
     @slow_for(Hazard { from: @cut.length, to: @cut.length, limit: @limits.edge_feed })
@@ -77,10 +110,21 @@ fn Filter.look_ahead(self) -> Int {
 }
 
 fn Filter.add_unchanged(edit self, line: Line) {
-  if edit @held.last() is some(last) { last.after.add(line) } else { @writer.write_unchanged(line) }
+  claim identical(@originals(), old @originals() + [Original { line, move: none }])
+
+  edit last = @held.last() else return @writer.write_unchanged(line)
+  spec (front, was) = (@held.items()[..@held.size - 1], last)
+  last.after.add(line)
+
+  // Only the last entry has changed, and it has gained this line at its end.
+  spec now = @held.items()[@held.size - 1]
+  prove identical(old @held.items(), front + [was]) and identical(@held.items(), front + [now])
+  prove identical(now.originals(), was.originals() + [Original { line, move: none }])
 }
 
 fn Filter.add_travel(edit self, line: Line, rapids: [Rapid]) {
+  claim identical(@originals(), old @originals() + [Original { line, move: none }])
+
   risks = rapids.filter_map(rapid => hazards.risk_of(rapid, @stone, @limits))
   if risks.first() is some(risk) { @report.add_risky_rapid(risk, @line_number) }
   @end_cut()
@@ -89,6 +133,12 @@ fn Filter.add_travel(edit self, line: Line, rapids: [Rapid]) {
 
 fn Filter.add_move(edit self, take line: Line, move: Move) {
   proved require machine.is_given_by(move, line)
+
+  claim if succeeds {
+    identical(@originals(), old @originals() + [Original { line, move }])
+  }
+
+  claim if fails { identical(self, old self) }
 
   length = feeds.nanometres(move.path.length())
 
@@ -126,12 +176,17 @@ fn slowdown_for(hazard: Hazard, lead: Distance, units: Units) -> Stretch? {
 
 // Writes the lines that are held, as far as this distance along the cut.
 fn Filter.release(edit self, through: Int) {
+  claim identical(@originals(), old @originals())
+  claim through < @cut.length or @held.is_empty()
+
   while @held.first() is some(first) and first.stretch.to <= through {
     @write(@held.pop_front() else panic("there's a first move"))
   }
 }
 
 fn Filter.write(edit self, held: Held) {
+  claim identical(@writer.given, old @writer.given + held.originals())
+
   pieces = @cut.schedule.release(held.stretch)
   planned = legs.of_move(held.move, pieces, @limits.tolerance)
   @writer.write_move(held.line, held.move, planned)

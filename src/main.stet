@@ -4,6 +4,7 @@ import io
 import system
 import ./filter { Filter }
 import ./limits { Lead, Length, Limits, Slope, Tolerance, Turn }
+import ./meaning
 import ./numbers { Limit }
 import ./slab { Slab }
 
@@ -89,6 +90,12 @@ fn protect_inputs(options: Options) {
 }
 
 fn ease(edit input: io.Reader, edit easer: Filter, write: fn([u8]) fails io.Error) {
+  // At the end of the input, nothing is left in the filter.
+  claim if succeeds {
+    identical(easer.writer.given, easer.originals())
+      and easer.writer.taken == meaning.bytes_of(easer.writer.sent)
+  }
+
   loop {
     line = (input.read_until('\n') catch e { fail bad_setup("{e}") }) else break
     easer.add_line(line) catch e {

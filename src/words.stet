@@ -24,6 +24,8 @@ const number_bytes = ascii_set("0123456789.+-")
 
 // `raw` has no LF, but may end with a CR.
 pub fn read(raw: [u8]) -> Line {
+  claim if succeeds { result.text + result.ending.text.bytes == raw + ['\n'] }
+
   var line = if raw.strip_suffix("\r") is some(text) {
     Line { text, ending: :cr_lf }
   } else {

@@ -16,7 +16,11 @@ pub type Passage {
 }
   claim @bytes == bytes_of(@lines) and @feed == feed_after(@lines)
 
-pub fn Passage.new() -> Passage { Passage {} }
+pub fn Passage.new() -> Passage {
+  claim result.lines.is_empty()
+
+  Passage {}
+}
 
 pub fn Passage.add(edit self, line: Line) {
   claim @lines == old @lines + [line]
@@ -27,11 +31,21 @@ pub fn Passage.add(edit self, line: Line) {
   @lines = proof_only(@lines + [line])
 }
 
+// A line of the original program, and its move if it cuts.
+pub data Original { line: Line, move: Move? }
+
+pub spec fn without_moves(lines: [Line]) -> [Original] {
+  lines.map(line => Original { line, move: none })
+}
+
 pub type Writer {
   output: List<u8> = [],
 
   // The feed that the output has set so far. After a slowdown, it's not the one that the input has.
   feed: Number? = none,
+
+  // The lines that it's been given, those that it sent for them, and the bytes that were taken.
+  pub readonly given: ProofOnly<List<Original>> = proof_only([]),
   pub readonly sent: ProofOnly<List<Line>> = proof_only([]),
   pub readonly taken: ProofOnly<List<u8>> = proof_only([]),
 }
@@ -39,11 +53,16 @@ pub type Writer {
   claim @taken + @output == bytes_of(@sent)
   claim @feed == feed_after(@sent)
 
-pub fn Writer.new() -> Writer { Writer {} }
+pub fn Writer.new() -> Writer {
+  claim result.given.is_empty() and result.sent.is_empty()
+
+  Writer {}
+}
 
 // Returns what's been written since the last call.
 pub fn Writer.take_output(edit self) -> List<u8> {
-  claim @sent == old @sent and @taken == old @taken + result and @taken == bytes_of(@sent)
+  claim @sent == old @sent and identical(@given, old @given)
+  claim @taken == old @taken + result and @taken == bytes_of(@sent)
 
   @taken = proof_only(@taken + @output)
   replace(edit @output, [])
@@ -51,13 +70,17 @@ pub fn Writer.take_output(edit self) -> List<u8> {
 
 pub fn Writer.write_unchanged(edit self, line: Line) {
   claim @sent == old @sent + [line]
+  claim identical(@given, old @given + [Original { line, move: none }])
 
+  @given = proof_only(@given + [Original { line, move: none }])
   @send(line)
 }
 
 pub fn Writer.write_passage(edit self, passage: Passage) {
   claim @sent == old @sent + passage.lines
+  claim identical(@given, old @given + without_moves(passage.lines))
 
+  @given = proof_only(@given + without_moves(passage.lines))
   proof meaning.feed_carries_over(@sent, passage.lines)
   if passage.feed is some(feed) { @feed = feed }
   @output.extend(passage.bytes)
@@ -98,8 +121,13 @@ pub spec fn cuts(before: [Line], after: [Line], line: Line, move: Move, legs: [L
 pub fn Writer.write_move(edit self, line: Line, move: Move, legs: [Leg]) {
   proved require is_given_by(move, line) and make_up(legs, move)
 
-  claim cuts(old @sent, @sent, line, move, legs)
+  // No cutting move gets faster.
+  proved require every leg in legs { leg.feed <= move.feed }
 
+  claim cuts(old @sent, @sent, line, move, legs)
+  claim identical(@given, old @given + [Original { line, move }])
+
+  @given = proof_only(@given + [Original { line, move }])
   if legs is [only] {
     has_feed = (line.word('F')?.value else @feed) == only.feed
     if has_feed { @send(line) } else { @send(line.with_feed(only.feed)) }
