@@ -91,14 +91,18 @@ pub fn Filter.add_line(edit self, raw: [u8]) {
 // Call this at the end of the program.
 pub fn Filter.end_cut(edit self) {
   claim identical(@writer.given, old @originals()) and @held.is_empty()
-
-  // The tool is about to be lifted out, by a move that has no feed to lower.
-  if @cut.ends_in_stone {
-    @slow_for(Hazard { from: @cut.length, to: @cut.length, limit: @limits.edge_feed })
+  claim before Filter.release(filter, _) {
+    if filter.cut.ends_in_stone { filter.is_slow_for(filter.lift_out()) }
   }
 
+  if @cut.ends_in_stone { @slow_for([@lift_out()]) }
   @release(through: @cut.length)
   @cut = Cut {}
+}
+
+// The end of the cut, where the tool is lifted out by a move that has no feed to lower.
+fn Filter.lift_out(self) -> Hazard {
+  Hazard { from: @cut.length, to: @cut.length, limit: @limits.edge_feed }
 }
 
 // Returns the lines that are ready, and that haven't been taken yet.
@@ -140,6 +144,18 @@ fn Filter.add_move(edit self, take line: Line, move: Move) {
 
   claim if fails { identical(self, old self) }
 
+  // Every place that's found on the move, or that it completes, reaches the schedule.
+  claim if succeeds {
+    @held.last() is some(held)
+      and every hazard in hazards.along(move.path, held.stretch, @stone, @limits) {
+        @is_slow_for(hazard)
+      }
+      and last Turns.follow returned turns
+      and every turn in turns { @is_slow_for(turn) }
+  }
+
+  claim (old @cut.schedule.requested).is_prefix_of(@cut.schedule.requested)
+
   length = feeds.nanometres(move.path.length())
 
   // A move that's under a nanometre still needs a place of its own along the cut.
@@ -148,13 +164,25 @@ fn Filter.add_move(edit self, take line: Line, move: Move) {
   @cut.length = end
   @cut.ends_in_stone = move.path.to.z <= hazards.cutting_height(@stone, @limits)
   @held.push_back(Held { line, move, stretch })
-  for hazard in hazards.along(move.path, stretch, @stone, @limits) { @slow_for(hazard) }
-  for turn in @cut.turns.follow(move.path, stretch, @stone, @limits) { @slow_for(turn) }
+  turns = @cut.turns.follow(move.path, stretch, @stone, @limits)
+  @slow_for(hazards.along(move.path, stretch, @stone, @limits))
+  @slow_for(turns)
 }
 
-fn Filter.slow_for(edit self, hazard: Hazard) {
-  if slowdown_for(hazard, feeds.nanometres(@limits.lead), @machine.units()) is some(slowdown) {
-    @cut.schedule.slow(slowdown)
+// Whether the schedule has the hazard's limit, from a lead before it to its end.
+spec fn Filter.is_slow_for(self, hazard: Hazard) -> Bool {
+  from = max(hazard.from - feeds.nanometres(@limits.lead), 0)
+  @cut.schedule.covers(from, hazard.to, @machine.units().feed(hazard.limit))
+}
+
+fn Filter.slow_for(edit self, found: [Hazard]) {
+  claim every hazard in found { @is_slow_for(hazard) }
+  claim (old @cut.schedule.requested).is_prefix_of(@cut.schedule.requested)
+
+  for hazard in found {
+    if slowdown_for(hazard, feeds.nanometres(@limits.lead), @machine.units()) is some(slowdown) {
+      @cut.schedule.slow(slowdown)
+    }
   }
 }
 
@@ -178,6 +206,7 @@ fn slowdown_for(hazard: Hazard, lead: Distance, units: Units) -> Stretch? {
 fn Filter.release(edit self, through: Int) {
   claim identical(@originals(), old @originals())
   claim through < @cut.length or @held.is_empty()
+  claim @cut.schedule.requested == old @cut.schedule.requested
 
   while @held.first() is some(first) and first.stretch.to <= through {
     @write(@held.pop_front() else panic("there's a first move"))
@@ -186,6 +215,13 @@ fn Filter.release(edit self, through: Int) {
 
 fn Filter.write(edit self, held: Held) {
   claim identical(@writer.given, old @writer.given + held.originals())
+  claim @cut.schedule.requested == old @cut.schedule.requested
+
+  // What's written is as long as the move, and obeys every slowdown that the cut has had.
+  claim before Writer.write_move(_, _, _, planned) {
+    legs.length_of(planned) == held.stretch.to - held.stretch.from
+      and legs.obey(planned, held.stretch.from, old @cut.schedule.requested)
+  }
 
   pieces = @cut.schedule.release(held.stretch)
   planned = legs.of_move(held.move, pieces, @limits.tolerance)

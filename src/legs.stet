@@ -16,12 +16,26 @@ const least_arc_opening = 0.02
 // If the move can't be split without straying from its path, all of it runs at its slowest feed.
 pub fn of_move(move: Move, pieces: [Stretch], tolerance: F64) -> List<Leg> {
   require pieces.size > 0
+  proved require are_joined(pieces)
 
   claim make_up(result, move)
   claim has_feeds_of(result, pieces)
     or (result.size == 1 and every piece in pieces { result[0].feed <= piece.feed })
 
-  if pieces.size > 1 and split(move, pieces, tolerance) is some(legs) { return legs }
+  // The legs are as long as the pieces, and obey whatever they do.
+  claim length_of(result) == pieces[pieces.size - 1].to - pieces[0].from
+  claim every slowdowns: List<Stretch> {
+    if every piece in pieces { feeds.obeys(piece, slowdowns) } {
+      obey(result, pieces[0].from, slowdowns)
+    }
+  }
+
+  if pieces.size > 1 and split(move, pieces, tolerance) is some(legs) {
+    proof start_together(legs, pieces)
+    return legs
+  }
+
+  proof fill_their_span(pieces)
   slowest = pieces.min_by(piece => piece.feed) else panic("there's at least one piece")
   [Leg { to: move.to, length: pieces.sum(piece => piece.to - piece.from), feed: slowest.feed }]
 }
@@ -41,14 +55,37 @@ pub spec fn keeps_idle_axes(position: Position, move: Move) -> Bool {
   }
 }
 
+pub spec fn are_joined(pieces: [Stretch]) -> Bool {
+  every i in 1..pieces.size { pieces[i - 1].to == pieces[i].from }
+}
+
 spec fn has_feeds_of(legs: [Leg], pieces: [Stretch]) -> Bool {
   legs.size == pieces.size and every i in 0..legs.size { legs[i].feed == pieces[i].feed }
+}
+
+spec fn has_lengths_of(legs: [Leg], pieces: [Stretch]) -> Bool {
+  legs.size == pieces.size
+    and every i in 0..legs.size { legs[i].length == pieces[i].to - pieces[i].from }
+}
+
+pub spec fn length_of(legs: [Leg]) -> Int { legs.sum(leg => leg.length) }
+
+// Whether the legs, laid end to end from `start`, are slow enough wherever they meet a slowdown.
+pub spec fn obey(legs: [Leg], start: Int, slowdowns: [Stretch]) -> Bool {
+  every i, leg in legs {
+    every slowdown in slowdowns {
+      from = start + length_of(legs[..i])
+      if slowdown.from < from + leg.length and from < slowdown.to { leg.feed <= slowdown.feed }
+    }
+  }
 }
 
 fn split(move: Move, pieces: [Stretch], tolerance: F64) -> List<Leg>? {
   require pieces.size > 0
 
-  claim if result is some(legs) { has_feeds_of(legs, pieces) and make_up(legs, move) }
+  claim if result is some(legs) {
+    has_feeds_of(legs, pieces) and has_lengths_of(legs, pieces) and make_up(legs, move)
+  }
 
   start = pieces[0].from
   length = F64(pieces[pieces.size - 1].to - start)
@@ -114,4 +151,28 @@ fn follows(leg: Path, original: Path, first: F64, last: F64, tolerance: F64) -> 
   }
 
   true
+}
+
+proof fn start_together(legs: [Leg], pieces: [Stretch]) {
+  require pieces.size > 0, are_joined(pieces), has_lengths_of(legs, pieces)
+
+  claim every i in 0..legs.size { pieces[0].from + length_of(legs[..i]) == pieces[i].from }
+  claim pieces[0].from + length_of(legs) == pieces[pieces.size - 1].to
+
+  if legs.size > 1 {
+    start_together(legs[..legs.size - 1], pieces[..legs.size - 1])
+  }
+}
+
+proof fn fill_their_span(pieces: [Stretch]) {
+  require pieces.size > 0, are_joined(pieces)
+
+  claim pieces.sum(piece => piece.to - piece.from) == pieces[pieces.size - 1].to - pieces[0].from
+  claim every other: Stretch {
+    if other.from < pieces[pieces.size - 1].to and pieces[0].from < other.to {
+      any piece in pieces { other.from < piece.to and piece.from < other.to }
+    }
+  }
+
+  if pieces.size > 1 { fill_their_span(pieces[..pieces.size - 1]) }
 }

@@ -1,5 +1,6 @@
 // Remembers the slowdowns along one cut, from when they're found until their moves are released.
 import ./feeds { Distance, Stretch }
+import ./numbers { Feed }
 
 pub type Schedule {
   // The moves before this distance have gone to the cutter, so it's too late to slow them.
@@ -7,7 +8,7 @@ pub type Schedule {
 
   // This stays short however long the cut is: it merges slowdowns, and drops those that are past.
   ahead: List<Stretch> = [],
-  requested: ProofOnly<List<Stretch>> = proof_only([]),
+  pub readonly requested: ProofOnly<List<Stretch>> = proof_only([]),
 }
   claim every slowdown in @requested {
     slowdown.to <= @released or any kept in @ahead { includes(kept, slowdown) }
@@ -15,6 +16,13 @@ pub type Schedule {
 
 spec fn includes(outer: Stretch, inner: Stretch) -> Bool {
   outer.feed == inner.feed and outer.from <= inner.from and inner.to <= outer.to
+}
+
+// Whether one slowdown that's been requested covers this part of the cut, at this feed or lower.
+pub spec fn Schedule.covers(self, from: Int, to: Int, feed: Feed) -> Bool {
+  from >= to or any slowdown in @requested {
+    slowdown.from <= from and to <= slowdown.to and slowdown.feed <= feed
+  }
 }
 
 pub fn Schedule.new() -> Schedule { Schedule {} }

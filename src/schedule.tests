@@ -1,5 +1,3 @@
-import ./numbers { Feed }
-
 fn stretch(from_mm: Int, to_mm: Int, feed: Feed) -> Stretch {
   Stretch { from: from_mm * 1_000_000, to: to_mm * 1_000_000, feed }
 }
