@@ -1,6 +1,7 @@
 // Finds which parts of a straight move are near a shape on the slab, as seen from above.
-import vectors { vec2 }
-import ./boxes { Bounds, BoxTree }
+import ./boxes { BoxTree }
+import ./clearance { Spot, spot }
+import ./feeds
 import ./paths { FlatPoint }
 
 // A part of a straight move, in fractions of the way along it.
@@ -66,19 +67,18 @@ pub fn joined(polygons: [Polygon]) -> Polygon {
 }
 
 fn with_sides(take sides: List<Segment>) -> Polygon {
-  tree = BoxTree(sides.map(side => boxes.around(side.from, side.to)))
+  tree = BoxTree(sides.map(side => boxes.around(spot(side.from), spot(side.to))))
   Polygon { sides, tree }
 }
 
 // The parts of the move that are within reach of a side, in order. None of them touch.
 pub fn Polygon.parts_near(self, move: Segment, reach: F64) -> List<Part> {
   var parts = List<Part>()
-  swept = boxes.around(move.from, move.to)
-  slack = vec2(reach, reach)
-  @tree.for_each_overlap(Bounds { low: swept.low - slack, high: swept.high + slack }, i => {
+  swept = boxes.around(spot(move.from), spot(move.to), Size(feeds.nanometres(reach)))
+  for i in @tree.overlapping(swept) {
     if move.part_near_point(@sides[i].from, reach) is some(part) { parts.push(part) }
     if move.part_beside(@sides[i], reach) is some(part) { parts.push(part) }
-  })
+  }
 
   merged(parts)
 }
@@ -101,12 +101,13 @@ pub fn Polygon.parts_near_or_inside(self, move: Segment, reach: F64) -> List<Par
 // This counts windings, so that a shape that crosses itself has no gap where it overlaps.
 fn Polygon.encloses(self, point: FlatPoint) -> Bool {
   var windings = 0
-  @tree.for_each_overlap(boxes.around(point, vec2(F64.infinity(), point.y)), i => {
+  from = spot(point)
+  for i in @tree.overlapping(boxes.around(from, Spot { ..from, x: 1 << 50 })) {
     side = @sides[i]
     is_left = (side.to - side.from).cross(point - side.from) > 0.0
     if side.from.y <= point.y < side.to.y and is_left { windings += 1 }
     if side.to.y <= point.y < side.from.y and not is_left { windings -= 1 }
-  })
+  }
 
   windings != 0
 }
