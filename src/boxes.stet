@@ -13,6 +13,9 @@ pub fn around(a: Spot, b: Spot, margin: Size = 0) -> Bounds {
   }
 }
 
+// The ray that goes east from a spot.
+pub fn east_of(start: Spot) -> Bounds { Bounds { ..around(start, start), east: Int.max_value() } }
+
 pub fn Bounds.overlaps(self, other: Bounds) -> Bool {
   @west <= other.east and other.west <= @east and @south <= other.north and other.south <= @north
 }

@@ -28,6 +28,30 @@ pub data Part { from: Int, to: Int }
 
 pub spec fn Part.has(self, at: Int) -> Bool { @from <= at <= @to }
 
+pub fn Pass.whole(self) -> Part { Part { from: 0, to: @steps } }
+
+pub fn Part.shared_with(self, other: Part) -> Part? {
+  common = Part { from: max(@from, other.from), to: min(@to, other.to) }
+  if common.from <= common.to { common } else { none }
+}
+
+// The part of a pass where a height that changes steadily, from `start` to `end`, is at or below
+// a level.
+pub fn Pass.part_below(self, start: Nanometres, end: Nanometres, level: Int) -> Part? {
+  claim every at in 0..=@steps {
+    (mix(start, end, at, @steps) <= level * @steps) == (result is some(part) and part.has(at))
+  }
+
+  match (start <= level, end <= level) {
+    (true, true) => @whole()
+    (false, false) => none
+    (true, false) => Part { from: 0, to: Int(i128(level - start) * @steps / (end - start)) }
+    (false, true) => {
+      Part { from: @steps - Int(i128(level - end) * @steps / (start - end)), to: @steps }
+    }
+  }
+}
+
 // The value that's `part / whole` of the way from one to another, times `whole`.
 pub spec fn mix(from: Int, to: Int, part: Int, whole: Int) -> Int {
   from * (whole - part) + to * part
@@ -92,6 +116,38 @@ pub fn is_clear(pass: Pass, part: Part, side: Side, reach: Size, away: Direction
   }
 
   true
+}
+
+pub proof fn is_near_only_in_box(pass: Pass, at: Int, side: Side, reach: Int) {
+  require 0 <= at <= pass.steps, reach >= 0
+
+  claim if is_near(pass, at, side, reach) {
+    min(side.from.x, side.to.x) - reach <= max(pass.from.x, pass.to.x)
+      and min(pass.from.x, pass.to.x) <= max(side.from.x, side.to.x) + reach
+      and min(side.from.y, side.to.y) - reach <= max(pass.from.y, pass.to.y)
+      and min(pass.from.y, pass.to.y) <= max(side.from.y, side.to.y) + reach
+  }
+
+  is_near_only_before_wall(pass, at, side, reach, Direction { x: unit, y: 0 })
+  is_near_only_before_wall(pass, at, side, reach, Direction { x: -unit, y: 0 })
+  is_near_only_before_wall(pass, at, side, reach, Direction { x: 0, y: unit })
+  is_near_only_before_wall(pass, at, side, reach, Direction { x: 0, y: -unit })
+}
+
+proof fn is_near_only_before_wall(pass: Pass, at: Int, side: Side, reach: Int, away: Direction) {
+  require 0 <= at <= pass.steps, reach >= 0
+
+  claim if is_near(pass, at, side, reach) {
+    min(height(away, pass.from), height(away, pass.to))
+      <= max(height(away, side.from), height(away, side.to)) + reach * unit
+  }
+
+  wall = max(height(away, side.from), height(away, side.to)) + reach * unit
+  (start, end) = (height(away, pass.from) - wall, height(away, pass.to) - wall)
+  if start > 0 and end > 0 {
+    mix_is_at_most(-start, -end, at, pass.steps, -1)
+    is_far_past_wall(pass, at, side, reach, away, wall)
+  }
 }
 
 proof fn stays_positive(start: Int, end: Int, steps: Int, part: Part, at: Int) {

@@ -1,62 +1,35 @@
 // Finds which parts of a straight move are near a shape on the slab, as seen from above.
+import vectors { vec2 }
 import ./boxes { BoxTree }
-import ./clearance { Spot, spot }
-import ./feeds
+import ./clearance { Direction, Part, Pass, Side, Spot }
 import ./paths { FlatPoint }
+import ./segments { Fractions, Segment }
 
-// A part of a straight move, in fractions of the way along it.
-pub data Part { from: F64, to: F64 }
-
-pub const whole = Part { from: 0.0, to: 1.0 }
-
-pub fn Part.shared_with(self, other: Part) -> Part? {
-  common = Part { from: max(@from, other.from), to: min(@to, other.to) }
-  if common.from <= common.to { common } else { none }
+pub spec fn covers(parts: [Part], at: Int) -> Bool {
+  any part in parts { part.has(at) }
 }
 
-// The part of a move where a value that changes steadily, from `start` to `end`, is in a range.
-pub fn part_between(start: F64, end: F64, low: F64, high: F64) -> Part? {
-  if start == end {
-    return if low <= start <= high { whole } else { none }
-  }
-
-  (a, b) = ((low - start) / (end - start), (high - start) / (end - start))
-  whole.shared_with(Part { from: min(a, b), to: max(a, b) })
+// The nearest steps to these fractions of a pass.
+fn in_steps(fractions: Fractions, pass: Pass) -> Part {
+  Part { from: step_at(fractions.from, pass), to: step_at(fractions.to, pass) }
 }
 
-pub data Segment { from: FlatPoint, to: FlatPoint }
-
-fn Segment.point_at(self, fraction: F64) -> FlatPoint { @from + (@to - @from) * fraction }
-
-fn Segment.part_near_point(self, point: FlatPoint, reach: F64) -> Part? {
-  (along, offset) = (@to - @from, point - @from)
-  length = along.length()
-  if length == 0.0 {
-    return if offset.length() <= reach { whole } else { none }
-  }
-
-  (ahead, aside) = (along.dot(offset) / length, along.cross(offset) / length)
-  if aside.abs() > reach { return none }
-  half = (reach * reach - aside * aside).sqrt()
-  part_between(0.0, length, ahead - half, ahead + half)
+fn step_at(fraction: F64, pass: Pass) -> Int {
+  (F64(pass.steps) * fraction).round().to_int() else panic("a fraction is from 0 to 1")
 }
 
-// This leaves out what's beyond the ends of the side.
-fn Segment.part_beside(self, side: Segment, reach: F64) -> Part? {
-  along = try (side.to - side.from).normalize()
-  (start, end) = (@from - side.from, @to - side.from)
-  level = try part_between(along.dot(start), along.dot(end), 0.0, (side.to - side.from).length())
-  level.shared_with(try part_between(along.cross(start), along.cross(end), -reach, reach))
-}
+fn segment(from: Spot, to: Spot) -> Segment { Segment { from: from.point(), to: to.point() } }
 
 // One or more closed loops of sides.
-pub type Polygon { sides: List<Segment>, tree: BoxTree }
+pub type Polygon { pub readonly sides: List<Side>, tree: BoxTree }
+  claim @tree.boxes == @sides.map(side => boxes.around(side.from, side.to))
 
 // The last corner joins the first.
 pub fn Polygon.new(corners: [FlatPoint]) -> Polygon {
-  var sides = List<Segment>()
+  var sides = List<Side>()
   for i, from in corners {
-    sides.push(Segment { from, to: corners[(i + 1) % corners.size] })
+    to = corners[(i + 1) % corners.size]
+    sides.push(Side { from: clearance.spot(from), to: clearance.spot(to) })
   }
 
   with_sides(sides)
@@ -66,33 +39,106 @@ pub fn joined(polygons: [Polygon]) -> Polygon {
   with_sides(polygons.flat_map(polygon => polygon.sides))
 }
 
-fn with_sides(take sides: List<Segment>) -> Polygon {
-  tree = BoxTree(sides.map(side => boxes.around(spot(side.from), spot(side.to))))
+fn with_sides(take sides: List<Side>) -> Polygon {
+  tree = BoxTree(sides.map(side => boxes.around(side.from, side.to)))
   Polygon { sides, tree }
 }
 
-// The parts of the move that are within reach of a side, in order. None of them touch.
-pub fn Polygon.parts_near(self, move: Segment, reach: F64) -> List<Part> {
+pub spec fn Polygon.is_near(self, pass: Pass, at: Int, reach: Int) -> Bool {
+  any side in @sides { clearance.is_near(pass, at, side, reach) }
+}
+
+// The parts of the pass that are within reach of a side, widened by the margin. They're in order,
+// and none of them touch.
+pub fn Polygon.parts_near(self, pass: Pass, reach: Size, margin: Size) -> List<Part> {
+  claim every at in 0..=pass.steps { not @is_near(pass, at, reach) or covers(result, at) }
+
+  area = boxes.around(pass.from, pass.to, reach + margin)
+  nearby = @tree.overlapping(area)
+  prove every at in 0..=pass.steps {
+    every item, side in @sides {
+      if clearance.is_near(pass, at, side, reach) { nearby.has(item) }
+    }
+  } by {
+    clearance.is_near_only_in_box(pass, at, side, reach)
+  }
+
+  if nearby.is_empty() { return [] }
+
+  // Most of the sides in a long pass's box are well off to its left or its right.
+  travel = pass.to.point() - pass.from.point()
+  aside = clearance.direction(vec2(-travel.y, travel.x))
   var parts = List<Part>()
-  swept = boxes.around(spot(move.from), spot(move.to), Size(feeds.nanometres(reach)))
-  for i in @tree.overlapping(swept) {
-    if move.part_near_point(@sides[i].from, reach) is some(part) { parts.push(part) }
-    if move.part_beside(@sides[i], reach) is some(part) { parts.push(part) }
+  for i, item in nearby {
+    invariant every at in 0..=pass.steps {
+      every done in nearby[..i] {
+        if 0 <= done < @sides.size and clearance.is_near(pass, at, @sides[done], reach) {
+          covers(parts, at)
+        }
+      }
+    }
+
+    side = @sides[item]
+    if aside is some(left) and is_aside(pass, side, reach + margin, left) { continue }
+    if part_near(pass, side, reach, margin) is some(part) { parts.push(part) }
   }
 
   merged(parts)
 }
 
-// The same, along with the parts that are inside the shape.
-pub fn Polygon.parts_near_or_inside(self, move: Segment, reach: F64) -> List<Part> {
-  near = @parts_near(move, reach)
+fn is_aside(pass: Pass, side: Side, reach: Size, left: Direction) -> Bool {
+  clearance.is_clear(pass, pass.whole(), side, reach, left)
+    or clearance.is_clear(pass, pass.whole(), side, reach, Direction { x: -left.x, y: -left.y })
+}
+
+// Floats find the part, and the margin leaves room to check exactly that the rest is clear. If that
+// check ever fails, the whole pass counts as near.
+fn part_near(pass: Pass, side: Side, reach: Size, margin: Size) -> Part? {
+  claim every at in 0..=pass.steps {
+    if clearance.is_near(pass, at, side, reach) { result is some(part) and part.has(at) }
+  }
+
+  whole = pass.whole()
+  found = segment(pass.from, pass.to).part_near(segment(side.from, side.to), F64(reach + margin))
+  fractions = found else return if is_clear(pass, whole, side, reach) { none } else { whole }
+  part = in_steps(fractions, pass)
+  if part.from > 0 and not is_clear(pass, Part { ..whole, to: part.from }, side, reach) {
+    return whole
+  }
+
+  if part.to < whole.to and not is_clear(pass, Part { ..whole, from: part.to }, side, reach) {
+    return whole
+  }
+
+  part
+}
+
+fn is_clear(pass: Pass, part: Part, side: Side, reach: Size) -> Bool {
+  claim if result {
+    every at in part.from..=part.to { not clearance.is_near(pass, at, side, reach) }
+  }
+
+  along = Segment { from: point_at(pass, part.from), to: point_at(pass, part.to) }
+  away = clearance.direction(along.gap_from(segment(side.from, side.to))) else return false
+  clearance.is_clear(pass, part, side, reach, away)
+}
+
+fn point_at(pass: Pass, at: Int) -> FlatPoint {
+  segment(pass.from, pass.to).point_at(F64(at) / F64(pass.steps))
+}
+
+// The same as `parts_near`, along with the parts that are inside the shape.
+pub fn Polygon.parts_near_or_inside(self, pass: Pass, reach: Size, margin: Size) -> List<Part> {
+  claim every at in 0..=pass.steps { not @is_near(pass, at, reach) or covers(result, at) }
+
+  near = @parts_near(pass, reach, margin)
 
   // A gap between those parts crosses no side, so its middle speaks for all of it.
   var parts = copy near
   for i in 0..=near.size {
-    from = if i == 0 { 0.0 } else { near[i - 1].to }
-    to = if i == near.size { 1.0 } else { near[i].from }
-    if from < to and @encloses(move.point_at((from + to) / 2.0)) { parts.push(Part { from, to }) }
+    from = if i == 0 { 0 } else { near[i - 1].to }
+    to = if i == near.size { pass.steps } else { near[i].from }
+    if from < to and @encloses(point_at(pass, (from + to) / 2)) { parts.push(Part { from, to }) }
   }
 
   merged(parts)
@@ -101,9 +147,8 @@ pub fn Polygon.parts_near_or_inside(self, move: Segment, reach: F64) -> List<Par
 // This counts windings, so that a shape that crosses itself has no gap where it overlaps.
 fn Polygon.encloses(self, point: FlatPoint) -> Bool {
   var windings = 0
-  from = spot(point)
-  for i in @tree.overlapping(boxes.around(from, Spot { ..from, x: 1 << 50 })) {
-    side = @sides[i]
+  for i in @tree.overlapping(boxes.east_of(clearance.spot(point / 1e6))) {
+    side = segment(@sides[i].from, @sides[i].to)
     is_left = (side.to - side.from).cross(point - side.from) > 0.0
     if side.from.y <= point.y < side.to.y and is_left { windings += 1 }
     if side.to.y <= point.y < side.from.y and not is_left { windings -= 1 }
@@ -113,9 +158,16 @@ fn Polygon.encloses(self, point: FlatPoint) -> Bool {
 }
 
 fn merged(take parts: List<Part>) -> List<Part> {
-  parts.sort_by(part => part.from)
+  claim every at: Int { not covers(old parts, at) or covers(result, at) }
+
+  parts.sort_by_int(part => part.from)
   var result = List<Part>()
-  for part in parts {
+  for i, part in parts {
+    invariant every at: Int { not covers(parts[..i], at) or covers(result, at) }
+    invariant every later in parts[i..] {
+      if result.last() is some(last) { last.from <= later.from }
+    }
+
     if edit result.last() is some(last) and part.from <= last.to {
       last.to = max(last.to, part.to)
     } else {

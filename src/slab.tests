@@ -1,7 +1,9 @@
 import vectors { vec2 }
+import ./clearance { Pass }
 
 fn has_edge_at(slab: Slab, x: F64, y: F64) -> Bool {
-  not slab.edges.parts_near(shapes.Segment { from: vec2(x, y), to: vec2(x, y) }, 0.01).is_empty()
+  spot = clearance.spot(vec2(x, y))
+  not slab.edges.parts_near(Pass { from: spot, to: spot, steps: 1 }, 9000, 1000).is_empty()
 }
 
 const outline = "outline 0,0 9,0 0,9\n"
