@@ -1,11 +1,11 @@
 // Takes a program a line at a time, and gives back the revised one. It holds a move only until it
 // has seen far enough past it to know that nothing more can slow it.
 import ./feeds { Distance, Stretch }
-import ./hazards { Hazard }
+import ./hazards { Chord, Hazard }
 import ./legs
 import ./limits { Limits }
 import ./machine { Action, Machine, Move, Rapid }
-import ./numbers { Units }
+import ./numbers { Limit, Units }
 import ./refusal { because }
 import ./report { Report }
 import ./schedule { Schedule }
@@ -154,6 +154,13 @@ fn Filter.add_move(edit self, take line: Line, move: Move) {
       and every turn in turns { @is_slow_for(turn) }
   }
 
+  // So wherever the move is in an edge zone, the schedule has its limit for a whole lead before.
+  claim if succeeds and @held.last() is some(held) and move.path.chord_count() returns count {
+    every index in 0..count {
+      if hazards.chord(move.path, held.stretch, index) returns step { @is_slow_in_zones(step) }
+    }
+  }
+
   claim (old @cut.schedule.requested).is_prefix_of(@cut.schedule.requested)
 
   length = feeds.nanometres(move.path.length())
@@ -165,14 +172,46 @@ fn Filter.add_move(edit self, take line: Line, move: Move) {
   @cut.ends_in_stone = move.path.to.z <= hazards.cutting_height(@stone, @limits)
   @held.push_back(Held { line, move, stretch })
   turns = @cut.turns.follow(move.path, stretch, @stone, @limits)
-  @slow_for(hazards.along(move.path, stretch, @stone, @limits))
+  found = hazards.along(move.path, stretch, @stone, @limits)
+  @slow_for(found)
   @slow_for(turns)
+  prove every step: Chord {
+    if hazards.has_zones_of(found, step, @stone, @limits) { @is_slow_in_zones(step) }
+  } by {
+    zones_are_slowed(self, found, step)
+  }
 }
 
 // Whether the schedule has the hazard's limit, from a lead before it to its end.
 spec fn Filter.is_slow_for(self, hazard: Hazard) -> Bool {
   from = max(hazard.from - feeds.nanometres(@limits.lead), 0)
   @cut.schedule.covers(from, hazard.to, @machine.units().feed(hazard.limit))
+}
+
+spec fn Filter.is_slow_in_zones(self, step: Chord) -> Bool {
+  opaque
+
+  every at in 0..=step.pass.steps {
+    every limit: Limit {
+      place = step.start + at
+      from = max(place - feeds.nanometres(@limits.lead), 0)
+      if hazards.is_in_zone(step, at, @stone, @limits, limit) {
+        @cut.schedule.covers(from, place, @machine.units().feed(limit))
+      }
+    }
+  }
+}
+
+proof fn zones_are_slowed(filter: Filter, found: [Hazard], step: Chord) {
+  require hazards.has_zones_of(found, step, filter.stone, filter.limits)
+  require every hazard in found { filter.is_slow_for(hazard) }
+
+  claim filter.is_slow_in_zones(step)
+
+  units = filter.machine.units()
+  prove every low: Limit {
+    every high: Limit { low > high or units.feed(low) <= units.feed(high) }
+  }
 }
 
 fn Filter.slow_for(edit self, found: [Hazard]) {

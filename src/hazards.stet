@@ -6,6 +6,7 @@ import ./limits { Limits }
 import ./machine { Rapid }
 import ./numbers { Limit }
 import ./paths { Path, Point }
+import ./shapes
 import ./slab { Slab }
 
 // A part of the cut, or just a point on it, that the tool has to be slow for.
@@ -48,24 +49,89 @@ fn Reach.new(stone: Slab, limits: Limits) -> Reach {
 
 fn margin(limits: Limits) -> F64 { limits.tolerance + paths.chord_error }
 
+// One of the equal chords that stand in for a move. A straight move has just one, which is itself.
+pub fn chord(path: Path, stretch: Stretch, index: Int) -> Chord {
+  count = path.chord_count()
+  Chord(
+    path.at_step(index, count),
+    path.at_step(index + 1, count),
+    stretch.at_step(index, count),
+    stretch.at_step(index + 1, count),
+  )
+}
+
+// Whether this limit applies after `at` steps of a chord. It does if the tool is at or below the
+// top, and any of the cutter is in the band along an edge or over the border of a marked zone.
+pub spec fn is_in_zone(step: Chord, at: Int, stone: Slab, limits: Limits, limit: Limit) -> Bool {
+  (pass, radius) = (step.pass, nanometres(limits.cutter / 2.0))
+  height = clearance.mix(nanometres(step.from.z), nanometres(step.to.z), at, pass.steps)
+  is_at_edge = limit == limits.edge_feed
+    and stone.edges.is_near(pass, at, radius + nanometres(stone.edge_width))
+  is_at_mark = any zone in stone.zones {
+    (limit == limits.edge_feed or zone.feed == limit) and zone.shape.is_near(pass, at, radius)
+  }
+
+  0 <= at <= pass.steps
+    and height <= nanometres(stone.top) * pass.steps
+    and (is_at_edge or is_at_mark)
+}
+
+// Whether a hazard covers this place along the cut, with this limit or a lower one.
+pub spec fn is_found(found: [Hazard], place: Int, limit: Limit) -> Bool {
+  any hazard in found { hazard.from <= place <= hazard.to and hazard.limit <= limit }
+}
+
+pub spec fn has_zones_of(found: [Hazard], step: Chord, stone: Slab, limits: Limits) -> Bool {
+  opaque
+
+  every at in 0..=step.pass.steps {
+    every limit: Limit {
+      if is_in_zone(step, at, stone, limits, limit) { is_found(found, step.start + at, limit) }
+    }
+  }
+}
+
 // `stretch` says where the move is along the cut.
 pub fn along(path: Path, stretch: Stretch, stone: Slab, limits: Limits) -> List<Hazard> {
+  claim every index in 0..path.chord_count() {
+    has_zones_of(result, chord(path, stretch, index), stone, limits)
+  }
+
   var found = List<Hazard>()
   reach = Reach(stone, limits)
-  level = nanometres(stone.top) + reach.margin
   count = path.chord_count()
-  var from = path.point_at(0.0)
+  var from = path.at_step(0, count)
   for index in 0..count {
-    to = path.point_at(F64(index + 1) / F64(count))
+    invariant identical(from, path.at_step(index, count))
+    invariant every done in 0..index {
+      has_zones_of(found, chord(path, stretch, done), stone, limits)
+    }
+
+    to = path.at_step(index + 1, count)
     step = Chord(from, to, stretch.at_step(index, count), stretch.at_step(index + 1, count))
+    prove identical(step, chord(path, stretch, index))
+    add_hazards(edit found, step, stone, reach, limits)
     from = to
-    cutting = step.part_below(level) else continue
-    add_zones(edit found, step, cutting, stone, reach, limits.edge_feed)
-    if step.is_plunge(limits) { found.push(step.hazard(cutting, limits.plunge_feed)) }
-    add_face_crossings(edit found, step, stone, reach.margin, limits)
   }
 
   found
+}
+
+fn add_hazards(edit found: List<Hazard>, step: Chord, stone: Slab, reach: Reach, limits: Limits) {
+  proved require reach.zone == nanometres(limits.cutter / 2.0)
+  proved require reach.edge == reach.zone + nanometres(stone.edge_width)
+
+  claim (old found).is_prefix_of(found) and has_zones_of(found, step, stone, limits)
+
+  top = nanometres(stone.top)
+  proof mul_monotonic(top, top + reach.margin, step.pass.steps)
+  cutting = step.part_below(top + reach.margin) else return
+  add_zones(edit found, step, cutting, stone, reach, limits.edge_feed)
+  prove has_zones_of(found, step, stone, limits)
+  spec zones = found
+  if step.is_plunge(limits) { found.push(step.hazard(cutting, limits.plunge_feed)) }
+  add_face_crossings(edit found, step, stone, reach.margin, limits)
+  prove zones.is_prefix_of(found)
 }
 
 // The allowance keeps a slope of exactly the operator's angle from being lost to rounding.
@@ -83,6 +149,8 @@ fn add_face_crossings(
   margin: Size,
   limits: Limits,
 ) {
+  claim (old found).is_prefix_of(found)
+
   if step.to.z == step.from.z { return }
   is_descending = step.to.z < step.from.z
   if step.part_at_face(nanometres(stone.top), margin) is some(part) {
@@ -135,6 +203,21 @@ fn add_zones(
   reach: Reach,
   edge_feed: Limit,
 ) {
+  claim (old found).is_prefix_of(found)
+  claim every at in max(within.from, 0)..=min(within.to, step.pass.steps) {
+    if stone.edges.is_near(step.pass, at, reach.edge) {
+      is_found(found, step.start + at, edge_feed)
+    }
+  }
+
+  claim every zone in stone.zones {
+    every at in max(within.from, 0)..=min(within.to, step.pass.steps) {
+      if zone.shape.is_near(step.pass, at, reach.zone) {
+        is_found(found, step.start + at, min(zone.feed else edge_feed, edge_feed))
+      }
+    }
+  }
+
   near_edges = stone.edges.parts_near(step.pass, reach.edge, reach.margin)
   add_parts(edit found, step, within, near_edges, edge_feed)
   for zone in stone.zones {
@@ -144,6 +227,11 @@ fn add_zones(
 }
 
 fn add_parts(edit found: List<Hazard>, step: Chord, within: Part, parts: [Part], limit: Limit) {
+  claim (old found).is_prefix_of(found)
+  claim every at in within.from..=within.to {
+    if shapes.covers(parts, at) { is_found(found, step.start + at, limit) }
+  }
+
   for part in parts {
     if part.shared_with(within) is some(shared) { found.push(step.hazard(shared, limit)) }
   }

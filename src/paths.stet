@@ -88,6 +88,9 @@ pub fn Path.point_at(self, fraction: F64) -> Point {
   curve.plane.lift(flat, straight.component(curve.plane.normal))
 }
 
+// The point after this many of `count` equal steps.
+pub fn Path.at_step(self, step: Int, count: Int) -> Point { @point_at(F64(step) / F64(count)) }
+
 fn Path.velocity_at(self, fraction: F64) -> Point {
   curve = @arc else return @to - @from
   outward = curve.outward(fraction)
@@ -112,6 +115,8 @@ pub const chord_error = 0.005
 const widest_chord_degrees = 3.0
 
 pub fn Path.chord_count(self) -> Size {
+  claim result >= 1 and (@arc is not none or result == 1)
+
   curve = @arc else return 1
   sweep = curve.sweep.abs()
   widening = curve.widening.abs()
@@ -119,5 +124,5 @@ pub fn Path.chord_count(self) -> Size {
   // A chord is off by at most an eighth of the curve's second derivative over it.
   bend = (curve.radius + widening) * sweep * sweep + 2.0 * widening * sweep
   count = max((bend / (8.0 * chord_error)).sqrt(), sweep.to_degrees() / widest_chord_degrees)
-  Size(count.ceil().to_int() else panic("an arc's size is bounded by its coordinates"))
+  Size(max(count.ceil().to_int() else panic("an arc's size is bounded by its coordinates"), 1))
 }
