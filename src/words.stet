@@ -65,7 +65,8 @@ fn Line.read_word(edit self, from: Size) -> Size {
   letter = @text[from].upper_ascii()
   start = @text.skip(from + 1, blanks)
   to = @text.skip(start, number_bytes)
-  value = Number.read(@text[start..to].utf8_lossy())
+  digits = @text[start..to].utf8() else panic("a number's bytes are ASCII")
+  value = Number.read(digits)
     else fail because("{Char(letter)} needs a number, of up to 9 digits on each side of the point")
   @words.push(Word { letter, value, span: Span { from, to } })
   to
