@@ -58,6 +58,11 @@ test "every marked zone is slowed, each to its own feed" {
     == "1000 90 1000 250 1000 60 1000 250"
 }
 
+test "a move along an edge is slowed if it's within the margin of the band" {
+  (y, feed) = each(("13.014", "250"), ("13.016", "1000 250"))
+  expect feeds_of(eased("G0 X50 Y{y} Z-2\nG1 X150 F1000")) == feed
+}
+
 test "an arc that bulges into the zone is slowed there, though its ends are clear of it" {
   lines = eased("G0 X150 Y60 Z-2\nG3 Y140 J40 F1000")
   expect lines[..3].map(line => line.cut('F').1) == ["1000", "250", "1000"]
@@ -152,6 +157,17 @@ test "small turns that are close together add up" {
   steps = "X100.47 Y100.17\nX100.85 Y100.49\nX125 Y142"
   expect feeds_turning(steps) == "1000 400 1000 250"
   expect feeds_turning(steps, Limits { ..usual, turn_span: 0.0 }) == "1000 1000 250"
+}
+
+test "a rounded corner is slow from a lead before it starts to turn" {
+  expect eased("G0 X50 Y100 Z-2\nG1 X100 F1000\nG3 X101 Y101 J1\nG1 Y150")[0] == "G1 X95.0 F1000"
+}
+
+test "a turn counts if either end of it is in the stone" {
+  (z, first, second) = each(("-0.1", "0.1", "0.1"), ("0.1", "0.1", "-0.1"))
+  gentle = Limits { ..usual, edge_feed: 900, plunge_feed: 900 }
+  bends = "X100.47 Y100.17 Z{first}\nX100.85 Y100.49 Z{second}\nX125 Y142"
+  expect feeds_of(eased("G0 X50 Y100 Z{z}\nG1 X100 F1000\n{bends}", square, gentle)).contains("400")
 }
 
 test "a corner in the air is left alone" {

@@ -70,3 +70,23 @@ test "a move that can't be followed is refused" {
   )
   expect reason(placed + lines) == expected
 }
+
+test "a cut is refused until each axis that was lost has been given again" {
+  (line, lost) = each(
+    ("G28", "XYZ"),
+    ("G30 X0 Y0", "XY"),
+    ("G53 G0 Y0", "Y"),
+    ("M6", "XYZ"),
+    ("G59", "XYZ"),
+    ("G43 H1", "Z"),
+    ("G49", "Z"),
+  )
+  (given, left_out) = each(("Y1 Z1", "X"), ("X1 Z1", "Y"), ("X1 Y1", "Z"))
+  expect (reason("{placed}{line}\nG0 {given}\nG1 X5") == "accepted") == not lost.contains(left_out)
+}
+
+test "a feed or one axis is enough to fix the units, and either end code ends the program" {
+  expect reason("{each("F100", "G0 Y1")}\nG20").starts_with("the units can't change")
+  expect reason("{placed}{each("M2", "M30")}\nG1 X1")
+    == "there's a cut after the end of the program"
+}

@@ -130,3 +130,15 @@ test "a rapid is judged by the slab's own top" with scenarios {
     expect stderr.contains("Warning") == is_warned
   })
 }
+
+test "the tolerance that I give decides how far an arc may miss its endpoint" with scenarios {
+  (tolerance, exit_code) = each(("0.004", 1), ("0.006", 0))
+  arc = "G0 X50 Y50 Z-1\nG2 X60.005 I5 F900"
+  with_tool(
+    () => expect run_command("{options} --tolerance {tolerance}", arc).exit_code == u8(exit_code)
+  )
+}
+
+test "a byte-order mark is refused after the first line" with scenarios {
+  with_tool(() => expect run_command(options, input: "M8\n\u{feff}M9").exit_code == 1)
+}

@@ -202,11 +202,13 @@ fn cutting_seconds(travels: [Travel]) -> F64 {
   travels.sum(travel => if travel.feed is some(feed) { 60.0 * travel.length() / feed } else { 0.0 })
 }
 
-fn reported_seconds(report: Str) -> F64 {
-  line = report.lines().filter_map(each_line => each_line.strip_prefix("Added time: "))[0]
+// Reads the time that follows a label, as in 1m 16.0s.
+fn reported_seconds(report: Str, label: Str) -> F64 {
+  rest = report.cut_text(label).1 else panic("the report has that label")
   var seconds = 0.0
-  for word in line.words() {
+  for word in rest.words() {
     seconds = seconds * 60.0 + (word[..word.size - 1].to_float() else panic("that's a number"))
+    if word.ends_with("s") { break }
   }
 
   seconds
@@ -252,7 +254,10 @@ fn check(setup: Setup, seed: Int, lines: Int) {
 
   // The report is rounded to a tenth of a second.
   added = cutting_seconds(after) - cutting_seconds(before)
-  expect reported_seconds(easer.report.text()).is_near(added, 0.06)
+  report = easer.report.text()
+  expect reported_seconds(report, "Added time: ").is_near(added, 0.06)
+  expect reported_seconds(report, "Cutting time: ").is_near(cutting_seconds(before), 0.06)
+  expect reported_seconds(report, "before, ").is_near(cutting_seconds(after), 0.06)
 }
 
 test "every rule holds for a generated program" (seed: Int) {

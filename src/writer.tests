@@ -48,3 +48,9 @@ test "an arc is split around its centre, in its own plane" {
   expect rewritten(placed + "G18 G2 X10 I5 F900", [[900, 200]])
     == "G18 G2 X5.0 Z-5.0 K0.0 I5.0 F900\nG2 X10.0 Z0.0 K5.0 I0.0 F200\n"
 }
+
+test "whatever stops the machine, the spindle or the water waits for the last leg" {
+  stop = each("M0", "M1", "M2", "M5", "M9", "M30")
+  expect rewritten(placed + "{stop} G1 X8 F900", [[900, 200]])
+    == "G1 X4.0 F900\nG1 X8.0 F200 {stop}\n"
+}
