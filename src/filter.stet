@@ -256,6 +256,8 @@ fn Filter.write(edit self, held: Held) {
   claim identical(@writer.given, old @writer.given + held.originals())
   claim @cut.schedule.requested == old @cut.schedule.requested
 
+  claim before legs.of_move(_, _, tolerance) { tolerance == old @limits.tolerance }
+
   // What's written is as long as the move, and obeys every slowdown that the cut has had.
   claim before Writer.write_move(_, _, _, planned) {
     legs.length_of(planned) == held.stretch.to - held.stretch.from

@@ -22,6 +22,9 @@ pub fn of_move(move: Move, pieces: [Stretch], tolerance: F64) -> List<Leg> {
   claim has_feeds_of(result, pieces)
     or (result.size == 1 and every piece in pieces { result[0].feed <= piece.feed })
 
+  // A move is only split if each leg has passed the check against its path.
+  claim result.size == 1 or were_checked(result, move, pieces, tolerance)
+
   // The legs are as long as the pieces, and obey whatever they do.
   claim length_of(result) == pieces[pieces.size - 1].to - pieces[0].from
   claim every slowdowns: List<Stretch> {
@@ -80,6 +83,18 @@ pub spec fn obey(legs: [Leg], start: Int, slowdowns: [Stretch]) -> Bool {
   }
 }
 
+spec fn were_checked(legs: [Leg], move: Move, pieces: [Stretch], tolerance: F64) -> Bool {
+  legs.size <= pieces.size and every i, leg in legs {
+    from = if i == 0 { move.from } else { legs[i - 1].to }
+    (first, last) = (fraction_at(pieces[i].from, pieces), fraction_at(pieces[i].to, pieces))
+    path_of(move, from, leg) is some(path) and follows(path, move.path, first, last, tolerance)
+  }
+}
+
+fn fraction_at(place: Distance, pieces: [Stretch]) -> F64 {
+  F64(place - pieces[0].from) / F64(pieces[pieces.size - 1].to - pieces[0].from)
+}
+
 fn split(move: Move, pieces: [Stretch], tolerance: F64) -> List<Leg>? {
   require pieces.size > 0
 
@@ -87,11 +102,14 @@ fn split(move: Move, pieces: [Stretch], tolerance: F64) -> List<Leg>? {
     has_feeds_of(legs, pieces) and has_lengths_of(legs, pieces) and make_up(legs, move)
   }
 
-  start = pieces[0].from
-  length = F64(pieces[pieces.size - 1].to - start)
+  claim if result is some(legs) { were_checked(legs, move, pieces, tolerance) }
+
   var legs = List<Leg>(), from = move.from
   for i, piece in pieces {
-    (first, last) = (F64(piece.from - start) / length, F64(piece.to - start) / length)
+    invariant legs.size == i and from == if i == 0 { move.from } else { legs[i - 1].to }
+    invariant were_checked(legs, move, pieces, tolerance)
+
+    (first, last) = (fraction_at(piece.from, pieces), fraction_at(piece.to, pieces))
     to = if i == pieces.size - 1 { move.to } else { try position_at(move, last) }
     var leg = Leg { to, length: piece.to - piece.from, feed: piece.feed }
     if move.path.arc is some(arc) { leg.centre = try centre_words(move, arc, from) }
