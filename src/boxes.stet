@@ -48,7 +48,6 @@ pub fn BoxTree.new(boxes: [Bounds]) -> BoxTree {
   claim result.boxes == boxes
 
   var nodes = List<Node>(), items = List.filled_by(boxes.size, i => i)
-  prove every item in 0..boxes.size { items[item] == item }
   if not items.is_empty() { add_nodes(edit nodes, edit items[..], boxes) }
   BoxTree { nodes, boxes: proof_only(boxes) }
 }
@@ -105,7 +104,6 @@ pub fn BoxTree.overlapping(self, area: Bounds) -> List<Int> {
 
   var found = List<Int>(), at = 0
   while at < @nodes.size {
-    invariant 0 <= at <= @nodes.size
     invariant every passed in 0..at {
       if @nodes[passed].item is some(item) {
         0 <= item < @boxes.size and (not @boxes[item].overlaps(area) or found.has(item))

@@ -144,10 +144,7 @@ proof fn is_near_only_before_wall(pass: Pass, at: Int, side: Side, reach: Int, a
 
   wall = max(height(away, side.from), height(away, side.to)) + reach * unit
   (start, end) = (height(away, pass.from) - wall, height(away, pass.to) - wall)
-  if start > 0 and end > 0 {
-    mix_is_at_most(-start, -end, at, pass.steps, -1)
-    is_far_past_wall(pass, at, side, reach, away, wall)
-  }
+  if start > 0 and end > 0 { is_far_past_wall(pass, at, side, reach, away, wall) }
 }
 
 proof fn stays_positive(start: Int, end: Int, steps: Int, part: Part, at: Int) {
@@ -158,6 +155,8 @@ proof fn stays_positive(start: Int, end: Int, steps: Int, part: Part, at: Int) {
 
 spec fn height(away: Direction, place: Spot) -> Int { away.x * place.x + away.y * place.y }
 
+// The gap from any point of the side to the tool is over `reach` in this direction alone, and the
+// whole gap is no shorter than that.
 proof fn is_far_past_wall(pass: Pass, at: Int, side: Side, reach: Int, away: Direction, wall: Int) {
   require reach >= 0
   require height(away, side.from) + reach * unit <= wall,
@@ -184,10 +183,6 @@ proof fn is_far_past_wall(pass: Pass, at: Int, side: Side, reach: Int, away: Dir
         whole,
         wall - reach * unit,
       )
-      scaling_keeps_order(wall * steps, tool, whole)
-      mul_monotonic(stone, (wall - reach * unit) * whole, steps)
-      mul_nonnegative(reach, steps)
-      mul_nonnegative(reach * steps, whole)
       shadow_is_shorter(away.x, away.y, unit, x, y, reach * steps * whole)
     }
   }
@@ -207,13 +202,17 @@ proof fn shadow_is_shorter(px: Int, py: Int, p: Int, qx: Int, qy: Int, q: Int) {
 
   (dot, cross) = (px * qx + py * qy, px * qy - py * qx)
   prove dot * dot + cross * cross == (px * px + py * py) * (qx * qx + qy * qy)
-  square_is_not_negative(px)
-  square_is_not_negative(py)
-  square_is_not_negative(qx)
-  square_is_not_negative(qy)
+
+  // No square is negative, so `dot` squared is at most that product.
   square_is_not_negative(cross)
+  prove px * px + py * py >= 0 and qx * qx + qy * qy >= 0 by {
+    square_is_not_negative(px)
+    square_is_not_negative(py)
+    square_is_not_negative(qx)
+    square_is_not_negative(qy)
+  }
+
   product_grows(px * px + py * py, qx * qx + qy * qy, p * p, q * q)
-  mul_nonnegative(p, q)
   root_is_at_most(dot, p * q)
 }
 

@@ -207,11 +207,6 @@ proof fn zones_are_slowed(filter: Filter, found: [Hazard], step: Chord) {
   require every hazard in found { filter.is_slow_for(hazard) }
 
   claim filter.is_slow_in_zones(step)
-
-  units = filter.machine.units()
-  prove every low: Limit {
-    every high: Limit { low > high or units.feed(low) <= units.feed(high) }
-  }
 }
 
 fn Filter.slow_for(edit self, found: [Hazard]) {

@@ -127,11 +127,8 @@ fn add_hazards(edit found: List<Hazard>, step: Chord, stone: Slab, reach: Reach,
   proof mul_monotonic(top, top + reach.margin, step.pass.steps)
   cutting = step.part_below(top + reach.margin) else return
   add_zones(edit found, step, cutting, stone, reach, limits.edge_feed)
-  prove has_zones_of(found, step, stone, limits)
-  spec zones = found
   if step.is_plunge(limits) { found.push(step.hazard(cutting, limits.plunge_feed)) }
   add_face_crossings(edit found, step, stone, reach.margin, limits)
-  prove zones.is_prefix_of(found)
 }
 
 // The allowance keeps a slope of exactly the operator's angle from being lost to rounding.

@@ -107,7 +107,6 @@ fn split(move: Move, pieces: [Stretch], tolerance: F64) -> List<Leg>? {
   var legs = List<Leg>(), from = move.from
   for i, piece in pieces {
     invariant legs.size == i and from == if i == 0 { move.from } else { legs[i - 1].to }
-    invariant were_checked(legs, move, pieces, tolerance)
 
     (first, last) = (fraction_at(piece.from, pieces), fraction_at(piece.to, pieces))
     to = if i == pieces.size - 1 { move.to } else { try position_at(move, last) }

@@ -182,8 +182,6 @@ fn add_endpoint(edit written: Line, line: Line, move: Move, from: Position, to: 
   claim measure_in(written) == measure_in(old written)
 
   for axis, letter in axis_letters {
-    invariant value_of(written, 'F') == value_of(old written, 'F')
-    invariant measure_in(written) == measure_in(old written)
     invariant every left in axis..3 { value_of(written, axis_letters[left]) is none }
     invariant every done in 0..axis {
       moves_axis(value_of(written, axis_letters[done]), from[done], to[done], move.modes.endpoints)
