@@ -7,6 +7,8 @@
   may be in a slot that's already cut. It's kept, with a warning, so rule 4 covers only G1 to G3.
 - **Is the tool above the stone whenever its height isn't known?** It's taken to be. So a first line
   of `G0 X100 Y100 Z-2` is judged only by where it ends, and `G53 G0 Z0` counts as a lift.
+- **Should there be a limit on the lines that wait behind a move?** There's none, so their memory
+  grows with their text. A limit would mean refusing the program, or slowing the move just in case.
 - **Do openings that the same program cuts count as edges?** They don't, since what's been cut away
   isn't tracked. The operator can mark them as holes or zones.
 - **What is a "marked edge zone"?** It's taken to be both the band along the outline and the holes,
@@ -22,6 +24,8 @@
 5. The tool is already slow when it reaches a sharp turn, plunges or leaves the stone.
 6. The time that it says it added is the time that it added.
 7. A line that it can't be sure of is refused, and never reaches the cutter.
+8. Every other line reaches the cutter once, and in order.
+9. I'm warned of any rapid that runs sideways or down in an edge zone, below the top.
 
 ## Other rules that a user would notice
 - The tool counts as cutting wherever it's at or below the top, even beyond the outline.
@@ -30,6 +34,9 @@
 - Zones and faces are widened by the tolerance plus 0.005 mm.
 - Arcs are examined every 3°, so a curve within 6° of the turn angle may not count as sharp, and an
   arc within 2° of the plunge angle may not count as a plunge.
+- If rounding ever leaves it in doubt where a move is near a side, all of that move is slowed.
+- A helix that's so steep that a piece's ends would be within 0.02 mm in its plane isn't split, and
+  runs whole at its slowest feed.
 - A split leaves no piece under 0.1 mm. What would be shorter runs at the slower feed.
 - Times are distance over feed. They leave out acceleration, rapids and dwells.
 - A line that isn't split keeps its bytes, apart from its F word. A byte-order mark is dropped, and

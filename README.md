@@ -78,18 +78,44 @@ cycles, G92, subroutines, variables and rotary axes. NOTES.md has the details.
 
 ## How sure it is
 
-Proved, of the moves that it plans:
-- A move's pieces cover it with no gap or overlap, and the last ends exactly at its endpoint.
-- No piece is faster than its move was.
-- Once a place has been found, no piece from the lead before it to its end is above its limit, even
-  across several moves. A limit is never rounded up for a program in inches.
+### Proved
+These hold for every program that it accepts, unless it crashes first.
 
-Checked on every run:
+- **Every line is written once, and in order.** A line that it takes not to cut keeps its bytes, a
+  refused line adds nothing, and at the end of the input nothing is left behind.
+- **Every cut ends exactly at its endpoint.** The X, Y and Z words that are written for it take a
+  controller there from where the cut starts, whether they're absolute or relative.
+- **No cut gets faster.** The feed in force on each line that's written for it, even one that
+  carries over from an earlier line, is the planned one, and is no more than you programmed.
+- **Every place that's found is slowed.** From the lead before it to its end, or from the start of
+  the cut if that's later, no piece is planned above its limit, even across several moves. A limit
+  is never rounded up for a program in inches.
+- **No edge, and no border of a marked zone, is missed.** Wherever a straight move is at or below
+  the top, with any of the cutter within `edge-width` of the outline or a hole, or over a zone's
+  border, that place is found, with a limit no higher than its own. The same goes for each chord of
+  an arc. Floats find these places, and exact arithmetic checks that the rest is clear. If it can't,
+  the whole move or chord is slowed.
+
+The proofs stop here:
+- They're about a line's words, such as X and its number. Reading those from bytes, and spelling new
+  ones, is only tested. So are a split line's G1 to G3, centre words and M codes.
+- They say that a cut ends where its words say, from where the tool is taken to be. Which lines cut,
+  and where a rapid or homing leaves the tool, is only tested.
+- They take the slab as it was read, and a move as chords with their ends rounded to a nanometre.
+  Reading the slab file, and that an arc stays within 0.005 mm of its chords, is only tested.
+- They cover a zone's border, and so any way in from the side. That a cut is slow while it's wholly
+  inside a zone, as after a plunge into the middle of one, is only tested.
+
+### Checked on every run
 - Each piece of a split move is compared with the original path at nine points, with its numbers
   rounded as they'll be written. If one strays, the move runs whole at its slowest feed.
-- No slowdown is found for a move that's already been written.
+- No slowdown is found for a move that's already been written. If one were, it would stop.
 
-Only tested: reading and writing the G-code, finding the corners, plunges and zones, passing them to
-the planner, and the added time. Besides examples, generated programs are run before and after on a
-separate model of a controller, and measured point by point. A million moves take about a second.
-It hasn't been tried on a real machine.
+### Only tested
+Besides those above: finding the corners, plunges and faces, that nothing is slowed without a
+reason, what's refused, the warnings about rapids, and the times.
+
+Along with examples, generated programs are run before and after on a separate model of a
+controller, on generated slabs and with generated limits, and measured point by point. Scripts run a
+million moves, which take about a second, and two million lines that wait behind a move. Memory was
+measured by hand. It hasn't been tried on a real machine.
