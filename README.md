@@ -83,10 +83,10 @@ These hold for every program that it accepts, unless it crashes first.
 
 - **Every line is written once, and in order.** A line that it takes not to cut keeps its bytes, a
   refused line adds nothing, and at the end of the input nothing is left behind.
-- **Every cut ends exactly at its endpoint.** The X, Y and Z words that are written for it take a
-  controller there from where the cut starts, whether they're absolute or relative.
-- **No cut gets faster.** The feed in force on each line that's written for it, even one that
-  carries over from an earlier line, is the planned one, and is no more than you programmed.
+- **Every cutting move ends exactly at its endpoint.** The X, Y and Z words that are written for it
+  take a controller there from where it starts, whether they're absolute or relative.
+- **No cutting move gets faster.** The feed in force on each line that's written for it, even one
+  that carries over from an earlier line, is the planned one, and is no more than you programmed.
 - **Every place that's found is slowed.** From the lead before it to its end, or from the start of
   the cut if that's later, no piece is planned above its limit, even across several moves. A limit
   is never rounded up for a program in inches.
@@ -97,9 +97,11 @@ These hold for every program that it accepts, unless it crashes first.
   the whole move or chord is slowed.
 
 The proofs stop here:
+- They cover the filter. That the command gives it your options and every line, and writes out all
+  that it gives back, is only tested.
 - They're about a line's words, such as X and its number. Reading those from bytes, and spelling new
   ones, is only tested. So are a split line's G1 to G3, centre words and M codes.
-- They say that a cut ends where its words say, from where the tool is taken to be. Which lines cut,
+- They say that a move ends where its words say, from where the tool is taken to be. Which lines cut,
   and where a rapid or homing leaves the tool, is only tested.
 - They take the slab as it was read, and a move as chords with their ends rounded to a nanometre.
   Reading the slab file, and that an arc stays within 0.005 mm of its chords, is only tested.

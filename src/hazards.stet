@@ -50,6 +50,7 @@ fn Reach.new(stone: Slab, limits: Limits) -> Reach {
 fn margin(limits: Limits) -> F64 { limits.tolerance + paths.chord_error }
 
 // One of the equal chords that stand in for a move. A straight move has just one, which is itself.
+// Only claims call this, since `along` can share each end between two chords.
 pub fn chord(path: Path, stretch: Stretch, index: Int) -> Chord {
   count = path.chord_count()
   Chord(
