@@ -101,8 +101,8 @@ The proofs stop here:
   that it gives back, is only tested.
 - They're about a line's words, such as X and its number. Reading those from bytes, and spelling new
   ones, is only tested. So are a split line's G1 to G3, centre words and M codes.
-- They say that a move ends where its words say, from where the tool is taken to be. Which lines cut,
-  and where a rapid or homing leaves the tool, is only tested.
+- They say that a move ends where its words say, from where the tool is taken to be. Which lines
+  cut, and where a rapid or homing leaves the tool, is only tested.
 - They take the slab as it was read, and a move as chords with their ends rounded to a nanometre.
   Reading the slab file, and that an arc stays within 0.005 mm of its chords, is only tested.
 - They cover a zone's border, and so any way in from the side. That a cut is slow while it's wholly

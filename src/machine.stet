@@ -1,5 +1,4 @@
 // Follows a program as the controller would, to learn what each line does.
-import arrays
 import vectors { Axis, vec2, vec3 }
 import ./codes { Code, Measure, Motion }
 import ./meaning
@@ -24,6 +23,15 @@ pub data Modes {
 
 pub fn Modes.point(self, position: Position) -> Point {
   vec3(F64(position[0]), F64(position[1]), F64(position[2])) * @units.millimetres
+}
+
+fn Modes.known_part(self, position: [Coordinate?; 3]) -> [F64?; 3] {
+  var place: [F64?; 3] = [none; 3]
+  for axis in 0..3 {
+    place[axis] = position[axis].map(value => F64(value) * @units.millimetres)
+  }
+
+  place
 }
 
 // A move at a feed: G1, G2 or G3.
@@ -208,10 +216,9 @@ fn Machine.lose_track(edit self, is_moved: fn(u8) -> Bool) -> Rapid {
 }
 
 fn Machine.rapid_from(self, start: [Coordinate?; 3], is_moved: fn(u8) -> Bool) -> Rapid {
-  scale = @modes.units.millimetres
   Rapid {
-    from: arrays.map(start, axis => axis.map(value => F64(value) * scale)),
-    to: arrays.map(@position, axis => axis.map(value => F64(value) * scale)),
+    from: @modes.known_part(start),
+    to: @modes.known_part(@position),
     is_sideways: [0, 1].any(axis => {
       is_moved(axis_letters[axis]) and (start[axis] is none or start[axis] != @position[axis])
     }),
