@@ -42,3 +42,8 @@ test "a leg that strays, or goes the wrong way round, doesn't follow its path" {
   expect not follows(paths.arc(east, north, :xy, vec2(0.02, 0.02), false), half, 0.0, 0.5, 0.01)
   expect not follows(Path { from: east, to: north }, half, 0.0, 0.5, 0.01)
 }
+
+test "a very wide arc isn't split into a leg that could be taken for a full circle" {
+  expect legs_of("G0 X0 Y0 Z0\nG2 X100 R500000 F900", 0.002)
+    == [Leg { to: [100, 0, 0], length: 1_000_000_000, feed: 200 }]
+}

@@ -90,3 +90,12 @@ test "a feed or one axis is enough to fix the units, and either end code ends th
   expect reason("{placed}{each("M2", "M30")}\nG1 X1")
     == "there's a cut after the end of the program"
 }
+
+test "an arc that could be either a speck or a full circle is refused, wherever it is" {
+  arc = each(
+    "G0 X68.407 Y67.462\nG2 X68.410 Y67.466 I-30 J-40",
+    "G0 X64.122 Y65.604\nG2 X64.125 Y65.608 I-30 J-40",
+    "G3 X0.001 R5000",
+  )
+  expect reason(placed + arc) == "the arc's ends are too close to tell it from a full circle"
+}
