@@ -1,5 +1,7 @@
 // Checks the rules in NOTES.md on generated programs, by running both the original and the revised
 // one on a model controller, and measuring them point by point.
+import math { tau }
+import random
 import ./controller { Spot, Travel, distance }
 import ./filter { Filter }
 import ./limits { Limits }
@@ -273,6 +275,38 @@ test "every rule holds for the same hundred programs on each run" {
 test "every rule holds on the same three hundred slabs, each with its own limits" {
   set_time_limit(120s)
   for seed in 100..400 { check(setups.from_seed(seed), seed, 30) }
+}
+
+// The angle between an arc's ends, as seen from its centre. It's none if they're the same point.
+fn opening(travel: Travel) -> F64? {
+  turn = try travel.turn
+  if turn.axes.all(axis => travel.from[axis] == travel.to[axis]) { return none }
+  min(turn.sweep.abs(), tau - turn.sweep.abs())
+}
+
+// Grbl takes an arc of under half a millionth of a radian for a full circle.
+test "no arc of any size is written that a controller could take round either way" (seed: Int) {
+  var rng = random.new(seed)
+  radius = (10.0).pow(6.0 * rng.float() - 0.1)
+  start = tau * rng.float()
+  end = start + min((10.0).pow(11.0 * rng.float() - 9.0) / radius, 1.0)
+  (i, j) = (-radius * start.cos(), -radius * start.sin())
+  (x, y) = (30.0 + i + (radius + 0.0005) * end.cos(), 30.0 + j + (radius + 0.0005) * end.sin())
+  program = "G0 X30 Y30 Z-1 F900\nG{2 + rng.below(2)} X{x.to_fixed(9)} Y{y.to_fixed(9)}"
+    + " I{i.to_fixed(9)} J{j.to_fixed(9)}"
+
+  var easer =
+    Filter(slab.read(setups.usual.slab_text()), Limits { ..setups.usual.limits, lead: 0.1 })
+  for line in program.lines() {
+    easer.add_line(line) catch _ {
+      expect end - start < 2e-6
+      return
+    }
+  }
+
+  easer.end_cut()
+  revised = controller.run(easer.take_output().utf8_lossy())
+  expect revised.travels.filter_map(travel => opening(travel)).all(angle => angle > 5e-7)
 }
 
 test "a damaged program is refused or rewritten, and never crashes the filter" (
