@@ -36,7 +36,8 @@
   arc within 2° of the plunge angle may not count as a plunge.
 - If rounding ever leaves it in doubt where a move is near a side, all of that move is slowed.
 - A helix that's so steep that a piece's ends would be within 0.02 mm in its plane isn't split, and
-  runs whole at its slowest feed.
+  runs whole at its slowest feed. So does an arc that's so wide that a piece would turn by under a
+  millionth of a radian, which takes a radius of over 100 m.
 - A split leaves no piece under 0.1 mm. What would be shorter runs at the slower feed.
 - Times are distance over feed. They leave out acceleration, rapids and dwells.
 - A line that isn't split keeps its bytes, apart from its F word. A byte-order mark is dropped, and
@@ -49,6 +50,8 @@
 - For the warning about rapids, G28 and G30 go by way of the point on their line, and then home in
   one straight move. A line counts once.
 - An arc is refused if it misses its endpoint by more than the tolerance, or has a P word.
+- An arc is a full circle if its ends are the same point in its plane. If they differ, but are within
+  a millionth of a radian as seen from its centre, it's refused.
 - The units can't change after a position or a feed, nor the work offset after a cut. A cut after M2
   or M30 is refused.
 - A number with over 9 decimal places is refused, and so is a coordinate or a feed over 1,000,000.

@@ -155,7 +155,8 @@ fn path_of(move: Move, from: Position, leg: Leg) -> Path? {
   if plane.flatten(ends.to - ends.from).length() < least_arc_opening { return none }
 
   centre = centre_origin(move, from) + vec2(F64(first), F64(second)) * move.modes.units.millimetres
-  paths.arc(ends.from, ends.to, plane, centre, move.motion is :clockwise)
+  path = paths.arc(ends.from, ends.to, plane, centre, move.motion is :clockwise)
+  if path.is_ambiguous() { none } else { path }
 }
 
 // Compares a leg with its part of the original, at least every 45 degrees. Half of the tolerance is

@@ -270,7 +270,12 @@ fn Machine.arc(self, line: Line, ends: Path, is_clockwise: Bool) -> Path {
     fail because("the arc misses its endpoint by {gap.to_fixed(4)} mm, which is over --tolerance")
   }
 
-  paths.arc(ends.from, ends.to, plane, centre, is_clockwise)
+  path = paths.arc(ends.from, ends.to, plane, centre, is_clockwise)
+  if path.is_ambiguous() {
+    fail because("the arc's ends are too close to tell it from a full circle")
+  }
+
+  path
 }
 
 fn Machine.centre_on(self, axis: Axis, line: Line, start: F64) -> F64 {

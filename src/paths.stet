@@ -109,6 +109,17 @@ pub fn Path.turns_on(self, axis: Axis) -> Bool {
   @arc is some(curve) and curve.plane.normal != axis
 }
 
+// In radians. Grbl takes an arc of under half of this for a full circle.
+const least_sweep = 1e-6
+
+// Whether an arc's ends differ, and yet are so nearly in line with its centre that rounding decides
+// between a speck and a full circle.
+pub fn Path.is_ambiguous(self) -> Bool {
+  curve = @arc else return false
+  curve.plane.flatten(@from) != curve.plane.flatten(@to)
+    and not (least_sweep <= curve.sweep.abs() <= tau - least_sweep)
+}
+
 // How far a path may be from the equal chords that stand in for it.
 pub const chord_error = 0.005
 
