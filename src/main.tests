@@ -61,6 +61,21 @@ test "a refused line stops the output, and leaves an output file as it was" with
   })
 }
 
+test "a rapid that has gone out is warned of, though a later line is refused" with scenarios {
+  with_tool(() => {
+    rapids = "G0 X100 Y100 Z-2\nX195\n"
+    expect run_command(options, input: rapids + "G41") == CommandResult {
+      exit_code: 1,
+      stdout: rapids,
+      stderr: """
+        Warning: line 2 is the first rapid below the top in an edge zone. Rapids aren't slowed.
+        ease-feed: line 3: G41 isn't supported
+
+        """,
+    }
+  })
+}
+
 test "a wrong setup is reported before anything is written" with scenarios {
   with_tool(() => {
     expect run_command("{options} x") == failure(2, `"x": no such file or folder`)
