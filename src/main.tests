@@ -1,5 +1,7 @@
 // These tests run the real main on a simulated machine.
-import server/scenarios { CommandResult, read_file, run_command, start_command, write_file }
+import server/scenarios {
+  CommandResult, becomes_true, read_file, run_command, start_command, write_file,
+}
 
 const options = "--slab slab --cutter 6 --edge-feed 250 --plunge-feed 150 --corner-feed 400"
 const square = "top 0\noutline 0,0 200,0 200,200 0,200\n"
@@ -73,6 +75,27 @@ test "a rapid that has gone out is warned of, though a later line is refused" wi
 
         """,
     }
+  })
+}
+
+// With the input still open, so it doesn't matter how the run ends.
+test "each kind of risky rapid is warned of by the time that one goes out" with scenarios {
+  edge = ("X195", "in an edge zone")
+  unknown = ("G28", "to or from an unknown place")
+  rapids = [each(edge, unknown), each(edge, unknown), each(edge, unknown)]
+  with_tool(() => {
+    process = start_command(options)
+    var sent = "", places = Set<Text>()
+    for (rapid, place) in rapids {
+      lines = "G0 Z5\nX100 Y100\nG1 Z-2 F100\nG0 {rapid}\n"
+      process.type_text(lines)
+      sent += lines
+      places.add(place)
+      expect becomes_true(1s, () => process.stdout() == sent)
+      expect process.stderr().contains(place) and process.stderr().lines().size == places.size
+    }
+
+    process.signal(:kill)
   })
 }
 
