@@ -54,8 +54,9 @@ and mm per minute, even for a program in inches.
 move.
 
 Rapids are never changed, but you're warned of any that run sideways or down below the top, either
-in an edge zone or to or from a place that the program doesn't give. While the tool's height isn't
-known, as at the start, it's taken to be above the stone, and to come straight down from there.
+in an edge zone or to or from a place that the program doesn't give. The first of each kind is
+named before it goes out, and the summary counts them all. While the tool's height isn't known, as
+at the start, it's taken to be above the stone, and to come straight down from there.
 
 ## The slab file
 

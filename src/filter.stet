@@ -108,6 +108,9 @@ fn Filter.lift_out(self) -> Hazard {
 // Returns the lines that are ready, and that haven't been taken yet.
 pub fn Filter.take_output(edit self) -> List<u8> { @writer.take_output() }
 
+// Show these before the output that's ready, since the summary would come too late.
+pub fn Filter.take_warnings(edit self) -> List<Text> { @report.take_warnings() }
+
 // How far back from the end of what's been read a later line could start a slowdown.
 fn Filter.look_ahead(self) -> Int {
   feeds.nanometres(@limits.lead) + feeds.nanometres(@limits.turn_span)

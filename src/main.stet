@@ -102,6 +102,7 @@ fn ease(edit input: io.Reader, edit easer: Filter, write: fn([u8]) fails io.Erro
       fail Failure { trouble: :refused_program, message: "line {easer.line_number}: {e.reason}" }
     }
 
+    for warning in easer.take_warnings() { io.print_error(warning) }
     write(easer.take_output())
   }
 

@@ -13,6 +13,7 @@ pub type Report {
   original_seconds: F64 = 0.0,
   by_feed: Map<Feed, Slowed> = Map(),
   risky_rapids: Map<Risk, RiskyRapids> = Map(),
+  warnings: List<Text> = [],
 }
 
 pub fn Report.new() -> Report { Report {} }
@@ -33,8 +34,18 @@ pub fn Report.add_move(edit self, move: Move, legs: [Leg]) {
 }
 
 pub fn Report.add_risky_rapid(edit self, risk: Risk, line_number: Int) {
+  if not @risky_rapids.has(risk) {
+    @warnings.push(
+      "Warning: line {line_number} is the first rapid below the top {place_of(risk)}. "
+        + "Rapids aren't slowed."
+    )
+  }
+
   @risky_rapids.get_or_insert(risk, RiskyRapids { first_line: line_number, count: 0 }).count += 1
 }
+
+// Returns the warnings that are new since the last call. There's one for each kind of risk.
+pub fn Report.take_warnings(edit self) -> List<Text> { replace(edit @warnings, []) }
 
 table place_of(risk: Risk) -> Str {
   :edge_zone     => "in an edge zone"
