@@ -196,6 +196,15 @@ test "a rapid down into an edge zone is warned of, even from a height that isn't
   expect warnings(program) == [warning("in an edge zone", program.lines().size)]
 }
 
+test "a change of tool length doesn't hide a rapid that starts in the stone" {
+  (lines, place) = each(
+    ("G49\nG0 X300", "in an edge zone"),
+    ("G43 H2\nG91 G0 X200", "in an edge zone"),
+    ("M5\nG49 G28", "to or from an unknown place"),
+  )
+  expect warnings("G0 X100 Y100 Z5\nG1 Z-3 F100\n{lines}") == [warning(place, 4)]
+}
+
 test "the tolerance doesn't hide a shallow rapid" {
   expect warnings("G0 X2 Y2 Z5\nZ-0.001", Limits { ..usual, tolerance: 1.0 }).size == 1
 }
