@@ -205,6 +205,33 @@ test "a change of tool length doesn't hide a rapid that starts in the stone" {
   expect warnings("G0 X100 Y100 Z5\nG1 Z-3 F100\n{lines}") == [warning(place, 4)]
 }
 
+table Wander  | line: Str {
+  lift        | "G90 G0 Z5"
+  drop        | "G90 G0 Z-3"
+  step_up     | "G91 G0 Z6"
+  step_down   | "G91 G0 Z-6"
+  to_edge     | "G90 G0 X2 Y2"
+  to_middle   | "G90 G0 X100 Y100"
+  slant       | "G90 G0 X100 Y100 Z-1"
+  home        | "G28"
+  home_up     | "G91 G28 Z0"
+  park        | "G90 G53 G0 X0"
+  change_tool | "M6"
+}
+
+test "a line that doesn't move the tool makes no difference to the warnings" (
+  steps: List<(Wander, Bool)>,
+) {
+  idle = each("G43 H1", "G49", "G54", "G80", "G4 P1", "T2", "M0", "M62 P1")
+  var plain = "G0 X100 Y100 Z-1\n", mixed = "G0 X100 Y100 Z-1\n"
+  for (step, is_after_idle) in steps {
+    plain += "\n{step.line}\n"
+    mixed += "{if is_after_idle { idle } else { "" }}\n{step.line}\n"
+  }
+
+  expect warnings(mixed) == warnings(plain)
+}
+
 test "the tolerance doesn't hide a shallow rapid" {
   expect warnings("G0 X2 Y2 Z5\nZ-0.001", Limits { ..usual, tolerance: 1.0 }).size == 1
 }
