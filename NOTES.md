@@ -47,8 +47,8 @@
 - Until a program says otherwise, it's in G17, G21, G54, G90 and G91.1. X10 means 10 whole units.
 - A cut is refused unless X, Y and Z are known. They're unknown at the start, and after M6 or a new
   work offset. G28, G30 and G53 lose the axes that they move, and G43 and G49 lose Z.
-- For the warning about rapids, G28 and G30 go by way of the point on their line, and then home in
-  one straight move. A line counts once.
+- For the warning about rapids, G43 and G49 leave the tool at the height that it had. G28 and G30 go
+  by way of the point on their line, and then home in one straight move. A line counts once.
 - An arc is refused if it misses its endpoint by more than the tolerance, or has a P word.
 - An arc is a full circle if its ends are the same point in its plane. If they differ, but are within
   a millionth of a radian as seen from its centre, it's refused.

@@ -61,6 +61,10 @@ pub type Machine {
   tolerance: F64,
   modes: Modes = Modes {},
   position: [Coordinate?; 3] = [none; 3],
+
+  // A new tool length leaves the tool where it is, which still matters to a rapid. But the
+  // controller has another Z for that place, so a cut has to wait for an absolute one.
+  is_z_stale: Bool = false,
   motion: Motion? = none,
   feed: Feed? = none,
   work_offset: Number = 54,
@@ -112,6 +116,7 @@ pub fn Machine.run(edit self, line: Line) -> Action {
 }
 
 fn Machine.tracked_position(self) -> Position? {
+  if @is_z_stale { return none }
   [try @position[0], try @position[1], try @position[2]]
 }
 
@@ -139,7 +144,7 @@ fn Machine.apply(edit self, code: Code) {
       @work_offset = offset
       @position = [none; 3]
     }
-    :tool_length => @position[2] = none
+    :tool_length => @is_z_stale = true
     :tool_change => @position = [none; 3]
     :no_motion | :dwell | :go_home | :machine_coordinates => {}
     :pause_or_switch_off | :end | :harmless | :custom => {}
@@ -234,6 +239,7 @@ fn Machine.advance_axis(edit self, axis: Axis, line: Line) {
   value = coordinate_in(word)
   if @modes.endpoints is :absolute {
     @position[axis] = value
+    if axis == 2 { @is_z_stale = false }
   } else if @position[axis] is some(current) {
     @position[axis] = Coordinate.of(current + value) else fail out_of_range(word)
   }

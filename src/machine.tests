@@ -85,6 +85,11 @@ test "a cut is refused until each axis that was lost has been given again" {
   expect (reason("{placed}{line}\nG0 {given}\nG1 X5") == "accepted") == not lost.contains(left_out)
 }
 
+test "a relative Z doesn't make up for a new tool length" {
+  expect reason("{placed}{each("G43 H1", "G49")}\nG91 G0 Z1\nG1 X5")
+    .starts_with("it isn't known where this cut starts")
+}
+
 test "a feed or one axis is enough to fix the units, and either end code ends the program" {
   expect reason("{each("F100", "G0 Y1")}\nG20").starts_with("the units can't change")
   expect reason("{placed}{each("M2", "M30")}\nG1 X1")
