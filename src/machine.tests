@@ -104,3 +104,7 @@ test "an arc that could be either a speck or a full circle is refused, wherever 
   )
   expect reason(placed + arc) == "the arc's ends are too close to tell it from a full circle"
 }
+
+test "a P word can't move the work offset from under the slab" {
+  expect reason("G59 P7\n{placed}G1 X5\nG59 P8\nG1 X9") == "G59 with a P word isn't supported"
+}
