@@ -108,3 +108,15 @@ test "an arc that could be either a speck or a full circle is refused, wherever 
 test "a P word can't move the work offset from under the slab" {
   expect reason("G59 P7\n{placed}G1 X5\nG59 P8\nG1 X9") == "G59 with a P word isn't supported"
 }
+
+test "however it's written, only the offset of the first cut is accepted for the next" {
+  forms = ["G#", "G# P7", "G# P8", "P9 G#", "G90 G# G0 Z1 P10"]
+  first = forms[each(0..forms.size)].replace("#", each("54", "59"))
+  second = forms[each(0..forms.size)].replace("#", each("54", "55", "56", "57", "58", "59"))
+  expect (reason("{first}\n{placed}G1 X5\n{second}\nG1 X9") == "accepted")
+    == (first == second and not first.has('P'))
+}
+
+test "a P word that belongs to G64 or G4 can share a line with the work offset" {
+  expect reason("G17 G54 {each("G64 P0.01", "G4 P1")}\n{placed}G1 X5\nG54\nG1 X9") == "accepted"
+}
