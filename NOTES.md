@@ -53,7 +53,7 @@
 - An arc is a full circle if its ends are the same point in its plane. If they differ, but are within
   a millionth of a radian as seen from its centre, it's refused.
 - The units can't change after a position or a feed, nor the work offset after a cut. A cut after M2
-  or M30 is refused.
+  or M30 is refused. So is G54 to G59 with a P word, unless G4 or G64 is there to take it.
 - A number with over 9 decimal places is refused, and so is a coordinate or a feed over 1,000,000.
 - An unknown G code is refused. An unknown M code passes on a line with no move, and is taken not to
   move the tool.

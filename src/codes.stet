@@ -99,10 +99,19 @@ pub fn of_line(line: Line) -> List<Code> {
       fail because("{word.name()} conflicts with another code on the line")
     }
 
+    if code is :work_offset(_) and has_spare_p(line) {
+      fail because("{word.name()} with a P word isn't supported")
+    }
+
     codes.push_unique(code)
   }
 
   codes
+}
+
+// Some controllers choose a further work offset by such a word, as Mach3 does with G59 P7.
+fn has_spare_p(line: Line) -> Bool {
+  line.has('P') and not line.words.any(word => word.letter == 'G' and word.value is 4 | 64)
 }
 
 fn conflict(a: Code, b: Code) -> Bool {
