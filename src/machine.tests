@@ -120,3 +120,8 @@ test "however it's written, only the offset of the first cut is accepted for the
 test "a P word that belongs to G64 or G4 can share a line with the work offset" {
   expect reason("G17 G54 {each("G64 P0.01", "G4 P1")}\n{placed}G1 X5\nG54\nG1 X9") == "accepted"
 }
+
+test "a machine's own M code is refused on a homing line too" {
+  expect reason(placed + "G28 M92 X80")
+    == "one of the machine's own M codes can't share a move's line"
+}
