@@ -125,3 +125,10 @@ test "a machine's own M code is refused on a homing line too" {
   expect reason(placed + "G28 M92 X80")
     == "one of the machine's own M codes can't share a move's line"
 }
+
+test "no kind of move shares its line with a code that could take its words" {
+  move = each("G0 X5", "G1 X5", "G2 I5", "G3 X4 R2", "G53 G0 X5", "G28", "G28 Z5", "G91 G30 X0")
+  other = each("M92", "M62 P1", "G4")
+  expect reason(placed + move) == "accepted" and reason(placed + other) == "accepted"
+  expect reason("{placed}{move} {other}") != "accepted"
+}
