@@ -161,19 +161,19 @@ fn Machine.move(edit self, line: Line, given: [Code]) -> Action {
 
   has_axes = axis_letters.any(letter => line.has(letter))
   has_centre = centre_letters.any(letter => line.has(letter)) or line.has('R')
-  if given.has(:go_home) {
-    // The tool goes home by way of the point that the line gives.
-    by_way_of = @rapid(line)
-    return :travel([by_way_of, @lose_track(letter => line.has(letter) or not has_axes)])
-  }
-
-  if not has_axes and not has_centre { return :stay }
+  if not has_axes and not has_centre and not given.has(:go_home) { return :stay }
   if given.has(:dwell) {
     fail because("G4 takes its time in P, on a line with no move")
   }
 
   if given.has(:custom) {
     fail because("one of the machine's own M codes can't share a move's line")
+  }
+
+  if given.has(:go_home) {
+    // The tool goes home by way of the point that the line gives.
+    by_way_of = @rapid(line)
+    return :travel([by_way_of, @lose_track(letter => line.has(letter) or not has_axes)])
   }
 
   motion = @motion else fail because("a move needs G0, G1, G2 or G3")
