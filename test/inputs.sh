@@ -19,4 +19,25 @@ expect_refused() {
   grep -qx 'ease-feed: --out would overwrite an input' messages
 }
 
-expect_refused -o in.nc < in.nc
+ln -s in.nc soft.nc
+ln in.nc hard.nc
+for input in in.nc soft.nc hard.nc; do
+  for out in in.nc "$PWD/in.nc" soft.nc hard.nc slab; do
+    expect_refused -o "$out" "$input"
+    expect_refused -o "$out" < "$input"
+    expect_refused -o "$out" - < "$input"
+    expect_refused -o "$out" /dev/stdin < "$input"
+    expect_refused -o "$out" 0<> "$input"
+  done
+done
+
+# Any other file is written, whether it's there yet or not.
+for _ in new existing; do
+  ease -o out.nc < in.nc
+  [ "$status" = 0 ]
+  grep -qx 'G1 X200.0 F250' out.nc
+done
+
+# A device can be both, as a terminal often is.
+ease -o /dev/null < /dev/null
+[ "$status" = 0 ]
