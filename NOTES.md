@@ -57,4 +57,5 @@
 - A number with over 9 decimal places is refused, and so is a coordinate or a feed over 1,000,000.
 - An unknown G code is refused. An unknown M code passes on a line with no move, and is taken not to
   move the tool.
-- `--out` can't be the named program or the slab file.
+- `--out` can't be the slab file or the program, even one that comes by `< FILE`. A pipe hides which
+  file it's from, so that isn't checked.

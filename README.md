@@ -28,8 +28,8 @@ and the added time goes to standard error:
     Added time: 44.0s
 
 With no file and no `-o`, it's a filter from standard input to standard output. If it refuses a line
-there, the output just stops, perhaps with the spindle still on. With `-o`, you get the whole
-program or nothing.
+there, the output just stops, perhaps with the spindle still on. With `-o` and an ordinary
+file, you get the whole program or nothing.
 
 It holds back the moves in the last few millimetres (`--lead` plus `--turn-span`), since what comes
 next may slow them. Lines that don't move the tool wait behind those, and take about twice their own

@@ -83,8 +83,10 @@ fn read_slab(file: cli.File) -> Slab {
 // The original feeds can't be worked out again from the revised program.
 fn protect_inputs(options: Options) {
   out = options.out else return
-  if io.is_same_file(out.path(), options.slab.path())
-      or (options.program?.path() is some(path) and io.is_same_file(out.path(), path)) {
+  if io.stat(out.path())?.kind != :file { return }
+
+  program: Path = options.program?.path() else "/dev/stdin"
+  if io.is_same_file(out.path(), options.slab.path()) or io.is_same_file(out.path(), program) {
     fail bad_setup("--out would overwrite an input")
   }
 }
