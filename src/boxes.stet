@@ -20,7 +20,7 @@ pub fn Bounds.overlaps(self, other: Bounds) -> Bool {
   @west <= other.east and other.west <= @east and @south <= other.north and other.south <= @north
 }
 
-spec fn Bounds.contains(self, other: Bounds) -> Bool {
+pub spec fn Bounds.contains(self, other: Bounds) -> Bool {
   @west <= other.west and other.east <= @east and @south <= other.south and other.north <= @north
 }
 
@@ -30,6 +30,7 @@ type Node { bounds: Bounds, end: Size, item: Int? }
 pub type BoxTree { nodes: List<Node>, pub readonly boxes: ProofOnly<List<Bounds>> }
   claim every at in 0..@nodes.size { is_sound(@nodes, at, @boxes) }
   claim every item in 0..@boxes.size { has_leaf(@nodes, 0, item) }
+  claim if @nodes.first() is some(root) { root.end == @nodes.size }
 
 // Whether a node's bounds contain the box of every leaf that's below it.
 spec fn is_sound(nodes: [Node], at: Int, boxes: [Bounds]) -> Bool {
@@ -58,6 +59,7 @@ fn add_nodes(edit nodes: List<Node>, edit items: [Int], boxes: [Bounds]) {
   proved require every item in items { 0 <= item < boxes.size }
 
   claim (old nodes).is_prefix_of(nodes)
+  claim nodes.get((old nodes).size)?.end == nodes.size
   claim every at in (old nodes).size..nodes.size { is_sound(nodes, at, boxes) }
   claim every item in old items { has_leaf(nodes, (old nodes).size, item) }
   claim every at in (old nodes).size..nodes.size {
@@ -96,6 +98,13 @@ fn bounds_of(items: [Int], boxes: [Bounds]) -> Bounds {
   }
 
   bounds
+}
+
+// The box around them all, or none if there are no boxes.
+pub fn BoxTree.bounds(self) -> Bounds? {
+  claim every box in @boxes { result is some(whole) and whole.contains(box) }
+
+  @nodes.first()?.bounds
 }
 
 // Returns the index of each box that overlaps or touches the area.

@@ -68,7 +68,7 @@ pub spec fn is_in_zone(step: Chord, at: Int, stone: Slab, limits: Limits, limit:
   height = clearance.mix(nanometres(step.from.z), nanometres(step.to.z), at, pass.steps)
   is_at_edge = limit == limits.edge_feed
     and stone.edges.is_near(pass, at, radius + nanometres(stone.edge_width))
-  is_at_mark = any zone in stone.zones {
+  is_at_mark = any zone in stone.zones.all {
     (limit == limits.edge_feed or zone.feed == limit) and zone.shape.is_near(pass, at, radius)
   }
 
@@ -208,7 +208,7 @@ fn add_zones(
     }
   }
 
-  claim every zone in stone.zones {
+  claim every zone in stone.zones.all {
     every at in max(within.from, 0)..=min(within.to, step.pass.steps) {
       if zone.shape.is_near(step.pass, at, reach.zone) {
         is_found(found, step.start + at, min(zone.feed else edge_feed, edge_feed))
@@ -218,7 +218,8 @@ fn add_zones(
 
   near_edges = stone.edges.parts_near(step.pass, reach.edge, reach.margin)
   add_parts(edit found, step, within, near_edges, edge_feed)
-  for zone in stone.zones {
+  for item in stone.zones.around(step.pass, reach.zone, reach.margin) {
+    zone = stone.zones.all[item]
     parts = zone.shape.parts_near_or_inside(step.pass, reach.zone, reach.margin)
     add_parts(edit found, step, within, parts, min(zone.feed else edge_feed, edge_feed))
   }

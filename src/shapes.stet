@@ -1,6 +1,6 @@
 // Finds which parts of a straight move are near a shape on the slab, as seen from above.
 import vectors { vec2 }
-import ./boxes { BoxTree }
+import ./boxes { Bounds, BoxTree }
 import ./clearance { Direction, Part, Pass, Side, Spot }
 import ./paths { FlatPoint }
 import ./segments { Fractions, Segment }
@@ -46,6 +46,31 @@ fn with_sides(take sides: List<Side>) -> Polygon {
 
 pub spec fn Polygon.is_near(self, pass: Pass, at: Int, reach: Int) -> Bool {
   any side in @sides { clearance.is_near(pass, at, side, reach) }
+}
+
+// The box around the shape. One with no sides has nothing to be near, so any box will do.
+pub fn Polygon.bounds(self) -> Bounds {
+  claim every side in @sides { result.contains(boxes.around(side.from, side.to)) }
+
+  @tree.bounds() else Bounds { west: 0, east: 0, south: 0, north: 0 }
+}
+
+pub proof fn is_near_only_in_bounds(
+  shape: Polygon,
+  pass: Pass,
+  at: Int,
+  reach: Size,
+  area: Bounds,
+) {
+  require 0 <= at <= pass.steps, area.contains(boxes.around(pass.from, pass.to, reach))
+
+  claim if shape.is_near(pass, at, reach) { shape.bounds().overlaps(area) }
+
+  prove every side in shape.sides {
+    if clearance.is_near(pass, at, side, reach) { boxes.around(side.from, side.to).overlaps(area) }
+  } by {
+    clearance.is_near_only_in_box(pass, at, side, reach)
+  }
 }
 
 // The parts of the pass that are within reach of a side, widened by the margin. They're in order,

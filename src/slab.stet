@@ -4,6 +4,7 @@ import vectors { vec2 }
 import ./numbers { Coordinate, Limit, Number }
 import ./paths { FlatPoint }
 import ./shapes { Polygon }
+import ./zones { Zone, Zones }
 
 pub data Slab {
   top: F64,
@@ -12,11 +13,8 @@ pub data Slab {
 
   // The outline, and any holes. It doesn't matter which side the stone is on.
   edges: Polygon,
-  zones: List<Zone>,
+  zones: Zones,
 }
-
-// An area that the operator has marked as fragile.
-pub data Zone { shape: Polygon, feed: Limit? }
 
 pub data Mistake { line_number: Int?, reason: Text }
 
@@ -28,7 +26,7 @@ type Entry { line_number: Int, keyword: Text, values: List<Text> }
 fn Entry.mistake(self, reason: Str) -> Mistake { Mistake { line_number: @line_number, reason } }
 
 pub fn read(text: Str) -> Slab {
-  var sizes = Map<Text, F64>(), edges = List<Polygon>(), zones = List<Zone>()
+  var sizes = Map<Text, F64>(), edges = List<Polygon>(), marked = List<Zone>()
   given = entries(text)
   for entry in given {
     match entry.keyword {
@@ -37,7 +35,7 @@ pub fn read(text: Str) -> Slab {
         sizes[entry.keyword] = entry.size()
       }
       "outline" | "hole" => edges.push(entry.polygon(entry.values))
-      "zone" => zones.push(entry.zone())
+      "zone" => marked.push(entry.zone())
       else => fail entry.mistake("expected top, bottom, edge-width, outline, hole or zone")
     }
   }
@@ -49,7 +47,7 @@ pub fn read(text: Str) -> Slab {
   if not given.any(entry => entry.keyword == "outline") { fail overall("it needs an outline") }
   if bottom is some(z) and z >= top { fail overall("the bottom has to be below the top") }
   if edge_width < 0.0 { fail overall("the edge-width can't be negative") }
-  Slab { top, bottom, edge_width, edges: shapes.joined(edges), zones }
+  Slab { top, bottom, edge_width, edges: shapes.joined(edges), zones: Zones(marked) }
 }
 
 fn overall(reason: Str) -> Mistake { Mistake { line_number: none, reason } }

@@ -16,7 +16,7 @@ fn mistake_in(text: Str) -> Text {
 test "a slab needs only a top and an outline" {
   slab = read("\u{feff}top 20\r\n" + outline)
   expect slab.top == 20.0 and slab.bottom is none and slab.edge_width == 10.0
-  expect has_edge_at(slab, 0.0, 5.0) and slab.zones.is_empty()
+  expect has_edge_at(slab, 0.0, 5.0) and slab.zones.all.is_empty()
 }
 
 test "a slab with everything" {
@@ -37,7 +37,7 @@ test "a slab with everything" {
   expect slab.bottom == -25.5 and slab.edge_width == 4.0
   expect has_edge_at(slab, 300.0, 900.0) and has_edge_at(slab, 15.0, 15.0)
   expect not has_edge_at(slab, 5.0, 5.0)
-  expect slab.zones.map(zone => zone.feed) == [none, 120]
+  expect slab.zones.all.map(zone => zone.feed) == [none, 120]
 }
 
 test "a mistake is reported with its line" {
