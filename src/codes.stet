@@ -84,6 +84,12 @@ pub fn of_line(line: Line) -> List<Code> {
       and not (result.has(:endpoints(:absolute)) and result.has(:endpoints(:relative)))
   }
 
+  claim if succeeds {
+    result.has(:units(:inch)) == has_g(line, 20)
+      and result.has(:units(:mm)) == has_g(line, 21)
+      and not (result.has(:units(:inch)) and result.has(:units(:mm)))
+  }
+
   var codes = List<Code>()
   for i, word in line.words {
     if value_letters.has(word.letter) {

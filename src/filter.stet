@@ -41,6 +41,9 @@ pub type Filter {
   pub readonly report: Report = Report.new(),
 }
   claim every held in @held { held.stretch.to <= @cut.length }
+  claim every method {
+    identical(@stone, old @stone) and identical(@limits, old @limits)
+  }
 
 // The lines that have gone to the writer, and then those that are held. Each line that's read joins
 // the end of this, and nothing else changes it. So none is lost, repeated or written out of turn.
@@ -50,6 +53,7 @@ pub spec fn Filter.originals(self) -> [Original] {
 
 pub fn Filter.new(take stone: Slab, limits: Limits) -> Filter {
   claim result.originals().is_empty()
+  claim identical(result.stone, old stone) and identical(result.limits, limits)
 
   Filter { stone, limits, machine: Machine(limits.tolerance) }
 }
@@ -71,6 +75,11 @@ pub fn Filter.add_line(edit self, raw: [u8]) {
       and last Machine.run(_, followed) returned action
       and followed == line
       and identical(@originals(), old @originals() + [Original { line, move: cut_in(action) }])
+  }
+
+  // Only travel ends a cut, so a lead reaches back over any other line.
+  claim if succeeds {
+    last Machine.run returned action and (action is :travel(_) or Filter.end_cut never called)
   }
 
   claim if fails {
@@ -188,7 +197,7 @@ fn Filter.add_move(edit self, take line: Line, move: Move) {
 // Whether the schedule has the hazard's limit, from a lead before it to its end.
 spec fn Filter.is_slow_for(self, hazard: Hazard) -> Bool {
   from = max(hazard.from - feeds.nanometres(@limits.lead), 0)
-  @cut.schedule.covers(from, hazard.to, @machine.units().feed(hazard.limit))
+  @cut.schedule.covers(from, hazard.to, @machine.modes.units.feed(hazard.limit))
 }
 
 spec fn Filter.is_slow_in_zones(self, step: Chord) -> Bool {
@@ -199,7 +208,7 @@ spec fn Filter.is_slow_in_zones(self, step: Chord) -> Bool {
       place = step.start + at
       from = max(place - feeds.nanometres(@limits.lead), 0)
       if hazards.is_in_zone(step, at, @stone, @limits, limit) {
-        @cut.schedule.covers(from, place, @machine.units().feed(limit))
+        @cut.schedule.covers(from, place, @machine.modes.units.feed(limit))
       }
     }
   }
@@ -217,7 +226,8 @@ fn Filter.slow_for(edit self, found: [Hazard]) {
   claim (old @cut.schedule.requested).is_prefix_of(@cut.schedule.requested)
 
   for hazard in found {
-    if slowdown_for(hazard, feeds.nanometres(@limits.lead), @machine.units()) is some(slowdown) {
+    if slowdown_for(hazard, feeds.nanometres(@limits.lead), @machine.modes.units)
+        is some(slowdown) {
       @cut.schedule.slow(slowdown)
     }
   }

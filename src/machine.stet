@@ -41,6 +41,13 @@ pub spec fn is_given_by(move: Move, line: Line) -> Bool {
   meaning.goes(line, move.from, move.to, move.modes.endpoints)
 }
 
+// Whether the path, which is what's searched for hazards, has the move's own ends and kind.
+spec fn has_own_path(move: Move) -> Bool {
+  identical(move.path.from, move.modes.point(move.from))
+    and identical(move.path.to, move.modes.point(move.to))
+    and (move.path.arc is none) == (move.motion is :straight)
+}
+
 spec fn is_at(tracked: [Coordinate?; 3], position: Position) -> Bool {
   every axis in 0..3 { tracked[axis] == position[axis] }
 }
@@ -59,7 +66,7 @@ pub type Action =
 
 pub type Machine {
   tolerance: F64,
-  modes: Modes = Modes {},
+  pub readonly modes: Modes = Modes {},
   position: [Coordinate?; 3] = [none; 3],
 
   // A new tool length leaves the tool where it is, which still matters to a rapid. But the
@@ -74,15 +81,15 @@ pub type Machine {
 
 pub fn Machine.new(tolerance: F64) -> Machine { Machine { tolerance } }
 
-pub fn Machine.units(self) -> Units { @modes.units }
-
 pub fn Machine.run(edit self, line: Line) -> Action {
   // A cut starts where the last line left the tool, and ends where its own words say.
   claim if succeeds and result is :feed(move) {
     is_at(old @position, move.from) and is_at(@position, move.to) and is_given_by(move, line)
   }
 
-  // It has the feed and the measure that were given last.
+  claim if succeeds and result is :feed(move) { has_own_path(move) }
+
+  // It has the feed, the measure and the units that were given last.
   claim if succeeds and result is :feed(move) { @feed == move.feed and @modes == move.modes }
   claim if succeeds {
     if value_of(line, 'F') is some(given) { (@feed else 0) == given } else { @feed == old @feed }
@@ -90,6 +97,10 @@ pub fn Machine.run(edit self, line: Line) -> Action {
 
   claim if succeeds {
     @modes.endpoints == (meaning.measure_in(line) else old @modes.endpoints)
+  }
+
+  claim if succeeds {
+    @modes.units == (meaning.units_in(line) else old @modes.units)
   }
 
   given = codes.of_line(line)
@@ -103,6 +114,9 @@ pub fn Machine.run(edit self, line: Line) -> Action {
     invariant if given[..i].has(:endpoints(:absolute)) { @modes.endpoints is :absolute }
     invariant given[..i].any(done => done is :endpoints(_))
       or @modes.endpoints == old @modes.endpoints
+    invariant if given[..i].has(:units(:inch)) { @modes.units is :inch }
+    invariant if given[..i].has(:units(:mm)) { @modes.units is :mm }
+    invariant given[..i].any(done => done is :units(_)) or @modes.units == old @modes.units
 
     @apply(code)
   }
@@ -123,6 +137,9 @@ fn Machine.tracked_position(self) -> Position? {
 fn Machine.apply(edit self, code: Code) {
   claim @feed == old @feed and only_forgets(old @position, @position)
   claim @modes.endpoints == if code is :endpoints(measure) { measure } else { old @modes.endpoints }
+  claim if succeeds {
+    @modes.units == if code is :units(units) { units } else { old @modes.units }
+  }
 
   match code {
     :motion(motion) => @motion = motion
@@ -158,6 +175,7 @@ fn Machine.move(edit self, line: Line, given: [Code]) -> Action {
   }
 
   claim if succeeds and result is :feed(move) { @feed == move.feed and @modes == move.modes }
+  claim if succeeds and result is :feed(move) { has_own_path(move) }
 
   has_axes = axis_letters.any(letter => line.has(letter))
   has_centre = centre_letters.any(letter => line.has(letter)) or line.has('R')
@@ -246,6 +264,10 @@ fn Machine.advance_axis(edit self, axis: Axis, line: Line) {
 }
 
 fn Machine.arc(self, line: Line, ends: Path, is_clockwise: Bool) -> Path {
+  claim if succeeds {
+    identical(result.from, ends.from) and identical(result.to, ends.to) and result.arc is not none
+  }
+
   plane = @modes.plane
   (from, to) = (plane.flatten(ends.from), plane.flatten(ends.to))
   if line.has('P') { fail because("an arc with P turns isn't supported") }

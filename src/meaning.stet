@@ -2,12 +2,17 @@
 // reading and on writing are both in these terms, and no code uses them.
 import ./codes { Measure }
 import ./machine { Position }
-import ./numbers { Number }
+import ./numbers { Number, Units }
 import ./words { Line, has_g, value_of }
 
 // Whether the line switches to absolute or to relative endpoints.
 pub spec fn measure_in(line: Line) -> Measure? {
   if has_g(line, 91) { :relative } else if has_g(line, 90) { :absolute } else { none }
+}
+
+// Whether the line switches to inches or to millimetres.
+pub spec fn units_in(line: Line) -> Units? {
+  if has_g(line, 20) { :inch } else if has_g(line, 21) { :mm } else { none }
 }
 
 pub spec fn moves_axis(value: Number?, from: Number, to: Number, measure: Measure) -> Bool {
