@@ -247,6 +247,10 @@ test "a rapid below the top is warned of if it isn't known what it crosses" {
   expect warnings(program) == [warning("to or from an unknown place", program.lines().size)]
 }
 
+test "a homing line that earns both warnings gets the one for where it goes first" {
+  expect warnings("G0 X100 Y100 Z-3\nG28 X195") == [warning("in an edge zone", 2)]
+}
+
 test "a rapid that lifts, stays above the stone or comes down clear of the edge isn't warned of" {
   expect warnings(
     each(
