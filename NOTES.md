@@ -6,7 +6,15 @@
 - **Should a rapid through an edge zone, below the top, be refused?** It has no feed to lower, and
   may be in a slot that's already cut. It's kept, with a warning, so rule 4 covers only G1 to G3.
 - **Is the tool above the stone whenever its height isn't known?** It's taken to be. So a first line
-  of `G0 X100 Y100 Z-2` is judged only by where it ends, and `G53 G0 Z0` counts as a lift.
+  of `G0 X100 Y100 Z-2` is judged only by where it ends, and `G53 G0 Z0` and M6 count as lifts.
+  The alternative is a warning on most programs' first rapid, and after each tool change.
+- **Should a refused line stop the spindle?** As a filter, the output just ends, perhaps with the
+  tool turning in the stone. It could add a lift and M5, but those would be moves that nobody wrote.
+- **When should M5 or M9 on a cutting line act, if the line is split?** They go on the last piece. A
+  controller that acts on them before a line's move, as Grbl and LinuxCNC do, then stops the spindle
+  or the water partway along. On the first piece they'd match that, and cut the whole move dry.
+- **Does the yard's software write circles that don't quite close?** One that misses its start only
+  along its radius is refused, as it can't be told from a speck. Grbl would cut the full circle.
 - **Should there be a limit on the lines that wait behind a move?** There's none, so their memory
   grows with their text. A limit would mean refusing the program, or slowing the move just in case.
 - **Do openings that the same program cuts count as edges?** They don't, since what's been cut away

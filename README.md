@@ -36,7 +36,7 @@ next may slow them. Lines that don't move the tool wait behind those, and take a
 size: two million of them, in 23 MB of text, took 44 MB.
 
 It exits with 1 if it refuses a line, 2 for a wrong option, a wrong slab file or input that it can't
-read, and 3 if it can't write the output.
+read, and 3 if it can't write the output. If the reader of its output goes away, it exits with 141.
 
 ## Where it slows
 
@@ -89,8 +89,8 @@ These hold for every program that it accepts, unless it crashes first.
 - **No cutting move gets faster.** The feed in force on each line that's written for it, even one
   that carries over from an earlier line, is the planned one, and is no more than you programmed.
 - **Every place that's found is slowed.** From the lead before it to its end, or from the start of
-  the cut if that's later, no piece is planned above its limit, even across several moves. A limit
-  is never rounded up for a program in inches.
+  the cut if that's later, no piece is planned above its limit, even across several moves and the
+  lines between them. A limit is put in the units of the last G20 or G21, and never rounded up.
 - **No edge, and no border of a marked zone, is missed.** Wherever a straight move is at or below
   the top, with any of the cutter within `edge-width` of the outline or a hole, or over a zone's
   border, that place is found, with a limit no higher than its own. The same goes for each chord of
@@ -103,9 +103,10 @@ The proofs stop here:
 - They're about a line's words, such as X and its number. Reading those from bytes, and spelling new
   ones, is only tested. So are a split line's G1 to G3, centre words and M codes.
 - They say that a move ends where its words say, from where the tool is taken to be. Which lines
-  cut, and where a rapid or homing leaves the tool, is only tested.
+  cut, which end a cut, and where a rapid or homing leaves the tool, is only tested.
 - They take the slab as it was read, and a move as chords with their ends rounded to a nanometre.
-  Reading the slab file, and that an arc stays within 0.005 mm of its chords, is only tested.
+  Reading the slab file, working out those ends and a move's length from its numbers, and that an
+  arc stays within 0.005 mm of its chords, is only tested.
 - They cover a zone's border, and so any way in from the side. That a cut is slow while it's wholly
   inside a zone, as after a plunge into the middle of one, is only tested.
 
@@ -120,5 +121,5 @@ reason, what's refused, the warnings about rapids, and the times.
 
 Along with examples, generated programs are run before and after on a separate model of a
 controller, on generated slabs and with generated limits, and measured point by point. Scripts run a
-million moves, which take about a second, and two million lines that wait behind a move. Memory was
-measured by hand. It hasn't been tried on a real machine.
+million moves, which take about a second, a lattice of 4,900 holes or zones, and two million lines
+that wait behind a move. Memory was measured by hand. It hasn't been tried on a real machine.
