@@ -58,8 +58,8 @@
 - For the warning about rapids, G43 and G49 leave the tool at the height that it had. G28 and G30 go
   by way of the point on their line, and then home in one straight move. A line counts once.
 - An arc is refused if it misses its endpoint by more than the tolerance, or has a P word.
-- An arc is a full circle if its ends are the same point in its plane. If they differ, but are within
-  a millionth of a radian as seen from its centre, it's refused.
+- An arc is a full circle if its ends are the same point in its plane. If they differ, but are
+  within a millionth of a radian as seen from its centre, it's refused.
 - The units can't change after a position or a feed, nor the work offset after a cut. A cut after M2
   or M30 is refused. So is G54 to G59 with a P word, unless G4 or G64 is there to take it.
 - A number with over 9 decimal places is refused, and so is a coordinate or a feed over 1,000,000.

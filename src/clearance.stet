@@ -201,16 +201,12 @@ proof fn shadow_is_shorter(px: Int, py: Int, p: Int, qx: Int, qy: Int, q: Int) {
   claim px * qx + py * qy <= p * q
 
   (dot, cross) = (px * qx + py * qy, px * qy - py * qx)
+
+  // This is Lagrange's identity.
   prove dot * dot + cross * cross == (px * px + py * py) * (qx * qx + qy * qy)
 
   // No square is negative, so `dot` squared is at most that product.
   square_is_not_negative(cross)
-  prove px * px + py * py >= 0 and qx * qx + qy * qy >= 0 by {
-    square_is_not_negative(px)
-    square_is_not_negative(py)
-    square_is_not_negative(qx)
-    square_is_not_negative(qy)
-  }
 
   product_grows(px * px + py * py, qx * qx + qy * qy, p * p, q * q)
   root_is_at_most(dot, p * q)

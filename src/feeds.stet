@@ -100,8 +100,10 @@ pub fn pieces(move: Stretch, slowdowns: [Stretch]) -> List<Stretch> {
 
   var done = List<Stretch>(), open = first_piece(move, slowdowns)
   while open.to < move.to {
-    // Neither the open piece nor what follows it is a sliver, unless the whole move is.
+    // What follows the open piece isn't a sliver.
     invariant open.to == move.to or open.to <= move.to - shortest_piece
+
+    // Nor is the open piece, unless the whole move is.
     invariant open.to - open.from >= shortest_piece or (done.is_empty() and open.to == move.to)
 
     next = first_piece(Stretch { ..move, from: open.to }, slowdowns)

@@ -125,7 +125,6 @@ fn add_hazards(edit found: List<Hazard>, step: Chord, stone: Slab, reach: Reach,
   claim (old found).is_prefix_of(found) and has_zones_of(found, step, stone, limits)
 
   top = nanometres(stone.top)
-  proof mul_monotonic(top, top + reach.margin, step.pass.steps)
   cutting = step.part_below(top + reach.margin) else return
   add_zones(edit found, step, cutting, stone, reach, limits.edge_feed)
   if step.is_plunge(limits) { found.push(step.hazard(cutting, limits.plunge_feed)) }
