@@ -1,28 +1,8 @@
 # Notes
 
 ## Open questions
-- **Which controller does the yard use?** The spec names no format, so this reads the G-code that
-  Grbl, LinuxCNC and Mach3 share. New points have 4 decimal places in mm, and 5 in inches.
-- **Should a rapid through an edge zone, below the top, be refused?** It has no feed to lower, and
-  may be in a slot that's already cut. It's kept, with a warning, so rule 4 covers only G1 to G3.
-- **Is the tool above the stone whenever its height isn't known?** It's taken to be. So a first line
-  of `G0 X100 Y100 Z-2` is judged only by where it ends, and `G53 G0 Z0` and M6 count as lifts.
-  The alternative is a warning on most programs' first rapid, and after each tool change.
-- **Should a refused line stop the spindle?** As a filter, the output just ends, perhaps with the
-  tool turning in the stone. It could add a lift and M5, but those would be moves that nobody wrote.
-- **When should M5 or M9 on a cutting line act, if the line is split?** They go on the last piece. A
-  controller that acts on them before a line's move, as Grbl and LinuxCNC do, then stops the spindle
-  or the water partway along. On the first piece they'd match that, and cut the whole move dry.
-- **Does the yard's software write circles that don't quite close?** One that misses its start only
-  along its radius is refused, as it can't be told from a speck. Grbl would cut the full circle.
-- **Should there be a limit on the lines that wait behind a move?** There's none, so their memory
-  grows with their text. A limit would mean refusing the program, or slowing the move just in case.
-- **Do openings that the same program cuts count as edges?** They don't, since what's been cut away
-  isn't tracked. The operator can mark them as holes or zones.
-- **What is a "marked edge zone"?** It's taken to be both the band along the outline and the holes,
-  and any area that's marked as a zone, at or below the slab's top.
-- **Do the defaults suit this stone?** The lead, the angles, the turn span and the edge width are
-  guesses. The feeds and the cutter have no defaults.
+- **Should a rapid at or below the bottom get a warning of its own?** It has no feed to lower, so
+  rule 11 covers only G1 to G3. It's warned of only in an edge zone or near a finished slot.
 
 ## Rules that must always hold
 1. The cutter follows my path, within the tolerance that I state.
@@ -33,9 +13,46 @@
 6. The time that it says it added is the time that it added.
 7. A line that it can't be sure of is refused, and never reaches the cutter.
 8. Every other line reaches the cutter once, and in order.
-9. I'm warned of any rapid that runs sideways or down in an edge zone, below the top.
+9. I'm warned of any rapid that runs sideways or down below the top, in an edge zone or, with a rib
+   feed, within the rib width of a finished slot.
+10. With a rib feed, the tool is already at that feed or slower whenever it cuts within the rib
+    width of a finished slot.
+11. With a through feed, nothing is cut at or below the bottom faster than that.
 
 ## Other rules that a user would notice
+
+### Decided by the owner
+- Openings that a program cuts are protected by the rib feed. They don't count as edges.
+- It reads the G-code that Grbl, LinuxCNC and Mach3 share. New points have 4 decimal places in mm,
+  and 5 in inches.
+- A rapid through an edge zone, below the top, is kept with a warning. So rules 4 and 10 cover only
+  G1 to G3.
+- The tool is taken to be above the stone whenever its height isn't known. So a first line of
+  `G0 X100 Y100 Z-2` is judged only by where it ends, and `G53 G0 Z0` and M6 count as lifts.
+- A refused line just ends the output. No lift or M5 is added, so the spindle may still be turning.
+- M5 or M9 on a cutting line that's split goes on the last piece, though a controller that acts on
+  it before a line's move then stops the spindle or the water partway along.
+- A circle that misses its start only along its radius is refused, as it can't be told from a speck.
+- There's no limit on the lines that wait behind a move, so their memory grows with their text.
+- A "marked edge zone" is both the band along the outline and the holes, and any area that's marked
+  as a zone, at or below the slab's top.
+- The defaults for the lead, the angles, the turn span and the edge width stay as they are. The
+  feeds and the cutter have none.
+
+### Through cuts, slots and ribs
+- Each part of a cutting move that's at or below the bottom leaves a slot as wide as the cutter,
+  even beyond the outline. A plunge leaves a round one. Rapids, tabs and skins leave none.
+- Slots become finished when a move of any kind next ends at or above the top, or the tool is next
+  taken to be above the stone. Only those finished before a point in the program count there.
+- For that, the top isn't widened, an arc that only passes above it finishes nothing, and nor do G43
+  and G49, which leave the tool where it is. The point that G28 or G30 goes by counts as an end.
+- The bottom and the rib band are widened by the tolerance plus 0.005 mm. So a skin that's no
+  thicker than that counts as cut through, for the through feed, the slots and the warning.
+- A rapid near a finished slot gets the same words as one in an edge zone, and is counted with them.
+- An earlier program has its own units and modes. All its slots are finished from the start, even if
+  it ends in the stone, and it adds nothing to the output, the times or the warnings.
+
+### The rest
 - The tool counts as cutting wherever it's at or below the top, even beyond the outline.
 - The feed drops in one step, and comes back as soon as the place is passed.
 - A lead doesn't reach back over a rapid. A cut that starts closer than that just starts slow.
@@ -65,5 +82,5 @@
 - A number with over 9 decimal places is refused, and so is a coordinate or a feed over 1,000,000.
 - An unknown G code is refused. An unknown M code passes on a line with no move, and is taken not to
   move the tool.
-- `--out` can't be the slab file or the program, even one that comes by `< FILE`. A pipe hides which
-  file it's from, so that isn't checked.
+- `--out` can't be the slab file, an earlier program or the program, even one that comes by
+  `< FILE`. A pipe hides which file it's from, so that isn't checked.
