@@ -41,6 +41,13 @@ test "an empty program adds no time" with scenarios {
   })
 }
 
+test "both counts of moves are written alike" with scenarios {
+  with_tool(() => {
+    input = "G0 X2 Y2 Z0 F900\n" + "G1 X3\nX2\n".repeat(1050)
+    expect run_command(options, input).stderr.lines()[0] == "Slowed 2,100 of 2,100 moves."
+  })
+}
+
 test "a rapid in an edge zone is kept, with a warning unless it's lifting out" with scenarios {
   with_tool(() => {
     rapids = "G0 X100 Y100 Z5\nZ-2\nX195\nZ5\nX0\nZ-1\n"

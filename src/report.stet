@@ -57,7 +57,8 @@ fn seconds(millimetres: F64, feed: Feed, units: Units) -> F64 {
 }
 
 pub fn Report.text(self) -> Text {
-  var text = "Slowed {@slowed_moves} of {@moves.with_noun("move", "moves")}.\n", added = 0.0
+  var text = "Slowed {@slowed_moves.with_commas()} of {@moves.with_noun("move", "moves")}.\n"
+  var added = 0.0
   for entry in @by_feed.entry_list().sorted_by(entry => entry.key) {
     (feed, slowed) = (entry.key.text().without_trailing_zeros(), entry.value)
     text.add(
