@@ -271,3 +271,24 @@ test "the largest and smallest moves" {
   expect eased("G20 G0 X0 Y0 Z-1\n{crawl}") == [crawl]
   expect eased("G0 X50 Y50 Z-1\nG2 I0.000000001 F900") == ["G2 I0.000000001 F250"]
 }
+
+const screen = square + "bottom -12"
+const with_through_feed = Limits { ..usual, through_feed: 500 }
+
+test "a move is a through cut if it's within the margin of the bottom, even beyond the outline" {
+  (z, feed) = each(("-13", "500 250"), ("-11.985", "500 250"), ("-11.984", "1000 250"))
+  program = "G0 X50 Y{each(100, 300)} Z{z}\nG1 X150 F1000"
+  expect feeds_of(eased(program, screen, with_through_feed)) == feed
+}
+
+test "a ramp is at the through feed from a lead before the bottom, until it's back above it" {
+  slow = Limits { ..usual, through_feed: 200 }
+  expect eased("G0 X50 Y100 Z-3\nG1 X98 Z-17 F1000", screen, slow)
+    == ["G1 X76.0057 Z-10.585 F1000", "G1 X98.0 Z-17.0 F200"]
+  expect eased("G0 X50 Y100 Z-17\nG1 X98 Z-3 F1000", screen, slow)[0] == "G1 X67.1943 Z-11.985 F200"
+}
+
+test "an arc that dips through the bottom is slowed there, though its ends are above it" {
+  dip = "G0 X50 Y100 Z-2\nG18 G2 X150 R100 F1000"
+  expect feeds_of(eased(dip, screen, with_through_feed)) == "1000 250 500 1000 250"
+}

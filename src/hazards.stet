@@ -124,6 +124,12 @@ fn add_hazards(edit found: List<Hazard>, step: Chord, stone: Slab, reach: Reach,
 
   claim (old found).is_prefix_of(found) and has_zones_of(found, step, stone, limits)
 
+  if limits.through_feed is some(feed)
+      and stone.bottom is some(bottom)
+      and step.part_below(nanometres(bottom) + reach.margin) is some(through) {
+    found.push(step.hazard(through, feed))
+  }
+
   top = nanometres(stone.top)
   cutting = step.part_below(top + reach.margin) else return
   add_zones(edit found, step, cutting, stone, reach, limits.edge_feed)

@@ -17,4 +17,5 @@ pub data Limits {
   turn_span: Length,
   lead: Lead,
   tolerance: Tolerance,
+  through_feed: Limit? = none,
 }

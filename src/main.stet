@@ -22,6 +22,7 @@ data Options {
   corner_feed: Limit,           // the top feed going into a sharp turn
   turn_angle: Turn = 30.0,      // a turn of this much is sharp
   turn_span: Length = 2.0,      // if it's made within this distance
+  through_feed: Limit?,         // the top feed at or below the slab's bottom
   lead: Lead = 5.0,             // how far ahead to slow down
   tolerance: Tolerance = 0.01,  // how far the path may move
 }
@@ -37,6 +38,7 @@ Options is cli.Cli {
   corner_feed as "--corner-feed FEED",
   turn_angle as "--turn-angle DEGREES",
   turn_span as "--turn-span MM",
+  through_feed as "--through-feed FEED",
   lead as "--lead MM",
   tolerance as "--tolerance MM"
 }
@@ -47,7 +49,7 @@ fn Options.limits(self) -> Limits {
   claim result.edge_feed == @edge_feed
   claim result.plunge_feed == @plunge_feed and result.plunge_angle == @plunge_angle
   claim result.corner_feed == @corner_feed and result.turn_angle == @turn_angle
-  claim result.turn_span == @turn_span
+  claim result.turn_span == @turn_span and result.through_feed == @through_feed
 
   Limits {
     cutter: @cutter,
@@ -59,6 +61,7 @@ fn Options.limits(self) -> Limits {
     turn_span: @turn_span,
     lead: @lead,
     tolerance: @tolerance,
+    through_feed: @through_feed,
   }
 }
 
@@ -113,7 +116,12 @@ fn ease(edit input: io.Reader, edit easer: Filter, write: fn([u8]) fails io.Erro
 }
 
 fn run(options: Options) {
-  var easer = Filter(read_slab(options.slab), options.limits())
+  (stone, chosen) = (read_slab(options.slab), options.limits())
+  if stone.bottom is none and chosen.through_feed is not none {
+    fail bad_setup("{options.slab.text()}: it needs a bottom, for --through-feed")
+  }
+
+  var easer = Filter(stone, chosen)
   protect_inputs(options) catch io.Error(e) { fail bad_setup("{e}") }
   var input = io.reader_or_stdin(options.program?.path()) catch e { fail bad_setup("{e}") }
   io.save_or_print(

@@ -187,3 +187,55 @@ test "the tolerance that I give decides how far an arc may miss its endpoint" wi
 test "a byte-order mark is refused after the first line" with scenarios {
   with_tool(() => expect run_command(options, input: "M8\n\u{feff}M9").exit_code == 1)
 }
+
+const screen = "top 0\nedge-width 8\noutline 0,0 200,0 200,200 0,200\nbottom -12\n"
+
+fn with_screen(scene: fn()) {
+  scenarios.run(main, autostart: false, files: [("slab", screen)], scene)
+}
+
+test "the through feed holds on each side of a tab, and not over it" with scenarios {
+  input = """
+    G0 X40 Y50 Z5
+    G1 Z-12.3 F150
+    G1 X100 F1200
+    G1 Z-9
+    G1 X130
+    G1 Z-12.3
+    G1 X145 F300
+    G1 X170 F1200
+    G0 Z5
+
+    """
+  output = """
+    G0 X40 Y50 Z5
+    G1 Z-12.3 F150
+    G1 X95.0 F500
+    G1 X100.0 F400
+    G1 Z-9
+    G1 X125.0 F1200
+    G1 X130.0 F150
+    G1 Z-12.3
+    G1 X145 F300
+    G1 X165.0 F500
+    G1 X170.0 F250
+    G0 Z5
+
+    """
+  with_screen(() => {
+    result = run_command("{options} --through-feed 500", input)
+    expect result.exit_code == 0 and result.stdout == output
+    expect result.stderr.contains("  75.0 mm at F500 adds 5.3s\n")
+  })
+}
+
+test "a feed for the lattice has the range of the others, and needs a bottom" with scenarios {
+  option = "--through-feed"
+  (feed, exit_code) = each(("0.9", 2), ("1", 0), ("1000000", 0), ("1000001", 2))
+  with_tool(() => {
+    expect run_command("{options} {option} 500 in.nc")
+      == failure(2, "slab: it needs a bottom, for --through-feed")
+    write_file("slab", screen)
+    expect run_command("{options} {option} {feed} in.nc").exit_code == u8(exit_code)
+  })
+}

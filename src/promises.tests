@@ -78,6 +78,7 @@ fn Setup.expect_slow_at_hazards(self, cut: [Sample]) {
   for i, now in cut {
     if now.spot[2] > @top { continue }
     for limit in @zone_limits(now.spot) { @expect_slow(cut, i, limit) }
+    if @through_limit(now.spot[2]) is some(limit) { @expect_slow(cut, i, limit) }
 
     // An arc's slope is judged by its chords, which are 3 degrees wide.
     if (-now.heading[2]).asin().to_degrees() >= @limits.plunge_angle + 2.0 {
@@ -122,6 +123,7 @@ fn Setup.limits_between(self, a: Sample, b: Sample) -> List<Limit> {
   if low > @top { return [] }
 
   var found = @zone_limits(a.spot, margin + b.travelled - a.travelled)
+  if @through_limit(low) is some(limit) { found.push(limit) }
   slope = (-a.heading[2]).clamp(-1.0, 1.0).asin().to_degrees()
   (may_descend, may_rise) = (slope > -5.0, slope < 5.0)
   if slope >= @limits.plunge_angle - 5.0 or (may_descend and @top <= high) {
@@ -275,6 +277,17 @@ test "every rule holds for the same hundred programs on each run" {
 test "every rule holds on the same three hundred slabs, each with its own limits" {
   set_time_limit(120s)
   for seed in 100..400 { check(setups.from_seed(seed), seed, 30) }
+}
+
+test "every rule holds for a generated program, with the limits for a lattice" (seed: Int) {
+  check(setups.from_seed(seed).with_lattice_limits(seed), seed, 15)
+}
+
+test "every rule holds on the same two hundred lattices" {
+  set_time_limit(120s)
+  for seed in 400..600 {
+    check(setups.from_seed(seed).with_lattice_limits(seed), seed, 25)
+  }
 }
 
 // The angle between an arc's ends, as seen from its centre. It's none if they're the same point.

@@ -131,3 +131,15 @@ pub fn Setup.zone_limits(self, spot: Spot, slack: F64 = 0.0) -> List<Limit> {
 
   found
 }
+
+// The same, with a bottom and the limits that protect a lattice.
+pub fn Setup.with_lattice_limits(self, seed: Int) -> Setup {
+  var rng = random.new(seed ^ 0x5107)
+  through_feed = any_feed(edit rng)
+  Setup { ..self, bottom: @bottom else @top - 2.0, limits: Limits { ..@limits, through_feed } }
+}
+
+// The through feed, if there is one and the tool is at or below the bottom at this height.
+pub fn Setup.through_limit(self, height: F64) -> Limit? {
+  if height <= (try @bottom) { @limits.through_feed } else { none }
+}
