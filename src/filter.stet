@@ -10,6 +10,7 @@ import ./refusal { because }
 import ./report { Report }
 import ./schedule { Schedule }
 import ./slab { Slab }
+import ./slots { Slots }
 import ./turns { Turns }
 import ./words { Line }
 import ./writer { Original, Passage, Writer }
@@ -34,6 +35,7 @@ pub type Filter {
   stone: Slab,
   limits: Limits,
   machine: Machine,
+  slots: Slots = Slots.new(),
   cut: Cut = Cut {},
   held: Deque<Held> = Deque(),
   pub readonly writer: Writer = Writer.new(),
@@ -90,7 +92,10 @@ pub fn Filter.add_line(edit self, raw: [u8]) {
   line = words.read(without_mark(raw, @line_number))
   match @machine.run(line) {
     :stay => @add_unchanged(line)
-    :feed(move) => @add_move(line, move)
+    :feed(move) => {
+      @add_move(line, move)
+      @slots.add_cut(move.path, @stone, @limits)
+    }
     :travel(rapids) => @add_travel(line, rapids)
   }
 
@@ -119,6 +124,12 @@ pub fn Filter.take_output(edit self) -> List<u8> { @writer.take_output() }
 
 // Show these before the output that's ready, since the summary would come too late.
 pub fn Filter.take_warnings(edit self) -> List<Text> { @report.take_warnings() }
+
+pub fn Filter.summary(self) -> Text {
+  text = @report.text()
+  if @slots.has_reached_bottom or not @limits.needs_bottom() { return text }
+  "{text}\nWarning: no cut reaches the bottom."
+}
 
 // How far back from the end of what's been read a later line could start a slowdown.
 fn Filter.look_ahead(self) -> Int {

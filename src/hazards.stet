@@ -43,11 +43,9 @@ fn Reach.new(stone: Slab, limits: Limits) -> Reach {
   Reach {
     zone: Size(radius),
     edge: Size(radius + nanometres(stone.edge_width)),
-    margin: Size(nanometres(margin(limits))),
+    margin: Size(nanometres(limits.margin())),
   }
 }
-
-fn margin(limits: Limits) -> F64 { limits.tolerance + paths.chord_error }
 
 // One of the equal chords that stand in for a move. A straight move has just one, which is itself.
 // Only claims call this, since `along` can share each end between two chords.
@@ -172,7 +170,7 @@ fn Chord.part_at_face(self, height: Nanometres, margin: Size) -> Part? {
 }
 
 // The tool is taken to be cutting wherever it's no higher than this, even beyond the outline.
-pub fn cutting_height(stone: Slab, limits: Limits) -> F64 { stone.top + margin(limits) }
+pub fn cutting_height(stone: Slab, limits: Limits) -> F64 { stone.top + limits.margin() }
 
 // Why a rapid earns a warning. It has no feed to lower, and it's harmless if it stays in a slot
 // that's been cut, so it isn't refused.

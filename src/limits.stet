@@ -1,5 +1,6 @@
 // What the operator chooses. Lengths are millimetres, and angles are degrees.
 import ./numbers { Limit }
+import ./paths
 
 pub type Length = F64 where 0.0 <= it <= 1000.0, "must be from 0 to 1000"
 pub type Lead = F64 where 0.1 <= it <= 1000.0, "must be from 0.1 to 1000"
@@ -19,3 +20,8 @@ pub data Limits {
   tolerance: Tolerance,
   through_feed: Limit? = none,
 }
+
+// How far every zone and face is widened.
+pub fn Limits.margin(self) -> F64 { @tolerance + paths.chord_error }
+
+pub fn Limits.needs_bottom(self) -> Bool { @through_feed is not none }

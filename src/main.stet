@@ -117,7 +117,7 @@ fn ease(edit input: io.Reader, edit easer: Filter, write: fn([u8]) fails io.Erro
 
 fn run(options: Options) {
   (stone, chosen) = (read_slab(options.slab), options.limits())
-  if stone.bottom is none and chosen.through_feed is not none {
+  if stone.bottom is none and chosen.needs_bottom() {
     fail bad_setup("{options.slab.text()}: it needs a bottom, for --through-feed")
   }
 
@@ -131,7 +131,7 @@ fn run(options: Options) {
     fail Failure { trouble: :lost_output, message: "can't write the program: {e}" }
   }
 
-  io.print_error(easer.report.text())
+  io.print_error(easer.summary())
 }
 
 fn main() -> u8 {

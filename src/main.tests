@@ -239,3 +239,23 @@ test "a feed for the lattice has the range of the others, and needs a bottom" wi
     expect run_command("{options} {option} {feed} in.nc").exit_code == u8(exit_code)
   })
 }
+
+const no_cut_through = "Warning: no cut reaches the bottom."
+
+test "the summary ends with a warning if no cut reaches the bottom" with scenarios {
+  option = "--through-feed 500"
+  (lines, is_warned) = each(
+    ("", true),
+    ("G1 Z-11.984", true),
+    ("G1 Z-11.985", false),
+    ("G0 X2 Z-13\nG0 Z5", true),
+    ("G18 G2 X90 I20\nG0 Z5", false),
+    ("G18 G3 X90 I20\nG0 Z5", true),
+  )
+  with_screen(() => {
+    input = "G0 X50 Y50 Z5 F100\n{lines}"
+    result = run_command("{options} {option}", input)
+    expect result.exit_code == 0 and result.stderr.ends_with("\n{no_cut_through}\n") == is_warned
+    expect not run_command(options, input).stderr.contains(no_cut_through)
+  })
+}
