@@ -99,6 +99,7 @@ pub fn Filter.add_line(edit self, raw: [u8]) {
     :travel(rapids) => @add_travel(line, rapids)
   }
 
+  @slots.finish_if_lifted(@machine.height(), @stone)
   @release(through: @cut.length - @look_ahead())
 }
 
@@ -170,7 +171,7 @@ fn Filter.add_move(edit self, take line: Line, move: Move) {
   // Every place that's found on the move, or that it completes, reaches the schedule.
   claim if succeeds {
     @held.last() is some(held)
-      and every hazard in hazards.along(move.path, held.stretch, @stone, @limits) {
+      and every hazard in hazards.along(move.path, held.stretch, @stone, @slots, @limits) {
         @is_slow_for(hazard)
       }
       and last Turns.follow returned turns
@@ -195,7 +196,7 @@ fn Filter.add_move(edit self, take line: Line, move: Move) {
   @cut.ends_in_stone = move.path.to.z <= hazards.cutting_height(@stone, @limits)
   @held.push_back(Held { line, move, stretch })
   turns = @cut.turns.follow(move.path, stretch, @stone, @limits)
-  found = hazards.along(move.path, stretch, @stone, @limits)
+  found = hazards.along(move.path, stretch, @stone, @slots, @limits)
   @slow_for(found)
   @slow_for(turns)
   prove every step: Chord {

@@ -292,3 +292,57 @@ test "an arc that dips through the bottom is slowed there, though its ends are a
   dip = "G0 X50 Y100 Z-2\nG18 G2 X150 R100 F1000"
   expect feeds_of(eased(dip, screen, with_through_feed)) == "1000 250 500 1000 250"
 }
+
+// With these, the rib feed holds within 14.015 mm of a slot's centre line.
+const with_ribs = Limits { ..usual, ribs: limits.Ribs { feed: 90, width: 8.0 } }
+const slot = "G0 X50 Y100 Z5\nG1 Z-13 F1000\nX100\n"
+
+fn has_rib_feed(program: Str, chosen: Limits = with_ribs) -> Bool {
+  eased(program, screen, chosen).any(line => line.ends_with("F90"))
+}
+
+test "a slot is finished once the tool stops at or above the top, or is taken to be there" {
+  (lines, is_finished) = each(
+    ("G0 Z0", true),
+    ("G0 Z-0.001", false),
+    ("G1 Z0", true),
+    ("G1 Z-0.001", false),
+    ("G18 G3 X140 I20", false),
+    ("M6", true),
+    ("G49\nM6", true),
+    ("G43 H1", false),
+    ("G53 G0 Z0", true),
+    ("G53 G0 X0", false),
+    ("G28", true),
+    ("M0", false),
+  )
+  expect has_rib_feed("{slot}{lines}\nG0 X100 Y110 Z-2\nG1 X50") == is_finished
+}
+
+test "a cut isn't slowed by its own trail, even as it rises out, but its next pass is" {
+  expect not has_rib_feed("{slot}Y105\nX50\nY100\nX100 Z5")
+  expect has_rib_feed("{slot}Z5\nZ-1")
+}
+
+test "a move is at a rib if it's within the margin of the band, and not above the top" {
+  (place, is_slowed) = each(
+    ("Y114.014 Z-1", true),
+    ("Y114.016 Z-1", false),
+    ("Y100 Z0.015", true),
+    ("Y100 Z0.016", false),
+  )
+  expect has_rib_feed("{slot}G0 Z5\nG0 {place}\nG1 X50") == is_slowed
+}
+
+test "a plunge leaves a round slot, even beyond the outline, and a rapid leaves none" {
+  across = "G0 Z5\nG0 X250 Y100 Z-1\nG1 X350 F1000"
+  expect eased("G0 X300 Y100 Z5\nG1 Z-13 F100\n{across}", screen, with_ribs)[3..5]
+    == ["G1 X280.985 F1000", "G1 X314.015 F90"]
+  expect not has_rib_feed("G0 X300 Y100 Z5\nG0 Z-13\nG0 X310\n{across}")
+}
+
+test "a tab leaves a gap in the slot" {
+  tabbed = "G0 X20 Y100 Z-13\nG1 X80 F100\nZ-9\nX120\nZ-13\nX180\nG0 Z5\n"
+  expect not has_rib_feed("{tabbed}G0 X100 Y50 Z-1\nG1 Y150 F1000")
+  expect has_rib_feed("{tabbed}G0 X94 Y50 Z-1\nG1 Y150 F1000")
+}

@@ -2,12 +2,13 @@
 import vectors { vec3 }
 import ./clearance { Nanometres, Part, Pass, nanometres }
 import ./feeds { Distance, Stretch }
-import ./limits { Limits }
+import ./limits { Limits, Ribs }
 import ./machine { Rapid }
 import ./numbers { Limit }
 import ./paths { Path, Point }
 import ./shapes
 import ./slab { Slab }
+import ./slots { Slots }
 
 // A part of the cut, or just a point on it, that the tool has to be slow for.
 pub data Hazard { from: Distance, to: Distance, limit: Limit }
@@ -91,7 +92,13 @@ pub spec fn has_zones_of(found: [Hazard], step: Chord, stone: Slab, limits: Limi
 }
 
 // `stretch` says where the move is along the cut.
-pub fn along(path: Path, stretch: Stretch, stone: Slab, limits: Limits) -> List<Hazard> {
+pub fn along(
+  path: Path,
+  stretch: Stretch,
+  stone: Slab,
+  slots: Slots,
+  limits: Limits,
+) -> List<Hazard> {
   claim every index in 0..path.chord_count() {
     has_zones_of(result, chord(path, stretch, index), stone, limits)
   }
@@ -109,14 +116,21 @@ pub fn along(path: Path, stretch: Stretch, stone: Slab, limits: Limits) -> List<
     to = path.at_step(index + 1, count)
     step = Chord(from, to, stretch.at_step(index, count), stretch.at_step(index + 1, count))
     prove identical(step, chord(path, stretch, index))
-    add_hazards(edit found, step, stone, reach, limits)
+    add_hazards(edit found, step, stone, slots, reach, limits)
     from = to
   }
 
   found
 }
 
-fn add_hazards(edit found: List<Hazard>, step: Chord, stone: Slab, reach: Reach, limits: Limits) {
+fn add_hazards(
+  edit found: List<Hazard>,
+  step: Chord,
+  stone: Slab,
+  slots: Slots,
+  reach: Reach,
+  limits: Limits,
+) {
   proved require reach.zone == nanometres(limits.cutter / 2.0)
   proved require reach.edge == reach.zone + nanometres(stone.edge_width)
 
@@ -131,6 +145,7 @@ fn add_hazards(edit found: List<Hazard>, step: Chord, stone: Slab, reach: Reach,
   top = nanometres(stone.top)
   cutting = step.part_below(top + reach.margin) else return
   add_zones(edit found, step, cutting, stone, reach, limits.edge_feed)
+  if limits.ribs is some(ribs) { add_ribs(edit found, step, cutting, slots, ribs, limits) }
   if step.is_plunge(limits) { found.push(step.hazard(cutting, limits.plunge_feed)) }
   add_face_crossings(edit found, step, stone, reach.margin, limits)
 }
@@ -226,6 +241,21 @@ fn add_zones(
     parts = zone.shape.parts_near_or_inside(step.pass, reach.zone, reach.margin)
     add_parts(edit found, step, within, parts, min(zone.feed else edge_feed, edge_feed))
   }
+}
+
+// Adds each place in this part of the chord where the cutter is within the rib width of a finished
+// slot. Half of the cutter and half of the slot lie between their centres too.
+fn add_ribs(
+  edit found: List<Hazard>,
+  step: Chord,
+  within: Part,
+  slots: Slots,
+  ribs: Ribs,
+  limits: Limits,
+) {
+  reach = Size(nanometres(limits.cutter) + nanometres(ribs.width))
+  parts = slots.parts_near(step.pass, reach, Size(nanometres(limits.margin())))
+  add_parts(edit found, step, within, parts, ribs.feed)
 }
 
 fn add_parts(edit found: List<Hazard>, step: Chord, within: Part, parts: [Part], limit: Limit) {

@@ -8,6 +8,9 @@ pub type Slope = F64 where 1.0 <= it <= 90.0, "must be from 1 to 90"
 pub type Turn = F64 where 1.0 <= it <= 180.0, "must be from 1 to 180"
 pub type Tolerance = F64 where 0.001 <= it <= 1.0, "must be from 0.001 to 1"
 
+// The limit where the gap between the cutter and a finished slot is this width or less.
+pub data Ribs { feed: Limit, width: Length }
+
 pub data Limits {
   cutter: Length,
   edge_feed: Limit,
@@ -19,9 +22,10 @@ pub data Limits {
   lead: Lead,
   tolerance: Tolerance,
   through_feed: Limit? = none,
+  ribs: Ribs? = none,
 }
 
 // How far every zone and face is widened.
 pub fn Limits.margin(self) -> F64 { @tolerance + paths.chord_error }
 
-pub fn Limits.needs_bottom(self) -> Bool { @through_feed is not none }
+pub fn Limits.needs_bottom(self) -> Bool { @through_feed is not none or @ribs is not none }

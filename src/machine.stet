@@ -129,6 +129,9 @@ pub fn Machine.run(edit self, line: Line) -> Action {
   if action is :stay and is_lost { :travel([]) } else { action }
 }
 
+// The tool's Z in millimetres, if it's known. A new tool length doesn't change it.
+pub fn Machine.height(self) -> F64? { @position[2].map(z => F64(z) * @modes.units.millimetres) }
+
 fn Machine.tracked_position(self) -> Position? {
   if @is_z_stale { return none }
   [try @position[0], try @position[1], try @position[2]]

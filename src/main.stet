@@ -3,7 +3,7 @@ import cli
 import io
 import system
 import ./filter { Filter }
-import ./limits { Lead, Length, Limits, Slope, Tolerance, Turn }
+import ./limits { Lead, Length, Limits, Ribs, Slope, Tolerance, Turn }
 import ./meaning
 import ./numbers { Limit }
 import ./slab { Slab }
@@ -23,9 +23,11 @@ data Options {
   turn_angle: Turn = 30.0,      // a turn of this much is sharp
   turn_span: Length = 2.0,      // if it's made within this distance
   through_feed: Limit?,         // the top feed at or below the slab's bottom
+  rib_feed: Limit?,             // the top feed near a slot that's been cut through and left
+  rib_width: Length?,           // how near, from the cutter's side to the slot's
   lead: Lead = 5.0,             // how far ahead to slow down
   tolerance: Tolerance = 0.01,  // how far the path may move
-}
+} where (rib_feed is none) == (rib_width is none), "--rib-feed and --rib-width go together"
 
 Options is cli.Cli {
   program as "PROGRAM",
@@ -39,6 +41,8 @@ Options is cli.Cli {
   turn_angle as "--turn-angle DEGREES",
   turn_span as "--turn-span MM",
   through_feed as "--through-feed FEED",
+  rib_feed as "--rib-feed FEED",
+  rib_width as "--rib-width MM",
   lead as "--lead MM",
   tolerance as "--tolerance MM"
 }
@@ -50,6 +54,7 @@ fn Options.limits(self) -> Limits {
   claim result.plunge_feed == @plunge_feed and result.plunge_angle == @plunge_angle
   claim result.corner_feed == @corner_feed and result.turn_angle == @turn_angle
   claim result.turn_span == @turn_span and result.through_feed == @through_feed
+  claim result.ribs?.feed == @rib_feed and result.ribs?.width == @rib_width
 
   Limits {
     cutter: @cutter,
@@ -62,8 +67,11 @@ fn Options.limits(self) -> Limits {
     lead: @lead,
     tolerance: @tolerance,
     through_feed: @through_feed,
+    ribs: @ribs(),
   }
 }
+
+fn Options.ribs(self) -> Ribs? { Ribs { feed: try @rib_feed, width: try @rib_width } }
 
 table Trouble     | exit_code: u8 {
   refused_program | 1
@@ -118,7 +126,7 @@ fn ease(edit input: io.Reader, edit easer: Filter, write: fn([u8]) fails io.Erro
 fn run(options: Options) {
   (stone, chosen) = (read_slab(options.slab), options.limits())
   if stone.bottom is none and chosen.needs_bottom() {
-    fail bad_setup("{options.slab.text()}: it needs a bottom, for --through-feed")
+    fail bad_setup("{options.slab.text()}: it needs a bottom, for --through-feed or --rib-feed")
   }
 
   var easer = Filter(stone, chosen)

@@ -189,6 +189,7 @@ test "a byte-order mark is refused after the first line" with scenarios {
 }
 
 const screen = "top 0\nedge-width 8\noutline 0,0 200,0 200,200 0,200\nbottom -12\n"
+const ribs = "--rib-feed 200 --rib-width 8"
 
 fn with_screen(scene: fn()) {
   scenarios.run(main, autostart: false, files: [("slab", screen)], scene)
@@ -230,11 +231,11 @@ test "the through feed holds on each side of a tab, and not over it" with scenar
 }
 
 test "a feed for the lattice has the range of the others, and needs a bottom" with scenarios {
-  option = "--through-feed"
+  option = each("--through-feed", "--rib-width 8 --rib-feed")
   (feed, exit_code) = each(("0.9", 2), ("1", 0), ("1000000", 0), ("1000001", 2))
   with_tool(() => {
     expect run_command("{options} {option} 500 in.nc")
-      == failure(2, "slab: it needs a bottom, for --through-feed")
+      == failure(2, "slab: it needs a bottom, for --through-feed or --rib-feed")
     write_file("slab", screen)
     expect run_command("{options} {option} {feed} in.nc").exit_code == u8(exit_code)
   })
@@ -243,7 +244,7 @@ test "a feed for the lattice has the range of the others, and needs a bottom" wi
 const no_cut_through = "Warning: no cut reaches the bottom."
 
 test "the summary ends with a warning if no cut reaches the bottom" with scenarios {
-  option = "--through-feed 500"
+  option = each("--through-feed 500", ribs)
   (lines, is_warned) = each(
     ("", true),
     ("G1 Z-11.984", true),
@@ -257,5 +258,171 @@ test "the summary ends with a warning if no cut reaches the bottom" with scenari
     result = run_command("{options} {option}", input)
     expect result.exit_code == 0 and result.stderr.ends_with("\n{no_cut_through}\n") == is_warned
     expect not run_command(options, input).stderr.contains(no_cut_through)
+  })
+}
+
+test "the rib options go together, and the width is from 0 to 1000" with scenarios {
+  (width, exit_code) = each(("-0.1", 2), ("0", 0), ("1000", 0), ("1000.1", 2), ("nan", 2))
+  with_screen(() => {
+    alone = run_command("{options} {each("--rib-feed 200", "--rib-width 8")}", input: program)
+    expect alone.exit_code == 2 and alone.stdout == ""
+    expect alone.stderr.contains("--rib-feed and --rib-width go together")
+    expect run_command("{options} --rib-feed 200 --rib-width {width}").exit_code == u8(exit_code)
+  })
+}
+
+test "a pass is slowed if the rib beside it is no wider than the rib width" with scenarios {
+  input = """
+    G0 X40 Y50 Z5
+    G1 Z-12 F150
+    G1 X100 F1200
+    G0 Z5
+    G0 X40 Y64
+    G1 Z-4 F150
+    G1 X100 F1200
+    G0 Z5
+    G0 X40 Y35.9
+    G1 Z-4 F150
+    G1 X100 F1200
+    G0 Z5
+
+    """
+  output = """
+    G0 X40 Y50 Z5
+    G1 Z-12 F150
+    G1 X95.0 F1200
+    G1 X100.0 F250
+    G0 Z5
+    G0 X40 Y64
+    G1 Z-4 F150
+    G1 X100 F200
+    G0 Z5
+    G0 X40 Y35.9
+    G1 Z-4 F150
+    G1 X95.0 F1200
+    G1 X100.0 F250
+    G0 Z5
+
+    """
+  with_screen(() => {
+    result = run_command("{options} {ribs}", input)
+    expect result.exit_code == 0 and result.stdout == output
+  })
+}
+
+test "a pass is slowed as it crosses a slot, and not a cut that left a skin" with scenarios {
+  input = """
+    G0 X80 Y40 Z5
+    G1 Z-12.3 F150
+    G1 Y60 F250
+    G0 Z5
+    G0 X130 Y40
+    G1 Z-11.5 F150
+    G1 Y60 F250
+    G0 Z5
+    G0 X30 Y50
+    G1 Z-2 F150
+    G1 X170 F1200
+    G0 Z5
+
+    """
+  output = """
+    G0 X80 Y40 Z5
+    G1 Z-12.3 F150
+    G1 Y60 F250
+    G0 Z5
+    G0 X130 Y40
+    G1 Z-11.5 F150
+    G1 Y60 F250
+    G0 Z5
+    G0 X30 Y50
+    G1 Z-2 F150
+    G1 X60.985 F1200
+    G1 X94.015 F200
+    G1 X165.0 F1200
+    G1 X170.0 F250
+    G0 Z5
+
+    """
+  with_screen(() => {
+    result = run_command("{options} {ribs}", input)
+    expect result.exit_code == 0 and result.stdout == output
+  })
+}
+
+test "the lowest of the feeds for a lattice wins, in inches too" with scenarios {
+  input = """
+    G20 G90
+    G0 X2 Y2 Z0.2
+    G91
+    G1 Z-0.7 F5
+    G1 X2 F40
+    G0 Z0.7
+    G0 Y0.5
+    G1 Z-0.4 F5
+    G1 X-1 F6
+    G1 X-1 F40
+    G0 Z0.4
+    G0 Y-1
+    G1 Z-0.7 F5
+    G1 X2 F40
+    G0 Z0.7
+
+    """
+  output = """
+    G20 G90
+    G0 X2 Y2 Z0.2
+    G91
+    G1 Z-0.7 F5
+    G1 X2 F7
+    G0 Z0.7
+    G0 Y0.5
+    G1 Z-0.4 F5
+    G1 X-1 F6
+    G1 X-1 F9
+    G0 Z0.4
+    G0 Y-1
+    G1 Z-0.7 F5
+    G1 X2 F7
+    G0 Z0.7
+
+    """
+  with_screen(() => {
+    more = "--corner-feed 381 --plunge-feed 127 --edge-feed 254 --through-feed 177.8"
+    result =
+      run_command("--slab slab --cutter 6.35 {more} --rib-feed 228.6 --rib-width 6.35", input)
+    expect result.exit_code == 0 and result.stdout == output
+  })
+}
+
+test "cuts that leave a skin get neither feed, and a warning" with scenarios {
+  input = """
+    G0 X40 Y50 Z5
+    G1 Z-11.5 F150
+    G1 X100 F1200
+    G0 Z5
+    G0 X40 Y60
+    G1 Z-11.5 F150
+    G1 X100 F1200
+    G0 Z5
+
+    """
+  output = """
+    G0 X40 Y50 Z5
+    G1 Z-11.5 F150
+    G1 X95.0 F1200
+    G1 X100.0 F250
+    G0 Z5
+    G0 X40 Y60
+    G1 Z-11.5 F150
+    G1 X95.0 F1200
+    G1 X100.0 F250
+    G0 Z5
+
+    """
+  with_screen(() => {
+    result = run_command("{options} {ribs} --through-feed 500", input)
+    expect result.exit_code == 0 and result.stdout == output
+    expect result.stderr.lines().last() == no_cut_through
   })
 }

@@ -20,7 +20,7 @@ fn step_at(fraction: F64, pass: Pass) -> Int {
 
 fn segment(from: Spot, to: Spot) -> Segment { Segment { from: from.point(), to: to.point() } }
 
-// One or more closed loops of sides.
+// One or more closed loops of sides. Where only nearness matters, as for slots, they needn't join.
 pub type Polygon { pub readonly sides: List<Side>, tree: BoxTree }
   claim @tree.boxes == @sides.map(side => boxes.around(side.from, side.to))
 
@@ -39,7 +39,7 @@ pub fn joined(polygons: [Polygon]) -> Polygon {
   with_sides(polygons.flat_map(polygon => polygon.sides))
 }
 
-fn with_sides(take sides: List<Side>) -> Polygon {
+pub fn with_sides(take sides: List<Side>) -> Polygon {
   tree = BoxTree(sides.map(side => boxes.around(side.from, side.to)))
   Polygon { sides, tree }
 }

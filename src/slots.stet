@@ -1,16 +1,50 @@
-// Remembers where the slab has been cut through.
-import ./clearance { Side, nanometres }
+// Remembers where the slab has been cut through. A slot is kept as its centre line, and only counts
+// once it's finished, so that a cut isn't slowed by its own trail.
+import ./clearance { Part, Pass, Side, nanometres }
 import ./limits { Limits }
 import ./paths { Path, Point }
+import ./shapes { Polygon }
 import ./slab { Slab }
 
-pub type Slots { pub readonly has_reached_bottom: Bool = false }
+pub type Slots {
+  open: List<Side> = [],
+
+  // A batch's tree can't grow, so new slots get their own. Each is over twice the size of the next,
+  // which keeps them few, and means that a slot is seldom sorted into a new one.
+  finished: List<Polygon> = [],
+  pub readonly has_reached_bottom: Bool = false,
+}
 
 pub fn Slots.new() -> Slots { Slots {} }
 
 pub fn Slots.add_cut(edit self, path: Path, stone: Slab, limits: Limits) {
   if not limits.needs_bottom() { return }
-  if not left_by(path, stone, limits).is_empty() { @has_reached_bottom = true }
+  sides = left_by(path, stone, limits)
+  if not sides.is_empty() { @has_reached_bottom = true }
+  if limits.ribs is not none { @open.append(sides) }
+}
+
+// Takes the tool's height between moves. If that isn't known, it's taken to be above the stone.
+pub fn Slots.finish_if_lifted(edit self, height: F64?, stone: Slab) {
+  if @open.is_empty() or (height is some(z) and nanometres(z) < nanometres(stone.top)) { return }
+  @finish()
+}
+
+fn Slots.finish(edit self) {
+  var sides = replace(edit @open, [])
+  while @finished.last() is some(last) and last.sides.size <= 2 * sides.size {
+    sides.extend(last.sides)
+    _ = @finished.pop()
+  }
+
+  @finished.push(shapes.with_sides(sides))
+}
+
+// The parts of the pass that are within reach of a finished slot's centre line, and the margin.
+pub fn Slots.parts_near(self, pass: Pass, reach: Size, margin: Size) -> List<Part> {
+  var parts = List<Part>()
+  for batch in @finished { parts.append(batch.parts_near(pass, reach, margin)) }
+  parts
 }
 
 // The centre lines of the slots that a cutting move leaves. A plunge's is just a point.
