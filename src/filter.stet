@@ -1,7 +1,7 @@
 // Takes a program a line at a time, and gives back the revised one. It holds a move only until it
 // has seen far enough past it to know that nothing more can slow it.
 import ./feeds { Distance, Stretch }
-import ./hazards { Chord, Hazard }
+import ./hazards { Chord, Hazard, Risk }
 import ./legs
 import ./limits { Limits }
 import ./machine { Action, Machine, Move, Rapid }
@@ -153,7 +153,13 @@ fn Filter.add_unchanged(edit self, line: Line) {
 fn Filter.add_travel(edit self, line: Line, rapids: [Rapid]) {
   claim identical(@originals(), old @originals() + [Original { line, move: none }])
 
-  risks = rapids.filter_map(rapid => hazards.risk_of(rapid, @stone, @limits))
+  var risks = List<Risk>()
+  for rapid in rapids {
+    // The line may have lifted the tool already, by a tool change or on its way home.
+    @slots.finish_if_lifted(rapid.from[2], @stone)
+    if hazards.risk_of(rapid, @stone, @slots, @limits) is some(risk) { risks.push(risk) }
+  }
+
   if risks.first() is some(risk) { @report.add_risky_rapid(risk, @line_number) }
   @end_cut()
   @add_unchanged(line)

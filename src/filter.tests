@@ -174,8 +174,8 @@ test "a corner in the air is left alone" {
   expect eased("G0 X50 Y50 Z2\nG1 X100 F1000\nY100") == ["G1 X100 F1000", "Y100"]
 }
 
-fn warnings(program: Str, chosen: Limits = usual) -> List<Text> {
-  var filter = Filter(slab.read(square), chosen)
+fn warnings(program: Str, chosen: Limits = usual, slab_text: Str = square) -> List<Text> {
+  var filter = Filter(slab.read(slab_text), chosen)
   for line in program.lines() { filter.add_line(line) }
   filter.report.text().lines().filter_map(line => line.strip_prefix("Warning: ").map(s => Text(s)))
 }
@@ -345,4 +345,16 @@ test "a tab leaves a gap in the slot" {
   tabbed = "G0 X20 Y100 Z-13\nG1 X80 F100\nZ-9\nX120\nZ-13\nX180\nG0 Z5\n"
   expect not has_rib_feed("{tabbed}G0 X100 Y50 Z-1\nG1 Y150 F1000")
   expect has_rib_feed("{tabbed}G0 X94 Y50 Z-1\nG1 Y150 F1000")
+}
+
+test "a rapid that runs sideways or down near a finished slot is warned of" {
+  program =
+    slot + each("G0 Z5\nZ-1", "G0 Z5\nY150\nZ-1\nY50", "M6 G0 X100 Y110 Z-1", "G28 Z5\nG0 Z-1")
+  expect warnings(program, with_ribs, screen) == [warning("in an edge zone", program.lines().size)]
+  expect warnings(program, with_through_feed, screen) == []
+}
+
+test "a rapid isn't warned of in its own trail, above a slot, clear of it or lifting out" {
+  lines = each("G0 X60", "G0 X60 Z5", "G0 Z0\nX60", "G0 Z5\nY114.016\nZ-1", "Z5\nZ-1\nG0 Z5")
+  expect warnings(slot + lines, with_ribs, screen) == []
 }

@@ -188,12 +188,12 @@ fn Chord.part_at_face(self, height: Nanometres, margin: Size) -> Part? {
 pub fn cutting_height(stone: Slab, limits: Limits) -> F64 { stone.top + limits.margin() }
 
 // Why a rapid earns a warning. It has no feed to lower, and it's harmless if it stays in a slot
-// that's been cut, so it isn't refused.
+// that's been cut, so it isn't refused. The band around a finished slot counts as an edge zone.
 pub type Risk = edge_zone | unknown_place
 
 // Judges a rapid that moves sideways or down below the top. Where the tool's height isn't known,
 // it's taken to be above the stone, and to come straight down from there.
-pub fn risk_of(rapid: Rapid, stone: Slab, limits: Limits) -> Risk? {
+pub fn risk_of(rapid: Rapid, stone: Slab, slots: Slots, limits: Limits) -> Risk? {
   // The allowance keeps a rapid that's level with the top from being rounded below it.
   depth = stone.top - 1e-6
   (start, end) = (rapid.from[2] else F64.infinity(), rapid.to[2] else F64.infinity())
@@ -205,6 +205,7 @@ pub fn risk_of(rapid: Rapid, stone: Slab, limits: Limits) -> Risk? {
   var found = List<Hazard>()
   below = try step.part_below(nanometres(depth))
   add_zones(edit found, step, below, stone, Reach(stone, limits), limits.edge_feed)
+  if limits.ribs is some(ribs) { add_ribs(edit found, step, below, slots, ribs, limits) }
   if found.is_empty() { none } else { :edge_zone }
 }
 

@@ -426,3 +426,43 @@ test "cuts that leave a skin get neither feed, and a warning" with scenarios {
     expect result.stderr.lines().last() == no_cut_through
   })
 }
+
+test "a rapid beside a finished slot gets the warning for an edge zone" with scenarios {
+  input = """
+    G0 X40 Y50 Z5
+    G1 Z-12.3 F150
+    G1 X100 F1200
+    G1 Y60
+    G1 X40
+    G1 Z5 F250
+    G1 Y70 F150
+    G1 Z-3
+    G1 X70 F1200
+    G0 X90
+    G0 Z5
+
+    """
+  output = """
+    G0 X40 Y50 Z5
+    G1 Z-12.3 F150
+    G1 X95.0 F1200
+    G1 X100.0 F400
+    G1 Y55.0 F1200
+    G1 Y60.0 F400
+    G1 X45.0 F1200
+    G1 X40.0 F400
+    G1 Z5 F250
+    G1 Y70 F150
+    G1 Z-3
+    G1 X70 F200
+    G0 X90
+    G0 Z5
+
+    """
+  with_screen(() => {
+    result = run_command("{options} {ribs}", input)
+    expect result.exit_code == 0 and result.stdout == output
+    expect result.stderr.lines()[0]
+      == "Warning: line 10 is the first rapid below the top in an edge zone. Rapids aren't slowed."
+  })
+}
