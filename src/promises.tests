@@ -21,7 +21,8 @@ data Sample {
   heading: Spot,
   feed: F64,
   is_slowed: Bool,
-  spread: F64,  // How far a slowdown may have grown to get here.
+  spread: F64,    // How far a slowdown may have grown to get here.
+  finished: Int,  // How much of the trail had been finished by then.
 }
 
 // A helix this steep may run whole at its slowest feed. The ends of a 0.1 mm piece of it could be
@@ -32,7 +33,7 @@ fn is_steep_helix(move: Travel) -> Bool {
 }
 
 // Checks that the legs follow the move and are no faster, and samples them.
-fn sample(move: Travel, legs: [Travel], edit cut: List<Sample>, tolerance: F64) {
+fn sample(move: Travel, legs: [Travel], edit cut: List<Sample>, tolerance: F64, finished: Int) {
   start = cut.last()?.travelled else 0.0
   programmed = move.feed else panic("only cuts are sampled")
   total = legs.sum(leg => leg.length())
@@ -56,6 +57,7 @@ fn sample(move: Travel, legs: [Travel], edit cut: List<Sample>, tolerance: F64) 
         feed,
         is_slowed: feed < programmed,
         spread: if legs.size == 1 and is_steep_helix(move) { total + 0.21 } else { 0.21 },
+        finished,
       })
     }
 
@@ -73,11 +75,12 @@ fn Setup.expect_slow(self, cut: [Sample], last: Int, limit: Limit, hazard: Int? 
   }
 }
 
-fn Setup.expect_slow_at_hazards(self, cut: [Sample]) {
+fn Setup.expect_slow_at_hazards(self, cut: [Sample], trail: [Spot]) {
   Limits { edge_feed, plunge_feed, corner_feed, .. } = @limits
   for i, now in cut {
     if now.spot[2] > @top { continue }
     for limit in @zone_limits(now.spot) { @expect_slow(cut, i, limit) }
+    if @rib_limit(now.spot, trail[..now.finished]) is some(limit) { @expect_slow(cut, i, limit) }
     if @through_limit(now.spot[2]) is some(limit) { @expect_slow(cut, i, limit) }
 
     // An arc's slope is judged by its chords, which are 3 degrees wide.
@@ -117,12 +120,14 @@ data Reason { from: F64, to: F64, limit: Limit }
 
 // The limits that could apply between two samples. This errs toward finding one, by the filter's
 // margin and by the gap between the samples.
-fn Setup.limits_between(self, a: Sample, b: Sample) -> List<Limit> {
+fn Setup.limits_between(self, a: Sample, b: Sample, trail: [Spot]) -> List<Limit> {
   margin = @limits.tolerance + 0.012
   (low, high) = (min(a.spot[2], b.spot[2]) - margin, max(a.spot[2], b.spot[2]) + margin)
   if low > @top { return [] }
 
-  var found = @zone_limits(a.spot, margin + b.travelled - a.travelled)
+  slack = margin + b.travelled - a.travelled
+  var found = @zone_limits(a.spot, slack)
+  if @rib_limit(a.spot, trail[..b.finished], slack) is some(limit) { found.push(limit) }
   if @through_limit(low) is some(limit) { found.push(limit) }
   slope = (-a.heading[2]).clamp(-1.0, 1.0).asin().to_degrees()
   (may_descend, may_rise) = (slope > -5.0, slope < 5.0)
@@ -149,10 +154,10 @@ fn Setup.turn_ending_at(self, cut: [Sample], last: Int) -> Reason? {
   Reason { from: start.travelled, to: now.travelled, limit: @limits.corner_feed }
 }
 
-fn Setup.reasons_in(self, cut: [Sample]) -> List<Reason> {
+fn Setup.reasons_in(self, cut: [Sample], trail: [Spot]) -> List<Reason> {
   var reasons = List<Reason>()
   for i in 1..cut.size {
-    for limit in @limits_between(cut[i - 1], cut[i]) {
+    for limit in @limits_between(cut[i - 1], cut[i], trail) {
       reasons.push(Reason { from: cut[i - 1].travelled, to: cut[i].travelled, limit })
     }
 
@@ -168,8 +173,8 @@ fn Setup.reasons_in(self, cut: [Sample]) -> List<Reason> {
 
 // Wherever the feed isn't the programmed one, it's the limit of a place that's within the lead. A
 // slowdown may grow by 0.2 mm so as to leave no sliver, and in inches a limit is rounded down.
-fn Setup.expect_slow_only_for_reasons(self, cut: [Sample]) {
-  reasons = @reasons_in(cut)
+fn Setup.expect_slow_only_for_reasons(self, cut: [Sample], trail: [Spot]) {
+  reasons = @reasons_in(cut, trail)
   for now in cut {
     if not now.is_slowed { continue }
     expect reasons.any(reason => {
@@ -179,18 +184,22 @@ fn Setup.expect_slow_only_for_reasons(self, cut: [Sample]) {
   }
 }
 
-fn Setup.check_cut(self, cut: [Sample]) {
-  @expect_slow_at_hazards(cut)
-  @expect_slow_only_for_reasons(cut)
+fn Setup.check_cut(self, cut: [Sample], trail: [Spot]) {
+  @expect_slow_at_hazards(cut, trail)
+  @expect_slow_only_for_reasons(cut, trail)
 }
 
-// Whether a rapid goes sideways or down below the top, in an edge zone or within `slack` of one.
-fn Setup.is_risky(self, rapid: Travel, slack: F64) -> Bool {
+// Whether a rapid goes sideways or down below the top, in an edge zone or at a rib, or within
+// `slack` of one.
+fn Setup.is_risky(self, rapid: Travel, trail: [Spot], slack: F64) -> Bool {
   (from, to) = (rapid.from, rapid.to)
   if from[..2] == to[..2] and to[2] > from[2] { return false }
   for step in 0..=500 {
     spot = rapid.at(F64(step) / 500.0)
-    if spot[2] < @top - 1e-6 and not @zone_limits(spot, slack).is_empty() { return true }
+    if spot[2] >= @top - 1e-6 { continue }
+    if not @zone_limits(spot, slack).is_empty() or @rib_limit(spot, trail, slack) is not none {
+      return true
+    }
   }
 
   false
@@ -228,7 +237,8 @@ fn check(setup: Setup, seed: Int, lines: Int) {
   expect revised.events == original.events
   (before, after) = (original.travels, revised.travels)
 
-  var next = 0, cut = List<Sample>()
+  var next = 0, cut = List<Sample>(), trail = List<Spot>(), finished = 0
+  var rapids = List<(Travel, Int)>()
   for move in before {
     last = after[next..].find_where(leg => leg.endpoint == move.endpoint)
       else panic("an endpoint was lost")
@@ -236,25 +246,29 @@ fn check(setup: Setup, seed: Int, lines: Int) {
     next += legs.size
     if move.feed is none {
       expect legs == [move]
-      setup.check_cut(cut)
+      setup.check_cut(cut, trail)
       cut.clear()
+      rapids.push((move, finished))
     } else {
-      sample(move, legs, edit cut, setup.limits.tolerance)
+      sample(move, legs, edit cut, setup.limits.tolerance, finished)
+      trail.append(setup.trail_of(move))
     }
+
+    if move.to[2] >= setup.top - 5e-7 { finished = trail.size }
   }
 
-  setup.check_cut(cut)
+  setup.check_cut(cut, trail)
   expect next == after.size
 
   // The first move starts from the model's origin, and for the filter from an unknown place.
-  var rapids = before.filter(move => move.feed is none)
-  if edit rapids.first() is some(first) and first.from == [0.0; 3] and setup.top != 0.0 {
-    first.from = first.to
+  if edit rapids.first() is some(first) and first.0.from == [0.0; 3] and setup.top != 0.0 {
+    first.0.from = first.0.to
   }
 
-  expect rapids.count(rapid => setup.is_risky(rapid, 0.0))
+  slack = setup.limits.tolerance + 0.25
+  expect rapids.count(((rapid, done)) => setup.is_risky(rapid, trail[..done], 0.0))
     <= warned_rapids(easer.report.text())
-    <= rapids.count(rapid => setup.is_risky(rapid, setup.limits.tolerance + 0.25))
+    <= rapids.count(((rapid, done)) => setup.is_risky(rapid, trail[..done], slack))
 
   // The report is rounded to a tenth of a second.
   added = cutting_seconds(after) - cutting_seconds(before)

@@ -2,8 +2,8 @@
 // slab's edges and zones. It shares no geometry with the filter.
 import math { pi }
 import random { Rng }
-import ./controller { Spot }
-import ./limits { Limits }
+import ./controller { Spot, Travel }
+import ./limits { Limits, Ribs }
 import ./numbers { Limit }
 
 pub type Shape = List<(F64, F64)>
@@ -135,11 +135,41 @@ pub fn Setup.zone_limits(self, spot: Spot, slack: F64 = 0.0) -> List<Limit> {
 // The same, with a bottom and the limits that protect a lattice.
 pub fn Setup.with_lattice_limits(self, seed: Int) -> Setup {
   var rng = random.new(seed ^ 0x5107)
-  through_feed = any_feed(edit rng)
-  Setup { ..self, bottom: @bottom else @top - 2.0, limits: Limits { ..@limits, through_feed } }
+  through_feed: Limit? = if rng.chance(0.7) { any_feed(edit rng) } else { none }
+  ribs = Ribs { feed: any_feed(edit rng), width: one_of(edit rng, [0.0, 0.5, 3.0, 8.0]) }
+  Setup {
+    ..self,
+    bottom: @bottom else @top - 2.0,
+    limits: Limits { ..@limits, through_feed, ribs: if rng.chance(0.8) { ribs } else { none } },
+  }
 }
 
 // The through feed, if there is one and the tool is at or below the bottom at this height.
 pub fn Setup.through_limit(self, height: F64) -> Limit? {
   if height <= (try @bottom) { @limits.through_feed } else { none }
+}
+
+const trail_spacing = 0.2
+
+// Points along a cut, wherever it's deep enough that it may leave a slot.
+pub fn Setup.trail_of(self, cut: Travel) -> List<Spot> {
+  (some(bottom), some(_)) = (@bottom, @limits.ribs) else return []
+  steps = 1 + (cut.length() / trail_spacing).to_int_clamped(0, 10_000)
+  List
+    .filled_by(steps + 1, step => cut.at(F64(step) / F64(steps)))
+    .filter(point => point[2] <= bottom + @limits.tolerance + trail_spacing)
+}
+
+// The rib feed, if the cutter is within the rib width of a slot on the trail, at any height. With
+// any slack, this also allows for what lies between the trail's points.
+pub fn Setup.rib_limit(self, spot: Spot, trail: [Spot], slack: F64 = 0.0) -> Limit? {
+  (ribs, bottom) = (try @limits.ribs, try @bottom)
+  extra = if slack > 0.0 { slack + trail_spacing } else { 0.0 }
+  reach = @limits.cutter + ribs.width + extra
+  is_near = trail.any(point => {
+    (x, y) = (point[0] - spot[0], point[1] - spot[1])
+    point[2] <= bottom + extra and x * x + y * y <= reach * reach
+  })
+
+  if is_near { ribs.feed } else { none }
 }
