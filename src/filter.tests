@@ -358,3 +358,10 @@ test "a rapid isn't warned of in its own trail, above a slot, clear of it or lif
   lines = each("G0 X60", "G0 X60 Z5", "G0 Z0\nX60", "G0 Z5\nY114.016\nZ-1", "Z5\nZ-1\nG0 Z5")
   expect warnings(slot + lines, with_ribs, screen) == []
 }
+
+// The chords of both circles lie inside them, so their errors add up across the rib.
+test "a rib between two curves is found, even at the finest tolerance" {
+  (x, is_slowed) = each(("224", true), ("224.007", false))
+  circles = "G0 X10 Y100 Z-13\nG2 I50 F1000\nG0 Z5\nG0 X{x} Z-1\nG2 I-50"
+  expect has_rib_feed(circles, Limits { ..with_ribs, tolerance: 0.001 }) == is_slowed
+}

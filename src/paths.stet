@@ -125,7 +125,7 @@ pub const chord_error = 0.005
 
 const widest_chord_degrees = 3.0
 
-pub fn Path.chord_count(self) -> Size {
+pub fn Path.chord_count(self, error: F64 = chord_error) -> Size {
   claim result >= 1 and (@arc is not none or result == 1)
 
   curve = @arc else return 1
@@ -134,6 +134,6 @@ pub fn Path.chord_count(self) -> Size {
 
   // A chord is off by at most an eighth of the curve's second derivative over it.
   bend = (curve.radius + widening) * sweep * sweep + 2.0 * widening * sweep
-  count = max((bend / (8.0 * chord_error)).sqrt(), sweep.to_degrees() / widest_chord_degrees)
+  count = max((bend / (8.0 * error)).sqrt(), sweep.to_degrees() / widest_chord_degrees)
   Size(max(count.ceil().to_int() else panic("an arc's size is bounded by its coordinates"), 1))
 }

@@ -51,7 +51,10 @@ pub fn Slots.parts_near(self, pass: Pass, reach: Size, margin: Size) -> List<Par
 fn left_by(path: Path, stone: Slab, limits: Limits) -> List<Side> {
   bottom = stone.bottom else return []
   level = nanometres(bottom) + nanometres(limits.margin())
-  count = path.chord_count()
+
+  // The margin allows for the chords of the move that's being slowed, so a slot's have to fit in
+  // the tolerance. Half of that is for the split.
+  count = path.chord_count(min(limits.tolerance / 2.0, paths.chord_error))
   var sides = List<Side>(), from = path.from
   for step in 1..=count {
     to = path.at_step(step, count)
