@@ -35,7 +35,7 @@ pub type Filter {
   stone: Slab,
   limits: Limits,
   machine: Machine,
-  slots: Slots = Slots.new(),
+  slots: Slots,
   cut: Cut = Cut {},
   held: Deque<Held> = Deque(),
   pub readonly writer: Writer = Writer.new(),
@@ -53,15 +53,16 @@ pub spec fn Filter.originals(self) -> [Original] {
   @writer.given + @held.items().flat_map(held => held.originals())
 }
 
-pub fn Filter.new(take stone: Slab, limits: Limits) -> Filter {
+// `earlier` has the slots that other programs have cut in this slab.
+pub fn Filter.new(take stone: Slab, limits: Limits, take earlier: Slots = Slots.new()) -> Filter {
   claim result.originals().is_empty()
   claim identical(result.stone, old stone) and identical(result.limits, limits)
 
-  Filter { stone, limits, machine: Machine(limits.tolerance) }
+  Filter { stone, limits, machine: Machine(limits.tolerance), slots: earlier }
 }
 
 // Drops a byte-order mark from the start of the program.
-fn without_mark(raw: [u8], line_number: Int) -> [u8] {
+pub fn without_mark(raw: [u8], line_number: Int) -> [u8] {
   if line_number == 1 { raw.strip_prefix("\u{feff}") else raw } else { raw }
 }
 

@@ -4,9 +4,12 @@ import io
 import system
 import ./filter { Filter }
 import ./limits { Lead, Length, Limits, Ribs, Slope, Tolerance, Turn }
+import ./machine { Machine }
 import ./meaning
 import ./numbers { Limit }
 import ./slab { Slab }
+import ./slots { Slots }
+import ./words
 
 // Rewrites G-code so that the cutter slows before corners, plunges and the slab's edges.
 // The added time goes to standard error.
@@ -25,9 +28,12 @@ data Options {
   through_feed: Limit?,         // the top feed at or below the slab's bottom
   rib_feed: Limit?,             // the top feed near a slot that's been cut through and left
   rib_width: Length?,           // how near, from the cutter's side to the slot's
+  after: List<cli.File>,        // a program that has already run on this slab, and left its slots
   lead: Lead = 5.0,             // how far ahead to slow down
   tolerance: Tolerance = 0.01,  // how far the path may move
-} where (rib_feed is none) == (rib_width is none), "--rib-feed and --rib-width go together"
+}
+  where (rib_feed is none) == (rib_width is none), "--rib-feed and --rib-width go together",
+    after.is_empty() or rib_feed is not none, "--after needs --rib-feed and --rib-width"
 
 Options is cli.Cli {
   program as "PROGRAM",
@@ -43,6 +49,7 @@ Options is cli.Cli {
   through_feed as "--through-feed FEED",
   rib_feed as "--rib-feed FEED",
   rib_width as "--rib-width MM",
+  after as "--after FILE",
   lead as "--lead MM",
   tolerance as "--tolerance MM"
 }
@@ -91,13 +98,30 @@ fn read_slab(file: cli.File) -> Slab {
   }
 }
 
+// Follows a program that has already run, just for its slots.
+fn add_earlier(edit earlier: Slots, file: cli.File, stone: Slab, chosen: Limits) {
+  var input = io.reader(file.path()), controller = Machine(chosen.tolerance), line_number = 0
+  while input.read_until('\n') is some(raw) {
+    line_number += 1
+    action = controller.run(words.read(filter.without_mark(raw, line_number))) catch e {
+      fail bad_setup("{file.text()}, line {line_number}: {e.reason}")
+    }
+
+    if action is :feed(move) { earlier.add_cut(move.path, stone, chosen) }
+  }
+
+  earlier.finish()
+}
+
 // The original feeds can't be worked out again from the revised program.
 fn protect_inputs(options: Options) {
   out = options.out else return
   if io.stat(out.path())?.kind != :file { return }
 
   program: Path = options.program?.path() else "/dev/stdin"
-  if io.is_same_file(out.path(), options.slab.path()) or io.is_same_file(out.path(), program) {
+  if io.is_same_file(out.path(), options.slab.path())
+      or io.is_same_file(out.path(), program)
+      or options.after.any(file => io.is_same_file(out.path(), file.path())) {
     fail bad_setup("--out would overwrite an input")
   }
 }
@@ -129,8 +153,13 @@ fn run(options: Options) {
     fail bad_setup("{options.slab.text()}: it needs a bottom, for --through-feed or --rib-feed")
   }
 
-  var easer = Filter(stone, chosen)
   protect_inputs(options) catch io.Error(e) { fail bad_setup("{e}") }
+  var earlier = Slots.new()
+  for file in options.after {
+    add_earlier(edit earlier, file, stone, chosen) catch io.Error(e) { fail bad_setup("{e}") }
+  }
+
+  var easer = Filter(stone, chosen, earlier)
   var input = io.reader_or_stdin(options.program?.path()) catch e { fail bad_setup("{e}") }
   io.save_or_print(
     options.out?.path(),

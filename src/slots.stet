@@ -30,7 +30,9 @@ pub fn Slots.finish_if_lifted(edit self, height: F64?, stone: Slab) {
   @finish()
 }
 
-fn Slots.finish(edit self) {
+pub fn Slots.finish(edit self) {
+  if @open.is_empty() { return }
+
   var sides = replace(edit @open, [])
   while @finished.last() is some(last) and last.sides.size <= 2 * sides.size {
     sides.extend(last.sides)
