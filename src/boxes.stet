@@ -25,9 +25,9 @@ pub spec fn Bounds.contains(self, other: Bounds) -> Bool {
 }
 
 // Each node is followed by those below it, up to `end`. Only a leaf has an item.
-type Node { bounds: Bounds, end: Size, item: Int? }
+pub data Node { bounds: Bounds, end: Size, item: Int? }
 
-pub type BoxTree { nodes: List<Node>, pub readonly boxes: ProofOnly<List<Bounds>> }
+pub type BoxTree { pub readonly nodes: List<Node>, pub readonly boxes: ProofOnly<List<Bounds>> }
   claim every at in 0..@nodes.size { is_sound(@nodes, at, @boxes) }
   claim every item in 0..@boxes.size { has_leaf(@nodes, 0, item) }
   claim if @nodes.first() is some(root) { root.end == @nodes.size }

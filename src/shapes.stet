@@ -20,7 +20,7 @@ fn step_at(fraction: F64, pass: Pass) -> Int {
 
 fn segment(from: Spot, to: Spot) -> Segment { Segment { from: from.point(), to: to.point() } }
 
-// One or more closed loops of sides. Where only nearness matters, as for slots, they needn't join.
+// One or more closed loops of sides.
 pub type Polygon { pub readonly sides: List<Side>, tree: BoxTree }
   claim @tree.boxes == @sides.map(side => boxes.around(side.from, side.to))
 
@@ -39,7 +39,7 @@ pub fn joined(polygons: [Polygon]) -> Polygon {
   with_sides(polygons.flat_map(polygon => polygon.sides))
 }
 
-pub fn with_sides(take sides: List<Side>) -> Polygon {
+fn with_sides(take sides: List<Side>) -> Polygon {
   tree = BoxTree(sides.map(side => boxes.around(side.from, side.to)))
   Polygon { sides, tree }
 }
@@ -118,7 +118,7 @@ fn is_aside(pass: Pass, side: Side, reach: Size, left: Direction) -> Bool {
 
 // Floats find the part, and the margin leaves room to check exactly that the rest is clear. If that
 // check ever fails, the whole pass counts as near.
-fn part_near(pass: Pass, side: Side, reach: Size, margin: Size) -> Part? {
+pub fn part_near(pass: Pass, side: Side, reach: Size, margin: Size) -> Part? {
   claim every at in 0..=pass.steps {
     if clearance.is_near(pass, at, side, reach) { result is some(part) and part.has(at) }
   }
@@ -148,7 +148,7 @@ fn is_clear(pass: Pass, part: Part, side: Side, reach: Size) -> Bool {
   clearance.is_clear(pass, part, side, reach, away)
 }
 
-fn point_at(pass: Pass, at: Int) -> FlatPoint {
+pub fn point_at(pass: Pass, at: Int) -> FlatPoint {
   segment(pass.from, pass.to).point_at(F64(at) / F64(pass.steps))
 }
 
@@ -182,7 +182,7 @@ fn Polygon.encloses(self, point: FlatPoint) -> Bool {
   windings != 0
 }
 
-fn merged(take parts: List<Part>) -> List<Part> {
+pub fn merged(take parts: List<Part>) -> List<Part> {
   claim every at: Int { not covers(old parts, at) or covers(result, at) }
 
   parts.sort_by_int(part => part.from)

@@ -1,9 +1,10 @@
 // Remembers where the slab has been cut through. A slot is kept as its centre line, and only counts
 // once it's finished, so that a cut isn't slowed by its own trail.
+import ./batches { Batch }
 import ./clearance { Part, Pass, Side, nanometres }
 import ./limits { Limits }
 import ./paths { Path, Point }
-import ./shapes { Polygon }
+import ./shapes
 import ./slab { Slab }
 
 pub type Slots {
@@ -11,7 +12,7 @@ pub type Slots {
 
   // A batch's tree can't grow, so new slots get their own. Each is over twice the size of the next,
   // which keeps them few, and means that a slot is seldom sorted into a new one.
-  finished: List<Polygon> = [],
+  finished: List<Batch> = [],
   pub readonly has_reached_bottom: Bool = false,
 }
 
@@ -39,14 +40,14 @@ pub fn Slots.finish(edit self) {
     _ = @finished.pop()
   }
 
-  @finished.push(shapes.with_sides(sides))
+  @finished.push(Batch(sides))
 }
 
 // The parts of the pass that are within reach of a finished slot's centre line, and the margin.
 pub fn Slots.parts_near(self, pass: Pass, reach: Size, margin: Size) -> List<Part> {
   var parts = List<Part>()
   for batch in @finished { parts.append(batch.parts_near(pass, reach, margin)) }
-  parts
+  shapes.merged(parts)
 }
 
 // The centre lines of the slots that a cutting move leaves. A plunge's is just a point.

@@ -13,3 +13,22 @@ test "a line leaves a slot only where it's at or below the level" {
   expect below_zero(high, vec3(0.0, 0.0, 0.0)) == "0,0 to 0,0"
   expect below_zero(high, vec3(8.0, 4.0, 0.000001)) is none
 }
+
+test "slots that are finished one at a time are all kept, in few batches" {
+  var slots = Slots.new()
+  for i in 0..1000 {
+    place = clearance.Spot { x: 100 * i, y: 0 }
+    slots.open.push(Side { from: place, to: place })
+    slots.finish()
+    expect slots.finished.size <= 10
+  }
+
+  across = Pass {
+    from: clearance.Spot { x: -50, y: 0 },
+    to: clearance.Spot { x: 99_950, y: 0 },
+    steps: 100_000,
+  }
+
+  expect slots.parts_near(across, 5, 5)
+    == List.filled_by(1000, i => Part { from: 100 * i + 40, to: 100 * i + 60 })
+}

@@ -1,0 +1,104 @@
+// Finds which parts of a straight move are near a batch of slots. Hundreds of short slots can be
+// within reach of one move, so unlike a shape's search, this stops looking where it has found one.
+import vectors { vec2 }
+import ./boxes { Bounds, BoxTree }
+import ./clearance { Direction, Part, Pass, Side, Spot }
+import ./paths { FlatPoint }
+import ./shapes
+
+pub type Batch { pub readonly sides: List<Side>, tree: BoxTree }
+  claim @tree.boxes == @sides.map(side => boxes.around(side.from, side.to))
+
+pub fn Batch.new(take sides: List<Side>) -> Batch {
+  tree = BoxTree(sides.map(side => boxes.around(side.from, side.to)))
+  Batch { sides, tree }
+}
+
+// A part of the pass that isn't near any side in the tree's nodes before `node`.
+data Gap { part: Part, node: Size }
+
+// The parts of the pass that are within reach of a side, widened by the margin. They may overlap.
+pub fn Batch.parts_near(self, pass: Pass, reach: Size, margin: Size) -> List<Part> {
+  area = boxes.around(pass.from, pass.to, reach + margin)
+  if @tree.bounds() is some(all) and not all.overlaps(area) { return [] }
+
+  var parts = List<Part>(), gaps: List<Gap> = [Gap { part: pass.whole(), node: 0 }]
+  while gaps.pop() is some(gap) {
+    (near, node) = @first_near(pass, gap, reach, margin) else continue
+    parts.push(near)
+    if gap.part.from < near.from {
+      gaps.push(Gap { part: Part { ..gap.part, to: near.from - 1 }, node })
+    }
+
+    if near.to < gap.part.to {
+      gaps.push(Gap { part: Part { ..gap.part, from: near.to + 1 }, node })
+    }
+  }
+
+  parts
+}
+
+// Finds the next side that's near any of the gap. Returns where the pass is near it, and the node
+// to go on from.
+fn Batch.first_near(self, pass: Pass, gap: Gap, reach: Size, margin: Size) -> (Part, Size)? {
+  probe = Probe(pass, gap.part, reach)
+  area = boxes.around(pass.from, pass.to, reach + margin)
+  var at = gap.node
+  while at < @tree.nodes.size {
+    node = @tree.nodes[at]
+    if not node.bounds.overlaps(area) or probe.is_clear_of(node.bounds, reach + margin) {
+      at = node.end
+      continue
+    }
+
+    at += 1
+    if node.item is some(item)
+        and shapes.part_near(pass, @sides[item], reach, margin) is some(near)
+        and near.shared_with(gap.part) is not none {
+      return (near, at)
+    }
+  }
+
+  none
+}
+
+// A part of a pass, with the corners of the box around it. A short part fills its box well enough,
+// so only a long one has the direction to its left.
+data Probe { pass: Pass, part: Part, low: FlatPoint, high: FlatPoint, left: Direction? }
+
+fn Probe.new(pass: Pass, part: Part, reach: Size) -> Probe {
+  (a, b) = (shapes.point_at(pass, part.from), shapes.point_at(pass, part.to))
+  is_long = (b - a).length_squared() > F64(reach) * F64(reach)
+  Probe {
+    pass,
+    part,
+    low: vec2(min(a.x, b.x), min(a.y, b.y)),
+    high: vec2(max(a.x, b.x), max(a.y, b.y)),
+    left: if is_long { clearance.direction(vec2(a.y - b.y, b.x - a.x)) } else { none },
+  }
+}
+
+// Floats choose the direction to try: from one box to the other, or else across the pass.
+fn Probe.is_clear_of(self, box: Bounds, reach: Size) -> Bool {
+  apart = vec2(
+    max(@low.x - F64(box.east), 0.0) - max(F64(box.west) - @high.x, 0.0),
+    max(@low.y - F64(box.north), 0.0) - max(F64(box.south) - @high.y, 0.0),
+  )
+
+  if apart.length_squared() > F64(reach) * F64(reach) {
+    return clearance.direction(apart) is some(away) and @is_past(box, reach, away)
+  }
+
+  @left is some(left)
+    and (@is_past(box, reach, left) or @is_past(box, reach, Direction { x: -left.x, y: -left.y }))
+}
+
+// No point of a box is further in a direction than one of its corners.
+fn Probe.is_past(self, box: Bounds, reach: Size, away: Direction) -> Bool {
+  corner = Spot {
+    x: if away.x > 0 { box.east } else { box.west },
+    y: if away.y > 0 { box.north } else { box.south },
+  }
+
+  clearance.is_clear(@pass, @part, Side { from: corner, to: corner }, reach, away)
+}

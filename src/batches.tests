@@ -1,0 +1,29 @@
+// A small grid gives many passes that are parallel to a side, or that go through its end.
+type Step = Int where 0 <= it <= 12
+type Place = (Step, Step)
+
+fn on_grid(place: Place) -> Spot { Spot { x: place.0 * 1_000_000, y: place.1 * 1_000_000 } }
+
+test "the search finds what looking at every side finds" (
+  ends: List<(Place, Place)>,
+  from: Place,
+  to: Place,
+) {
+  (reach, margin) = (Size(each(0, 700_000, 3_100_000)), Size(7100))
+  sides = ends.map(((a, b)) => Side { from: on_grid(a), to: on_grid(b) })
+  pass = Pass { from: on_grid(from), to: on_grid(to), steps: 1_000_000_000 }
+  expected = shapes.merged(sides.filter_map(side => shapes.part_near(pass, side, reach, margin)))
+  found = shapes.merged(Batch(sides).parts_near(pass, reach, margin))
+
+  // Floats put a part's ends at the nearest step, where the exact check may find it clear.
+  expect found.size == expected.size
+  for i, part in found {
+    expect 0 <= part.from - expected[i].from <= 1 and 0 <= expected[i].to - part.to <= 1
+  }
+}
+
+test "a move that's near a thousand sides is settled by a few" {
+  sides = List.filled_by(1000, i => Side { from: Spot { x: i, y: 0 }, to: Spot { x: i + 1, y: 0 } })
+  pass = Pass { from: Spot { x: 400, y: 50 }, to: Spot { x: 600, y: 50 }, steps: 200 }
+  expect Batch(sides).parts_near(pass, 1000, 10) == [pass.whole()]
+}
