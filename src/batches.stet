@@ -10,6 +10,8 @@ pub type Batch { pub readonly sides: List<Side>, tree: BoxTree }
   claim @tree.boxes == @sides.map(side => boxes.around(side.from, side.to))
 
 pub fn Batch.new(take sides: List<Side>) -> Batch {
+  claim result.sides == old sides
+
   tree = BoxTree(sides.map(side => boxes.around(side.from, side.to)))
   Batch { sides, tree }
 }
@@ -17,13 +19,47 @@ pub fn Batch.new(take sides: List<Side>) -> Batch {
 // A part of the pass that isn't near any side in the tree's nodes before `node`.
 data Gap { part: Part, node: Size }
 
+// Whether, after `at` steps, the tool is within reach of a side in the nodes from this one on.
+spec fn Batch.is_near_from(self, node: Int, pass: Pass, at: Int, reach: Int) -> Bool {
+  any leaf in node..@tree.nodes.size { @is_near_leaf(leaf, pass, at, reach) }
+}
+
+spec fn Batch.is_near_leaf(self, leaf: Int, pass: Pass, at: Int, reach: Int) -> Bool {
+  @tree.nodes.get(leaf)?.item is some(item)
+    and 0 <= item < @sides.size
+    and clearance.is_near(pass, at, @sides[item], reach)
+}
+
 // The parts of the pass that are within reach of a side, widened by the margin. They may overlap.
 pub fn Batch.parts_near(self, pass: Pass, reach: Size, margin: Size) -> List<Part> {
+  claim every at in 0..=pass.steps {
+    every side in @sides {
+      not clearance.is_near(pass, at, side, reach) or shapes.covers(result, at)
+    }
+  }
+
   area = boxes.around(pass.from, pass.to, reach + margin)
+  prove every at in 0..=pass.steps {
+    every side in @sides {
+      if clearance.is_near(pass, at, side, reach) {
+        boxes.around(side.from, side.to).overlaps(area)
+      }
+    }
+  } by {
+    clearance.is_near_only_in_box(pass, at, side, reach)
+  }
+
   if @tree.bounds() is some(all) and not all.overlaps(area) { return [] }
 
   var parts = List<Part>(), gaps: List<Gap> = [Gap { part: pass.whole(), node: 0 }]
   while gaps.pop() is some(gap) {
+    invariant every left in gaps { 0 <= left.part.from and left.part.to <= pass.steps }
+    invariant every at in 0..=pass.steps {
+      not @is_near_from(0, pass, at, reach) or shapes.covers(parts, at) or any left in gaps {
+        left.part.has(at) and @is_near_from(left.node, pass, at, reach)
+      }
+    }
+
     (near, node) = @first_near(pass, gap, reach, margin) else continue
     parts.push(near)
     if gap.part.from < near.from {
@@ -41,21 +77,43 @@ pub fn Batch.parts_near(self, pass: Pass, reach: Size, margin: Size) -> List<Par
 // Finds the next side that's near any of the gap. Returns where the pass is near it, and the node
 // to go on from.
 fn Batch.first_near(self, pass: Pass, gap: Gap, reach: Size, margin: Size) -> (Part, Size)? {
+  proved require 0 <= gap.part.from and gap.part.to <= pass.steps
+
+  claim every at in gap.part.from..=gap.part.to {
+    if @is_near_from(gap.node, pass, at, reach) {
+      result is some((near, next)) and (near.has(at) or @is_near_from(next, pass, at, reach))
+    }
+  }
+
   probe = Probe(pass, gap.part, reach)
   area = boxes.around(pass.from, pass.to, reach + margin)
-  var at = gap.node
-  while at < @tree.nodes.size {
-    node = @tree.nodes[at]
-    if not node.bounds.overlaps(area) or probe.is_clear_of(node.bounds, reach + margin) {
-      at = node.end
+  prove every at in 0..=pass.steps {
+    every side in @sides {
+      if clearance.is_near(pass, at, side, reach) {
+        boxes.around(side.from, side.to).overlaps(area)
+      }
+    }
+  } by {
+    clearance.is_near_only_in_box(pass, at, side, reach)
+  }
+
+  var next = gap.node
+  while next < @tree.nodes.size {
+    invariant every at in gap.part.from..=gap.part.to {
+      every passed in gap.node..next { not @is_near_leaf(passed, pass, at, reach) }
+    }
+
+    node = @tree.nodes[next]
+    if not node.bounds.overlaps(area) or probe.is_clear_of(node.bounds, reach, margin) {
+      next = node.end
       continue
     }
 
-    at += 1
+    next += 1
     if node.item is some(item)
         and shapes.part_near(pass, @sides[item], reach, margin) is some(near)
         and near.shared_with(gap.part) is not none {
-      return (near, at)
+      return (near, next)
     }
   }
 
@@ -78,8 +136,21 @@ fn Probe.new(pass: Pass, part: Part, reach: Size) -> Probe {
   }
 }
 
+spec fn Probe.misses(self, box: Bounds, reach: Int) -> Bool {
+  every side: Side {
+    every at in @part.from..=@part.to {
+      if box.contains(boxes.around(side.from, side.to)) {
+        not clearance.is_near(@pass, at, side, reach)
+      }
+    }
+  }
+}
+
 // Floats choose the direction to try: from one box to the other, or else across the pass.
-fn Probe.is_clear_of(self, box: Bounds, reach: Size) -> Bool {
+fn Probe.is_clear_of(self, box: Bounds, least: Size, margin: Size) -> Bool {
+  claim if result { @misses(box, least) }
+
+  reach = least + margin
   apart = vec2(
     max(@low.x - F64(box.east), 0.0) - max(F64(box.west) - @high.x, 0.0),
     max(@low.y - F64(box.north), 0.0) - max(F64(box.south) - @high.y, 0.0),
@@ -95,10 +166,16 @@ fn Probe.is_clear_of(self, box: Bounds, reach: Size) -> Bool {
 
 // No point of a box is further in a direction than one of its corners.
 fn Probe.is_past(self, box: Bounds, reach: Size, away: Direction) -> Bool {
+  claim if result { @misses(box, reach) }
+
   corner = Spot {
     x: if away.x > 0 { box.east } else { box.west },
     y: if away.y > 0 { box.north } else { box.south },
   }
 
-  clearance.is_clear(@pass, @part, Side { from: corner, to: corner }, reach, away)
+  prove every side: Side {
+    if box.contains(boxes.around(side.from, side.to)) { clearance.is_behind(side, corner, away) }
+  }
+
+  clearance.is_past(@pass, @part, corner, reach, away)
 }

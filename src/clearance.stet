@@ -105,12 +105,35 @@ pub fn is_clear(pass: Pass, part: Part, side: Side, reach: Size, away: Direction
     every at in part.from..=part.to { not is_near(pass, at, side, reach) }
   }
 
-  wall = max(away.height_of(side.from), away.height_of(side.to)) + i128(reach) * unit
+  corner = if away.height_of(side.from) > away.height_of(side.to) { side.from } else { side.to }
+  prove is_behind(side, corner, away)
+  is_past(pass, part, corner, reach, away)
+}
+
+pub spec fn is_behind(side: Side, corner: Spot, away: Direction) -> Bool {
+  height(away, side.from) <= height(away, corner) and height(away, side.to) <= height(away, corner)
+}
+
+// The same for all the sides that reach no further than this corner, in this direction.
+pub fn is_past(pass: Pass, part: Part, corner: Spot, reach: Size, away: Direction) -> Bool {
+  claim if result {
+    every side: Side {
+      every at in part.from..=part.to {
+        if is_behind(side, corner, away) { not is_near(pass, at, side, reach) }
+      }
+    }
+  }
+
+  wall = away.height_of(corner) + i128(reach) * unit
   (start, end) = (away.height_of(pass.from) - wall, away.height_of(pass.to) - wall)
   if start * (pass.steps - part.from) + end * part.from <= 0 { return false }
   if start * (pass.steps - part.to) + end * part.to <= 0 { return false }
 
-  prove every at in part.from..=part.to { not is_near(pass, at, side, reach) } by {
+  prove every side: Side {
+    every at in part.from..=part.to {
+      if is_behind(side, corner, away) { not is_near(pass, at, side, reach) }
+    }
+  } by {
     stays_positive(start, end, pass.steps, part, at)
     is_far_past_wall(pass, at, side, reach, away, wall)
   }

@@ -1,5 +1,6 @@
 // Takes a program a line at a time, and gives back the revised one. It holds a move only until it
 // has seen far enough past it to know that nothing more can slow it.
+import ./clearance { Side }
 import ./feeds { Distance, Stretch }
 import ./hazards { Chord, Hazard, Risk }
 import ./legs
@@ -47,6 +48,9 @@ pub type Filter {
     identical(@stone, old @stone) and identical(@limits, old @limits)
   }
 
+  // No slot is forgotten, and one that's finished stays so.
+  claim every method { @slots.keeps(old @slots) }
+
 // The lines that have gone to the writer, and then those that are held. Each line that's read joins
 // the end of this, and nothing else changes it. So none is lost, repeated or written out of turn.
 pub spec fn Filter.originals(self) -> [Original] {
@@ -57,6 +61,7 @@ pub spec fn Filter.originals(self) -> [Original] {
 pub fn Filter.new(take stone: Slab, limits: Limits, take earlier: Slots = Slots.new()) -> Filter {
   claim result.originals().is_empty()
   claim identical(result.stone, old stone) and identical(result.limits, limits)
+  claim identical(result.slots, old earlier)
 
   Filter { stone, limits, machine: Machine(limits.tolerance), slots: earlier }
 }
@@ -83,6 +88,20 @@ pub fn Filter.add_line(edit self, raw: [u8]) {
   // Only travel ends a cut, so a lead reaches back over any other line.
   claim if succeeds {
     last Machine.run returned action and (action is :travel(_) or Filter.end_cut never called)
+  }
+
+  // A move is judged by the slots that were finished before its line, and then leaves its own.
+  claim before Filter.add_move(filter, _, _) { identical(filter.slots, old @slots) }
+  claim if succeeds and @limits.ribs is not none {
+    last Machine.run returned action
+      and if action is :feed(move) {
+        every side in slots.left_by(move.path, @stone, @limits) { @slots.has(side) }
+      }
+  }
+
+  // None is left open once the tool is out of the stone.
+  claim if succeeds and slots.is_lifted(@machine.height(), @stone) {
+    every side: Side { not @slots.is_open(side) }
   }
 
   claim if fails {
@@ -185,14 +204,16 @@ fn Filter.add_move(edit self, take line: Line, move: Move) {
       and every turn in turns { @is_slow_for(turn) }
   }
 
-  // So wherever the move is in an edge zone, the schedule has its limit for a whole lead before.
+  // So wherever the move is in an edge zone, through the bottom or at a rib, the schedule has that
+  // limit for a whole lead before.
   claim if succeeds and @held.last() is some(held) and move.path.chord_count() returns count {
     every index in 0..count {
-      if hazards.chord(move.path, held.stretch, index) returns step { @is_slow_in_zones(step) }
+      if hazards.chord(move.path, held.stretch, index) returns step { @is_slow_along(step) }
     }
   }
 
   claim (old @cut.schedule.requested).is_prefix_of(@cut.schedule.requested)
+  claim identical(@slots, old @slots)
 
   length = feeds.nanometres(move.path.length())
 
@@ -207,9 +228,9 @@ fn Filter.add_move(edit self, take line: Line, move: Move) {
   @slow_for(found)
   @slow_for(turns)
   prove every step: Chord {
-    if hazards.has_zones_of(found, step, @stone, @limits) { @is_slow_in_zones(step) }
+    if hazards.has_limits_of(found, step, @stone, @slots, @limits) { @is_slow_along(step) }
   } by {
-    zones_are_slowed(self, found, step)
+    limits_are_scheduled(self, found, step)
   }
 }
 
@@ -219,25 +240,25 @@ spec fn Filter.is_slow_for(self, hazard: Hazard) -> Bool {
   @cut.schedule.covers(from, hazard.to, @machine.modes.units.feed(hazard.limit))
 }
 
-spec fn Filter.is_slow_in_zones(self, step: Chord) -> Bool {
+spec fn Filter.is_slow_along(self, step: Chord) -> Bool {
   opaque
 
   every at in 0..=step.pass.steps {
     every limit: Limit {
       place = step.start + at
       from = max(place - feeds.nanometres(@limits.lead), 0)
-      if hazards.is_in_zone(step, at, @stone, @limits, limit) {
+      if hazards.is_limited(step, at, @stone, @slots, @limits, limit) {
         @cut.schedule.covers(from, place, @machine.modes.units.feed(limit))
       }
     }
   }
 }
 
-proof fn zones_are_slowed(filter: Filter, found: [Hazard], step: Chord) {
-  require hazards.has_zones_of(found, step, filter.stone, filter.limits)
+proof fn limits_are_scheduled(filter: Filter, found: [Hazard], step: Chord) {
+  require hazards.has_limits_of(found, step, filter.stone, filter.slots, filter.limits)
   require every hazard in found { filter.is_slow_for(hazard) }
 
-  claim filter.is_slow_in_zones(step)
+  claim filter.is_slow_along(step)
 }
 
 fn Filter.slow_for(edit self, found: [Hazard]) {

@@ -62,18 +62,55 @@ pub fn chord(path: Path, stretch: Stretch, index: Int) -> Chord {
 
 // Whether this limit applies after `at` steps of a chord. It does if the tool is at or below the
 // top, and any of the cutter is in the band along an edge or over the border of a marked zone.
-pub spec fn is_in_zone(step: Chord, at: Int, stone: Slab, limits: Limits, limit: Limit) -> Bool {
+spec fn is_in_zone(step: Chord, at: Int, stone: Slab, limits: Limits, limit: Limit) -> Bool {
   (pass, radius) = (step.pass, nanometres(limits.cutter / 2.0))
-  height = clearance.mix(nanometres(step.from.z), nanometres(step.to.z), at, pass.steps)
   is_at_edge = limit == limits.edge_feed
     and stone.edges.is_near(pass, at, radius + nanometres(stone.edge_width))
   is_at_mark = any zone in stone.zones.all {
     (limit == limits.edge_feed or zone.feed == limit) and zone.shape.is_near(pass, at, radius)
   }
 
-  0 <= at <= pass.steps
-    and height <= nanometres(stone.top) * pass.steps
-    and (is_at_edge or is_at_mark)
+  step.is_down_to(stone.top, at) and (is_at_edge or is_at_mark)
+}
+
+// Whether it applies because the tool is at or below the bottom there.
+spec fn is_through(step: Chord, at: Int, stone: Slab, limits: Limits, limit: Limit) -> Bool {
+  limits.through_feed == limit and stone.bottom is some(bottom) and step.is_down_to(bottom, at)
+}
+
+// Whether it applies because the tool is cutting with no more than the rib width between it and a
+// finished slot. Half of the cutter and half of the slot lie between their centres too.
+spec fn is_at_rib(
+  step: Chord,
+  at: Int,
+  stone: Slab,
+  slots: Slots,
+  limits: Limits,
+  limit: Limit,
+) -> Bool {
+  limits.ribs is some(ribs)
+    and ribs.feed == limit
+    and step.is_down_to(stone.top, at)
+    and slots.is_near(step.pass, at, nanometres(limits.cutter) + nanometres(ribs.width))
+}
+
+spec fn Chord.is_down_to(self, level: F64, at: Int) -> Bool {
+  0 <= at <= @pass.steps
+    and clearance.mix(nanometres(@from.z), nanometres(@to.z), at, @pass.steps)
+      <= nanometres(level) * @pass.steps
+}
+
+pub spec fn is_limited(
+  step: Chord,
+  at: Int,
+  stone: Slab,
+  slots: Slots,
+  limits: Limits,
+  limit: Limit,
+) -> Bool {
+  is_in_zone(step, at, stone, limits, limit)
+    or is_through(step, at, stone, limits, limit)
+    or is_at_rib(step, at, stone, slots, limits, limit)
 }
 
 // Whether a hazard covers this place along the cut, with this limit or a lower one.
@@ -81,12 +118,20 @@ pub spec fn is_found(found: [Hazard], place: Int, limit: Limit) -> Bool {
   any hazard in found { hazard.from <= place <= hazard.to and hazard.limit <= limit }
 }
 
-pub spec fn has_zones_of(found: [Hazard], step: Chord, stone: Slab, limits: Limits) -> Bool {
+pub spec fn has_limits_of(
+  found: [Hazard],
+  step: Chord,
+  stone: Slab,
+  slots: Slots,
+  limits: Limits,
+) -> Bool {
   opaque
 
   every at in 0..=step.pass.steps {
     every limit: Limit {
-      if is_in_zone(step, at, stone, limits, limit) { is_found(found, step.start + at, limit) }
+      if is_limited(step, at, stone, slots, limits, limit) {
+        is_found(found, step.start + at, limit)
+      }
     }
   }
 }
@@ -100,7 +145,7 @@ pub fn along(
   limits: Limits,
 ) -> List<Hazard> {
   claim every index in 0..path.chord_count() {
-    has_zones_of(result, chord(path, stretch, index), stone, limits)
+    has_limits_of(result, chord(path, stretch, index), stone, slots, limits)
   }
 
   var found = List<Hazard>()
@@ -110,7 +155,7 @@ pub fn along(
   for index in 0..count {
     invariant identical(from, path.at_step(index, count))
     invariant every done in 0..index {
-      has_zones_of(found, chord(path, stretch, done), stone, limits)
+      has_limits_of(found, chord(path, stretch, done), stone, slots, limits)
     }
 
     to = path.at_step(index + 1, count)
@@ -134,7 +179,7 @@ fn add_hazards(
   proved require reach.zone == nanometres(limits.cutter / 2.0)
   proved require reach.edge == reach.zone + nanometres(stone.edge_width)
 
-  claim (old found).is_prefix_of(found) and has_zones_of(found, step, stone, limits)
+  claim (old found).is_prefix_of(found) and has_limits_of(found, step, stone, slots, limits)
 
   if limits.through_feed is some(feed)
       and stone.bottom is some(bottom)
@@ -245,7 +290,7 @@ fn add_zones(
 }
 
 // Adds each place in this part of the chord where the cutter is within the rib width of a finished
-// slot. Half of the cutter and half of the slot lie between their centres too.
+// slot.
 fn add_ribs(
   edit found: List<Hazard>,
   step: Chord,
@@ -254,6 +299,13 @@ fn add_ribs(
   ribs: Ribs,
   limits: Limits,
 ) {
+  claim (old found).is_prefix_of(found)
+  claim every at in max(within.from, 0)..=min(within.to, step.pass.steps) {
+    if slots.is_near(step.pass, at, nanometres(limits.cutter) + nanometres(ribs.width)) {
+      is_found(found, step.start + at, ribs.feed)
+    }
+  }
+
   reach = Size(nanometres(limits.cutter) + nanometres(ribs.width))
   parts = slots.parts_near(step.pass, reach, Size(nanometres(limits.margin())))
   add_parts(edit found, step, within, parts, ribs.feed)

@@ -10,32 +10,73 @@ import ./slab { Slab }
 pub type Slots {
   open: List<Side> = [],
 
-  // A batch's tree can't grow, so new slots get their own. Each is over twice the size of the next,
-  // which keeps them few, and means that a slot is seldom sorted into a new one.
+  // A batch can't grow, so it's rebuilt to take in a later one. Each is kept over twice the size of
+  // the next, so that there are few to search, and a slot is only in a few rebuilds.
   finished: List<Batch> = [],
   pub readonly has_reached_bottom: Bool = false,
+}
+
+pub spec fn Slots.is_open(self, side: Side) -> Bool { @open.has(side) }
+
+pub spec fn Slots.is_finished(self, side: Side) -> Bool {
+  any batch in @finished { batch.sides.has(side) }
+}
+
+pub spec fn Slots.has(self, side: Side) -> Bool { @is_open(side) or @is_finished(side) }
+
+pub spec fn Slots.keeps(self, before: Slots) -> Bool {
+  every side: Side {
+    (@has(side) or not before.has(side)) and (@is_finished(side) or not before.is_finished(side))
+  }
+}
+
+// Whether the tool, after `at` steps, is within reach of a finished slot's centre line.
+pub spec fn Slots.is_near(self, pass: Pass, at: Int, reach: Int) -> Bool {
+  any side: Side {
+    @is_finished(side) and clearance.is_near(pass, at, side, reach)
+  }
 }
 
 pub fn Slots.new() -> Slots { Slots {} }
 
 pub fn Slots.add_cut(edit self, path: Path, stone: Slab, limits: Limits) {
+  claim identical(@finished, old @finished) and (old @open).is_prefix_of(@open)
+  claim if limits.ribs is not none { @open == old @open + left_by(path, stone, limits) }
+
   if not limits.needs_bottom() { return }
   sides = left_by(path, stone, limits)
   if not sides.is_empty() { @has_reached_bottom = true }
   if limits.ribs is not none { @open.append(sides) }
 }
 
+pub spec fn is_lifted(height: F64?, stone: Slab) -> Bool {
+  if height is some(z) { nanometres(z) >= nanometres(stone.top) } else { true }
+}
+
 // Takes the tool's height between moves. If that isn't known, it's taken to be above the stone.
 pub fn Slots.finish_if_lifted(edit self, height: F64?, stone: Slab) {
-  if @open.is_empty() or (height is some(z) and nanometres(z) < nanometres(stone.top)) { return }
+  claim if is_lifted(height, stone) { @has_finished(old self) } else { identical(self, old self) }
+
+  if height is some(z) and nanometres(z) < nanometres(stone.top) { return }
   @finish()
 }
 
+// Whether just the slots that there were before, open or not, are finished.
+pub spec fn Slots.has_finished(self, before: Slots) -> Bool {
+  @open.is_empty() and every side: Side { @is_finished(side) == before.has(side) }
+}
+
 pub fn Slots.finish(edit self) {
+  claim @has_finished(old self)
+
   if @open.is_empty() { return }
 
   var sides = replace(edit @open, [])
   while @finished.last() is some(last) and last.sides.size <= 2 * sides.size {
+    invariant every side: Side {
+      (@is_finished(side) or sides.has(side)) == (old self).has(side)
+    }
+
     sides.extend(last.sides)
     _ = @finished.pop()
   }
@@ -45,27 +86,57 @@ pub fn Slots.finish(edit self) {
 
 // The parts of the pass that are within reach of a finished slot's centre line, and the margin.
 pub fn Slots.parts_near(self, pass: Pass, reach: Size, margin: Size) -> List<Part> {
+  claim every at in 0..=pass.steps { not @is_near(pass, at, reach) or shapes.covers(result, at) }
+
   var parts = List<Part>()
-  for batch in @finished { parts.append(batch.parts_near(pass, reach, margin)) }
+  for i, batch in @finished {
+    invariant every at in 0..=pass.steps {
+      every done in @finished[..i] {
+        every side in done.sides {
+          not clearance.is_near(pass, at, side, reach) or shapes.covers(parts, at)
+        }
+      }
+    }
+
+    parts.append(batch.parts_near(pass, reach, margin))
+  }
+
   shapes.merged(parts)
 }
 
 // The centre lines of the slots that a cutting move leaves. A plunge's is just a point.
-fn left_by(path: Path, stone: Slab, limits: Limits) -> List<Side> {
-  bottom = stone.bottom else return []
-  level = nanometres(bottom) + nanometres(limits.margin())
+pub fn left_by(path: Path, stone: Slab, limits: Limits) -> List<Side> {
+  claim if stone.bottom is some(bottom) and chord_count(path, limits) returns count {
+    every index in 0..count { has_slot_of(result, path, index, count, bottom) }
+  }
 
-  // The margin allows for the chords of the move that's being slowed, so a slot's have to fit in
-  // the tolerance. Half of that is for the split.
-  count = path.chord_count(min(limits.tolerance / 2.0, paths.chord_error))
-  var sides = List<Side>(), from = path.from
-  for step in 1..=count {
-    to = path.at_step(step, count)
+  bottom = stone.bottom else return []
+  level = nanometres(bottom) + Size(nanometres(limits.margin()))
+  count = chord_count(path, limits)
+  var sides = List<Side>(), from = path.at_step(0, count)
+  for index in 0..count {
+    invariant identical(from, path.at_step(index, count))
+    invariant every done in 0..index { has_slot_of(sides, path, done, count, bottom) }
+
+    to = path.at_step(index + 1, count)
     if side_below(from, to, level) is some(side) { sides.push(side) }
     from = to
   }
 
   sides
+}
+
+// Whether this chord of the path is among the slots, if all of it is at or below the bottom.
+spec fn has_slot_of(sides: [Side], path: Path, index: Int, count: Int, bottom: F64) -> Bool {
+  (from, to) = (path.at_step(index, count), path.at_step(index + 1, count))
+  max(nanometres(from.z), nanometres(to.z)) > nanometres(bottom)
+    or sides.has(Side { from: clearance.spot(from.xy()), to: clearance.spot(to.xy()) })
+}
+
+// The margin allows for the chords of the move that's being slowed, so a slot's have to fit in the
+// tolerance. Half of that is for the split.
+fn chord_count(path: Path, limits: Limits) -> Size {
+  path.chord_count(min(limits.tolerance / 2.0, paths.chord_error))
 }
 
 // The part of a straight line that's at or below a level, as seen from above.
