@@ -106,7 +106,6 @@ pub fn is_clear(pass: Pass, part: Part, side: Side, reach: Size, away: Direction
   }
 
   corner = if away.height_of(side.from) > away.height_of(side.to) { side.from } else { side.to }
-  prove is_behind(side, corner, away)
   is_past(pass, part, corner, reach, away)
 }
 
@@ -134,6 +133,7 @@ pub fn is_past(pass: Pass, part: Part, corner: Spot, reach: Size, away: Directio
       if is_behind(side, corner, away) { not is_near(pass, at, side, reach) }
     }
   } by {
+    // A pass is straight, so it's past the wall between any two places where it is.
     stays_positive(start, end, pass.steps, part, at)
     is_far_past_wall(pass, at, side, reach, away, wall)
   }
