@@ -35,8 +35,9 @@ It holds back the moves in the last few millimetres (`--lead` plus `--turn-span`
 next may slow them. Lines that don't move the tool wait behind those, and take about twice their own
 size: two million of them, in 23 MB of text, took 44 MB.
 
-It exits with 1 if it refuses a line, 2 for a wrong option, a wrong slab file or input that it can't
-read, and 3 if it can't write the output. If the reader of its output goes away, it exits with 141.
+It exits with 1 if it refuses a line, 2 for a wrong option, slab file or earlier program, or input
+that it can't read, and 3 if it can't write the output. If the reader of its output goes away, it
+exits with 141.
 
 ## Where it slows
 
@@ -49,6 +50,8 @@ and mm per minute, even for a program in inches.
 | A descent at `--plunge-angle` (30°) or steeper, or any entry through the top | `--plunge-feed` |
 | Any of the cutter within `edge-width` of the outline or a hole, or over a marked zone | `--edge-feed`, or the zone's own if that's lower |
 | Rising out through the top, breaking through the bottom, or ending a cut before a rapid | `--edge-feed` |
+| Any cut at or below the bottom | `--through-feed`, if it's given |
+| Any cut with `--rib-width` or less between the cutter and a finished slot | `--rib-feed`, if they're given |
 
 `--cutter` is the diameter of the widest tool, and `--tolerance` (0.01 mm) is how far the path may
 move.
@@ -57,6 +60,27 @@ Rapids are never changed, but you're warned of any that run sideways or down bel
 in an edge zone or to or from a place that the program doesn't give. The first of each kind is
 named before it goes out, and the summary counts them all. While the tool's height isn't known, as
 at the start, it's taken to be above the stone, and to come straight down from there.
+
+## Protecting the lattice
+
+Wherever a cut is at or below the slab's bottom, it leaves a slot as wide as the cutter. The slot is
+finished when a move next ends at or above the top, or the tool's height is lost, as in a tool
+change. From then on, `--rib-feed` applies within `--rib-width` (0 to 1000 mm) of it, and a rapid
+there gets the warning for an edge zone. So a cut isn't slowed by its own trail, and openings that
+are cut with no lift between them don't slow each other.
+
+If other programs have already run on this slab, name each with `--after`, and their slots are
+finished from the start. They have to be in the slab's coordinates, and for the same `--cutter`.
+
+    tmp/main --slab slab.txt --cutter 6 --corner-feed 400 --plunge-feed 150 --edge-feed 250 \
+      --through-feed 500 --rib-feed 200 --rib-width 8 --after openings.nc carving.nc
+
+Both feeds need a `bottom` in the slab file. If no cut reaches it, in this program or an earlier
+one, the summary ends with `Warning: no cut reaches the bottom.`
+
+With a rib feed, every slot is remembered. A million straight moves that all cut through took 3 s
+and 160 MB. An arc counts as one of those for every 3°, or more often if it's wide or the tolerance
+is fine, and a million quarter circles took 19 s, against 5 s with no rib feed.
 
 ## The slab file
 
@@ -96,6 +120,12 @@ These hold for every program that it accepts, unless it crashes first.
   border, that place is found, with a limit no higher than its own. The same goes for each chord of
   an arc. Floats find these places, and exact arithmetic checks that the rest is clear. If it can't,
   the whole move or chord is slowed.
+- **No through cut, and no rib of a slot that's been noted, is missed.** In the same way, a place is
+  found wherever a straight move or a chord is at or below the bottom, with a through feed. So is
+  one where it's at or below the top and within the rib width of a finished slot, with a rib feed.
+- **No slot is forgotten.** With a rib feed, each straight move or chord that's wholly at or below
+  the bottom is noted as a slot. That's finished once a line leaves the tool at or above the top, or
+  at an unknown height, and it stays so.
 
 The proofs stop here:
 - They cover the filter. That the command gives it your options and every line, and writes out all
@@ -109,6 +139,9 @@ The proofs stop here:
   arc stays within 0.005 mm of its chords, is only tested.
 - They cover a zone's border, and so any way in from the side. That a cut is slow while it's wholly
   inside a zone, as after a plunge into the middle of one, is only tested.
+- The slot that's left by a move or chord that crosses the bottom, such as a plunge or a ramp, is
+  only tested. So are reading an earlier program's slots, the height that the tool is taken to be
+  at, and that no slot is finished too soon.
 
 ### Checked on every run
 - Each piece of a split move is compared with the original path at nine points, with its numbers
@@ -117,9 +150,10 @@ The proofs stop here:
 
 ### Only tested
 Besides those above: finding the corners, plunges and faces, that nothing is slowed without a
-reason, what's refused, the warnings about rapids, and the times.
+reason, what's refused, the warnings, and the times.
 
 Along with examples, generated programs are run before and after on a separate model of a
 controller, on generated slabs and with generated limits, and measured point by point. Scripts run a
-million moves, which take about a second, a lattice of 4,900 holes or zones, and two million lines
-that wait behind a move. Memory was measured by hand. It hasn't been tried on a real machine.
+million moves, which take about a second, a lattice of 4,900 holes or zones, a million moves that
+cut 5,041 openings, and two million lines that wait behind a move. Memory was measured by hand. It
+hasn't been tried on a real machine.
