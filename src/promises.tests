@@ -32,12 +32,17 @@ fn is_steep_helix(move: Travel) -> Bool {
   move.heading(0.5)[3 - turn.axes[0] - turn.axes[1]].abs() > 0.97
 }
 
+// How far round an arc goes, or along a line. An arc that widens turns faster at its narrow end, so
+// its length doesn't say which way it's heading.
+fn progress(travel: Travel) -> F64 { travel.turn?.sweep else travel.length() }
+
 // Checks that the legs follow the move and are no faster, and samples them.
 fn sample(move: Travel, legs: [Travel], edit cut: List<Sample>, tolerance: F64, finished: Int) {
   start = cut.last()?.travelled else 0.0
   programmed = move.feed else panic("only cuts are sampled")
   total = legs.sum(leg => leg.length())
-  var done = 0.0
+  whole = legs.sum(leg => progress(leg))
+  var done = 0.0, passed = 0.0
   for leg in legs {
     feed = leg.feed else panic("a cut became a rapid")
     expect 0.0 < feed <= programmed
@@ -53,7 +58,7 @@ fn sample(move: Travel, legs: [Travel], edit cut: List<Sample>, tolerance: F64, 
       cut.push(Sample {
         travelled: start + along * total,
         spot,
-        heading: move.heading(along),
+        heading: move.heading((passed + progress(leg) * fraction) / whole),
         feed,
         is_slowed: feed < programmed,
         spread: if legs.size == 1 and is_steep_helix(move) { total + 0.21 } else { 0.21 },
@@ -62,6 +67,7 @@ fn sample(move: Travel, legs: [Travel], edit cut: List<Sample>, tolerance: F64, 
     }
 
     done += leg.length()
+    passed += progress(leg)
   }
 }
 
@@ -302,6 +308,11 @@ test "every rule holds on the same two hundred lattices" {
   for seed in 400..600 {
     check(setups.from_seed(seed).with_lattice_limits(seed), seed, 25)
   }
+}
+
+test "every rule holds where a tiny arc that widens is split as it levels out" {
+  seed = -897633884
+  check(setups.from_seed(seed).with_lattice_limits(seed), seed, 15)
 }
 
 // The angle between an arc's ends, as seen from its centre. It's none if they're the same point.
