@@ -59,8 +59,6 @@
 - Zones and faces are widened by the tolerance plus 0.005 mm.
 - Arcs are examined every 3°, so a curve within 6° of the turn angle may not count as sharp, and an
   arc within 2° of the plunge angle may not count as a plunge.
-- An arc that grazes through the top or the bottom by under 0.005 mm, and comes straight back, may
-  not have the edge feed just where it leaves the stone.
 - If rounding ever leaves it in doubt where a move is near a side, all of that move is slowed.
 - A helix that's so steep that a piece's ends would be within 0.02 mm in its plane isn't split, and
   runs whole at its slowest feed. So does an arc that's so wide that a piece would turn by under a

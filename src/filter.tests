@@ -108,6 +108,18 @@ test "a gentle ramp is slow only as it goes through a face" {
   expect feeds_of(eased("G0 X20 Y100 Z-3\nG1 X180 Z1 F1000", through)) == "1000 250 1000"
 }
 
+// Each arc turns back within its first chord, having passed the face by 0.0006 mm.
+test "an arc that only grazes through a face is slow for both crossings" {
+  (z, arc, plunge_feed, feed) = each(
+    ("0", "G3 X60.475 Z-2.6794 I0.1 K-8", 600, "F250"),
+    ("0.0001", "G2 X60.475 Z2.6795 I0.1 K8", 150, "F150"),
+    ("-12", "G2 X60.475 Z-9.3206 I0.1 K8", 600, "F250"),
+  )
+  chosen = Limits { ..usual, plunge_feed: Limit(numbers.Number(plunge_feed)), lead: 0.1 }
+  program = "G0 X54.4 Y100 Z{z}\nG18 {arc} F1000"
+  expect eased(program, screen, chosen)[0].ends_with(feed)
+}
+
 test "the top needn't be at zero" {
   raised = "top 20\noutline 0,0 200,0 200,200 0,200"
   expect eased("G0 X100 Y100 Z10\nG1 Z40 F1000", raised)

@@ -162,6 +162,10 @@ pub fn along(
     step = Chord(from, to, stretch.at_step(index, count), stretch.at_step(index + 1, count))
     prove identical(step, chord(path, stretch, index))
     add_hazards(edit found, step, stone, slots, reach, limits)
+    if path.turns_on(2) {
+      add_graze(edit found, step, path, index, stone, reach.margin, limits)
+    }
+
     from = to
   }
 
@@ -223,6 +227,46 @@ fn add_face_crossings(
       and step.part_at_face(nanometres(bottom), margin) is some(part) {
     found.push(step.hazard(part, limits.edge_feed))
   }
+}
+
+// An arc can go through a face and turn back within one chord, whose own slope then shows only one
+// of those crossings at most. So this looks at each side of the turn.
+fn add_graze(
+  edit found: List<Hazard>,
+  step: Chord,
+  path: Path,
+  index: Int,
+  stone: Slab,
+  margin: Size,
+  limits: Limits,
+) {
+  claim (old found).is_prefix_of(found)
+
+  top = nanometres(stone.top)
+  if step.part_at_face(top, margin) is some(part) {
+    for (from, to) in heights_around_turn(step, path, index) {
+      if from <= top < to { found.push(step.hazard(part, limits.edge_feed)) }
+      if to <= top < from { found.push(step.hazard(part, limits.plunge_feed)) }
+    }
+  }
+
+  bottom = nanometres(stone.bottom else return)
+  if step.part_at_face(bottom, margin) is some(part)
+      and heights_around_turn(step, path, index).any(((from, to)) => to < bottom <= from) {
+    found.push(step.hazard(part, limits.edge_feed))
+  }
+}
+
+// If the path turns between rising and falling within this chord, these are the heights that it
+// goes from and to, before the turn and after it.
+fn heights_around_turn(step: Chord, path: Path, index: Int) -> List<(Int, Int)> {
+  count = F64(path.chord_count())
+  (before, after) =
+    (path.heading_at(F64(index) / count).z, path.heading_at(F64(index + 1) / count).z)
+  if before * after >= 0.0 { return [] }
+
+  turn = nanometres(path.point_at((F64(index) + before / (before - after)) / count).z)
+  [(nanometres(step.from.z), turn), (turn, nanometres(step.to.z))]
 }
 
 fn Chord.part_at_face(self, height: Nanometres, margin: Size) -> Part? {

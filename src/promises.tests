@@ -315,6 +315,13 @@ test "every rule holds where a tiny arc that widens is split as it levels out" {
   check(setups.from_seed(seed).with_lattice_limits(seed), seed, 15)
 }
 
+test "every rule holds where an arc grazes through a face" {
+  check(setups.from_seed(-835629740), -835629740, 25)
+  for seed in [3859505316353802255, -106120] {
+    check(setups.from_seed(seed).with_lattice_limits(seed), seed, 15)
+  }
+}
+
 // The angle between an arc's ends, as seen from its centre. It's none if they're the same point.
 fn opening(travel: Travel) -> F64? {
   turn = try travel.turn
