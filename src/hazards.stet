@@ -242,6 +242,9 @@ fn add_graze(
 ) {
   claim (old found).is_prefix_of(found)
 
+  // A chord with a turn in it is nearly level, or it would be further from its arc than it may be.
+  if (step.to.z - step.from.z).abs() > 5.0 * paths.chord_error { return }
+
   top = nanometres(stone.top)
   if step.part_at_face(top, margin) is some(part) {
     for (from, to) in heights_around_turn(step, path, index) {
