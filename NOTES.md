@@ -1,8 +1,9 @@
 # Notes
 
 ## Open questions
-- **Should a rapid at or below the bottom get a warning of its own?** It has no feed to lower, so
-  rule 11 covers only G1 to G3. It's warned of only in an edge zone or near a finished slot.
+- **Should `--decimals` ever round an endpoint?** The ticket shortens any number that's too long,
+  but `X40.1234` can't be written with three places without breaking rule 2. So its line is refused,
+  even if it's a rapid. Rounding it would take a looser rule 2.
 
 ## Rules that must always hold
 1. The cutter follows my path, within the tolerance that I state.
@@ -18,15 +19,19 @@
 10. With a rib feed, the tool is already at that feed or slower whenever it cuts within the rib
     width of a finished slot.
 11. With a through feed, nothing is cut at or below the bottom faster than that.
+12. With `--decimals`, no coordinate, centre, radius or feed reaches the controller with more places
+    than that.
 
 ## Other rules that a user would notice
 
 ### Decided by the owner
 - Openings that a program cuts are protected by the rib feed. They don't count as edges.
 - It reads the G-code that Grbl, LinuxCNC and Mach3 share. New points have 4 decimal places in mm,
-  and 5 in inches.
+  and 5 in inches, or `--decimals` if that's fewer. They're rounded to the nearest.
 - A rapid through an edge zone, below the top, is kept with a warning. So rules 4 and 10 cover only
   G1 to G3.
+- A rapid at or below the bottom gets no warning of its own, and rule 11 covers only G1 to G3.
+- An arc that grazes through the top or the bottom, and turns back, is slowed for that.
 - The tool is taken to be above the stone whenever its height isn't known. So a first line of
   `G0 X100 Y100 Z-2` is judged only by where it ends, and `G53 G0 Z0` and M6 count as lifts.
 - A refused line just ends the output. No lift or M5 is added, so the spindle may still be turning.
@@ -52,6 +57,21 @@
 - An earlier program has its own units and modes. All its slots are finished from the start, even if
   it ends in the stone, and it adds nothing to the output, the times or the warnings.
 
+### With `--decimals`
+- An X, Y, Z, I, J, K, R or F is too long if it's spelled with more places, even if they're zeros.
+  It's then spelled as in a split line. The slab file and earlier programs aren't affected.
+- An X, Y or Z only loses zeros. If any other digit is past the last place, its line is refused.
+- A feed is rounded down, whether it's the program's or a limit, and a move that this slows is
+  counted as slowed. A line is refused if its feed would become zero.
+- A centre or a radius is rounded to the nearest. The arc is refused if it would then stray from its
+  path, or be refused as it's written. That's so even if it would have been split.
+- A move isn't split if rounding would make a piece stray, miss its endpoint by over the tolerance,
+  or shift by over a tenth of the lead or of its own length. It runs whole at its slowest feed.
+- A path strays if it moves by over 98% of the tolerance. With a rib feed, a slot and a cut may both
+  move, so an arc has half of that, and a straight move at most half of the rib band's widening.
+- Zones, faces, slots and ribs are found on the path as it was programmed. The added time is that of
+  the path as it's written, so it can be negative if rounding has shortened an arc.
+
 ### The rest
 - The tool counts as cutting wherever it's at or below the top, even beyond the outline.
 - The feed drops in one step, and comes back as soon as the place is passed.
@@ -63,10 +83,10 @@
 - A helix that's so steep that a piece's ends would be within 0.02 mm in its plane isn't split, and
   runs whole at its slowest feed. So does an arc that's so wide that a piece would turn by under a
   millionth of a radian, which takes a radius of over 100 m.
-- A split leaves no piece under 0.1 mm. What would be shorter runs at the slower feed.
+- A split leaves no piece under 0.1 mm, before rounding. A shorter one runs at the slower feed.
 - Times are distance over feed. They leave out acceleration, rapids and dwells.
-- A line that isn't split keeps its bytes, apart from its F word. A byte-order mark is dropped, and
-  the last line gets a line ending.
+- A line that isn't split keeps its bytes, apart from its F word and any number that's too long. A
+  byte-order mark is dropped, and the last line gets a line ending.
 - In a split line, M0, M1, M2, M5, M9 and M30 go on the last piece. Other words and comments go on
   the first. An arc that was given by its radius is written with its centre.
 - Until a program says otherwise, it's in G17, G21, G54, G90 and G91.1. X10 means 10 whole units.
