@@ -6,7 +6,7 @@ import ./hazards { Chord, Hazard, Risk }
 import ./legs
 import ./limits { Limits }
 import ./machine { Action, Machine, Move, Rapid }
-import ./numbers { Limit, Units }
+import ./numbers { Decimals, Limit, Units }
 import ./refusal { because }
 import ./report { Report }
 import ./schedule { Schedule }
@@ -237,7 +237,7 @@ fn Filter.add_move(edit self, take line: Line, move: Move) {
 // Whether the schedule has the hazard's limit, from a lead before it to its end.
 spec fn Filter.is_slow_for(self, hazard: Hazard) -> Bool {
   from = max(hazard.from - feeds.nanometres(@limits.lead), 0)
-  @cut.schedule.covers(from, hazard.to, @machine.modes.units.feed(hazard.limit))
+  @cut.schedule.covers(from, hazard.to, @machine.modes.units.feed(hazard.limit, @limits.decimals))
 }
 
 spec fn Filter.is_slow_along(self, step: Chord) -> Bool {
@@ -248,7 +248,7 @@ spec fn Filter.is_slow_along(self, step: Chord) -> Bool {
       place = step.start + at
       from = max(place - feeds.nanometres(@limits.lead), 0)
       if hazards.is_limited(step, at, @stone, @slots, @limits, limit) {
-        @cut.schedule.covers(from, place, @machine.modes.units.feed(limit))
+        @cut.schedule.covers(from, place, @machine.modes.units.feed(limit, @limits.decimals))
       }
     }
   }
@@ -266,7 +266,7 @@ fn Filter.slow_for(edit self, found: [Hazard]) {
   claim (old @cut.schedule.requested).is_prefix_of(@cut.schedule.requested)
 
   for hazard in found {
-    if slowdown_for(hazard, feeds.nanometres(@limits.lead), @machine.modes.units)
+    if slowdown_for(hazard, feeds.nanometres(@limits.lead), @machine.modes.units, @limits.decimals)
         is some(slowdown) {
       @cut.schedule.slow(slowdown)
     }
@@ -274,16 +274,16 @@ fn Filter.slow_for(edit self, found: [Hazard]) {
 }
 
 // A slowdown starts a lead before its hazard, or with the cut if that's sooner.
-fn slowdown_for(hazard: Hazard, lead: Distance, units: Units) -> Stretch? {
+fn slowdown_for(hazard: Hazard, lead: Distance, units: Units, decimals: Decimals?) -> Stretch? {
   claim every at in max(hazard.from - lead, 0)..hazard.to {
     result is some(slowdown) and slowdown.from <= at < slowdown.to
   }
 
-  claim if result is some(slowdown) { slowdown.feed == units.feed(hazard.limit) }
+  claim if result is some(slowdown) { slowdown.feed == units.feed(hazard.limit, decimals) }
 
   from = max(hazard.from - lead, 0)
   if from < hazard.to {
-    Stretch { from, to: hazard.to, feed: units.feed(hazard.limit) }
+    Stretch { from, to: hazard.to, feed: units.feed(hazard.limit, decimals) }
   } else {
     none
   }
@@ -304,7 +304,7 @@ fn Filter.write(edit self, held: Held) {
   claim identical(@writer.given, old @writer.given + held.originals())
   claim @cut.schedule.requested == old @cut.schedule.requested
 
-  claim before legs.of_move(_, _, tolerance) { tolerance == old @limits.tolerance }
+  claim before legs.of_move(_, _, chosen) { identical(chosen, old @limits) }
 
   // What's written is as long as the move, and obeys every slowdown that the cut has had.
   claim before Writer.write_move(_, _, _, planned) {
@@ -313,7 +313,7 @@ fn Filter.write(edit self, held: Held) {
   }
 
   pieces = @cut.schedule.release(held.stretch)
-  planned = legs.of_move(held.move, pieces, @limits.tolerance)
+  planned = legs.of_move(held.move, pieces, @limits)
   @writer.write_move(held.line, held.move, planned)
   @writer.write_passage(held.after)
   @report.add_move(held.move, planned)

@@ -377,3 +377,18 @@ test "a rib between two curves is found, even at the finest tolerance" {
   circles = "G0 X10 Y100 Z-13\nG2 I50 F1000\nG0 Z5\nG0 X{x} Z-1\nG2 I-50"
   expect has_rib_feed(circles, Limits { ..with_ribs, tolerance: 0.001 }) == is_slowed
 }
+
+test "a limit is rounded down to the controller's places" {
+  chosen = Limits { ..usual, edge_feed: 250.9999, corner_feed: 250.9991, decimals: 3 }
+  expect eased("G0 X100 Y100 Z-2\nG1 X190 F1000\nY110", square, chosen)
+    == ["G1 X181.985 F1000", "G1 X190.0 F250.999", "Y110"]
+  expect eased("G20 G0 X4 Y4 Z-0.1\nG1 X4.1 F40", square, Limits { ..chosen, decimals: 2 })
+    == ["G1 X4.1 F9.88"]
+}
+
+// At two places, the slowdown would end at X8.38, while the cutter is still in the edge zone.
+test "a move runs whole at its slowest feed if its new points can't be written closely enough" {
+  program = "G20 G0 X4 Y4 Z-0.1\nG1 X12 F40"
+  expect eased(program, square + "edge-width 9.9", Limits { ..usual, decimals: 2 })
+    == ["G1 X12 F9.84"]
+}

@@ -2,8 +2,9 @@
 // numbers rounded as they'll be written.
 import vectors { vec2 }
 import ./feeds { Distance, Stretch }
+import ./limits { Limits }
 import ./machine { Move, Position }
-import ./numbers { Coordinate, Feed }
+import ./numbers { Coordinate, Decimals, Feed }
 import ./paths { Arc, FlatPoint, Path }
 
 // For a part of an arc, `centre` has the values of its two centre words, such as I and J.
@@ -14,7 +15,7 @@ pub data Leg { to: Position, length: Distance, feed: Feed, centre: [Coordinate; 
 const least_arc_opening = 0.02
 
 // If the move can't be split without straying from its path, all of it runs at its slowest feed.
-pub fn of_move(move: Move, pieces: [Stretch], tolerance: F64) -> List<Leg> {
+pub fn of_move(move: Move, pieces: [Stretch], limits: Limits) -> List<Leg> {
   require pieces.size > 0
   proved require are_joined(pieces)
 
@@ -23,7 +24,7 @@ pub fn of_move(move: Move, pieces: [Stretch], tolerance: F64) -> List<Leg> {
     or (result.size == 1 and every piece in pieces { result[0].feed <= piece.feed })
 
   // A move is only split if each leg has passed the check against its path.
-  claim result.size == 1 or were_checked(result, move, pieces, tolerance)
+  claim result.size == 1 or were_checked(result, move, pieces, limits)
 
   // The legs are as long as the pieces, and obey whatever they do.
   claim length_of(result) == pieces[pieces.size - 1].to - pieces[0].from
@@ -33,7 +34,7 @@ pub fn of_move(move: Move, pieces: [Stretch], tolerance: F64) -> List<Leg> {
     }
   }
 
-  if pieces.size > 1 and split(move, pieces, tolerance) is some(legs) {
+  if pieces.size > 1 and split(move, pieces, limits) is some(legs) {
     proof start_together(legs, pieces)
     return legs
   }
@@ -83,11 +84,11 @@ pub spec fn obey(legs: [Leg], start: Int, slowdowns: [Stretch]) -> Bool {
   }
 }
 
-spec fn were_checked(legs: [Leg], move: Move, pieces: [Stretch], tolerance: F64) -> Bool {
+spec fn were_checked(legs: [Leg], move: Move, pieces: [Stretch], limits: Limits) -> Bool {
   legs.size <= pieces.size and every i, leg in legs {
     from = if i == 0 { move.from } else { legs[i - 1].to }
     (first, last) = (fraction_at(pieces[i].from, pieces), fraction_at(pieces[i].to, pieces))
-    path_of(move, from, leg) is some(path) and follows(path, move.path, first, last, tolerance)
+    path_of(move, from, leg) is some(path) and follows(path, move.path, first, last, limits)
   }
 }
 
@@ -95,24 +96,27 @@ fn fraction_at(place: Distance, pieces: [Stretch]) -> F64 {
   F64(place - pieces[0].from) / F64(pieces[pieces.size - 1].to - pieces[0].from)
 }
 
-fn split(move: Move, pieces: [Stretch], tolerance: F64) -> List<Leg>? {
+fn split(move: Move, pieces: [Stretch], limits: Limits) -> List<Leg>? {
   require pieces.size > 0
 
   claim if result is some(legs) {
     has_feeds_of(legs, pieces) and has_lengths_of(legs, pieces) and make_up(legs, move)
   }
 
-  claim if result is some(legs) { were_checked(legs, move, pieces, tolerance) }
+  claim if result is some(legs) { were_checked(legs, move, pieces, limits) }
 
   var legs = List<Leg>(), from = move.from
   for i, piece in pieces {
     invariant legs.size == i and from == if i == 0 { move.from } else { legs[i - 1].to }
 
     (first, last) = (fraction_at(piece.from, pieces), fraction_at(piece.to, pieces))
-    to = if i == pieces.size - 1 { move.to } else { try position_at(move, last) }
+    to = if i == pieces.size - 1 { move.to } else { try position_at(move, last, limits.decimals) }
     var leg = Leg { to, length: piece.to - piece.from, feed: piece.feed }
-    if move.path.arc is some(arc) { leg.centre = try centre_words(move, arc, from) }
-    if not follows(try path_of(move, from, leg), move.path, first, last, tolerance) { return none }
+    if move.path.arc is some(arc) {
+      leg.centre = try centre_words(move, arc, from, limits.decimals)
+    }
+
+    if not follows(try path_of(move, from, leg), move.path, first, last, limits) { return none }
     legs.push(leg)
     from = to
   }
@@ -120,14 +124,14 @@ fn split(move: Move, pieces: [Stretch], tolerance: F64) -> List<Leg>? {
   legs
 }
 
-fn position_at(move: Move, fraction: F64) -> Position? {
+fn position_at(move: Move, fraction: F64, decimals: Decimals?) -> Position? {
   claim if result is some(position) { keeps_idle_axes(position, move) }
 
   point = move.path.point_at(fraction)
   var position = move.from
   for axis in 0..3 {
     if move.from[axis] != move.to[axis] or move.path.turns_on(axis) {
-      position[axis] = try move.modes.units.round(point.component(axis))
+      position[axis] = try move.modes.units.round(point.component(axis), decimals)
     }
   }
 
@@ -142,9 +146,9 @@ fn centre_origin(move: Move, from: Position) -> FlatPoint {
   }
 }
 
-fn centre_words(move: Move, arc: Arc, from: Position) -> [Coordinate; 2]? {
+fn centre_words(move: Move, arc: Arc, from: Position, decimals: Decimals?) -> [Coordinate; 2]? {
   offset = arc.centre - centre_origin(move, from)
-  [try move.modes.units.round(offset.x), try move.modes.units.round(offset.y)]
+  [try move.modes.units.round(offset.x, decimals), try move.modes.units.round(offset.y, decimals)]
 }
 
 // The path that a controller will make of the leg, or none if it might be misread.
@@ -159,16 +163,17 @@ fn path_of(move: Move, from: Position, leg: Leg) -> Path? {
   if path.is_ambiguous() { none } else { path }
 }
 
-// Compares a leg with its part of the original, at least every 45 degrees. Half of the tolerance is
-// kept back for what lies between those points.
-fn follows(leg: Path, original: Path, first: F64, last: F64, tolerance: F64) -> Bool {
-  for eighth in 0..=8 {
-    fraction = F64(eighth) / 8.0
-    gap = leg.point_at(fraction) - original.point_at(first + (last - first) * fraction)
-    if gap.length() > tolerance / 2.0 { return false }
+// Compares a leg with its part of the original.
+fn follows(leg: Path, original: Path, first: F64, last: F64, limits: Limits) -> Bool {
+  if limits.decimals is none {
+    return leg.is_well_within(limits.tolerance, original, first, last)
   }
 
-  true
+  // A wide tolerance mustn't let rounding swallow a lead or a short leg, or put a corner in a move.
+  most_shift = min(limits.lead, original.length() * (last - first)) / 10.0
+  room = min(limits.room_to_round(is_arc: original.arc is not none), most_shift)
+  (leg.arc?.widening else 0.0).abs() <= limits.tolerance
+    and leg.is_within(room, original, first, last)
 }
 
 proof fn start_together(legs: [Leg], pieces: [Stretch]) {

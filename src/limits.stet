@@ -1,5 +1,5 @@
 // What the operator chooses. Lengths are millimetres, and angles are degrees.
-import ./numbers { Limit }
+import ./numbers { Decimals, Limit }
 import ./paths
 
 pub type Length = F64 where 0.0 <= it <= 1000.0, "must be from 0 to 1000"
@@ -23,9 +23,17 @@ pub data Limits {
   tolerance: Tolerance,
   through_feed: Limit? = none,
   ribs: Ribs? = none,
+  decimals: Decimals? = none,
 }
 
 // How far every zone and face is widened.
 pub fn Limits.margin(self) -> F64 { @tolerance + paths.chord_error }
+
+// How far rounding to `decimals` may move a path. A slot and a cut can move toward each other, so
+// with ribs they share the margin, of which an arc's chords take some.
+pub fn Limits.room_to_round(self, is_arc: Bool) -> F64 {
+  if @ribs is none { return @tolerance }
+  if is_arc { @tolerance / 2.0 } else { min(@tolerance, @margin() / 2.0) }
+}
 
 pub fn Limits.needs_bottom(self) -> Bool { @through_feed is not none or @ribs is not none }

@@ -1,5 +1,6 @@
 import ./feeds { Stretch }
 import ./numbers { Feed }
+import ./setups
 import ./words
 
 // Writes each line after the first. It cuts the nth move into equal legs, at the nth list of feeds.
@@ -10,7 +11,7 @@ fn rewritten(program: Str, feeds: [List<Feed>]) -> Text {
     if follower.run(line) is :feed(move) {
       var pieces = List<Stretch>()
       for at, feed in feeds[moves] { pieces.push(Stretch { from: at, to: at + 1, feed }) }
-      writer.write_move(line, move, legs.of_move(move, pieces, 0.01))
+      writer.write_move(line, move, legs.of_move(move, pieces, setups.usual.limits))
       moves += 1
     } else if i > 0 {
       writer.write_unchanged(line)
