@@ -10,6 +10,7 @@ import ./numbers { Decimals, Limit, Units }
 import ./refusal { because }
 import ./report { Report }
 import ./schedule { Schedule }
+import ./shortening
 import ./slab { Slab }
 import ./slots { Slots }
 import ./turns { Turns }
@@ -18,7 +19,7 @@ import ./writer { Original, Passage, Writer }
 
 // A move that's been read and not yet written, with the lines that wait behind it.
 type Held { line: Line, move: Move, stretch: Stretch, after: Passage = Passage.new() }
-  claim machine.is_given_by(@move, @line) and @stretch.feed == @move.feed
+  claim machine.is_given_by(@move, @line) and @stretch.feed <= @move.feed
 
 spec fn Held.originals(self) -> [Original] {
   [Original { line: @line, move: @move }] + writer.without_moves(@after.lines)
@@ -82,7 +83,13 @@ pub fn Filter.add_line(edit self, raw: [u8]) {
       and text == without_mark(raw, @line_number)
       and last Machine.run(_, followed) returned action
       and followed == line
-      and identical(@originals(), old @originals() + [Original { line, move: cut_in(action) }])
+      and last shortening.shortened(long, decimals) returned short
+      and long == line
+      and decimals == @limits.decimals
+      and identical(
+        @originals(),
+        old @originals() + [Original { line: short, move: cut_in(action) }],
+      )
   }
 
   // Only travel ends a cut, so a lead reaches back over any other line.
@@ -109,8 +116,10 @@ pub fn Filter.add_line(edit self, raw: [u8]) {
   }
 
   @line_number += 1
-  line = words.read(without_mark(raw, @line_number))
-  match @machine.run(line) {
+  given = words.read(without_mark(raw, @line_number))
+  action = @machine.run(given)
+  line = shortening.shortened(given, @limits.decimals)
+  match action {
     :stay => @add_unchanged(line)
     :feed(move) => {
       @add_move(line, move)
@@ -219,7 +228,9 @@ fn Filter.add_move(edit self, take line: Line, move: Move) {
 
   // A move that's under a nanometre still needs a place of its own along the cut.
   end = Distance.of(@cut.length + max(length, 1)) else fail because("the cut is too long")
-  stretch = Stretch { from: @cut.length, to: end, feed: move.feed }
+  feed = numbers.round_down(move.feed, @limits.decimals)
+    else panic("a feed that's too slow to write is refused on its own line")
+  stretch = Stretch { from: @cut.length, to: end, feed }
   @cut.length = end
   @cut.ends_in_stone = move.path.to.z <= hazards.cutting_height(@stone, @limits)
   @held.push_back(Held { line, move, stretch })

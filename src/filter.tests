@@ -392,3 +392,31 @@ test "a move runs whole at its slowest feed if its new points can't be written c
   expect eased(program, square + "edge-width 9.9", Limits { ..usual, decimals: 2 })
     == ["G1 X12 F9.84"]
 }
+
+const three_places = Limits { ..usual, decimals: 3 }
+
+test "numbers are shortened on every kind of line, even one that waits behind a move" {
+  lines = "G1 X110.0000 F200.0000\nF100.0000\nX110.0000\nG0 Z5.0000\nG53 Z0.0000\nG28 X0.0000"
+  expect eased("G0 X100 Y100 Z-2\n{lines}", square, three_places)
+    == ["G1 X110.0 F200", "F100", "X110.0", "G0 Z5.0", "G53 Z0.0", "G28 X0.0"]
+}
+
+test "a feed that's rounded down carries over, and comes back after a slowdown" {
+  expect eased("G0 X50 Y100 Z-2\nF999.9999\nG1 X100\nX300\nX400", square, three_places) == [
+    "F999.999",
+    "G1 X100",
+    "G1 X181.985 F999.999",
+    "G1 X213.015 F250",
+    "G1 X300.0 F999.999",
+    "G1 X395.0 F999.999",
+    "G1 X400.0 F250",
+  ]
+}
+
+test "a line that's too long to write is refused, and nothing is written for it" {
+  var filter = Filter(slab.read(square), three_places)
+  filter.add_line("G0 X50 Y50 Z5 F100")
+  expect filter.add_line(each("G0 X1.0001", "G91 G1 Y1.0001", "G28 Z1.0001", "F0.0001")) fails _
+  filter.end_cut()
+  expect filter.take_output() == "G0 X50 Y50 Z5 F100\n".bytes
+}

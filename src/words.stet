@@ -96,6 +96,9 @@ pub fn Line.has(self, letter: u8) -> Bool {
 
 pub fn Line.text_of(self, span: Span) -> [u8] { @text[span.from..span.to] }
 
+// How many decimal places the word's number is spelled with, counting any zeros at its end.
+pub fn Line.places_in(self, word: Word) -> Size { @text_of(word.span).cut('.').1?.size else 0 }
+
 // The word as a message names it, such as G41.
 pub fn Word.name(self) -> Text { "{Char(@letter)}{@value.text().without_trailing_zeros()}" }
 
@@ -169,6 +172,18 @@ pub fn Line.with_feed(self, feed: Number) -> Line {
   if own is some(at) { words[at] = new } else { words.push(new) }
   comments = @comments.map(comment => comment.moved(place.to, growth))
   Line { text, ending: @ending, words, comments }
+}
+
+// Replaces the number in one of the line's words, and keeps every other byte.
+pub fn Line.respell(edit self, at: Size, value: Number) {
+  word = @words[at]
+  start = @text.skip(word.span.from + 1, blanks)
+  number = spelled(word.letter, value)[1..]
+  growth = start + number.size - word.span.to
+  @text = concat([@text[..start], number, @text[word.span.to..]])
+  @words = @words.map(other => Word { ..other, span: other.span.moved(word.span.to, growth) })
+  @words[at] = Word { ..word, value, span: Span { ..word.span, to: start + number.size } }
+  @comments = @comments.map(comment => comment.moved(word.span.to, growth))
 }
 
 fn Span.moved(self, edit_end: Size, growth: Int) -> Span {
