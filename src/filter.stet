@@ -224,6 +224,7 @@ fn Filter.add_move(edit self, take line: Line, move: Move) {
   claim (old @cut.schedule.requested).is_prefix_of(@cut.schedule.requested)
   claim identical(@slots, old @slots)
 
+  _ = shortening.path_of(line, move, @machine, @limits)
   length = feeds.nanometres(move.path.length())
 
   // A move that's under a nanometre still needs a place of its own along the cut.

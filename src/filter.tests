@@ -420,3 +420,38 @@ test "a line that's too long to write is refused, and nothing is written for it"
   filter.end_cut()
   expect filter.take_output() == "G0 X50 Y50 Z5 F100\n".bytes
 }
+
+// Cuts the arc from 100,100, too slowly to be split. Returns its line, or else why it's refused.
+fn arc_with(chosen: Limits, arc: Str) -> Text {
+  eased("G0 X100 Y100 Z-2 F100\n{arc}", square, chosen)[0] catch refusal.Refusal(e) { e.reason }
+}
+
+test "an arc's centre or radius is rounded, if the arc keeps to its path" {
+  expect arc_with(three_places, "G2 I3.5355 J-3.5354") == "G2 I3.536 J-3.535"
+  expect arc_with(three_places, "G2 X110 R7.07107") == "G2 X110 R7.071"
+  expect arc_with(three_places, "G90.1 G18 G3 Z8 I100.0004 K3.0000")
+    == "G90.1 G18 G3 Z8 I100.0 K3.0"
+}
+
+// R5.0004 bulges 0.063 mm less than a half circle. A full one moves twice as far as its centre.
+test "an arc is refused if rounding would take it off its path" {
+  (decimals, arc, rounded) =
+    each((3, "G2 X110 R5.0004", "G2 X110 R5.0"), (2, "G2 I3.5355 J3.5355", "G2 I3.54 J3.54"))
+  chosen = Limits { ..usual, decimals }
+  expect arc_with(chosen, arc)
+    == "with {decimals} decimal places, the arc strays too far for --tolerance"
+  expect arc_with(Limits { ..chosen, tolerance: 0.1 }, arc) == rounded
+}
+
+test "an arc is refused if rounding makes it one that a controller can't follow" {
+  expect arc_with(three_places, "G2 I0.0004") == "with 3 decimal places, an arc has no radius"
+  expect arc_with(Limits { ..usual, decimals: 2, tolerance: 0.009 }, "G2 X110.01 I5.004")
+    == "with 2 decimal places, the arc misses its endpoint by 0.0100 mm, which is over --tolerance"
+}
+
+test "an arc with a long centre is split like any other" {
+  expect eased("G0 X124 Y100 Z-2\nG3 X76 I-24 J0.004 F1200", square, Limits {
+    ..usual,
+    decimals: 2,
+  }) == ["G3 X76.52 Y104.96 I-24.0 J0.0 F1200", "G3 X76.0 Y100.0 I23.48 J-4.96 F250"]
+}

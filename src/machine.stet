@@ -266,7 +266,7 @@ fn Machine.advance_axis(edit self, axis: Axis, line: Line) {
   }
 }
 
-fn Machine.arc(self, line: Line, ends: Path, is_clockwise: Bool) -> Path {
+pub fn Machine.arc(self, line: Line, ends: Path, is_clockwise: Bool) -> Path {
   claim if succeeds {
     identical(result.from, ends.from) and identical(result.to, ends.to) and result.arc is not none
   }
@@ -332,4 +332,4 @@ fn feed_in(word: Word) -> Feed? {
   Feed.of(word.value) else fail out_of_range(word)
 }
 
-fn out_of_range(word: Word) -> refusal.Refusal { because("{word.name()} is out of range") }
+pub fn out_of_range(word: Word) -> refusal.Refusal { because("{word.name()} is out of range") }

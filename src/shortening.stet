@@ -1,5 +1,8 @@
 // Shortens a program's own numbers, for a controller that takes only so many decimal places.
+import ./limits { Limits }
+import ./machine { Machine, Move }
 import ./numbers { Decimals, Feed, Number }
+import ./paths { Path }
 import ./refusal { because }
 import ./words { Line, Word }
 
@@ -22,11 +25,29 @@ pub fn shortened(take line: Line, decimals: Decimals?) -> Line {
 // An endpoint can't be rounded at all, and a feed can't be rounded up.
 fn short_value(word: Word, places: Decimals) -> Number {
   if numbers.fits(word.value, places) { return word.value }
-  if word.letter != 'F' {
-    fail because("{word.name()} can't be kept exactly with {places} decimal places")
+  match word.letter {
+    'X' | 'Y' | 'Z' =>
+      fail because("{word.name()} can't be kept exactly with {places} decimal places")
+    'F' => {
+      feed = Feed.of(word.value) else fail machine.out_of_range(word)
+      numbers.round_down(feed, places)
+        else fail because("{word.name()} is too slow to write with {places} decimal places")
+    }
+    else => word.value.round(places, :half_even) else fail machine.out_of_range(word)
+  }
+}
+
+// The path that a controller makes of the shortened line, for the move that it has just followed.
+// A centre or a radius that's rounded can move an arc by far more than it changes itself.
+pub fn path_of(line: Line, move: Move, controller: Machine, limits: Limits) -> Path {
+  (some(places), some(_)) = (limits.decimals, move.path.arc) else return move.path
+  path = controller.arc(line, move.path, move.motion is :clockwise) catch e {
+    fail because("with {places} decimal places, {e.reason}")
   }
 
-  feed = Feed.of(word.value) else fail because("{word.name()} is out of range")
-  numbers.round_down(feed, places)
-    else fail because("{word.name()} is too slow to write with {places} decimal places")
+  if not path.is_within(limits.room_to_round(is_arc: true), move.path, 0.0, 1.0) {
+    fail because("with {places} decimal places, the arc strays too far for --tolerance")
+  }
+
+  path
 }

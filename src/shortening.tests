@@ -34,3 +34,7 @@ test "a feed is rounded down, but not to zero" {
   expect at_places(2, "F0.000") == "F0"
   expect at_places(2, "F0.009") == "F0.009 is too slow to write with 2 decimal places"
 }
+
+test "a centre or a radius is rounded to the nearest" {
+  expect at_places(3, "I1.2346 J-1.2344 K-0.0004 R-7.9999") == "I1.235 J-1.234 K0.0 R-8.0"
+}
