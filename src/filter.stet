@@ -17,8 +17,9 @@ import ./turns { Turns }
 import ./words { Line }
 import ./writer { Original, Passage, Writer }
 
-// A move that's been read and not yet written, with the lines that wait behind it.
-type Held { line: Line, move: Move, stretch: Stretch, after: Passage = Passage.new() }
+// A move that's been read and not yet written, with the lines that wait behind it. `excess` is
+// how many nanometres longer it is for a centre or a radius that's been rounded.
+type Held { line: Line, move: Move, stretch: Stretch, excess: Int, after: Passage = Passage.new() }
   claim machine.is_given_by(@move, @line) and @stretch.feed <= @move.feed
 
 spec fn Held.originals(self) -> [Original] {
@@ -224,8 +225,9 @@ fn Filter.add_move(edit self, take line: Line, move: Move) {
   claim (old @cut.schedule.requested).is_prefix_of(@cut.schedule.requested)
   claim identical(@slots, old @slots)
 
-  _ = shortening.path_of(line, move, @machine, @limits)
   length = feeds.nanometres(move.path.length())
+  rounded = shortening.rounded_arc(line, move, @machine, @limits)
+  excess = if rounded is some(arc) { feeds.nanometres(arc.length()) - length } else { 0 }
 
   // A move that's under a nanometre still needs a place of its own along the cut.
   end = Distance.of(@cut.length + max(length, 1)) else fail because("the cut is too long")
@@ -234,7 +236,7 @@ fn Filter.add_move(edit self, take line: Line, move: Move) {
   stretch = Stretch { from: @cut.length, to: end, feed }
   @cut.length = end
   @cut.ends_in_stone = move.path.to.z <= hazards.cutting_height(@stone, @limits)
-  @held.push_back(Held { line, move, stretch })
+  @held.push_back(Held { line, move, stretch, excess })
   turns = @cut.turns.follow(move.path, stretch, @stone, @limits)
   found = hazards.along(move.path, stretch, @stone, @slots, @limits)
   @slow_for(found)
@@ -316,7 +318,7 @@ fn Filter.write(edit self, held: Held) {
   claim identical(@writer.given, old @writer.given + held.originals())
   claim @cut.schedule.requested == old @cut.schedule.requested
 
-  claim before legs.of_move(_, _, chosen) { identical(chosen, old @limits) }
+  claim before legs.of_move(_, _, chosen, _) { identical(chosen, old @limits) }
 
   // What's written is as long as the move, and obeys every slowdown that the cut has had.
   claim before Writer.write_move(_, _, _, planned) {
@@ -325,7 +327,7 @@ fn Filter.write(edit self, held: Held) {
   }
 
   pieces = @cut.schedule.release(held.stretch)
-  planned = legs.of_move(held.move, pieces, @limits)
+  planned = legs.of_move(held.move, pieces, @limits, held.excess)
   @writer.write_move(held.line, held.move, planned)
   @writer.write_passage(held.after)
   @report.add_move(held.move, planned)

@@ -455,3 +455,29 @@ test "an arc with a long centre is split like any other" {
     decimals: 2,
   }) == ["G3 X76.52 Y104.96 I-24.0 J0.0 F1200", "G3 X76.0 Y100.0 I23.48 J-4.96 F250"]
 }
+
+fn summary_of(program: Str, chosen: Limits) -> List<Text> {
+  var filter = Filter(slab.read(square), chosen)
+  for line in program.lines() { filter.add_line(line) }
+  filter.end_cut()
+  filter.summary().lines().map(line => Text(line))
+}
+
+// The last 5 mm become 0.2 inches, which take 400 s at F0.03, and 0.3 s at F40.
+test "the added time is for the points and feeds that are written" {
+  chosen = Limits { ..usual, edge_feed: 1, tolerance: 0.5, decimals: 2 }
+  expect summary_of("G20 G0 X2 Y2 Z-0.1\nG1 X4 F40", chosen)[1..] == [
+    "  5.1 mm at F0.03 adds 6m 39.7s",
+    "Cutting time: 3.0s before, 6m 42.7s after",
+    "Added time: 6m 39.7s",
+  ]
+  expect summary_of("G0 X50 Y50 Z5\nG1 X60 F1.009", chosen)[..2]
+    == ["Slowed 1 of 1 move.", "  10.0 mm at F1 adds 5.4s"]
+}
+
+// Each circle's length changes by 0.025 mm.
+test "the added time counts what a rounded centre does to an arc's length" {
+  (offset, added) = each(("9.996", "1.5s"), ("10.004", "-1.5s"))
+  expect summary_of("G0 X50 Y50 Z5\nG2 I{offset} F1", Limits { ..usual, decimals: 2 }).last()
+    == "Added time: {added}"
+}

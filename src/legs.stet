@@ -8,14 +8,21 @@ import ./numbers { Coordinate, Decimals, Feed }
 import ./paths { Arc, FlatPoint, Path }
 
 // For a part of an arc, `centre` has the values of its two centre words, such as I and J.
-pub data Leg { to: Position, length: Distance, feed: Feed, centre: [Coordinate; 2]? = none }
+pub data Leg {
+  to: Position,
+  length: Distance,
+  feed: Feed,
+  centre: [Coordinate; 2]? = none,
+  excess: Int = 0,  // The nanometres that rounding to `decimals` adds to its length, or takes off.
+}
 
 // If an arc's ends were closer than this, in millimetres, a controller that rounds them more
 // coarsely could take it for a full circle.
 const least_arc_opening = 0.02
 
 // If the move can't be split without straying from its path, all of it runs at its slowest feed.
-pub fn of_move(move: Move, pieces: [Stretch], limits: Limits) -> List<Leg> {
+// `excess` is that of the move's own line, for when it isn't split.
+pub fn of_move(move: Move, pieces: [Stretch], limits: Limits, excess: Int = 0) -> List<Leg> {
   require pieces.size > 0
   proved require are_joined(pieces)
 
@@ -41,7 +48,8 @@ pub fn of_move(move: Move, pieces: [Stretch], limits: Limits) -> List<Leg> {
 
   proof fill_their_span(pieces)
   slowest = pieces.min_by(piece => piece.feed) else panic("there's at least one piece")
-  [Leg { to: move.to, length: pieces.sum(piece => piece.to - piece.from), feed: slowest.feed }]
+  length = pieces.sum(piece => piece.to - piece.from)
+  [Leg { to: move.to, length, feed: slowest.feed, excess }]
 }
 
 // Whether the legs end at the move's endpoint, and none shifts an axis that the move leaves alone.
@@ -116,7 +124,9 @@ fn split(move: Move, pieces: [Stretch], limits: Limits) -> List<Leg>? {
       leg.centre = try centre_words(move, arc, from, limits.decimals)
     }
 
-    if not follows(try path_of(move, from, leg), move.path, first, last, limits) { return none }
+    path = try path_of(move, from, leg)
+    if not follows(path, move.path, first, last, limits) { return none }
+    if limits.decimals is not none { leg.excess = feeds.nanometres(path.length()) - leg.length }
     legs.push(leg)
     from = to
   }

@@ -12,6 +12,7 @@ pub type Report {
   slowed_moves: Int = 0,
   original_seconds: F64 = 0.0,
   by_feed: Map<Feed, Slowed> = Map(),
+  excess_seconds: F64 = 0.0,  // What rounding has added to the path, at the programmed feeds.
   risky_rapids: Map<Risk, RiskyRapids> = Map(),
   warnings: List<Text> = [],
 }
@@ -22,14 +23,16 @@ pub fn Report.add_move(edit self, move: Move, legs: [Leg]) {
   @moves += 1
   if legs.any(leg => leg.feed < move.feed) { @slowed_moves += 1 }
   for leg in legs {
-    millimetres = F64(leg.length) / 1e6
-    original = seconds(millimetres, move.feed, move.modes.units)
-    @original_seconds += original
+    millimetres = F64(leg.length + leg.excess) / 1e6
+    unslowed = seconds(millimetres, move.feed, move.modes.units)
+    excess = seconds(F64(leg.excess) / 1e6, move.feed, move.modes.units)
+    @original_seconds += unslowed - excess
+    @excess_seconds += excess
     if leg.feed == move.feed { continue }
 
     edit slowed = @by_feed.get_or_insert(leg.feed, Slowed {})
     slowed.millimetres += millimetres
-    slowed.added_seconds += seconds(millimetres, leg.feed, move.modes.units) - original
+    slowed.added_seconds += seconds(millimetres, leg.feed, move.modes.units) - unslowed
   }
 }
 
@@ -58,7 +61,7 @@ fn seconds(millimetres: F64, feed: Feed, units: Units) -> F64 {
 
 pub fn Report.text(self) -> Text {
   var text = "Slowed {@slowed_moves.with_commas()} of {@moves.with_noun("move", "moves")}.\n"
-  var added = 0.0
+  var added = @excess_seconds
   for entry in @by_feed.entry_list().sorted_by(entry => entry.key) {
     (feed, slowed) = (entry.key.text().without_trailing_zeros(), entry.value)
     text.add(
@@ -79,7 +82,8 @@ pub fn Report.text(self) -> Text {
 
 // As in 1h 02m 03.4s. This stays in floats, since a tiny feed can make a time too long for an Int.
 fn clock(total_seconds: F64) -> Text {
-  tenths = (total_seconds * 10.0).round()
+  tenths = (total_seconds.abs() * 10.0).round()
+  if total_seconds < 0.0 and tenths > 0.0 { return "-{clock(-total_seconds)}" }
   hours = (tenths / 36_000.0).floor().to_fixed(0)
   minutes = (tenths.floor_mod(36_000.0) / 600.0).floor().to_fixed(0)
   rest = (tenths.floor_mod(600.0) / 10.0).to_fixed(1)
@@ -89,3 +93,4 @@ fn clock(total_seconds: F64) -> Text {
 }
 
 expect clock(0.04) == "0.0s" and clock(59.96) == "1m 00.0s" and clock(3723.4) == "1h 02m 03.4s"
+expect clock(-0.04) == "0.0s" and clock(-61.26) == "-1m 01.3s"

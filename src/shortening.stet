@@ -37,10 +37,10 @@ fn short_value(word: Word, places: Decimals) -> Number {
   }
 }
 
-// The path that a controller makes of the shortened line, for the move that it has just followed.
+// The path that the controller makes of a shortened line, if the move that it just ran is an arc.
 // A centre or a radius that's rounded can move an arc by far more than it changes itself.
-pub fn path_of(line: Line, move: Move, controller: Machine, limits: Limits) -> Path {
-  (some(places), some(_)) = (limits.decimals, move.path.arc) else return move.path
+pub fn rounded_arc(line: Line, move: Move, controller: Machine, limits: Limits) -> Path? {
+  (some(places), some(_)) = (limits.decimals, move.path.arc) else return none
   path = controller.arc(line, move.path, move.motion is :clockwise) catch e {
     fail because("with {places} decimal places, {e.reason}")
   }
