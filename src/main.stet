@@ -6,7 +6,7 @@ import ./filter { Filter }
 import ./limits { Lead, Length, Limits, Ribs, Slope, Tolerance, Turn }
 import ./machine { Machine }
 import ./meaning
-import ./numbers { Limit }
+import ./numbers { Decimals, Limit }
 import ./slab { Slab }
 import ./slots { Slots }
 import ./words
@@ -31,6 +31,7 @@ data Options {
   after: List<cli.File>,        // a program that has already run on this slab, and left its slots
   lead: Lead = 5.0,             // how far ahead to slow down
   tolerance: Tolerance = 0.01,  // how far the path may move
+  decimals: Decimals?,          // the most decimal places to write, in the program's own units
 }
   where (rib_feed is none) == (rib_width is none), "--rib-feed and --rib-width go together",
     after.is_empty() or rib_feed is not none, "--after needs --rib-feed and --rib-width"
@@ -51,7 +52,8 @@ Options is cli.Cli {
   rib_width as "--rib-width MM",
   after as "--after FILE",
   lead as "--lead MM",
-  tolerance as "--tolerance MM"
+  tolerance as "--tolerance MM",
+  decimals as "--decimals N"
 }
 
 fn Options.limits(self) -> Limits {
@@ -62,6 +64,7 @@ fn Options.limits(self) -> Limits {
   claim result.corner_feed == @corner_feed and result.turn_angle == @turn_angle
   claim result.turn_span == @turn_span and result.through_feed == @through_feed
   claim result.ribs?.feed == @rib_feed and result.ribs?.width == @rib_width
+  claim result.decimals == @decimals
 
   Limits {
     cutter: @cutter,
@@ -75,6 +78,7 @@ fn Options.limits(self) -> Limits {
     tolerance: @tolerance,
     through_feed: @through_feed,
     ribs: @ribs(),
+    decimals: @decimals,
   }
 }
 

@@ -551,3 +551,137 @@ test "an earlier program is no use without the rib options" with scenarios {
     expect result.stderr.contains("--after needs --rib-feed and --rib-width")
   })
 }
+
+test "new points have the places that I give, but no more than usual" with scenarios {
+  (decimals, point) = each((2, "96.46"), (3, "96.464"), (5, "96.4645"))
+  input = "G0 X40 Y40 Z5\nG1 Z-2 F150\nG1 X100 Y100 F1200\nG1 X160\nG0 Z5\n"
+  output = """
+    G0 X40 Y40 Z5
+    G1 Z-2 F150
+    G1 X{point} Y{point} F1200
+    G1 X100.0 Y100.0 F400
+    G1 X155.0 F1200
+    G1 X160.0 F250
+    G0 Z5
+
+    """
+  with_screen(() => {
+    result = run_command("{options} --decimals {decimals}", input)
+    expect result.exit_code == 0 and result.stdout == output
+  })
+}
+
+test "a split arc's centres have those places too" with scenarios {
+  input = """
+    G0 X124 Y100 Z5
+    G1 Z-2 F150
+    G3 X76 Y100 I-24 J0 F1200
+    G0 Z5
+
+    """
+  output = """
+    G0 X124 Y100 Z5
+    G1 Z-2 F150
+    G3 X76.519 Y104.964 I-24.0 J0.0 F1200
+    G3 X76.0 Y100.0 I23.481 J-4.964 F250
+    G0 Z5
+
+    """
+  with_screen(() => {
+    result = run_command("{options} --decimals 3", input)
+    expect result.exit_code == 0 and result.stdout == output
+  })
+}
+
+test "places are counted in the program's own units" with scenarios {
+  input = """
+    G20 G90
+    G0 X2 Y2 Z0.2
+    G91
+    G1 Z-0.3 F5
+    G1 X2 F40
+    G0 Z0.3
+
+    """
+  output = """
+    G20 G90
+    G0 X2 Y2 Z0.2
+    G91
+    G1 Z-0.3 F5
+    G1 X1.8031 F40
+    G1 X0.1969 F9.842
+    G0 Z0.3
+
+    """
+  with_screen(() => {
+    result = run_command("{options} --decimals 4", input)
+    expect result.exit_code == 0 and result.stdout == output
+  })
+}
+
+test "padded numbers are shortened, and the rest is left alone" with scenarios {
+  input = """
+    G21
+    G0 X40.0000 Y50.1250 Z5.0000 (start at X40.0000)
+    G1 Z-2.50 F150.0000
+    G4 P0.2500
+    G1 X100.0000 F1200.0000
+    G0  z5.0000
+
+    """
+  output = """
+    G21
+    G0 X40.0 Y50.125 Z5.0 (start at X40.0000)
+    G1 Z-2.50 F150
+    G4 P0.2500
+    G1 X95.0 F1200
+    G1 X100.0 F250
+    G0  z5.0
+
+    """
+  with_screen(() => {
+    result = run_command("{options} --decimals 3", input)
+    expect result.exit_code == 0 and result.stdout == output
+  })
+}
+
+test "the slab and an earlier program may have longer numbers" with scenarios {
+  input = """
+    G0 X30 Y50 Z5
+    G1 Z-2 F150
+    G1 X170 F1200
+    G0 Z5
+
+    """
+  output = """
+    G0 X30 Y50 Z5
+    G1 Z-2 F150
+    G1 X31.785 F1200
+    G1 X64.815 F200
+    G1 X165.0 F1200
+    G1 X170.0 F250
+    G0 Z5
+
+    """
+  with_screen(() => {
+    write_file("drill.nc", "G20\nG0 X2 Y1.968503937 Z0.2\nG1 Z-0.5 F5\nG0 Z0.2\nM30\n")
+    result = run_command("{options} --decimals 3 {ribs} --after drill.nc", input)
+    expect result.exit_code == 0 and result.stdout == output
+  })
+}
+
+test "an endpoint that can't be written exactly stops the output" with scenarios {
+  with_tool(() => {
+    message = "line 2: X100.1234 can't be kept exactly with 3 decimal places"
+    expect run_command("{options} --decimals 3", input: "G0 Z5.0000\nG0 X100.1234\nG0 X0\n")
+      == CommandResult { ..failure(1, message), stdout: "G0 Z5.0\n" }
+  })
+}
+
+test "the places have to be a whole number from 2 to 5" with scenarios {
+  decimals = each("1", "6", "0", "-3", "3.5", "three")
+  with_screen(() => {
+    result = run_command("{options} --decimals {decimals}", input: program)
+    expect result.exit_code == 2 and result.stdout == "" and result.stderr.contains("--decimals")
+  })
+}
