@@ -56,6 +56,16 @@ fn words_and_comment(line: Str) -> (List<Text>, Str) {
   (words, line[code.size..])
 }
 
+// The most decimal places in any coordinate, centre, radius or feed.
+pub fn most_places(program: Str) -> Int {
+  words = program.lines().flat_map(line => words_and_comment(line).0)
+  words
+      .filter(word => "XYZIJKRF".has(word[0]))
+      .map(word => word.trim().cut('.').1?.size else 0)
+      .max()
+    else 0
+}
+
 // The tool starts at the origin.
 pub fn run(program: Str) -> Run {
   var travels = List<Travel>(), events = List<Event>(), endpoint: [Exact; 3] = [0, 0, 0]

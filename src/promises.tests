@@ -9,6 +9,7 @@ import ./numbers { Limit }
 import ./setups { Setup }
 import ./slab
 import ./toolpaths
+import ./refusal
 
 fn degrees_between(a: Spot, b: Spot) -> F64 {
   2.0 * min(distance(a, b) / 2.0, 1.0).asin().to_degrees()
@@ -18,10 +19,12 @@ fn degrees_between(a: Spot, b: Spot) -> F64 {
 data Sample {
   travelled: F64,
   spot: Spot,
+  meant: Spot,  // Where it would be but for --decimals.
   heading: Spot,
   feed: F64,
   is_slowed: Bool,
-  spread: F64,    // How far a slowdown may have grown to get here.
+  spread: F64,  // How far a slowdown may have grown to get here.
+  last_place: F64,
   finished: Int,  // How much of the trail had been finished by then.
 }
 
@@ -36,37 +39,83 @@ fn is_steep_helix(move: Travel) -> Bool {
 // its length doesn't say which way it's heading.
 fn progress(travel: Travel) -> F64 { travel.turn?.sweep else travel.length() }
 
+// One in the last place that --decimals allows, in millimetres. It's 0 without that.
+fn Setup.last_place(self, program: Str) -> F64 {
+  decimals = @limits.decimals else return 0.0
+  (0.1).powi(decimals) * if program.starts_with("G20") { 25.4 } else { 1.0 }
+}
+
+// Whether rounding could take a path further than it may go. A new point and a centre each move by
+// under one last place, and between them they move an arc by under three.
+fn Setup.is_coarse(self, last_place: F64) -> Bool {
+  3.0 * last_place > min(@limits.tolerance / 2.0, 0.01)
+}
+
+// The fraction of the move that's nearest to a spot, given a close guess.
+fn nearest_fraction(move: Travel, spot: Spot, guess: F64) -> F64 {
+  var fraction = guess
+  for _ in 0..4 {
+    (here, heading) = (move.at(fraction), move.heading(fraction))
+    fraction += [0, 1, 2].sum(axis => (spot[axis] - here[axis]) * heading[axis]) / move.length()
+  }
+
+  fraction
+}
+
 // Checks that the legs follow the move and are no faster, and samples them.
-fn sample(move: Travel, legs: [Travel], edit cut: List<Sample>, tolerance: F64, finished: Int) {
+fn Setup.sample(
+  self,
+  move: Travel,
+  legs: [Travel],
+  edit cut: List<Sample>,
+  last_place: F64,
+  finished: Int,
+) {
+  is_rounded = last_place > 0.0
+  may_be_whole = legs.size == 1 and (is_steep_helix(move) or @is_coarse(last_place))
   start = cut.last()?.travelled else 0.0
   programmed = move.feed else panic("only cuts are sampled")
   total = legs.sum(leg => leg.length())
   whole = legs.sum(leg => progress(leg))
-  var done = 0.0, passed = 0.0
+
+  // A lead is measured along the programmed path, whose length a rounded centre doesn't keep.
+  length = if is_rounded { move.length() } else { total }
+  var done = 0.0, passed = 0.0, first = 0.0
   for leg in legs {
     feed = leg.feed else panic("a cut became a rapid")
     expect 0.0 < feed <= programmed
+
+    // A rounded centre changes a leg's length, which then doesn't say where the leg ends.
+    done += leg.length()
+    var last = done / total
+    if is_rounded and done < total { last = nearest_fraction(move, leg.to, last) }
 
     // Samples are at most 0.25 mm and 2 degrees apart.
     degrees = (leg.turn?.sweep else 0.0).abs().to_degrees()
     steps = 8 + max(leg.length() * 4.0, degrees / 2.0).to_int_clamped(0, 10_000)
     for step in 0..=steps {
       fraction = F64(step) / F64(steps)
-      along = (done + leg.length() * fraction) / total
+      along = first + (last - first) * fraction
       spot = leg.at(fraction)
-      expect distance(spot, move.at(along)) <= tolerance
+      expect distance(spot, move.at(along)) <= @limits.tolerance
+        or (is_rounded
+          and distance(spot, move.at(nearest_fraction(move, spot, along))) <= @limits.tolerance)
       cut.push(Sample {
-        travelled: start + along * total,
+        travelled: start + along * length,
         spot,
-        heading: move.heading((passed + progress(leg) * fraction) / whole),
+        meant: if is_rounded { move.at(along) } else { spot },
+        heading: move.heading(
+          if is_rounded { along } else { (passed + progress(leg) * fraction) / whole }
+        ),
         feed,
-        is_slowed: feed < programmed,
-        spread: if legs.size == 1 and is_steep_helix(move) { total + 0.21 } else { 0.21 },
+        is_slowed: feed < programmed - last_place,
+        spread: (if may_be_whole { length + 0.21 } else { 0.21 }) + last_place,
+        last_place,
         finished,
       })
     }
 
-    done += leg.length()
+    first = last
     passed += progress(leg)
   }
 }
@@ -74,7 +123,8 @@ fn sample(move: Travel, legs: [Travel], edit cut: List<Sample>, tolerance: F64, 
 // The tool is at or under the limit at this sample, and has been for the lead, give or take
 // rounding. If the hazard lies just past the sample, the lead is measured from the one after it.
 fn Setup.expect_slow(self, cut: [Sample], last: Int, limit: Limit, hazard: Int? = none) {
-  lead_starts = cut[hazard else last].travelled - @limits.lead + min(@limits.tolerance, 0.01)
+  rounding = min(@limits.tolerance, max(0.01, min(cut[last].last_place, @limits.lead / 10.0)))
+  lead_starts = cut[hazard else last].travelled - @limits.lead + rounding
   for earlier in reverse cut[..last + 1] {
     if earlier.travelled < lead_starts { return }
     expect earlier.feed <= F64(limit)
@@ -89,8 +139,10 @@ fn Setup.expect_slow_at_hazards(self, cut: [Sample], trail: [Spot]) {
     if @rib_limit(now.spot, trail[..now.finished]) is some(limit) { @expect_slow(cut, i, limit) }
     if @through_limit(now.spot[2]) is some(limit) { @expect_slow(cut, i, limit) }
 
-    // An arc's slope is judged by its chords, which are 3 degrees wide.
-    if (-now.heading[2]).asin().to_degrees() >= @limits.plunge_angle + 2.0 {
+    // An arc's slope is judged by its chords, which are 3 degrees wide. A plunge has no margin, so
+    // the end of its slowdown may be rounded back into its last place.
+    soon = cut[i..].first_where(later => later.travelled >= now.travelled + now.last_place) else now
+    if (-max(now.heading[2], soon.heading[2])).asin().to_degrees() >= @limits.plunge_angle + 2.0 {
       @expect_slow(cut, i, plunge_feed)
     }
 
@@ -128,12 +180,12 @@ data Reason { from: F64, to: F64, limit: Limit }
 // margin and by the gap between the samples.
 fn Setup.limits_between(self, a: Sample, b: Sample, trail: [Spot]) -> List<Limit> {
   margin = @limits.tolerance + 0.012
-  (low, high) = (min(a.spot[2], b.spot[2]) - margin, max(a.spot[2], b.spot[2]) + margin)
+  (low, high) = (min(a.meant[2], b.meant[2]) - margin, max(a.meant[2], b.meant[2]) + margin)
   if low > @top { return [] }
 
   slack = margin + b.travelled - a.travelled
-  var found = @zone_limits(a.spot, slack)
-  if @rib_limit(a.spot, trail[..b.finished], slack) is some(limit) { found.push(limit) }
+  var found = @zone_limits(a.meant, slack)
+  if @rib_limit(a.meant, trail[..b.finished], slack) is some(limit) { found.push(limit) }
   if @through_limit(low) is some(limit) { found.push(limit) }
   slope = (-a.heading[2]).clamp(-1.0, 1.0).asin().to_degrees()
   (may_descend, may_rise) = (slope > -5.0, slope < 5.0)
@@ -153,7 +205,7 @@ fn Setup.turn_ending_at(self, cut: [Sample], last: Int) -> Reason? {
   now = cut[last]
   first = cut.partition_point(early => early.travelled < now.travelled - @limits.turn_span - 0.5)
   start = try cut[first..last].first_where(early => {
-    min(early.spot[2], now.spot[2]) <= @top + @limits.tolerance + 0.25
+    min(early.meant[2], now.meant[2]) <= @top + @limits.tolerance + 0.25
       and degrees_between(early.heading, now.heading) >= @limits.turn_angle - 4.0
   })
 
@@ -185,7 +237,7 @@ fn Setup.expect_slow_only_for_reasons(self, cut: [Sample], trail: [Spot]) {
     if not now.is_slowed { continue }
     expect reasons.any(reason => {
       reason.from - @limits.lead - now.spread <= now.travelled <= reason.to + now.spread
-        and now.feed <= F64(reason.limit) < now.feed + 0.0255
+        and now.feed <= F64(reason.limit) < now.feed + max(0.0255, now.last_place)
     })
   }
 }
@@ -226,20 +278,40 @@ fn reported_seconds(report: Str, label: Str) -> F64 {
   rest = report.cut_text(label).1 else panic("the report has that label")
   var seconds = 0.0
   for word in rest.words() {
-    seconds = seconds * 60.0 + (word[..word.size - 1].to_float() else panic("that's a number"))
+    seconds =
+      seconds * 60.0 + (word[..word.size - 1].to_float() else panic("that's a number")).abs()
     if word.ends_with("s") { break }
   }
 
-  seconds
+  if rest.starts_with("-") { -seconds } else { seconds }
+}
+
+// The program, up to any arc that's refused for what rounding would do to it.
+fn Setup.accepted_part(self, program: Str) -> Text {
+  decimals = @limits.decimals else return program
+  var easer = Filter(slab.read(@slab_text()), @limits), kept = ""
+  for line in program.split('\n') {
+    easer.add_line(line) catch refusal.Refusal(e) {
+      expect e.reason.starts_with("with {decimals} decimal places, ")
+      expect @is_coarse(@last_place(program)) or line.upper_ascii().has('R')
+      return kept
+    }
+
+    kept += "{line}\n"
+  }
+
+  program
 }
 
 fn check(setup: Setup, seed: Int, lines: Int) {
-  program = toolpaths.from_seed(seed, lines, setup)
+  program = setup.accepted_part(toolpaths.from_seed(seed, lines, setup))
   var easer = Filter(slab.read(setup.slab_text()), setup.limits)
   for line in program.lines() { easer.add_line(line) }
   easer.end_cut()
   original = controller.run(program)
-  revised = controller.run(easer.take_output().utf8_lossy())
+  output = easer.take_output().utf8_lossy()
+  if setup.limits.decimals is some(decimals) { expect controller.most_places(output) <= decimals }
+  revised = controller.run(output)
   expect revised.events == original.events
   (before, after) = (original.travels, revised.travels)
 
@@ -256,7 +328,7 @@ fn check(setup: Setup, seed: Int, lines: Int) {
       cut.clear()
       rapids.push((move, finished))
     } else {
-      sample(move, legs, edit cut, setup.limits.tolerance, finished)
+      setup.sample(move, legs, edit cut, setup.last_place(program), finished)
       trail.append(setup.trail_of(move))
     }
 
@@ -307,6 +379,27 @@ test "every rule holds on the same two hundred lattices" {
   set_time_limit(120s)
   for seed in 400..600 {
     check(setups.from_seed(seed).with_lattice_limits(seed), seed, 25)
+  }
+}
+
+test "every rule holds for a generated program, with few decimal places" (seed: Int) {
+  check(setups.from_seed(seed).with_decimals(seed), seed, 15)
+  check(setups.from_seed(seed).with_lattice_limits(seed).with_decimals(seed), seed, 10)
+}
+
+fn check_with_decimals(seed: Int) {
+  setup = setups.from_seed(seed).with_decimals(seed)
+  check(if seed % 3 == 0 { setup.with_lattice_limits(seed) } else { setup }, seed, 25)
+}
+
+test "every rule holds on the same three hundred slabs, with few decimal places" {
+  set_time_limit(120s)
+  for seed in 600..900 { check_with_decimals(seed) }
+}
+
+test "every rule holds where rounding changes a tiny arc, or the height of a gentle ramp" {
+  for seed in [1026, 1164, 3446, 4908, 6438, 8413, 9530, 10077, 11044, 12501] {
+    check_with_decimals(seed)
   }
 }
 
@@ -365,7 +458,8 @@ test "a damaged program is refused or rewritten, and never crashes the filter" (
     bytes[at] = replacements[Int(pick) % replacements.size]
   }
 
-  var easer = Filter(slab.read(setups.usual.slab_text()), setups.usual.limits)
+  chosen = Limits { ..setups.usual.limits, decimals: each(none, 3) }
+  var easer = Filter(slab.read(setups.usual.slab_text()), chosen)
   for line in bytes.split('\n') {
     easer.add_line(line) catch _ { return }
   }

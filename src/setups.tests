@@ -144,6 +144,13 @@ pub fn Setup.with_lattice_limits(self, seed: Int) -> Setup {
   }
 }
 
+// The same, for a controller that takes only a few decimal places, and an edge feed with more.
+pub fn Setup.with_decimals(self, seed: Int) -> Setup {
+  var rng = random.new(seed ^ 0xDEC)
+  decimals = numbers.Decimals(2 + rng.below(4))
+  Setup { ..self, limits: Limits { ..@limits, decimals, edge_feed: @limits.edge_feed + 0.987654 } }
+}
+
 // The through feed, if there is one and the tool is at or below the bottom at this height.
 pub fn Setup.through_limit(self, height: F64) -> Limit? {
   if height <= (try @bottom) { @limits.through_feed } else { none }

@@ -9,6 +9,7 @@ type Author {
   rng: Rng,
   scale: F64,
   places: Int,
+  has_long_numbers: Bool,  // Whether centres and feeds have more places than the endpoints.
   top: F64,
   is_relative: Bool = false,
   has_absolute_centres: Bool = false,
@@ -18,15 +19,19 @@ type Author {
 
 fn Author.between(edit self, low: F64, high: F64) -> F64 { low + (high - low) * @rng.float() }
 
-fn Author.number(self, millimetres: F64) -> Exact {
+fn Author.rounded(self, millimetres: F64, places: Int) -> Exact {
   exact = Exact.from_float(millimetres / @scale, :half_up) else panic("that's a small number")
-  exact.round(@places, :half_up) else panic("that's a small number")
+  exact.round(places, :half_up) else panic("that's a small number")
+}
+
+fn Author.number(self, millimetres: F64) -> Exact {
+  @rounded(millimetres, if @has_long_numbers { 7 } else { @places })
 }
 
 fn Author.here(self, axis: Int) -> F64 { F64(@position[axis]) * @scale }
 
 fn Author.go(edit self, axis: Int, millimetres: F64) -> Text {
-  to = @number(millimetres)
+  to = @rounded(millimetres, @places)
   value = if @is_relative { to - @position[axis] } else { to }
   @position[axis] = to
   " {Char("XYZ"[axis])}{value}"
@@ -54,18 +59,30 @@ fn Author.motion_word(edit self, motion: Int) -> Text {
 fn Author.arc(edit self) -> Text {
   (plane, u, v, normal) =
     [(17, 0, 1, 2), (17, 0, 1, 2), (18, 2, 0, 1), (19, 1, 2, 0)][@rng.below(4)]
-  radius = @between(-3.0, 3.0).exp()
+  var radius = @between(-3.0, 3.0).exp()
   start = @between(0.0, tau)
   is_circle = @rng.chance(0.2)
   end = start + @between(0.1, tau - 0.1)
-  (i, j) = (-radius * start.cos(), -radius * start.sin())
+  var i = -radius * start.cos(), j = -radius * start.sin()
+  from = (@here(u), @here(v))
   origin: [Exact; 3] = if @has_absolute_centres { @position } else { [0, 0, 0] }
   motion = 2 + @rng.below(2)
   var text = " G{plane}{@motion_word(motion)}"
   text += @go(u, @here(u) + if is_circle { 0.0 } else { i + radius * end.cos() })
   text += @go(v, @here(v) + if is_circle { 0.0 } else { j + radius * end.sin() })
   if @rng.chance(0.3) { text += @go_by(normal, 4.0) }
-  if not is_circle and @rng.chance(0.3) {
+
+  // A coarse endpoint is well off the arc, so the centre moves to be as far from each end.
+  (du, dv) = (@here(u) - from.0, @here(v) - from.1)
+  is_closed = is_circle or (@has_long_numbers and du == 0.0 and dv == 0.0)
+  if @has_long_numbers and not is_closed {
+    shift = 0.5 - (i * du + j * dv) / (du * du + dv * dv)
+    i += shift * du
+    j += shift * dv
+    radius = i.hypot(j)
+  }
+
+  if not is_closed and @rng.chance(0.3) {
     return "{text} R{@number((radius + 0.002) * if @rng.chance(0.5) { 1.0 } else { -1.0 })}"
   }
 
@@ -114,7 +131,14 @@ pub fn from_seed(seed: Int, lines: Int, setup: Setup) -> Text {
 
   // Rounding mustn't make an arc miss its endpoint by more than the tolerance, or it's refused.
   places = if is_inch { 5 } else if setup.limits.tolerance < 0.003 { 4 } else { 3 }
-  var author = Author { rng, scale: if is_inch { 25.4 } else { 1.0 }, places, top: setup.top }
+  var author = Author {
+    rng,
+    scale: if is_inch { 25.4 } else { 1.0 },
+    places: setup.limits.decimals else places,
+    has_long_numbers: setup.limits.decimals is not none,
+    top: setup.top,
+  }
+
   var text = "G{if is_inch { 20 } else { 21 }} G0 X0 Y0{author.go(2, setup.top)}"
   text += " F{author.number(1500.0)}\n"
   for number in 0..lines { text += author.line(number) }
