@@ -41,7 +41,7 @@ pub type Filter {
   slots: Slots,
   cut: Cut = Cut {},
   held: Deque<Held> = Deque(),
-  pub readonly writer: Writer = Writer.new(),
+  pub readonly writer: Writer,
   pub readonly line_number: Int = 0,
   pub readonly report: Report = Report.new(),
 }
@@ -65,7 +65,13 @@ pub fn Filter.new(take stone: Slab, limits: Limits, take earlier: Slots = Slots.
   claim identical(result.stone, old stone) and identical(result.limits, limits)
   claim identical(result.slots, old earlier)
 
-  Filter { stone, limits, machine: Machine(limits.tolerance), slots: earlier }
+  Filter {
+    stone,
+    limits,
+    machine: Machine(limits.tolerance),
+    slots: earlier,
+    writer: Writer(limits.decimals),
+  }
 }
 
 // Drops a byte-order mark from the start of the program.
@@ -168,6 +174,9 @@ fn Filter.look_ahead(self) -> Int {
 }
 
 fn Filter.add_unchanged(edit self, line: Line) {
+  // The writer checks this too, but not for a line that waits behind a move.
+  require shortening.is_short(line, @limits.decimals)
+
   claim identical(@originals(), old @originals() + [Original { line, move: none }])
 
   edit last = @held.last() else return @writer.write_unchanged(line)

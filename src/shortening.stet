@@ -7,7 +7,13 @@ import ./refusal { because }
 import ./words { Line, Word }
 
 // Whether the letter is for a coordinate, a centre, a radius or a feed.
-pub fn is_limited(letter: u8) -> Bool { letter is 'X' | 'Y' | 'Z' | 'I' | 'J' | 'K' | 'R' | 'F' }
+fn is_limited(letter: u8) -> Bool { letter is 'X' | 'Y' | 'Z' | 'I' | 'J' | 'K' | 'R' | 'F' }
+
+// Whether the controller takes every number in the line, as it's spelled.
+pub fn is_short(line: Line, decimals: Decimals?) -> Bool {
+  places = decimals else return true
+  line.words.all(word => not is_limited(word.letter) or line.places_in(word) <= places)
+}
 
 // Respells the numbers that are too long, and keeps every other byte.
 pub fn shortened(take line: Line, decimals: Decimals?) -> Line {

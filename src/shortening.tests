@@ -38,3 +38,9 @@ test "a feed is rounded down, but not to zero" {
 test "a centre or a radius is rounded to the nearest" {
   expect at_places(3, "I1.2346 J-1.2344 K-0.0004 R-7.9999") == "I1.235 J-1.234 K0.0 R-8.0"
 }
+
+test "a line is short by how its numbers are spelled, and not by their values" {
+  letter = each("X", "Y", "Z", "I", "J", "K", "R", "F", "x")
+  expect is_short(words.read("G4.000 P1.000 {letter}1.00 (X1.000)"), 2)
+  expect not is_short(words.read("G1 {letter}1.000"), 2)
+}

@@ -3,8 +3,9 @@ import ./codes
 import ./legs { Leg, keeps_idle_axes, make_up }
 import ./machine { Move, Position, axis_letters, centre_letters, is_given_by }
 import ./meaning { bytes_of, feed_after, goes, measure_in, moves_axis }
-import ./numbers { Coordinate, Number }
+import ./numbers { Coordinate, Decimals, Number }
 import ./paths { Plane }
+import ./shortening
 import ./words { Line, Word, has_g, value_of }
 
 // Lines that go out as they came in. Any number may have to wait behind a move, so this keeps only
@@ -39,6 +40,7 @@ pub spec fn without_moves(lines: [Line]) -> [Original] {
 }
 
 pub type Writer {
+  decimals: Decimals?,
   output: List<u8> = [],
 
   // The feed that the output has set so far. After a slowdown, it's not the one that the input has.
@@ -53,10 +55,10 @@ pub type Writer {
   claim @taken + @output == bytes_of(@sent)
   claim @feed == feed_after(@sent)
 
-pub fn Writer.new() -> Writer {
+pub fn Writer.new(decimals: Decimals? = none) -> Writer {
   claim result.given.is_empty() and result.sent.is_empty()
 
-  Writer {}
+  Writer { decimals }
 }
 
 // Returns what's been written since the last call.
@@ -88,6 +90,9 @@ pub fn Writer.write_passage(edit self, passage: Passage) {
 }
 
 fn Writer.send(edit self, line: Line) {
+  // If a number were ever too long, this stops the program before its line is sent.
+  require shortening.is_short(line, @decimals)
+
   claim @sent == old @sent + [line]
 
   if line.word('F') is some(word) { @feed = word.value }
