@@ -234,6 +234,12 @@ fn Filter.add_move(edit self, take line: Line, move: Move) {
   claim (old @cut.schedule.requested).is_prefix_of(@cut.schedule.requested)
   claim identical(@slots, old @slots)
 
+  // It keeps its own feed wherever it isn't slowed, but for what the controller can't be told.
+  claim if succeeds {
+    @held.last() is some(held)
+      and move.feed < held.stretch.feed + numbers.last_place(@limits.decimals)
+  }
+
   length = feeds.nanometres(move.path.length())
   rounded = shortening.rounded_arc(line, move, @machine, @limits)
   excess = if rounded is some(arc) { feeds.nanometres(arc.length()) - length } else { 0 }

@@ -4,7 +4,7 @@ import ./machine { Machine, Move }
 import ./numbers { Decimals, Feed, Number }
 import ./paths { Path }
 import ./refusal { because }
-import ./words { Line, Word }
+import ./words { Line, Word, value_of }
 
 // Whether the letter is for a coordinate, a centre, a radius or a feed.
 fn is_limited(letter: u8) -> Bool { letter is 'X' | 'Y' | 'Z' | 'I' | 'J' | 'K' | 'R' | 'F' }
@@ -15,10 +15,49 @@ pub fn is_short(line: Line, decimals: Decimals?) -> Bool {
   line.words.all(word => not is_limited(word.letter) or line.places_in(word) <= places)
 }
 
+// Whether one number may stand for another. Only a feed, a centre or a radius can differ at all,
+// and by under one last place. A feed is never raised, or lost.
+spec fn stands_for(short: Word, long: Word, decimals: Decimals?) -> Bool {
+  step = numbers.last_place(decimals)
+  short.letter == long.letter and match long.letter {
+    'F' => short.value <= long.value < short.value + step and (short.value > 0) == (long.value > 0)
+    'I' | 'J' | 'K' | 'R' => long.value - step < short.value < long.value + step
+    else => short.value == long.value
+  }
+}
+
 // Respells the numbers that are too long, and keeps every other byte.
 pub fn shortened(take line: Line, decimals: Decimals?) -> Line {
+  claim if decimals is none { succeeds and result == old line }
+  claim if succeeds {
+    result.words.size == (old line).words.size
+      and every i, word in result.words { stands_for(word, (old line).words[i], decimals) }
+  }
+
+  claim if succeeds {
+    every word in result.words {
+      not is_limited(word.letter) or numbers.fits(word.value, decimals)
+    }
+  }
+
+  // It ends where it did.
+  claim if succeeds {
+    every letter in machine.axis_letters { value_of(result, letter) == value_of(old line, letter) }
+  }
+
   places = decimals else return line
   for at in 0..line.words.size {
+    invariant line.words.size == (old line).words.size
+    invariant every i, word in line.words {
+      long = (old line).words[i]
+      if i < at {
+        stands_for(word, long, decimals)
+          and (not is_limited(word.letter) or numbers.fits(word.value, decimals))
+      } else {
+        word.letter == long.letter and word.value == long.value
+      }
+    }
+
     word = line.words[at]
     if not is_limited(word.letter) { continue }
     value = short_value(word, places)

@@ -176,6 +176,12 @@ pub fn Line.with_feed(self, feed: Number) -> Line {
 
 // Replaces the number in one of the line's words, and keeps every other byte.
 pub fn Line.respell(edit self, at: Size, value: Number) {
+  claim @words.size == (old @words).size and @ending == old @ending
+  claim every i, word in @words {
+    word.letter == (old @words)[i].letter
+      and word.value == if i == at { value } else { (old @words)[i].value }
+  }
+
   word = @words[at]
   start = @text.skip(word.span.from + 1, blanks)
   number = spelled(word.letter, value)[1..]
