@@ -56,7 +56,7 @@ and mm per minute, even for a program in inches.
 `--cutter` is the diameter of the widest tool, and `--tolerance` (0.01 mm) is how far the path may
 move.
 
-Rapids are never changed, but you're warned of any that run sideways or down below the top, either
+Rapids are never slowed, but you're warned of any that run sideways or down below the top, either
 in an edge zone or to or from a place that the program doesn't give. The first of each kind is
 named before it goes out, and the summary counts them all. While the tool's height isn't known, as
 at the start, it's taken to be above the stone, and to come straight down from there.
@@ -82,6 +82,25 @@ With a rib feed, every slot is remembered. A million straight moves that all cut
 and 160 MB. An arc counts as one of those for every 3°, or more often if it's wide or the tolerance
 is fine, and a million quarter circles took 19 s, against 5 s with no rib feed.
 
+## An old controller
+
+`--decimals N` (2 to 5) keeps every X, Y, Z, I, J, K, R and F in the output to N decimal places, in
+the program's own units. Comments and other words are left alone, and the slab file and earlier
+programs may have longer numbers.
+
+| Number | At three places |
+|-|-|
+| A new point | `X96.4645` becomes `X96.464`, rounded to the nearest |
+| One that's padded | `X40.0000` becomes `X40.0`, and `F150.0000` becomes `F150` |
+| One that fits, in a line that isn't split | `Z-2.50` stays as it is |
+| A feed, yours or a limit | `F150.9999` becomes `F150.999`, so that nothing gets faster |
+| A centre or a radius | `I1.2346` becomes `I1.235`, unless the arc would stray, and then it's refused |
+| An endpoint with more digits | `X40.1234` is refused, since endpoints are kept exactly |
+
+If a move's new points can't be written closely enough, it isn't split, and runs whole at its
+slowest feed. At the usual tolerance, that's rare with three places in mm or four in inches, and
+common with three or fewer in inches. A wider `--tolerance` lets more be split.
+
 ## The slab file
 
 Its numbers are mm, in the program's work coordinates. Corners may run on over several lines.
@@ -106,8 +125,11 @@ cycles, G92, subroutines, variables and rotary axes. NOTES.md has the details.
 ### Proved
 These hold for every program that it accepts, unless it crashes first.
 
-- **Every line is written once, and in order.** A line that it takes not to cut keeps its bytes, a
-  refused line adds nothing, and at the end of the input nothing is left behind.
+- **Every line is written once, and in order.** A refused line adds nothing, and at the end of the
+  input nothing is left behind. Without `--decimals`, a line that it takes not to cut keeps its
+  bytes.
+- **Shortening a line changes no endpoint, and raises no feed.** With `--decimals`, its words stay
+  in order. Only a feed, a centre or a radius can change its value, and by under one last place.
 - **Every cutting move ends exactly at its endpoint.** The X, Y and Z words that are written for it
   take a controller there from where it starts, whether they're absolute or relative.
 - **No cutting move gets faster.** The feed in force on each line that's written for it, even one
@@ -131,7 +153,9 @@ The proofs stop here:
 - They cover the filter. That the command gives it your options and every line, and writes out all
   that it gives back, is only tested.
 - They're about a line's words, such as X and its number. Reading those from bytes, and spelling new
-  ones, is only tested. So are a split line's G1 to G3, centre words and M codes.
+  ones, is only tested. So are a split line's G1 to G3, centre words and M codes, and that
+  shortening leaves a line's other bytes alone.
+- They're about where a slowdown is planned. Its ends are then rounded, which is checked as below.
 - They say that a move ends where its words say, from where the tool is taken to be. Which lines
   cut, which end a cut, and where a rapid or homing leaves the tool, is only tested.
 - They take the slab as it was read, and a move as chords with their ends rounded to a nanometre.
@@ -144,8 +168,12 @@ The proofs stop here:
   at, and that no slot is finished too soon.
 
 ### Checked on every run
-- Each piece of a split move is compared with the original path at nine points, with its numbers
-  rounded as they'll be written. If one strays, the move runs whole at its slowest feed.
+- Each piece of a split move is compared with the original path at nine points or more, with its
+  numbers rounded as they'll be written. If one strays, the move runs whole at its slowest feed.
+- With `--decimals`, an arc whose centre or radius is rounded is compared in the same way, and is
+  refused if it strays.
+- With `--decimals`, the places in each line are counted before it goes out. If a number were too
+  long, it would stop.
 - No slowdown is found for a move that's already been written. If one were, it would stop.
 
 ### Only tested
@@ -155,5 +183,5 @@ reason, what's refused, the warnings, and the times.
 Along with examples, generated programs are run before and after on a separate model of a
 controller, on generated slabs and with generated limits, and measured point by point. Scripts run a
 million moves, which take about a second, a lattice of 4,900 holes or zones, a million moves that
-cut 5,041 openings, and two million lines that wait behind a move. Memory was measured by hand. It
-hasn't been tried on a real machine.
+cut 5,041 openings, a million padded moves with `--decimals`, and two million lines that wait behind
+a move. Memory was measured by hand. It hasn't been tried on a real machine.
