@@ -173,6 +173,7 @@ fn Filter.look_ahead(self) -> Int {
   feeds.nanometres(@limits.lead) + feeds.nanometres(@limits.turn_span)
 }
 
+// allow(slow-guard): it looks only at the words of one line, and only with --decimals.
 fn Filter.add_unchanged(edit self, line: Line) {
   // The writer checks this too, but not for a line that waits behind a move.
   require shortening.is_short(line, @limits.decimals)

@@ -89,6 +89,7 @@ pub fn Writer.write_passage(edit self, passage: Passage) {
   @sent = proof_only(@sent + passage.lines)
 }
 
+// allow(slow-guard): it looks only at the words of one line, and only with --decimals.
 fn Writer.send(edit self, line: Line) {
   // If a number were ever too long, this stops the program before its line is sent.
   require shortening.is_short(line, @decimals)
