@@ -123,49 +123,50 @@ cycles, G92, subroutines, variables and rotary axes. NOTES.md has the details.
 ## How sure it is
 
 ### Proved
-These hold for every program that it accepts, unless it crashes first.
+These hold for every program that it accepts, unless it crashes first. A cut is a G1, G2 or G3 move,
+and never a rapid.
 
-- **Every line is written once, and in order.** A refused line adds nothing, and at the end of the
-  input nothing is left behind. Without `--decimals`, a line that it takes not to cut keeps its
-  bytes.
+- **Every line is written once, and in order.** Without `--decimals`, a line that isn't a cut keeps
+  its bytes. A refused line isn't written, and nor are the lines that were still held back.
 - **Shortening a line changes no endpoint, and raises no feed.** With `--decimals`, its words stay
-  in order. Only a feed, a centre or a radius can change its value, and by under one last place.
-- **Every cutting move ends exactly at its endpoint.** The X, Y and Z words that are written for it
-  take a controller there from where it starts, whether they're absolute or relative.
-- **No cutting move gets faster.** The feed in force on each line that's written for it, even one
-  that carries over from an earlier line, is the planned one, and is no more than you programmed.
-- **Every place that's found is slowed.** From the lead before it to its end, or from the start of
-  the cut if that's later, no piece is planned above its limit, even across several moves and the
-  lines between them. A limit is put in the units of the last G20 or G21, and never rounded up.
-- **No edge, and no border of a marked zone, is missed.** Wherever a straight move is at or below
-  the top, with any of the cutter within `edge-width` of the outline or a hole, or over a zone's
-  border, that place is found, with a limit no higher than its own. The same goes for each chord of
-  an arc. Floats find these places, and exact arithmetic checks that the rest is clear. If it can't,
-  the whole move or chord is slowed.
-- **No through cut, and no rib of a slot that's been noted, is missed.** In the same way, a place is
-  found wherever a straight move or a chord is at or below the bottom, with a through feed. So is
-  one where it's at or below the top and within the rib width of a finished slot, with a rib feed.
-- **No slot is forgotten.** With a rib feed, each straight move or chord that's wholly at or below
-  the bottom is noted as a slot. That's finished once a line leaves the tool at or above the top, or
-  at an unknown height, and it stays so.
+  in order. Only a feed, a centre or a radius can change its value, and by under 0.001 at three
+  places, 0.0001 at four, and so on.
+- **Every cut ends exactly at its endpoint.** The X, Y and Z words that are written for it take a
+  controller there from where it starts, whether they're absolute or relative.
+- **No cut gets faster.** Each piece of it runs at the feed that was planned, and no faster than you
+  programmed, even if that feed carries over from an earlier line.
+- **Every place that's found is slowed.** The planned feed is within its limit from the lead before
+  it to its end, in mm or inches, and even across several moves. A lead doesn't reach back over a
+  rapid. Finding turns, plunges and where the tool leaves the top or the bottom is only tested.
+- **No edge, and no border of a marked zone, is missed.** A place is found wherever a cut is at or
+  below the top, with any of the cutter within `edge-width` of the outline or a hole, or over a
+  zone's border. That a cut is slow while it's wholly inside a zone, as after a plunge into the
+  middle of one, is only tested.
+- **No through cut is missed.** With a through feed, a place is found wherever a cut is at or below
+  the bottom.
+- **No rib beside a remembered slot is missed.** With a rib feed, a place is found wherever a cut is
+  at or below the top, and within the rib width of a finished slot.
+- **A cut that's wholly at or below the bottom is remembered as a slot,** with a rib feed. That's
+  finished once a line leaves the tool at or above the top, or at an unknown height, and it stays
+  so. The slot of a plunge or a ramp that crosses the bottom is only tested. So are reading an
+  earlier program's slots, and that no slot is finished too soon.
 
 The proofs stop here:
-- They cover the filter. That the command gives it your options and every line, and writes out all
-  that it gives back, is only tested.
-- They're about a line's words, such as X and its number. Reading those from bytes, and spelling new
-  ones, is only tested. So are a split line's G1 to G3, centre words and M codes, and that
-  shortening leaves a line's other bytes alone.
-- They're about where a slowdown is planned. Its ends are then rounded, which is checked as below.
-- They say that a move ends where its words say, from where the tool is taken to be. Which lines
-  cut, which end a cut, and where a rapid or homing leaves the tool, is only tested.
-- They take the slab as it was read, and a move as chords with their ends rounded to a nanometre.
-  Reading the slab file, working out those ends and a move's length from its numbers, and that an
-  arc stays within 0.005 mm of its chords, is only tested.
-- They cover a zone's border, and so any way in from the side. That a cut is slow while it's wholly
-  inside a zone, as after a plunge into the middle of one, is only tested.
-- The slot that's left by a move or chord that crosses the bottom, such as a plunge or a ramp, is
-  only tested. So are reading an earlier program's slots, the height that the tool is taken to be
-  at, and that no slot is finished too soon.
+- They cover the easing itself. That the command gives it your options and every line, and writes
+  out all that it gives back, is only tested.
+- They're about a line's words, such as X and its number. Reading and spelling those is only tested,
+  as is that shortening leaves a line's other bytes alone.
+- In a split line, they cover X, Y, Z, F, G90 and G91. Its other words are only tested, such as G1
+  to G3, an arc's plane and centre, the spindle speed and M codes.
+- They're about where a slowdown is planned, on the path that you programmed. New points are then
+  rounded, and with `--decimals` so is an arc's centre or radius. How far that moves the path is
+  checked as below. That the rounded path is still slow in every zone and at every rib is only
+  tested, and with `--decimals` a rib can be missed in the last 0.005 mm of the rib width.
+- They rely on knowing where the tool is. Which lines are cuts and which are rapids, and where a
+  rapid, homing or a tool change leaves the tool, is only tested.
+- They take the slab as it was read, an arc as short straight chords, and lengths in whole
+  nanometres. Reading the slab file, working out those lengths from your program and options, and
+  that an arc stays within 0.005 mm of its chords, is only tested.
 
 ### Checked on every run
 - Each piece of a split move is compared with the original path at nine points or more, with its
@@ -177,8 +178,8 @@ The proofs stop here:
 - No slowdown is found for a move that's already been written. If one were, it would stop.
 
 ### Only tested
-Besides those above: finding the corners, plunges and faces, that nothing is slowed without a
-reason, what's refused, the warnings, and the times.
+Besides those above: that nothing is slowed without a reason, what's accepted and what's refused,
+the warnings, and the times.
 
 Along with examples, generated programs are run before and after on a separate model of a
 controller, on generated slabs and with generated limits, and measured point by point. Scripts run a
