@@ -58,3 +58,60 @@ These follow README.md and NOTES.md, but could hurt. What I say of Grbl is from 
   `G0 X40 Y40 Z5 / G0 Z-5 / G0 X100` plunges and cuts at full speed, with none.
 - **Should a program that's cut short get a warning?** If the file ends at `G1 X16`, partway through
   `G1 X160`, that line is eased, given its line ending and sent, with exit 0.
+
+## 2027-01-07, second review, at ebbb2a6
+
+The options, the slab and `/` are as above. The code hasn't changed since that review, so its three
+bugs and five questions still stand.
+
+### What I tried
+- 12,000 generated programs on a new model, in mm and without `--decimals`, with ribs, zones, holes
+  and arcs in every plane. It looked for a feed that's lowered without a reason, a wrong count of
+  risky rapids, and a zone, rib, face, plunge or turn that's reached too fast. It found 27 that were
+  too slow, each on a steep helix that runs whole, as NOTES.md says. For turns, see the first
+  question below.
+- A program that arrives slowly, one that's replaced or rewritten while it's read, output appended
+  to its own input, two runs with one `-o`, a run that's killed, and closed standard streams. No
+  `-o` file was left half written or mixed. A killed run leaves one hidden file, which a later run
+  clears away.
+- Split lines that are crowded with other words, the smallest and largest arcs, and `--after` from a
+  pipe.
+- Times for long diagonal zones, slots and moves, trochoidal cuts, helical boring, 160,000 drilled
+  holes, rings, 199 different zone feeds, and a million moves of 0.01 mm. Apart from the bug below,
+  the slowest took about 40 s.
+
+### One bug
+4. **A diagonal lattice of plain zones takes minutes, where an upright one takes seconds.** Unlike
+   bug 2, it needs no fine tracing: the slab file is 9 KB.
+   - Input: the slab is `top 0 / bottom -12 / outline 0,0 1200,0 1200,1200 0,1200`, with 238 ribs
+     marked as zones of four corners. One is `zone 0,20 1180,1200 1182,1198 2,18`. Those parallel to
+     it start every 20 mm along the west and south sides, and run right across the slab. The other
+     119 are their mirror images, such as `zone 1200,20 20,1200 18,1198 1198,18`. The program
+     zigzags over all of it at Z-2 and F1500, in 2,000 rows of 2,000 moves, each 0.6 mm.
+   - Right answer: seconds. README.md gives about one for a million moves. With the same ribs given
+     as 7,200 short zones, each spanning 20 mm of X, it writes the very same bytes in 8 s. With 238
+     upright and level ribs, it takes 5 s.
+   - It took 127 s, and 122 s on a second run. Half as many ribs took 65 s, and a million moves 30 s.
+   - Other long diagonals are slow too, though I didn't see them take minutes. Over bug 2's slab,
+     rows 0.3 mm apart that are each one move took 23 s at 45°, against 6 s along X.
+
+### For the owner to decide
+These follow README.md and NOTES.md, or at least aren't ruled out there, but could hurt.
+
+- **Should the tool stay slow for a bend just after a sharp corner?** After a cut along Y40 to X100,
+  `G1 X100.819 Y40.574 / G1 X130 Y91.1` turns by 35°, and by 25° more 1 mm later. That's 60° within
+  the turn span, but the feed goes back to F1200 between the two. If the first bend is only 25°, it
+  stays at F400 for both. So the sharper turn gets the less care.
+- **Should a shape that crosses itself be refused, or get a warning?** It's easy to give a
+  rectangle's corners row by row, as in `outline 0,0 200,0 0,200 200,200`. That loses the west and
+  east edges, and a cut from X40 Y100 to X-30 leaves the stone at F1200. A zone that's given that
+  way loses half of its area. Neither gets a warning.
+- **Should it warn if no cut reaches the top?** If the program's Z is zeroed on the bed and the slab
+  file still says `top 0`, then `G0 X40 Y100 Z17 / G1 Z10 F600 / G1 X-30 F1200 / G0 Z17` comes out
+  unchanged, with exit 0. The only sign is `Slowed 0 of 2 moves`.
+- **Should `--after` take several names?** With `--after a.nc b.nc < carving.nc`, as `--after *.nc`
+  would give, b.nc is taken for the program. So the finished b.nc goes to the cutter again, and the
+  carving isn't read, with exit 0.
+- **Should an earlier program that leaves no slot get a warning of its own?** With
+  `--after a.nc --after empty.nc`, there's none so long as a.nc cuts through. The ribs that the
+  empty file should have given are then cut at full feed.
