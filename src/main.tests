@@ -685,3 +685,38 @@ test "the places have to be a whole number from 2 to 5" with scenarios {
     expect result.exit_code == 2 and result.stdout == "" and result.stderr.contains("--decimals")
   })
 }
+
+const out_to_the_west = "G0 X40 Y100 Z5\nG1 Z-2 F150\nG1 X-30 F1200\nG0 Z5\n"
+
+test "a shape whose corners are given row by row sends nothing to the cutter" with scenarios {
+  (shapes, line_number, sides) = each(
+    ("outline 0,0 200,0 0,200 200,200", 4, "200,0 to 0,200 and 200,200 to 0,0"),
+    (
+      "outline 0,0 200,0 200,200 0,200\nzone feed 120 60,60 140,60\n60,140 140,140",
+      5,
+      "140,60 to 60,140 and 140,140 to 60,60",
+    ),
+  )
+  with_screen(() => {
+    write_file("slab", "top 0\nedge-width 8\nbottom -12\n{shapes}\n")
+    expect run_command(options, input: out_to_the_west)
+      == failure(2, "slab, line {line_number}: its sides cross: {sides}")
+  })
+}
+
+test "a shape may repeat a corner, touch itself or overlap another" with scenarios {
+  shapes = """
+    # the slab
+    outline 0,0 200,0 # front
+
+    200,200 200,200 0,200 0,0
+    # a frame
+    zone 100,20 160,20 160,80 100,80 100,20 120,40 120,60 140,60 140,40 120,40
+    hole 150,50 210,50 210,60
+    """
+  with_screen(() => {
+    write_file("slab", "top 0\nedge-width 8\nbottom -12\n{shapes}\n")
+    expect eased_with("", out_to_the_west)
+      == "G1 Z-2 F150, G1 X16.015 F1200, G1 X-11.015 F250, G1 X-25.0 F1200, G1 X-30.0 F250, G0 Z5"
+  })
+}
