@@ -1,3 +1,4 @@
+import random
 import vectors { vec2 }
 import ./clearance { Pass }
 
@@ -58,4 +59,50 @@ test "a slab that's incomplete or impossible is refused" {
   expect mistake_in("top 0\nhole 0,0 9,0 0,9") == "0: it needs an outline"
   expect mistake_in("top 0\nbottom 20\n" + outline) == "0: the bottom has to be below the top"
   expect mistake_in("top 0\nedge-width -1\n" + outline) == "0: the edge-width can't be negative"
+}
+
+type Place = (Int, Int)
+
+// Solves for where the two sides' lines meet, as a fraction of the way along each.
+fn meet_between_ends(a: Place, b: Place, c: Place, d: Place) -> Bool {
+  whole = F64((b.0 - a.0) * (d.1 - c.1) - (b.1 - a.1) * (d.0 - c.0))
+  first = F64((c.0 - a.0) * (d.1 - c.1) - (c.1 - a.1) * (d.0 - c.0))
+  second = F64((c.0 - a.0) * (b.1 - a.1) - (c.1 - a.1) * (b.0 - a.0))
+  whole != 0.0 and 0.0 < first / whole < 1.0 and 0.0 < second / whole < 1.0
+}
+
+// Whether going on from the last corner to this one would cross a side.
+fn would_cross(corners: [Place], next: Place) -> Bool {
+  any i in 1..corners.size {
+    meet_between_ends(corners[i - 1], corners[i], corners[corners.size - 1], next)
+  }
+}
+
+// A small grid gives many sides that touch or run along each other. Most corners that would make a
+// crossing are left out, so that a shape often has just one to be found.
+test "a shape is refused just if two of its sides cross, at any scale" (seed: Int) {
+  var rng = random.new(seed)
+  for _ in 0..100 {
+    var corners = List<Place>(), is_crossed = false
+    (grid, count) = (2 + rng.below(7), 3 + rng.below(20))
+    while corners.size < count {
+      next = (rng.below(grid), rng.below(grid))
+      if would_cross(corners, next) {
+        if rng.chance(0.95) { continue }
+        is_crossed = true
+      }
+
+      corners.push(next)
+    }
+
+    keyword = ["outline", "hole", "zone", "zone feed 90"][rng.below(4)]
+    step = Number.units([1, 100_000_000, 249_999_999_999_999][rng.below(3)])
+    text = corners.map(((x, y)) => "{step * (x - 4)},{step * (y - 4)}").join(" ")
+    answer = mistake_in("top 0\n{outline}{keyword} {text}")
+    if is_crossed or would_cross(corners, corners[0]) {
+      expect answer.starts_with("3: its sides cross: ")
+    } else {
+      expect answer == "accepted"
+    }
+  }
 }
