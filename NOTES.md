@@ -21,6 +21,7 @@
 11. With a through feed, nothing is cut at or below the bottom faster than that.
 12. With `--decimals`, no coordinate, centre, radius or feed reaches the controller with more places
     than that.
+13. A slab file with a crossed shape sends nothing to the cutter.
 
 ## Other rules that a user would notice
 

@@ -113,6 +113,10 @@ Its numbers are mm, in the program's work coordinates. Corners may run on over s
     zone 60,60 70,60 70,70             # a fragile area
     zone feed 120 104,0 110,0 120,48   # one with its own limit
 
+Give a shape's corners in order around it. It's refused if two of its sides cross, away from the
+ends of both, as they do if a rectangle is given row by row. It may repeat a corner, its sides may
+touch or run along each other, and it may overlap another shape.
+
 ## The G-code that it reads
 
 G0 to G3, with arcs and helixes in any plane, by centre or by radius; mm or inches; and absolute or

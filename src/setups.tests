@@ -43,10 +43,32 @@ fn one_of(edit rng: Rng, choices: [F64]) -> F64 { choices[rng.below(choices.size
 
 fn any_feed(edit rng: Rng) -> Limit { Limit(numbers.Number(50 + rng.below(600))) }
 
-// Its corners are in no order, so it may be concave, go either way round or cross itself.
+// Whether the other two corners are on opposite sides of the line through the first two.
+fn divides(a: (F64, F64), b: (F64, F64), c: (F64, F64), d: (F64, F64)) -> Bool {
+  (x, y) = (b.0 - a.0, b.1 - a.1)
+  (x * (c.1 - a.1) - y * (c.0 - a.0)) * (x * (d.1 - a.1) - y * (d.0 - a.0)) < 0.0
+}
+
+// Reverses the corners between two sides that cross, until none do. Each time makes it shorter.
+fn untangled(take shape: Shape) -> Shape {
+  for i in 1..shape.size {
+    for j in i + 1..shape.size {
+      (a, b, c, d) = (shape[i - 1], shape[i], shape[j], shape[(j + 1) % shape.size])
+      if divides(a, b, c, d) and divides(c, d, a, b) {
+        shape[i..j + 1].reverse()
+        return untangled(shape)
+      }
+    }
+  }
+
+  shape
+}
+
+// It may be concave, go either way round or touch itself.
 fn any_shape(edit rng: Rng, size: Int) -> Shape {
   (x, y) = (rng.below(66 - size) - 5, rng.below(66 - size) - 5)
-  List.filled_by(3 + rng.below(5), _ => (F64(x + rng.below(size)), F64(y + rng.below(size))))
+  count = 3 + rng.below(5)
+  untangled(List.filled_by(count, _ => (F64(x + rng.below(size)), F64(y + rng.below(size)))))
 }
 
 pub fn from_seed(seed: Int) -> Setup {

@@ -169,7 +169,7 @@ pub fn Polygon.parts_near_or_inside(self, pass: Pass, reach: Size, margin: Size)
   merged(parts)
 }
 
-// This counts windings, so that a shape that crosses itself has no gap where it overlaps.
+// This counts windings, so that a shape that goes round twice has no gap where it overlaps.
 fn Polygon.encloses(self, point: FlatPoint) -> Bool {
   var windings = 0
   for i in @tree.overlapping(boxes.east_of(clearance.spot(point / 1e6))) {

@@ -1,8 +1,8 @@
 // The stone on the machine's bed, and the file that describes it. Its numbers are millimetres, in
 // the program's work coordinates.
 import vectors { vec2 }
+import ./crossings { Corner }
 import ./numbers { Coordinate, Limit, Number }
-import ./paths { FlatPoint }
 import ./shapes { Polygon }
 import ./zones { Zone, Zones }
 
@@ -69,7 +69,7 @@ fn entries(text: Str) -> List<Entry> {
 
 fn Entry.size(self) -> F64 {
   [value] = @values else fail @mistake("{@keyword} takes one number")
-  length_in(value) else fail @mistake("`{value}` isn't a number of millimetres")
+  F64(length_in(value) else fail @mistake("`{value}` isn't a number of millimetres"))
 }
 
 fn Entry.zone(self) -> Zone {
@@ -79,16 +79,21 @@ fn Entry.zone(self) -> Zone {
 }
 
 fn Entry.polygon(self, values: [Text]) -> Polygon {
-  corners = values.map(value => point_in(value) else fail @mistake("`{value}` isn't a point, X,Y"))
+  corners = values.map(value => corner_in(value) else fail @mistake("`{value}` isn't a point, X,Y"))
   if corners.size < 3 { fail @mistake("a shape needs at least three corners") }
-  Polygon(corners)
+  if crossings.find(corners) is some((a, b)) {
+    sides = [a, b].map(at => "{values[at]} to {values[(at + 1) % values.size]}")
+    fail @mistake("its sides cross: {sides.join(" and ")}")
+  }
+
+  Polygon(corners.map(corner => vec2(F64(corner.x), F64(corner.y))))
 }
 
-fn point_in(text: Str) -> FlatPoint? {
+fn corner_in(text: Str) -> Corner? {
   (x, y) = text.cut(',')
-  vec2(try length_in(x), try length_in(try y))
+  Corner { x: try length_in(x), y: try length_in(try y) }
 }
 
-fn length_in(text: Str) -> F64? { F64(try Coordinate.of(try Number.read(text))) }
+fn length_in(text: Str) -> Coordinate? { Coordinate.of(try Number.read(text)) }
 
 fn limit_in(text: Str) -> Limit? { Limit.of(try Number.read(text)) }
