@@ -720,3 +720,11 @@ test "a shape may repeat a corner, touch itself or overlap another" with scenari
       == "G1 Z-2 F150, G1 X16.015 F1200, G1 X-11.015 F250, G1 X-25.0 F1200, G1 X-30.0 F250, G0 Z5"
   })
 }
+
+test "a hole that's only half commented out sends nothing to the cutter" with scenarios {
+  with_screen(() => {
+    write_file("slab", "bottom -12\nedge-width 8\n{square}# hole 90,90 110,90\n110,110 90,110\n")
+    expect run_command(options, input: out_to_the_west)
+      == failure(2, "slab, line 6: corners can't run on past a whole-line comment")
+  })
+}
