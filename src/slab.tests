@@ -106,3 +106,34 @@ test "a shape is refused just if two of its sides cross, at any scale" (seed: In
     }
   }
 }
+
+table Filler | text: Str              | is_comment: Bool {
+  nothing    | ""                     | false
+  blank      | "\n \t"                | false
+  comment    | "\n# hole 1,1 2,1 2,2" | true
+  indented   | "\n\t #"               | true
+}
+
+test "a shape on several lines is read whole, or refused at the first corner past a comment" (
+  gaps: [(Bool, Filler, Filler); 4],
+) {
+  keyword = each("outline", "hole", "zone feed 90")
+  start = "# Slab 14\ntop 0\n{outline}# the next shape\n{keyword}"
+  var text = copy start, has_comment = false, stranded: Int? = none
+  for i, line in ["20,20", "30,20", "30,30", "hole 1,1 2,1\n2,2"] {
+    (has_remark, first, second) = gaps[i]
+    if has_remark { text += " # measured" }
+    text += "{first.text}{second.text}\n{line}"
+    if first.is_comment or second.is_comment { has_comment = true }
+    if has_comment and i < 3 and stranded is none { stranded = text.lines().size }
+  }
+
+  if stranded is some(number) {
+    expect mistake_in(text) == "{number}: corners can't run on past a whole-line comment"
+  } else {
+    (slab, plain) = (read(text), read("{start} 20,20 30,20 30,30\nhole 1,1 2,1 2,2"))
+    expect slab.edges.sides == plain.edges.sides
+    expect slab.zones.all.map(zone => zone.shape.sides)
+      == plain.zones.all.map(zone => zone.shape.sides)
+  }
+}
