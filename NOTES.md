@@ -21,7 +21,8 @@
 11. With a through feed, nothing is cut at or below the bottom faster than that.
 12. With `--decimals`, no coordinate, centre, radius or feed reaches the controller with more places
     than that.
-13. A slab file with a crossed shape sends nothing to the cutter.
+13. A slab file with a crossed shape, or with corners stranded after a comment, sends nothing to the
+    cutter.
 
 ## Other rules that a user would notice
 

@@ -103,7 +103,8 @@ common with three or fewer in inches. A wider `--tolerance` lets more be split.
 
 ## The slab file
 
-Its numbers are mm, in the program's work coordinates. Corners may run on over several lines.
+Its numbers are mm, in the program's work coordinates. Corners may run on over several lines, but
+not past a whole-line comment. So to comment out a shape, put a `#` on each of its lines.
 
     top 0                              # Z of the upper face (required)
     bottom -12                         # Z of the lower face, for cuts that go through

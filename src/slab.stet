@@ -53,14 +53,23 @@ pub fn read(text: Str) -> Slab {
 fn overall(reason: Str) -> Mistake { Mistake { line_number: none, reason } }
 
 fn entries(text: Str) -> List<Entry> {
-  var found = List<Entry>()
+  var found = List<Entry>(), is_past_comment = false
   for i, line in text.trim_prefix("\u{feff}").lines() {
     words = line.cut('#').0.words().map(word => Text(word))
+    if words.is_empty() and line.has('#') { is_past_comment = true }
     first = words.first() else continue
-    if first.has(',') and edit found.last() is some(entry) {
+    runs_on = first.has(',')
+
+    // The comment may be the first line of another shape, whose corners these are.
+    if runs_on and is_past_comment {
+      fail Mistake { line_number: i + 1, reason: "corners can't run on past a whole-line comment" }
+    }
+
+    if runs_on and edit found.last() is some(entry) {
       entry.values.append(words)
     } else {
       found.push(Entry { line_number: i + 1, keyword: first, values: words[1..] })
+      is_past_comment = false
     }
   }
 
