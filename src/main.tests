@@ -728,3 +728,29 @@ test "a hole that's only half commented out sends nothing to the cutter" with sc
       == failure(2, "slab, line 6: corners can't run on past a whole-line comment")
   })
 }
+
+test "the corner feed holds for a bend 1 mm after a corner, but not 3 mm after" with scenarios {
+  start = "G0 X40 Y40 Z5\nG1 Z-2 F150\n"
+  corner = "{start}G1 X100 F1200\nG1 X100.8 Y40.6\n"
+  input = "{corner}G1 X130.8 Y80.6\nG0 Z5\n{corner}G1 X102.4 Y41.8\nG1 X132.4 Y81.8\nG0 Z5\n"
+  output = """
+    {start}G1 X95.0 F1200
+    G1 X100.0 F400
+    G1 X100.8 Y40.6
+    G1 X127.8 Y76.6 F1200
+    G1 X130.8 Y80.6 F250
+    G0 Z5
+    {start}G1 X95.0 F1200
+    G1 X100.0 F400
+    G1 X100.8 Y40.6 F1200
+    G1 X102.4 Y41.8
+    G1 X129.4 Y77.8 F1200
+    G1 X132.4 Y81.8 F250
+    G0 Z5
+
+    """
+  with_screen(() => {
+    result = run_command(options, input)
+    expect result.exit_code == 0 and result.stdout == output
+  })
+}
