@@ -53,6 +53,10 @@ and mm per minute, even for a program in inches.
 | Any cut at or below the bottom | `--through-feed`, if it's given |
 | Any cut with `--rib-width` or less between the cutter and a finished slot | `--rib-feed`, if they're given |
 
+The corner feed holds until the turn's last bend. A bend is a junction of 1° or more, or any part of
+an arc that's tight enough to make the turn angle within the turn span. It belongs to the turn if it
+leaves the heading at least the turn angle from some heading within the turn span before it.
+
 `--cutter` is the diameter of the widest tool, and `--tolerance` (0.01 mm) is how far the path may
 move.
 

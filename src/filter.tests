@@ -182,6 +182,36 @@ test "a turn counts if either end of it is in the stone" {
   expect feeds_of(eased("G0 X50 Y100 Z{z}\nG1 X100 F1000\n{bends}", square, gentle)).contains("400")
 }
 
+// Turns north at 100,100, and goes on by these lines. Returns them, up to the first at full feed.
+fn held_after_corner(lines: Str) -> List<Text> {
+  after = copy eased("G0 X50 Y100 Z-2\nG1 X100 F1000\n{lines}")[2..]
+  copy after[..(after.find_where(line => line.ends_with("F1000")) else after.size)]
+}
+
+test "a corner's feed is held for a junction of 1 degree within the span, and nothing gentler" {
+  expect held_after_corner("Y102\nX100.873 Y152") == ["Y102"]
+  expect held_after_corner("Y102\nX100.872 Y152") == []
+  expect held_after_corner("Y102.001\nX101 Y152") == []
+}
+
+test "a junction of under 1 degree can still complete a turn" {
+  expect feeds_turning("X100.87 Y100.493\nX144.04 Y125.72") == "1000 400 1000 250"
+}
+
+test "a corner's feed isn't held for a bend that leaves the heading near all the recent ones" {
+  expect held_after_corner("X100.8 Y100.6\nX140 Y115") == []
+}
+
+// A radius of 3.82 mm makes 30 degrees in 2 mm.
+test "a corner's feed is held through an arc, if that's tight enough to be a turn itself" {
+  expect held_after_corner("G3 X99.866 Y101 R3.81\nG1 X86.4 Y151") == ["G3 X99.866 Y101 R3.81"]
+  expect held_after_corner("G3 X99.866 Y101 R3.83\nG1 X86.4 Y151") == []
+}
+
+test "a turn that starts in the stone is held for a bend above it" {
+  expect eased("G0 X50 Y100 Z-0.5\nG1 X100 F1000\nZ1\nY150")[4..] == ["G1 Z1.0 F400", "Y150 F1000"]
+}
+
 test "a corner in the air is left alone" {
   expect eased("G0 X50 Y50 Z2\nG1 X100 F1000\nY100") == ["G1 X100 F1000", "Y100"]
 }

@@ -1,5 +1,5 @@
 // The shape of one move, in millimetres. A place on it is a fraction, from 0 at its start to 1.
-import math { tau }
+import math { pi, tau }
 import vectors { Axis, Vec2, Vec3, vec2, vec3 }
 
 pub type Point = Vec3<F64>
@@ -104,6 +104,15 @@ pub fn Path.heading_at(self, fraction: F64) -> Point {
 }
 
 pub fn Path.length(self) -> F64 { @velocity_at(0.5).length() }
+
+// The least dot product of two headings within this distance of each other, if the path went on for
+// that long. Only the part of a helix's heading that's in its plane turns.
+pub fn Path.likeness_over(self, distance: F64) -> F64 {
+  curve = @arc else return 1.0
+  length = @length()
+  upright = (curve.rise / length).powi(2)
+  upright + (1.0 - upright) * min(curve.sweep.abs() * distance / length, pi).cos()
+}
 
 pub fn Path.turns_on(self, axis: Axis) -> Bool {
   @arc is some(curve) and curve.plane.normal != axis

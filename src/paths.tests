@@ -52,3 +52,12 @@ test "chords stay close to their arc" (microns: u32, degrees: u16, is_clockwise:
     expect (middle - path.point_at(from + step / 2.0)).length() <= chord_error + 1e-8
   }
 }
+
+test "a helix's heading turns less than that of its circle" {
+  (start, distance) = (vec3(2.0, 0.0, 0.0), each(0.0, 1.0, 6.0))
+  helix = arc(start, vec3(2.0, 0.0, each(0.0, -9.0, 80.0)), :xy, vec2(0.0, 0.0), each(true, false))
+  (first, opposite) = (helix.heading_at(0.0), helix.heading_at(0.5))
+  later = helix.heading_at(distance / helix.length())
+  expect helix.likeness_over(distance).is_near(first.dot(later), 1e-9)
+  expect helix.likeness_over(1000.0).is_near(first.dot(opposite), 1e-9)
+}

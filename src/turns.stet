@@ -9,11 +9,24 @@ import ./slab { Slab }
 // Which way the tool is going at a place along the cut.
 data Bearing { at: Distance, heading: Point, is_cutting: Bool }
 
-pub type Turns { recent: Deque<Bearing> = Deque() }
+// A junction that's gentler than this isn't a bend.
+const least_bend_degrees = 1.0
+
+// Two headings are at least this angle apart if their dot product is no more than the result. The
+// allowance keeps a turn of exactly that angle from being lost to rounding.
+fn most_alike(degrees: F64) -> F64 { degrees.to_radians().cos() + 1e-9 }
+
+// This has the bearings within the turn span. Once a turn is found, those up to its start are
+// `spent`. Only a bend is compared with them, or the straight moves after it would find it again.
+pub type Turns {
+  spent: Deque<Bearing> = Deque(),
+  recent: Deque<Bearing> = Deque(),
+  slowed_to: Distance? = none,  // The end of the last turn that was found.
+}
 
 pub fn Turns.new() -> Turns { Turns {} }
 
-// Takes the next move of the cut, and returns the sharp turns that it completes.
+// Takes the next move of the cut, and returns the sharp turns that it completes or carries on.
 pub fn Turns.follow(
   edit self,
   path: Path,
@@ -23,6 +36,8 @@ pub fn Turns.follow(
 ) -> List<Hazard> {
   var found = List<Hazard>()
   count = path.chord_count()
+  is_tight =
+    path.arc is not none and path.likeness_over(limits.turn_span) <= most_alike(limits.turn_angle)
   for step in 0..=count {
     fraction = F64(step) / F64(count)
     bearing = Bearing {
@@ -31,34 +46,57 @@ pub fn Turns.follow(
       is_cutting: path.point_at(fraction).z <= hazards.cutting_height(stone, limits),
     }
 
-    if @add(bearing, limits) is some(turn) { found.push(turn) }
+    is_bend = is_tight or (step == 0 and @bends_to(bearing.heading))
+    from = @add(bearing, is_bend, limits) else continue
+
+    // A tight arc goes on bending until it's next looked at.
+    to = if is_tight { stretch.at_step(min(step + 1, count), count) } else { bearing.at }
+    found.push(Hazard { from, to, limit: limits.corner_feed })
+    @slowed_to = to
   }
 
   found
 }
 
-// Returns the sharp turn that this bearing completes, unless both its ends are above the stone.
-fn Turns.add(edit self, now: Bearing, limits: Limits) -> Hazard? {
-  earliest = now.at - feeds.nanometres(limits.turn_span)
-  while @recent.first() is some(first) and first.at < earliest { _ = @recent.pop_front() }
-  if @recent.last() is some(last) and last.heading == now.heading { _ = @recent.pop_back() }
-  start = @take_start_of_turn(now.heading, limits)
-  @recent.push_back(now)
-
-  before = try start
-  if not before.is_cutting and not now.is_cutting { return none }
-  Hazard { from: before.at, to: now.at, limit: limits.corner_feed }
+fn Turns.bends_to(self, heading: Point) -> Bool {
+  @recent.last() is some(last) and last.heading.dot(heading) <= most_alike(least_bend_degrees)
 }
 
-// Finds the latest bearing that's sharply different. It's dropped, along with those before it, so
-// that a turn isn't found again by the moves after it.
-fn Turns.take_start_of_turn(edit self, heading: Point, limits: Limits) -> Bearing? {
-  // The allowance keeps a turn of exactly the operator's angle from being lost to rounding.
-  sharp = limits.turn_angle.to_radians().cos() + 1e-9
+// Returns where to slow from, if this bearing completes a sharp turn or carries one on. A turn
+// doesn't count if both its ends are above the stone.
+fn Turns.add(edit self, now: Bearing, is_bend: Bool, limits: Limits) -> Distance? {
+  earliest = now.at - feeds.nanometres(limits.turn_span)
+  while @spent.first() is some(first) and first.at < earliest { _ = @spent.pop_front() }
+  while @recent.first() is some(first) and first.at < earliest { _ = @recent.pop_front() }
+  if @recent.last() is some(last) and last.heading == now.heading { _ = @recent.pop_back() }
+  sharp = most_alike(limits.turn_angle)
+  start = @spend_start_of_turn(now.heading, sharp)
+  @recent.push_back(now)
+  if start is some(before) and (before.is_cutting or now.is_cutting) { return before.at }
+
+  // Above the stone, a bend can only carry on a turn that's been slowed.
+  is_turning = @slowed_to is some(end) and end >= earliest
+  if not is_bend or not (now.is_cutting or is_turning) { return none }
+  for i in reverse 0..@spent.size {
+    before = @spent[i]
+    if before.heading.dot(now.heading) <= sharp and (before.is_cutting or now.is_cutting) {
+      return max(before.at, @slowed_to else before.at)
+    }
+  }
+
+  none
+}
+
+// Finds the latest recent bearing that's sharply different, and spends it and those before it.
+fn Turns.spend_start_of_turn(edit self, heading: Point, sharp: F64) -> Bearing? {
   for i in reverse 0..@recent.size {
-    if @recent[i].heading.dot(heading) > sharp { continue }
-    for _ in 0..i { _ = @recent.pop_front() }
-    return @recent.pop_front()
+    start = @recent[i]
+    if start.heading.dot(heading) > sharp { continue }
+    for _ in 0..=i {
+      @spent.push_back(@recent.pop_front() else panic("the start is recent"))
+    }
+
+    return start
   }
 
   none

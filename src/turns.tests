@@ -121,10 +121,26 @@ test "the tool is slow for the whole lead before each bend of a sharp turn" (see
   }
 }
 
-test "among straight moves, the corner feed always ends at a bend of a sharp turn" (seed: Int) {
+// The junctions, however gentle, that take the heading past the turn angle from a recent one.
+fn completions(strokes: [Stroke], chosen: Limits) -> List<F64> {
+  var found = List<F64>()
+  for i in 1..strokes.size {
+    (last, stroke) = (strokes[i - 1], strokes[i])
+    for early in strokes[..i] {
+      before = turned_by([early], stroke.from, last.heading, chosen.turn_span)
+      after = turned_by([early], stroke.from, stroke.heading, chosen.turn_span)
+      if before < chosen.turn_angle <= after { found.push(stroke.from) }
+    }
+  }
+
+  found
+}
+
+test "among straight moves, the corner feed ends where a turn is completed or bends" (seed: Int) {
   var rng = random.new(seed)
   (strokes, chosen) = (any_strokes(edit rng, has_arcs: false), any_limits(edit rng))
-  (parts, bends) = (slow_parts(strokes, chosen), bends_past(chosen.turn_angle, strokes, chosen))
+  parts = slow_parts(strokes, chosen)
+  bends = bends_past(chosen.turn_angle, strokes, chosen) + completions(strokes, chosen)
   for (_, end) in parts {
     expect parts.any(next => next.0 == end) or bends.any(bend => bend.is_near(end, 0.002))
   }
