@@ -754,3 +754,22 @@ test "the corner feed holds for a bend 1 mm after a corner, but not 3 mm after" 
     expect result.exit_code == 0 and result.stdout == output
   })
 }
+
+const two_circles = """
+  G0 X40 Y100 Z5
+  G1 Z-12 F150
+  G2 I15.3276
+  G0 Z5
+  G0 X115.32
+  G1 Z-2
+  G2 I-15.3276 F1200
+  G0 Z5
+  """
+
+test "a rib is slowed if it's only within the rib width once its arcs are rounded" with scenarios {
+  with_screen(() => {
+    expect eased_with("--decimals 2 --rib-feed 250 --rib-width 8.003 --lead 50", two_circles)
+      == "G1 Z-12 F150, G2 I15.33, G0 Z5, G0 X115.32, G1 Z-2, G2 I-15.33 F250, G0 Z5"
+    expect eased_with("--decimals 2 --rib-feed 200 --rib-width 8.003", two_circles).contains("F200")
+  })
+}
