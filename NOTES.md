@@ -24,6 +24,8 @@
 13. A slab file with a crossed shape, or with corners stranded after a comment, sends nothing to the
     cutter.
 14. The tool stays slow until a sharp turn is over.
+15. On the path as it's written, rounding never leaves the tool too fast in a zone, at a rib or in a
+    through cut.
 
 ## Other rules that a user would notice
 
@@ -56,6 +58,8 @@
   and G49, which leave the tool where it is. The point that G28 or G30 goes by counts as an end.
 - The bottom and the rib band are widened by the tolerance plus 0.005 mm. So a skin that's no
   thicker than that counts as cut through, for the through feed, the slots and the warning.
+- Where a cut or a slot is an arc, and rounding is coarse for the tolerance, the rib band is widened
+  by up to 0.005 mm more.
 - A rapid near a finished slot gets the same words as one in an edge zone, and is counted with them.
 - An earlier program has its own units and modes. All its slots are finished from the start, even if
   it ends in the stone, and it adds nothing to the output, the times or the warnings.

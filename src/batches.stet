@@ -6,14 +6,26 @@ import ./clearance { Direction, Part, Pass, Side, Spot }
 import ./paths { FlatPoint }
 import ./shapes
 
-pub type Batch { pub readonly sides: List<Side>, tree: BoxTree }
-  claim @tree.boxes == @sides.map(side => boxes.around(side.from, side.to))
+// A slot's centre line, and how far from it the real one may be, for a chord and for rounding.
+pub data Slot { side: Side, blur: Size }
 
-pub fn Batch.new(take sides: List<Side>) -> Batch {
-  claim result.sides == old sides
+fn Slot.bounds(self) -> Bounds { boxes.around(@side.from, @side.to) }
 
-  tree = BoxTree(sides.map(side => boxes.around(side.from, side.to)))
-  Batch { sides, tree }
+// How far the band beside a slot is widened. `blur` is that of the move that passes it.
+pub data Margin { least: Size, blur: Size }
+
+// The slot and the move may each be nearer to the other than they seem.
+fn Margin.beside(self, slot_blur: Size) -> Size { max(@least, @blur + slot_blur) }
+
+pub type Batch { pub readonly slots: List<Slot>, tree: BoxTree, most_blur: Size }
+  claim @tree.boxes == @slots.map(slot => slot.bounds())
+
+pub fn Batch.new(take slots: List<Slot>) -> Batch {
+  claim result.slots == old slots
+
+  tree = BoxTree(slots.map(slot => slot.bounds()))
+  most_blur = slots.max_by(slot => slot.blur)?.blur else 0
+  Batch { slots, tree, most_blur }
 }
 
 // A part of the pass that isn't near any side in the tree's nodes before `node`.
@@ -26,27 +38,25 @@ spec fn Batch.is_near_from(self, node: Int, pass: Pass, at: Int, reach: Int) -> 
 
 spec fn Batch.is_near_leaf(self, leaf: Int, pass: Pass, at: Int, reach: Int) -> Bool {
   @tree.nodes.get(leaf)?.item is some(item)
-    and 0 <= item < @sides.size
-    and clearance.is_near(pass, at, @sides[item], reach)
+    and 0 <= item < @slots.size
+    and clearance.is_near(pass, at, @slots[item].side, reach)
 }
 
 // The parts of the pass that are within reach of a side, widened by the margin. They may overlap.
-pub fn Batch.parts_near(self, pass: Pass, reach: Size, margin: Size) -> List<Part> {
+pub fn Batch.parts_near(self, pass: Pass, reach: Size, margin: Margin) -> List<Part> {
   claim every at in 0..=pass.steps {
-    every side in @sides {
-      not clearance.is_near(pass, at, side, reach) or shapes.covers(result, at)
+    every slot in @slots {
+      not clearance.is_near(pass, at, slot.side, reach) or shapes.covers(result, at)
     }
   }
 
-  area = boxes.around(pass.from, pass.to, reach + margin)
+  area = boxes.around(pass.from, pass.to, reach + margin.beside(@most_blur))
   prove every at in 0..=pass.steps {
-    every side in @sides {
-      if clearance.is_near(pass, at, side, reach) {
-        boxes.around(side.from, side.to).overlaps(area)
-      }
+    every slot in @slots {
+      if clearance.is_near(pass, at, slot.side, reach) { slot.bounds().overlaps(area) }
     }
   } by {
-    clearance.is_near_only_in_box(pass, at, side, reach)
+    clearance.is_near_only_in_box(pass, at, slot.side, reach)
   }
 
   if @tree.bounds() is some(all) and not all.overlaps(area) { return [] }
@@ -76,7 +86,7 @@ pub fn Batch.parts_near(self, pass: Pass, reach: Size, margin: Size) -> List<Par
 
 // Finds the next side that's near any of the gap. Returns where the pass is near it, and the node
 // to go on from.
-fn Batch.first_near(self, pass: Pass, gap: Gap, reach: Size, margin: Size) -> (Part, Size)? {
+fn Batch.first_near(self, pass: Pass, gap: Gap, reach: Size, margin: Margin) -> (Part, Size)? {
   proved require 0 <= gap.part.from and gap.part.to <= pass.steps
 
   claim every at in gap.part.from..=gap.part.to {
@@ -86,15 +96,14 @@ fn Batch.first_near(self, pass: Pass, gap: Gap, reach: Size, margin: Size) -> (P
   }
 
   probe = Probe(pass, gap.part, reach)
-  area = boxes.around(pass.from, pass.to, reach + margin)
+  widest = margin.beside(@most_blur)
+  area = boxes.around(pass.from, pass.to, reach + widest)
   prove every at in 0..=pass.steps {
-    every side in @sides {
-      if clearance.is_near(pass, at, side, reach) {
-        boxes.around(side.from, side.to).overlaps(area)
-      }
+    every slot in @slots {
+      if clearance.is_near(pass, at, slot.side, reach) { slot.bounds().overlaps(area) }
     }
   } by {
-    clearance.is_near_only_in_box(pass, at, side, reach)
+    clearance.is_near_only_in_box(pass, at, slot.side, reach)
   }
 
   var next = gap.node
@@ -104,14 +113,15 @@ fn Batch.first_near(self, pass: Pass, gap: Gap, reach: Size, margin: Size) -> (P
     }
 
     node = @tree.nodes[next]
-    if not node.bounds.overlaps(area) or probe.is_clear_of(node.bounds, reach, margin) {
+    if not node.bounds.overlaps(area) or probe.is_clear_of(node.bounds, reach, widest) {
       next = node.end
       continue
     }
 
     next += 1
     if node.item is some(item)
-        and shapes.part_near(pass, @sides[item], reach, margin) is some(near)
+        and shapes.part_near(pass, @slots[item].side, reach, margin.beside(@slots[item].blur))
+          is some(near)
         and near.shared_with(gap.part) is not none {
       return (near, next)
     }

@@ -5,15 +5,20 @@ type Place = (Step, Step)
 fn on_grid(place: Place) -> Spot { Spot { x: place.0 * 1_000_000, y: place.1 * 1_000_000 } }
 
 test "the search finds what looking at every side finds" (
-  ends: List<(Place, Place)>,
+  ends: List<(Place, Place, Step)>,
   from: Place,
   to: Place,
 ) {
-  (reach, margin) = (Size(each(0, 700_000, 3_100_000)), Size(7100))
-  sides = ends.map(((a, b)) => Side { from: on_grid(a), to: on_grid(b) })
+  (reach, margin) = (Size(each(0, 700_000, 3_100_000)), Margin { least: 7100, blur: 3000 })
+  slots = ends.map(((a, b, blur)) => {
+    Slot { side: Side { from: on_grid(a), to: on_grid(b) }, blur: blur * 2100 }
+  })
+
   pass = Pass { from: on_grid(from), to: on_grid(to), steps: 1_000_000_000 }
-  expected = shapes.merged(sides.filter_map(side => shapes.part_near(pass, side, reach, margin)))
-  found = shapes.merged(Batch(sides).parts_near(pass, reach, margin))
+  expected = shapes.merged(
+    slots.filter_map(slot => shapes.part_near(pass, slot.side, reach, max(7100, 3000 + slot.blur)))
+  )
+  found = shapes.merged(Batch(slots).parts_near(pass, reach, margin))
 
   // Floats put a part's ends at the nearest step, where the exact check may find it clear.
   expect found.size == expected.size
@@ -25,5 +30,6 @@ test "the search finds what looking at every side finds" (
 test "a move that's near a thousand sides is settled by a few" {
   sides = List.filled_by(1000, i => Side { from: Spot { x: i, y: 0 }, to: Spot { x: i + 1, y: 0 } })
   pass = Pass { from: Spot { x: 400, y: 50 }, to: Spot { x: 600, y: 50 }, steps: 200 }
-  expect Batch(sides).parts_near(pass, 1000, 10) == [pass.whole()]
+  batch = Batch(sides.map(side => Slot { side, blur: 0 }))
+  expect batch.parts_near(pass, 1000, Margin { least: 10, blur: 0 }) == [pass.whole()]
 }

@@ -1,6 +1,6 @@
 // Takes a program a line at a time, and gives back the revised one. It holds a move only until it
 // has seen far enough past it to know that nothing more can slow it.
-import ./clearance { Side }
+import ./batches { Slot }
 import ./feeds { Distance, Stretch }
 import ./hazards { Chord, Hazard, Risk }
 import ./legs
@@ -10,7 +10,7 @@ import ./numbers { Decimals, Limit, Units }
 import ./refusal { because }
 import ./report { Report }
 import ./schedule { Schedule }
-import ./shortening
+import ./shortening { Rounding }
 import ./slab { Slab }
 import ./slots { Slots }
 import ./turns { Turns }
@@ -105,17 +105,20 @@ pub fn Filter.add_line(edit self, raw: [u8]) {
   }
 
   // A move is judged by the slots that were finished before its line, and then leaves its own.
-  claim before Filter.add_move(filter, _, _) { identical(filter.slots, old @slots) }
+  claim before Filter.add_move(filter, _, _, _) { identical(filter.slots, old @slots) }
   claim if succeeds and @limits.ribs is not none {
     last Machine.run returned action
       and if action is :feed(move) {
-        every side in slots.left_by(move.path, @stone, @limits) { @slots.has(side) }
+        last shortening.rounding_of returned rounding
+          and every slot in slots.left_by(move.path, rounding.drift, @stone, @limits) {
+            @slots.has(slot)
+          }
       }
   }
 
   // None is left open once the tool is out of the stone.
   claim if succeeds and slots.is_lifted(@machine.height(), @stone) {
-    every side: Side { not @slots.is_open(side) }
+    every slot: Slot { not @slots.is_open(slot) }
   }
 
   claim if fails {
@@ -129,8 +132,9 @@ pub fn Filter.add_line(edit self, raw: [u8]) {
   match action {
     :stay => @add_unchanged(line)
     :feed(move) => {
-      @add_move(line, move)
-      @slots.add_cut(move.path, @stone, @limits)
+      rounding = shortening.rounding_of(line, move, @machine, @limits)
+      @add_move(line, move, rounding)
+      @slots.add_cut(move.path, rounding.drift, @stone, @limits)
     }
     :travel(rapids) => @add_travel(line, rapids)
   }
@@ -205,7 +209,7 @@ fn Filter.add_travel(edit self, line: Line, rapids: [Rapid]) {
   @add_unchanged(line)
 }
 
-fn Filter.add_move(edit self, take line: Line, move: Move) {
+fn Filter.add_move(edit self, take line: Line, move: Move, rounding: Rounding) {
   proved require machine.is_given_by(move, line)
 
   claim if succeeds {
@@ -217,7 +221,9 @@ fn Filter.add_move(edit self, take line: Line, move: Move) {
   // Every place that's found on the move, or that it completes, reaches the schedule.
   claim if succeeds {
     @held.last() is some(held)
-      and every hazard in hazards.along(move.path, held.stretch, @stone, @slots, @limits) {
+      and every hazard in hazards.along(
+        move.path, rounding.drift, held.stretch, @stone, @slots, @limits,
+      ) {
         @is_slow_for(hazard)
       }
       and last Turns.follow returned turns
@@ -242,8 +248,6 @@ fn Filter.add_move(edit self, take line: Line, move: Move) {
   }
 
   length = feeds.nanometres(move.path.length())
-  rounded = shortening.rounded_arc(line, move, @machine, @limits)
-  excess = if rounded is some(arc) { feeds.nanometres(arc.length()) - length } else { 0 }
 
   // A move that's under a nanometre still needs a place of its own along the cut.
   end = Distance.of(@cut.length + max(length, 1)) else fail because("the cut is too long")
@@ -252,9 +256,9 @@ fn Filter.add_move(edit self, take line: Line, move: Move) {
   stretch = Stretch { from: @cut.length, to: end, feed }
   @cut.length = end
   @cut.ends_in_stone = move.path.to.z <= hazards.cutting_height(@stone, @limits)
-  @held.push_back(Held { line, move, stretch, excess })
+  @held.push_back(Held { line, move, stretch, excess: rounding.excess })
   turns = @cut.turns.follow(move.path, stretch, @stone, @limits)
-  found = hazards.along(move.path, stretch, @stone, @slots, @limits)
+  found = hazards.along(move.path, rounding.drift, stretch, @stone, @slots, @limits)
   @slow_for(found)
   @slow_for(turns)
   prove every step: Chord {

@@ -1,5 +1,6 @@
 // Finds the places along a move where the stone could chip.
 import vectors { vec3 }
+import ./batches { Margin }
 import ./clearance { Nanometres, Part, Pass, nanometres }
 import ./feeds { Distance, Stretch }
 import ./limits { Limits, Ribs }
@@ -36,15 +37,16 @@ fn Chord.part_above(self, level: Int) -> Part? {
 
 // How near the tool's centre has to be to a marked zone or to an edge. Every boundary is pushed out
 // by `margin`, so that neither a chord nor a rounded split point can put the tool on the wrong
-// side.
-data Reach { zone: Size, edge: Size, margin: Size }
+// side. `blur` is how far those can really put it from the chord that's searched.
+data Reach { zone: Size, edge: Size, margin: Size, blur: Size }
 
-fn Reach.new(stone: Slab, limits: Limits) -> Reach {
+fn Reach.new(stone: Slab, limits: Limits, blur: F64) -> Reach {
   radius = nanometres(limits.cutter / 2.0)
   Reach {
     zone: Size(radius),
     edge: Size(radius + nanometres(stone.edge_width)),
     margin: Size(nanometres(limits.margin())),
+    blur: Size(nanometres(blur)),
   }
 }
 
@@ -136,9 +138,11 @@ pub spec fn has_limits_of(
   }
 }
 
-// `stretch` says where the move is along the cut.
+// `stretch` says where the move is along the cut, and `drift` how far from its path it may be
+// written.
 pub fn along(
   path: Path,
+  drift: F64,
   stretch: Stretch,
   stone: Slab,
   slots: Slots,
@@ -149,8 +153,8 @@ pub fn along(
   }
 
   var found = List<Hazard>()
-  reach = Reach(stone, limits)
   count = path.chord_count()
+  reach = Reach(stone, limits, blur: drift + path.chord_gap(count))
   var from = path.at_step(0, count)
   for index in 0..count {
     invariant identical(from, path.at_step(index, count))
@@ -194,7 +198,10 @@ fn add_hazards(
   top = nanometres(stone.top)
   cutting = step.part_below(top + reach.margin) else return
   add_zones(edit found, step, cutting, stone, reach, limits.edge_feed)
-  if limits.ribs is some(ribs) { add_ribs(edit found, step, cutting, slots, ribs, limits) }
+  if limits.ribs is some(ribs) {
+    add_ribs(edit found, step, cutting, slots, ribs, reach, limits)
+  }
+
   if step.is_plunge(limits) { found.push(step.hazard(cutting, limits.plunge_feed)) }
   add_face_crossings(edit found, step, stone, reach.margin, limits)
 }
@@ -296,8 +303,12 @@ pub fn risk_of(rapid: Rapid, stone: Slab, slots: Slots, limits: Limits) -> Risk?
   step = Chord(from, to, 0, feeds.nanometres((to - from).length()))
   var found = List<Hazard>()
   below = try step.part_below(nanometres(depth))
-  add_zones(edit found, step, below, stone, Reach(stone, limits), limits.edge_feed)
-  if limits.ribs is some(ribs) { add_ribs(edit found, step, below, slots, ribs, limits) }
+  reach = Reach(stone, limits, blur: 0.0)
+  add_zones(edit found, step, below, stone, reach, limits.edge_feed)
+  if limits.ribs is some(ribs) {
+    add_ribs(edit found, step, below, slots, ribs, reach, limits)
+  }
+
   if found.is_empty() { none } else { :edge_zone }
 }
 
@@ -344,6 +355,7 @@ fn add_ribs(
   within: Part,
   slots: Slots,
   ribs: Ribs,
+  reach: Reach,
   limits: Limits,
 ) {
   claim (old found).is_prefix_of(found)
@@ -353,8 +365,8 @@ fn add_ribs(
     }
   }
 
-  reach = Size(nanometres(limits.cutter) + nanometres(ribs.width))
-  parts = slots.parts_near(step.pass, reach, Size(nanometres(limits.margin())))
+  band = Size(nanometres(limits.cutter) + nanometres(ribs.width))
+  parts = slots.parts_near(step.pass, band, Margin { least: reach.margin, blur: reach.blur })
   add_parts(edit found, step, within, parts, ribs.feed)
 }
 

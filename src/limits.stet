@@ -30,7 +30,7 @@ pub data Limits {
 pub fn Limits.margin(self) -> F64 { @tolerance + paths.chord_error }
 
 // How far rounding to `decimals` may move a path. A slot and a cut can move toward each other, so
-// with ribs they share the margin, of which an arc's chords take some.
+// with ribs each has less.
 pub fn Limits.room_to_round(self, is_arc: Bool) -> F64 {
   if @ribs is none { return @tolerance }
   if is_arc { @tolerance / 2.0 } else { min(@tolerance, @margin() / 2.0) }

@@ -111,7 +111,7 @@ fn add_earlier(edit earlier: Slots, file: cli.File, stone: Slab, chosen: Limits)
       fail bad_setup("{file.text()}, line {line_number}: {e.reason}")
     }
 
-    if action is :feed(move) { earlier.add_cut(move.path, stone, chosen) }
+    if action is :feed(move) { earlier.add_cut(move.path, drift: 0.0, stone, chosen) }
   }
 
   earlier.finish()

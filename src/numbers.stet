@@ -40,9 +40,14 @@ pub fn round_down(feed: Feed, decimals: Decimals?) -> Feed? {
 expect round_down(15.748, 2) == 15.74 and round_down(0.009, 2) is none
 
 // `places` is the most decimal places that a new point is written with.
-pub table Units | millimetres: F64 | places: Int {
+pub table Units | millimetres: F64 | places: Decimals {
   mm            | 1.0              | 4
   inch          | 25.4             | 5
+}
+
+// How far apart the new points that can be written are, in millimetres.
+pub fn Units.spacing(self, decimals: Decimals?) -> F64 {
+  F64(last_place(min(@places, decimals else @places))) * @millimetres
 }
 
 // Returns none if the length is out of range.

@@ -156,15 +156,21 @@ pub const chord_error = 0.005
 
 const widest_chord_degrees = 3.0
 
-pub fn Path.chord_count(self, error: F64 = chord_error) -> Size {
-  claim result >= 1 and (@arc is not none or result == 1)
-
-  curve = @arc else return 1
+// How far the path can be from this many equal chords.
+pub fn Path.chord_gap(self, count: Int) -> F64 {
+  curve = @arc else return 0.0
   sweep = curve.sweep.abs()
   widening = curve.widening.abs()
 
   // A chord is off by at most an eighth of the curve's second derivative over it.
   bend = (curve.radius + widening) * sweep * sweep + 2.0 * widening * sweep
-  count = max((bend / (8.0 * error)).sqrt(), sweep.to_degrees() / widest_chord_degrees)
+  bend / (8.0 * F64(count) * F64(count))
+}
+
+pub fn Path.chord_count(self, error: F64 = chord_error) -> Size {
+  claim result >= 1 and (@arc is not none or result == 1)
+
+  curve = @arc else return 1
+  count = max((@chord_gap(1) / error).sqrt(), curve.sweep.abs().to_degrees() / widest_chord_degrees)
   Size(max(count.ceil().to_int() else panic("an arc's size is bounded by its coordinates"), 1))
 }

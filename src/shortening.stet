@@ -1,4 +1,5 @@
 // Shortens a program's own numbers, for a controller that takes only so many decimal places.
+import ./feeds
 import ./limits { Limits }
 import ./machine { Machine, Move }
 import ./numbers { Decimals, Feed, Number }
@@ -82,9 +83,34 @@ fn short_value(word: Word, places: Decimals) -> Number {
   }
 }
 
+// What rounding does to a move. `excess` is how many nanometres longer its own line makes it.
+// `drift` is the furthest that it can be written from its path, in millimetres, even if it's split.
+pub data Rounding { excess: Int, drift: F64 }
+
+pub fn rounding_of(line: Line, move: Move, controller: Machine, limits: Limits) -> Rounding {
+  rounded = rounded_arc(line, move, controller, limits)
+  excess = rounded.map(arc => feeds.nanometres(arc.length()) - feeds.nanometres(move.path.length()))
+  room = limits.room_to_round(is_arc: move.path.arc is not none)
+  Rounding { excess: excess else 0, drift: min(unchecked_drift(move, rounded, limits), room) }
+}
+
+// How far rounding could take a move from its path, if what strays weren't turned down.
+fn unchecked_drift(move: Move, rounded: Path?, limits: Limits) -> F64 {
+  if move.only_axis() is not none { return 0.0 }
+
+  // A new point or centre moves by up to half of this on each axis.
+  spacing = move.modes.units.spacing(limits.decimals)
+  arc = move.path.arc else return spacing
+
+  // An arc moves with its ends, and twice as far as its centre. One that widens magnifies that.
+  shift = max(0.75 * spacing, ((rounded?.arc?.centre else arc.centre) - arc.centre).length())
+  (start, end) = (arc.radius, arc.radius + arc.widening)
+  3.0 * shift * max(start, end) / min(start, end)
+}
+
 // The path that the controller makes of a shortened line, if the move that it just ran is an arc.
 // A centre or a radius that's rounded can move an arc by far more than it changes itself.
-pub fn rounded_arc(line: Line, move: Move, controller: Machine, limits: Limits) -> Path? {
+fn rounded_arc(line: Line, move: Move, controller: Machine, limits: Limits) -> Path? {
   (some(places), some(_)) = (limits.decimals, move.path.arc) else return none
   path = controller.arc(line, move.path, move.motion is :clockwise) catch e {
     fail because("with {places} decimal places, {e.reason}")

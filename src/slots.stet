@@ -1,6 +1,6 @@
 // Remembers where the slab has been cut through. A slot is kept as its centre line, and only counts
 // once it's finished, so that a cut isn't slowed by its own trail.
-import ./batches { Batch }
+import ./batches { Batch, Margin, Slot }
 import ./clearance { Part, Pass, Side, nanometres }
 import ./limits { Limits }
 import ./paths { Path, Point }
@@ -8,7 +8,7 @@ import ./shapes
 import ./slab { Slab }
 
 pub type Slots {
-  open: List<Side> = [],
+  open: List<Slot> = [],
 
   // A batch can't grow, so it's rebuilt to take in a later one. Each is kept over twice the size of
   // the next, so that there are few to search, and a slot is only in a few rebuilds.
@@ -16,37 +16,38 @@ pub type Slots {
   pub readonly has_reached_bottom: Bool = false,
 }
 
-pub spec fn Slots.is_open(self, side: Side) -> Bool { @open.has(side) }
+pub spec fn Slots.is_open(self, slot: Slot) -> Bool { @open.has(slot) }
 
-pub spec fn Slots.is_finished(self, side: Side) -> Bool {
-  any batch in @finished { batch.sides.has(side) }
+pub spec fn Slots.is_finished(self, slot: Slot) -> Bool {
+  any batch in @finished { batch.slots.has(slot) }
 }
 
-pub spec fn Slots.has(self, side: Side) -> Bool { @is_open(side) or @is_finished(side) }
+pub spec fn Slots.has(self, slot: Slot) -> Bool { @is_open(slot) or @is_finished(slot) }
 
 pub spec fn Slots.keeps(self, before: Slots) -> Bool {
-  every side: Side {
-    (@has(side) or not before.has(side)) and (@is_finished(side) or not before.is_finished(side))
+  every slot: Slot {
+    (@has(slot) or not before.has(slot)) and (@is_finished(slot) or not before.is_finished(slot))
   }
 }
 
 // Whether the tool, after `at` steps, is within reach of a finished slot's centre line.
 pub spec fn Slots.is_near(self, pass: Pass, at: Int, reach: Int) -> Bool {
-  any side: Side {
-    @is_finished(side) and clearance.is_near(pass, at, side, reach)
+  any slot: Slot {
+    @is_finished(slot) and clearance.is_near(pass, at, slot.side, reach)
   }
 }
 
 pub fn Slots.new() -> Slots { Slots {} }
 
-pub fn Slots.add_cut(edit self, path: Path, stone: Slab, limits: Limits) {
+// `drift` is how far from its path the cut may be written.
+pub fn Slots.add_cut(edit self, path: Path, drift: F64, stone: Slab, limits: Limits) {
   claim identical(@finished, old @finished) and (old @open).is_prefix_of(@open)
-  claim if limits.ribs is not none { @open == old @open + left_by(path, stone, limits) }
+  claim if limits.ribs is not none { @open == old @open + left_by(path, drift, stone, limits) }
 
   if not limits.needs_bottom() { return }
-  sides = left_by(path, stone, limits)
-  if not sides.is_empty() { @has_reached_bottom = true }
-  if limits.ribs is not none { @open.append(sides) }
+  slots = left_by(path, drift, stone, limits)
+  if not slots.is_empty() { @has_reached_bottom = true }
+  if limits.ribs is not none { @open.append(slots) }
 }
 
 pub spec fn is_lifted(height: F64?, stone: Slab) -> Bool {
@@ -63,7 +64,7 @@ pub fn Slots.finish_if_lifted(edit self, height: F64?, stone: Slab) {
 
 // Whether just the slots that there were before, open or not, are finished.
 pub spec fn Slots.has_finished(self, before: Slots) -> Bool {
-  @open.is_empty() and every side: Side { @is_finished(side) == before.has(side) }
+  @open.is_empty() and every slot: Slot { @is_finished(slot) == before.has(slot) }
 }
 
 pub fn Slots.finish(edit self) {
@@ -71,29 +72,29 @@ pub fn Slots.finish(edit self) {
 
   if @open.is_empty() { return }
 
-  var sides = replace(edit @open, [])
-  while @finished.last() is some(last) and last.sides.size <= 2 * sides.size {
-    invariant every side: Side {
-      (@is_finished(side) or sides.has(side)) == (old self).has(side)
+  var slots = replace(edit @open, [])
+  while @finished.last() is some(last) and last.slots.size <= 2 * slots.size {
+    invariant every slot: Slot {
+      (@is_finished(slot) or slots.has(slot)) == (old self).has(slot)
     }
 
-    sides.extend(last.sides)
+    slots.extend(last.slots)
     _ = @finished.pop()
   }
 
-  @finished.push(Batch(sides))
+  @finished.push(Batch(slots))
 }
 
 // The parts of the pass that are within reach of a finished slot's centre line, and the margin.
-pub fn Slots.parts_near(self, pass: Pass, reach: Size, margin: Size) -> List<Part> {
+pub fn Slots.parts_near(self, pass: Pass, reach: Size, margin: Margin) -> List<Part> {
   claim every at in 0..=pass.steps { not @is_near(pass, at, reach) or shapes.covers(result, at) }
 
   var parts = List<Part>()
   for i, batch in @finished {
     invariant every at in 0..=pass.steps {
       every done in @finished[..i] {
-        every side in done.sides {
-          not clearance.is_near(pass, at, side, reach) or shapes.covers(parts, at)
+        every slot in done.slots {
+          not clearance.is_near(pass, at, slot.side, reach) or shapes.covers(parts, at)
         }
       }
     }
@@ -104,8 +105,8 @@ pub fn Slots.parts_near(self, pass: Pass, reach: Size, margin: Size) -> List<Par
   shapes.merged(parts)
 }
 
-// The centre lines of the slots that a cutting move leaves. A plunge's is just a point.
-pub fn left_by(path: Path, stone: Slab, limits: Limits) -> List<Side> {
+// The slots that a cutting move leaves. A plunge's is just a point.
+pub fn left_by(path: Path, drift: F64, stone: Slab, limits: Limits) -> List<Slot> {
   claim if stone.bottom is some(bottom) and chord_count(path, limits) returns count {
     every index in 0..count { has_slot_of(result, path, index, count, bottom) }
   }
@@ -113,24 +114,26 @@ pub fn left_by(path: Path, stone: Slab, limits: Limits) -> List<Side> {
   bottom = stone.bottom else return []
   level = nanometres(bottom) + Size(nanometres(limits.margin()))
   count = chord_count(path, limits)
-  var sides = List<Side>(), from = path.at_step(0, count)
+  blur = Size(nanometres(drift + path.chord_gap(count)))
+  var slots = List<Slot>(), from = path.at_step(0, count)
   for index in 0..count {
     invariant identical(from, path.at_step(index, count))
-    invariant every done in 0..index { has_slot_of(sides, path, done, count, bottom) }
+    invariant every done in 0..index { has_slot_of(slots, path, done, count, bottom) }
 
     to = path.at_step(index + 1, count)
-    if side_below(from, to, level) is some(side) { sides.push(side) }
+    if side_below(from, to, level) is some(side) { slots.push(Slot { side, blur }) }
     from = to
   }
 
-  sides
+  slots
 }
 
 // Whether this chord of the path is among the slots, if all of it is at or below the bottom.
-spec fn has_slot_of(sides: [Side], path: Path, index: Int, count: Int, bottom: F64) -> Bool {
+spec fn has_slot_of(slots: [Slot], path: Path, index: Int, count: Int, bottom: F64) -> Bool {
   (from, to) = (path.at_step(index, count), path.at_step(index + 1, count))
+  side = Side { from: clearance.spot(from.xy()), to: clearance.spot(to.xy()) }
   max(nanometres(from.z), nanometres(to.z)) > nanometres(bottom)
-    or sides.has(Side { from: clearance.spot(from.xy()), to: clearance.spot(to.xy()) })
+    or any slot in slots { slot.side == side }
 }
 
 // The margin allows for the chords of the move that's being slowed, so a slot's have to fit in the
