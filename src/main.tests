@@ -773,3 +773,16 @@ test "a rib is slowed if it's only within the rib width once its arcs are rounde
     expect eased_with("--decimals 2 --rib-feed 200 --rib-width 8.003", two_circles).contains("F200")
   })
 }
+
+test "a move along one axis is split at two places in inches, but not inside a zone"
+    with scenarios {
+  (zone, lines) =
+    each(("", ""), ("zone 80,40 98.7,40 98.7,60 80,60", "G1 X2.83 F40\nG1 X4.01 F9.84\n"))
+  start = "G20\nG0 X1 Y2 Z0.2\nG1 Z-0.1 F5\n"
+  with_screen(() => {
+    write_file("slab", screen + zone)
+    result = run_command("{options} --decimals 2", input: "{start}G1 X7 F40\nG0 Z0.2\n")
+    expect result.exit_code == 0
+    expect result.stdout == "{start}{lines}G1 X6.8 F40\nG1 X7.0 F9.84\nG0 Z0.2\n"
+  })
+}
