@@ -107,3 +107,68 @@ test "the same four thousand ribs are slowed" {
   set_time_limit(120s)
   for seed in 0..4000 { check_rib(seed) }
 }
+
+// A move of six inches along one axis, with one place on it that has a limit of 200. The place ends
+// at `end`, and is from `from` to `to` once it's widened. Those are millimetres along the move.
+data Trip { program: Text, slab_text: Text, chosen: Limits, from: F64, to: F64, end: F64 }
+
+// The place often ends just at a point that can be written, or a few microns from one.
+fn any_trip(edit rng: Rng, take chosen: Limits, spacing: F64) -> Trip {
+  past = [0.0, 0.0001, 0.04 * rng.float() - 0.02, spacing * rng.float()][rng.below(4)]
+  end = 76.2 + (past * 1e6).round() / 1e6
+  margin = chosen.tolerance + 0.005
+  (along, across, sign) =
+    [("X", "Y", 1), ("X", "Y", -1), ("Y", "X", 1), ("Y", "X", -1)][rng.below(4)]
+  level = "G20 G0 X0 Y0 Z-0.1\nG{90 + rng.below(2)} G1 {along}{6 * sign} F40"
+  match rng.below(3) {
+    0 => {
+      corners = [(30.0, -9), (end - 1.5, -9), (end - 1.5, 9), (30.0, 9)].map(((ahead, aside)) => {
+        place = (ahead * F64(sign)).to_fixed(6)
+        if along == "X" { "{place},{aside}" } else { "{aside},{place}" }
+      })
+
+      slab_text = "{wide_slab}zone feed 200 {corners.join(" ")}"
+      Trip { program: level, slab_text, chosen, from: 28.5 - margin, to: end + margin, end }
+    }
+    1 => {
+      // A hole that's off to one side is passed at a slant, which stretches the widening.
+      aside = rng.below(3)
+      reach = (end - 50.8).hypot(25.4 * F64(aside))
+      half = ((reach + margin).powi(2) - (25.4 * F64(aside)).powi(2)).sqrt()
+      chosen.ribs = Ribs { feed: 200, width: reach - chosen.cutter }
+      program = "G20 G0 {along}{2 * sign} {across}{aside} Z1\nG1 Z-1 F1\nG0 Z1\n{level}"
+      Trip { program, slab_text: wide_slab, chosen, from: 50.8 - half, to: 50.8 + half, end }
+    }
+    else => {
+      chosen.through_feed = 200
+      slab_text = wide_slab.replace("-12", (end - 177.8).to_fixed(6))
+      program = "G20 G0 X0 Y0 Z-7\nG1 Z-1 F40"
+      Trip { program, slab_text, chosen, from: 0.0, to: end + margin, end }
+    }
+  }
+}
+
+test "a move along one axis is split at the nearest points that keep a slow place slow" (
+  seed: Int,
+) {
+  var rng = random.new(seed)
+  (decimals, spacing) = each((2, 0.254), (3, 0.0254))
+  for _ in 0..20 {
+    lead = 0.1 + 5.0 * rng.float().powi(2)
+    tolerance = [0.001, 0.01, 0.3][rng.below(3)]
+    chosen = Limits { ..usual, edge_feed: 2000, lead, tolerance, decimals }
+    trip = any_trip(edit rng, chosen, spacing)
+
+    start = max(trip.from - lead, 0.0)
+    (first, nearest) = ((start / spacing).round() * spacing, (trip.to / spacing).round() * spacing)
+    last = if nearest < trip.end - 1e-7 { nearest + spacing } else { nearest }
+    var expected: List<F64> = if start > 0.0 { [first, last, 152.4] } else { [last, 152.4] }
+    if max((first - start).abs(), (last - trip.to).abs()) > lead / 10.0 { expected = [152.4] }
+
+    cuts = cuts_of(trip.program, trip.slab_text, trip.chosen)
+    legs = cuts[cuts.size - 1]
+    expect legs.map(leg => distance(legs[0].from, leg.to).to_fixed(4))
+      == expected.map(end => end.to_fixed(4))
+    expect legs[max(legs.size - 2, 0)].feed is some(feed) and feed <= 200.0
+  }
+}
