@@ -32,7 +32,7 @@
 ### Decided by the owner
 - Openings that a program cuts are protected by the rib feed. They don't count as edges.
 - It reads the G-code that Grbl, LinuxCNC and Mach3 share. New points have 4 decimal places in mm,
-  and 5 in inches, or `--decimals` if that's fewer. They're rounded to the nearest.
+  and 5 in inches, or `--decimals` if that's fewer. They're rounded to the nearest, except as below.
 - A rapid through an edge zone, below the top, is kept with a warning. So rules 4 and 10 cover only
   G1 to G3.
 - A rapid at or below the bottom gets no warning of its own, and rule 11 covers only G1 to G3.
@@ -74,6 +74,10 @@
   path, or be refused as it's written. That's so even if it would have been split.
 - A move isn't split if rounding would make a piece stray, miss its endpoint by over the tolerance,
   or shift by over a tenth of the lead or of its own length. It runs whole at its slowest feed.
+- A new point on a move along one axis doesn't stray. If the nearest would leave part of a slow place
+  fast, not counting its lead or widening, it's rounded to lengthen the slower piece.
+- For that, a place includes its border, so a rise stays slow until it's above the top. Beside a
+  curved or slanting slot, it includes as much as chords and rounding leave in doubt.
 - A path strays if it moves by over 98% of the tolerance. With a rib feed, a slot and a cut may both
   move, so an arc has half of that, and a straight move at most half of the rib band's widening.
 - Zones, faces, slots and ribs are found on the path as it was programmed. The added time is that of

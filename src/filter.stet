@@ -7,6 +7,7 @@ import ./legs
 import ./limits { Limits }
 import ./machine { Action, Machine, Move, Rapid }
 import ./numbers { Decimals, Limit, Units }
+import ./paths
 import ./refusal { because }
 import ./report { Report }
 import ./schedule { Schedule }
@@ -18,8 +19,16 @@ import ./words { Line }
 import ./writer { Original, Passage, Writer }
 
 // A move that's been read and not yet written, with the lines that wait behind it. `excess` is
-// how many nanometres longer it is for a centre or a radius that's been rounded.
-type Held { line: Line, move: Move, stretch: Stretch, excess: Int, after: Passage = Passage.new() }
+// how many nanometres longer it is for a centre or a radius that's been rounded. `places` are
+// those that a new point mustn't be rounded back into.
+type Held {
+  line: Line,
+  move: Move,
+  stretch: Stretch,
+  excess: Int,
+  places: List<Hazard>,
+  after: Passage = Passage.new(),
+}
   claim machine.is_given_by(@move, @line) and @stretch.feed <= @move.feed
 
 spec fn Held.originals(self) -> [Original] {
@@ -256,15 +265,29 @@ fn Filter.add_move(edit self, take line: Line, move: Move, rounding: Rounding) {
   stretch = Stretch { from: @cut.length, to: end, feed }
   @cut.length = end
   @cut.ends_in_stone = move.path.to.z <= hazards.cutting_height(@stone, @limits)
-  @held.push_back(Held { line, move, stretch, excess: rounding.excess })
   turns = @cut.turns.follow(move.path, stretch, @stone, @limits)
   found = hazards.along(move.path, rounding.drift, stretch, @stone, @slots, @limits)
+  places = @places_at_risk(move, stretch, found)
+  @held.push_back(Held { line, move, stretch, excess: rounding.excess, places })
   @slow_for(found)
   @slow_for(turns)
   prove every step: Chord {
     if hazards.has_limits_of(found, step, @stone, @slots, @limits) { @is_slow_along(step) }
   } by {
     limits_are_scheduled(self, found, step)
+  }
+}
+
+// Only along one axis can a new point shift by more than the widening has to spare. These have to
+// be found as the move is read, since its own slot may be finished by the time that it's written.
+fn Filter.places_at_risk(self, move: Move, stretch: Stretch, found: [Hazard]) -> List<Hazard> {
+  is_at_risk = found.any(hazard => hazard.to < stretch.to)
+    and move.path.only_axis() is not none
+    and move.modes.units.spacing(@limits.decimals) / 2.0 > paths.chord_error
+  if is_at_risk {
+    hazards.unwidened(move.path, stretch, @stone, @slots, @limits)
+  } else {
+    []
   }
 }
 
@@ -338,7 +361,7 @@ fn Filter.write(edit self, held: Held) {
   claim identical(@writer.given, old @writer.given + held.originals())
   claim @cut.schedule.requested == old @cut.schedule.requested
 
-  claim before legs.of_move(_, _, chosen, _) { identical(chosen, old @limits) }
+  claim before legs.of_move(_, _, chosen, _, _) { identical(chosen, old @limits) }
 
   // What's written is as long as the move, and obeys every slowdown that the cut has had.
   claim before Writer.write_move(_, _, _, planned) {
@@ -347,7 +370,7 @@ fn Filter.write(edit self, held: Held) {
   }
 
   pieces = @cut.schedule.release(held.stretch)
-  planned = legs.of_move(held.move, pieces, @limits, held.excess)
+  planned = legs.of_move(held.move, pieces, @limits, held.excess, held.places)
   @writer.write_move(held.line, held.move, planned)
   @writer.write_passage(held.after)
   @report.add_move(held.move, planned)

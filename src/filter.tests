@@ -416,11 +416,40 @@ test "a limit is rounded down to the controller's places" {
     == ["G1 X4.1 F9.88"]
 }
 
-// At two places, the slowdown would end at X8.38, while the cutter is still in the edge zone.
+const two_places = Limits { ..usual, decimals: 2 }
+
+// The nearest point to the end of the slowdown is X8.38, where the cutter is still in the edge
+// zone.
+test "a new point is rounded away from an edge zone that it would fall back into" {
+  expect eased("G20 G0 X4 Y4 Z-0.1\nG1 X12 F40", square + "edge-width 9.9", two_places)
+    == ["G1 X7.17 F40", "G1 X8.39 F9.84", "G1 X11.8 F40", "G1 X12.0 F9.84"]
+}
+
 test "a move runs whole at its slowest feed if its new points can't be written closely enough" {
-  program = "G20 G0 X4 Y4 Z-0.1\nG1 X12 F40"
-  expect eased(program, square + "edge-width 9.9", Limits { ..usual, decimals: 2 })
-    == ["G1 X12 F9.84"]
+  (end, lead) = each(("X12", 1.9), ("X12 Y4.5", 5.0))
+  program = "G20 G0 X4 Y4 Z-0.1\nG1 {end} F40"
+  expect eased(program, square + "edge-width 9.9", Limits { ..two_places, lead })
+    == ["G1 {end} F9.84"]
+}
+
+test "a rise is slow until it's above the top, however its new point is rounded" {
+  (top, z) = each(("0", "0.01"), ("0.1", "0.01"), ("-0.001", "0.0"))
+  raised = square.replace("top 0", "top {top}")
+  expect eased("G20 G0 X4 Y4 Z-0.15\nG1 Z1 F40", raised, two_places)
+    == ["G1 Z{z} F9.84", "G1 Z1.0 F40"]
+}
+
+test "where one slowdown gives way to a milder one, rounding lengthens the slower" {
+  marked = square + "zone 60,40 150,40 150,60 60,60\nzone feed 127 80,40 98.7,40 98.7,60 80,60"
+  expect eased("G20 G0 X1 Y2 Z-0.1\nG1 X7 F40", marked, two_places)[1..4]
+    == ["G1 X2.83 F9.84", "G1 X4.01 F5", "G1 X6.03 F9.84"]
+}
+
+// The band ends 0.0005 mm past X5.5, but that around the circle's chords ends before it.
+test "a new point isn't rounded back into the band beside a curved slot" {
+  chosen = Limits { ..two_places, ribs: limits.Ribs { feed: 127, width: 6.7005 } }
+  program = "G20 G0 X3 Y4 Z-0.5\nG2 I1 F4\nG0 Z1\nG0 X5 Z-0.1\nG1 X7 F40"
+  expect eased(program, screen, chosen)[3] == "G1 X5.51 F5"
 }
 
 const three_places = Limits { ..usual, decimals: 3 }

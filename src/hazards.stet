@@ -176,6 +176,26 @@ pub fn along(
   found
 }
 
+// In nanometres. It keeps a place's border inside it, and lets a search confirm where a part ends.
+const least_margin = 10
+
+// The places on a straight move that's written exactly on its path, without their widening.
+pub fn unwidened(
+  path: Path,
+  stretch: Stretch,
+  stone: Slab,
+  slots: Slots,
+  limits: Limits,
+) -> List<Hazard> {
+  require path.arc is none
+
+  var found = List<Hazard>()
+  reach = Reach { ..Reach(stone, limits, blur: 0.0), margin: least_margin, blur: least_margin }
+  step = Chord(path.from, path.to, stretch.from, stretch.to)
+  add_hazards(edit found, step, stone, slots, reach, limits)
+  found
+}
+
 fn add_hazards(
   edit found: List<Hazard>,
   step: Chord,

@@ -2,6 +2,7 @@
 // numbers rounded as they'll be written.
 import vectors { vec2 }
 import ./feeds { Distance, Stretch }
+import ./hazards { Hazard }
 import ./limits { Limits }
 import ./machine { Move, Position }
 import ./numbers { Coordinate, Decimals, Feed }
@@ -21,8 +22,15 @@ pub data Leg {
 const least_arc_opening = 0.02
 
 // If the move can't be split without straying from its path, all of it runs at its slowest feed.
-// `excess` is that of the move's own line, for when it isn't split.
-pub fn of_move(move: Move, pieces: [Stretch], limits: Limits, excess: Int = 0) -> List<Leg> {
+// `excess` is that of the move's own line, for when it isn't split. No new point is rounded back
+// into one of the `places`.
+pub fn of_move(
+  move: Move,
+  pieces: [Stretch],
+  limits: Limits,
+  excess: Int = 0,
+  places: [Hazard] = [],
+) -> List<Leg> {
   require pieces.size > 0
   proved require are_joined(pieces)
 
@@ -41,7 +49,7 @@ pub fn of_move(move: Move, pieces: [Stretch], limits: Limits, excess: Int = 0) -
     }
   }
 
-  if pieces.size > 1 and split(move, pieces, limits) is some(legs) {
+  if pieces.size > 1 and split(move, pieces, places, limits) is some(legs) {
     proof start_together(legs, pieces)
     return legs
   }
@@ -104,7 +112,7 @@ fn fraction_at(place: Distance, pieces: [Stretch]) -> F64 {
   F64(place - pieces[0].from) / F64(pieces[pieces.size - 1].to - pieces[0].from)
 }
 
-fn split(move: Move, pieces: [Stretch], limits: Limits) -> List<Leg>? {
+fn split(move: Move, pieces: [Stretch], places: [Hazard], limits: Limits) -> List<Leg>? {
   require pieces.size > 0
 
   claim if result is some(legs) {
@@ -118,7 +126,12 @@ fn split(move: Move, pieces: [Stretch], limits: Limits) -> List<Leg>? {
     invariant legs.size == i and from == if i == 0 { move.from } else { legs[i - 1].to }
 
     (first, last) = (fraction_at(piece.from, pieces), fraction_at(piece.to, pieces))
-    to = if i == pieces.size - 1 { move.to } else { try position_at(move, last, limits.decimals) }
+    to = if i == pieces.size - 1 {
+      move.to
+    } else {
+      try end_of(i, move, pieces, places, limits.decimals)
+    }
+
     var leg = Leg { to, length: piece.to - piece.from, feed: piece.feed }
     if move.path.arc is some(arc) {
       leg.centre = try centre_words(move, arc, from, limits.decimals)
@@ -132,6 +145,34 @@ fn split(move: Move, pieces: [Stretch], limits: Limits) -> List<Leg>? {
   }
 
   legs
+}
+
+// The new point after piece `i`. It's the nearest, unless that would leave part of a place too
+// fast.
+fn end_of(
+  i: Int,
+  move: Move,
+  pieces: [Stretch],
+  places: [Hazard],
+  decimals: Decimals?,
+) -> Position? {
+  claim if result is some(position) { keeps_idle_axes(position, move) }
+
+  (piece, next) = (pieces[i], pieces[i + 1])
+  var position = try position_at(move, fraction_at(piece.to, pieces), decimals)
+  axis = move.path.only_axis() else return position
+  reached =
+    pieces[0].from + feeds.nanometres((move.modes.point(position) - move.path.from).length())
+  falls_short = places.any(place => {
+    place.from <= piece.to
+      and reached < min(place.to, piece.to)
+      and move.modes.units.feed(place.limit, decimals) < next.feed
+  })
+
+  step = numbers.last_place(decimals)
+  if falls_short and move.to[axis] > move.from[axis] { position[axis] += step }
+  if falls_short and move.to[axis] < move.from[axis] { position[axis] -= step }
+  position
 }
 
 fn position_at(move: Move, fraction: F64, decimals: Decimals?) -> Position? {
@@ -181,6 +222,12 @@ fn follows(leg: Path, original: Path, first: F64, last: F64, limits: Limits) -> 
 
   // A wide tolerance mustn't let rounding swallow a lead or a short leg, or put a corner in a move.
   most_shift = min(limits.lead, original.length() * (last - first)) / 10.0
+
+  // Along one axis, a new point stays on the path however far it shifts.
+  if original.only_axis() is not none {
+    return leg.is_near_at_steps(8, most_shift + 1e-9, original, first, last)
+  }
+
   room = min(limits.room_to_round(is_arc: original.arc is not none), most_shift)
   (leg.arc?.widening else 0.0).abs() <= limits.tolerance
     and leg.is_within(room, original, first, last)

@@ -37,17 +37,6 @@ fn Modes.known_part(self, position: [Coordinate?; 3]) -> [F64?; 3] {
 // A move at a feed: G1, G2 or G3.
 pub data Move { from: Position, to: Position, path: Path, motion: Motion, feed: Feed, modes: Modes }
 
-// The axis that a straight move runs along, if it leaves the other two alone.
-pub fn Move.only_axis(self) -> Axis? {
-  if @path.arc is not none { return none }
-  match (@from[0] != @to[0], @from[1] != @to[1], @from[2] != @to[2]) {
-    (true, false, false) => 0
-    (false, true, false) => 1
-    (false, false, true) => 2
-    else => none
-  }
-}
-
 pub spec fn is_given_by(move: Move, line: Line) -> Bool {
   meaning.goes(line, move.from, move.to, move.modes.endpoints)
 }

@@ -114,6 +114,17 @@ pub fn Path.likeness_over(self, distance: F64) -> F64 {
   upright + (1.0 - upright) * min(curve.sweep.abs() * distance / length, pi).cos()
 }
 
+// The axis that a straight move runs along, if it leaves the other two alone.
+pub fn Path.only_axis(self) -> Axis? {
+  if @arc is not none { return none }
+  match (@from.x != @to.x, @from.y != @to.y, @from.z != @to.z) {
+    (true, false, false) => 0
+    (false, true, false) => 1
+    (false, false, true) => 2
+    else => none
+  }
+}
+
 pub fn Path.turns_on(self, axis: Axis) -> Bool {
   @arc is some(curve) and curve.plane.normal != axis
 }
@@ -130,7 +141,14 @@ pub fn Path.is_within(self, room: F64, other: Path, first: F64, last: F64) -> Bo
     or @is_near_at_steps(64, room * 0.98, other, first, last)
 }
 
-fn Path.is_near_at_steps(self, count: Int, most: F64, other: Path, first: F64, last: F64) -> Bool {
+pub fn Path.is_near_at_steps(
+  self,
+  count: Int,
+  most: F64,
+  other: Path,
+  first: F64,
+  last: F64,
+) -> Bool {
   for step in 0..=count {
     fraction = F64(step) / F64(count)
     gap = @point_at(fraction) - other.point_at(first + (last - first) * fraction)

@@ -403,6 +403,11 @@ test "every rule holds where rounding changes a tiny arc, or the height of a gen
   }
 }
 
+test "every rule holds where the nearest new point is just at the top" {
+  seed = 21810861915903788
+  check(setups.from_seed(seed).with_decimals(seed), seed, 15)
+}
+
 test "every rule holds where a tiny arc that widens is split as it levels out" {
   seed = -897633884
   check(setups.from_seed(seed).with_lattice_limits(seed), seed, 15)

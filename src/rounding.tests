@@ -2,6 +2,7 @@
 // the tool is in it. Programs that are drawn freely hardly ever come that close.
 import math { tau }
 import random { Rng }
+import ./clearance { nanometres }
 import ./controller { Spot, Travel, distance }
 import ./filter { Filter }
 import ./limits { Limits, Ribs }
@@ -115,7 +116,7 @@ data Trip { program: Text, slab_text: Text, chosen: Limits, from: F64, to: F64, 
 // The place often ends just at a point that can be written, or a few microns from one.
 fn any_trip(edit rng: Rng, take chosen: Limits, spacing: F64) -> Trip {
   past = [0.0, 0.0001, 0.04 * rng.float() - 0.02, spacing * rng.float()][rng.below(4)]
-  end = 76.2 + (past * 1e6).round() / 1e6
+  end = 76.2 + (past * 1e4).round() / 1e4
   margin = chosen.tolerance + 0.005
   (along, across, sign) =
     [("X", "Y", 1), ("X", "Y", -1), ("Y", "X", 1), ("Y", "X", -1)][rng.below(4)]
@@ -133,7 +134,7 @@ fn any_trip(edit rng: Rng, take chosen: Limits, spacing: F64) -> Trip {
     1 => {
       // A hole that's off to one side is passed at a slant, which stretches the widening.
       aside = rng.below(3)
-      reach = (end - 50.8).hypot(25.4 * F64(aside))
+      reach = F64(nanometres((end - 50.8).hypot(25.4 * F64(aside)))) / 1e6
       half = ((reach + margin).powi(2) - (25.4 * F64(aside)).powi(2)).sqrt()
       chosen.ribs = Ribs { feed: 200, width: reach - chosen.cutter }
       program = "G20 G0 {along}{2 * sign} {across}{aside} Z1\nG1 Z-1 F1\nG0 Z1\n{level}"
@@ -148,27 +149,31 @@ fn any_trip(edit rng: Rng, take chosen: Limits, spacing: F64) -> Trip {
   }
 }
 
+fn nearest_point(place: Int, spacing: F64) -> Int {
+  step = nanometres(spacing)
+  step * (place.mul_div(1, step, :half_even) else panic("that's a small number"))
+}
+
 test "a move along one axis is split at the nearest points that keep a slow place slow" (
   seed: Int,
 ) {
   var rng = random.new(seed)
   (decimals, spacing) = each((2, 0.254), (3, 0.0254))
   for _ in 0..20 {
-    lead = 0.1 + 5.0 * rng.float().powi(2)
+    lead = 0.1 + (5000.0 * rng.float().powi(2)).round() / 1000.0
     tolerance = [0.001, 0.01, 0.3][rng.below(3)]
     chosen = Limits { ..usual, edge_feed: 2000, lead, tolerance, decimals }
     trip = any_trip(edit rng, chosen, spacing)
 
-    start = max(trip.from - lead, 0.0)
-    (first, nearest) = ((start / spacing).round() * spacing, (trip.to / spacing).round() * spacing)
-    last = if nearest < trip.end - 1e-7 { nearest + spacing } else { nearest }
-    var expected: List<F64> = if start > 0.0 { [first, last, 152.4] } else { [last, 152.4] }
-    if max((first - start).abs(), (last - trip.to).abs()) > lead / 10.0 { expected = [152.4] }
+    (start, to) = (max(nanometres(trip.from) - nanometres(lead), 0), nanometres(trip.to))
+    (first, nearest) = (nearest_point(start, spacing), nearest_point(to, spacing))
+    last = if nearest <= nanometres(trip.end) { nearest + nanometres(spacing) } else { nearest }
+    var expected: List<Int> = if start > 0 { [first, last] } else { [last] }
+    if 10 * max((first - start).abs(), (last - to).abs()) > nanometres(lead) { expected = [] }
 
     cuts = cuts_of(trip.program, trip.slab_text, trip.chosen)
     legs = cuts[cuts.size - 1]
-    expect legs.map(leg => distance(legs[0].from, leg.to).to_fixed(4))
-      == expected.map(end => end.to_fixed(4))
+    expect legs[1..].map(leg => nanometres(distance(legs[0].from, leg.from))) == expected
     expect legs[max(legs.size - 2, 0)].feed is some(feed) and feed <= 200.0
   }
 }

@@ -96,7 +96,7 @@ pub fn rounding_of(line: Line, move: Move, controller: Machine, limits: Limits) 
 
 // How far rounding could take a move from its path, if what strays weren't turned down.
 fn unchecked_drift(move: Move, rounded: Path?, limits: Limits) -> F64 {
-  if move.only_axis() is not none { return 0.0 }
+  if move.path.only_axis() is not none { return 0.0 }
 
   // A new point or centre moves by up to half of this on each axis.
   spacing = move.modes.units.spacing(limits.decimals)
