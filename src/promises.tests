@@ -408,6 +408,11 @@ test "every rule holds where the nearest new point is just at the top" {
   check(setups.from_seed(seed).with_decimals(seed), seed, 15)
 }
 
+test "every rule holds where a tight arc rises out of the stone for over a turn span" {
+  seed = 1982346580
+  check(setups.from_seed(seed).with_decimals(seed), seed, 15)
+}
+
 test "every rule holds where a tiny arc that widens is split as it levels out" {
   seed = -897633884
   check(setups.from_seed(seed).with_lattice_limits(seed), seed, 15)

@@ -46,13 +46,18 @@ pub fn Turns.follow(
       is_cutting: path.point_at(fraction).z <= hazards.cutting_height(stone, limits),
     }
 
-    is_bend = is_tight or (step == 0 and @bends_to(bearing.heading))
-    from = @add(bearing, is_bend, limits) else continue
-
     // A tight arc goes on bending until it's next looked at.
-    to = if is_tight { stretch.at_step(min(step + 1, count), count) } else { bearing.at }
-    found.push(Hazard { from, to, limit: limits.corner_feed })
-    @slowed_to = to
+    bend_end: Distance? = if is_tight {
+      stretch.at_step(min(step + 1, count), count)
+    } else if step == 0 and @bends_to(bearing.heading) {
+      bearing.at
+    } else {
+      none
+    }
+
+    turn = @add(bearing, bend_end, limits) else continue
+    found.push(turn)
+    @slowed_to = turn.to
   }
 
   found
@@ -62,25 +67,29 @@ fn Turns.bends_to(self, heading: Point) -> Bool {
   @recent.last() is some(last) and last.heading.dot(heading) <= most_alike(least_bend_degrees)
 }
 
-// Returns where to slow from, if this bearing completes a sharp turn or carries one on. A turn
-// doesn't count if both its ends are above the stone.
-fn Turns.add(edit self, now: Bearing, is_bend: Bool, limits: Limits) -> Distance? {
-  earliest = now.at - feeds.nanometres(limits.turn_span)
+// Returns the sharp turn that this bearing completes or carries on, unless both its ends are above
+// the stone. `bend_end` is none if the bearing isn't at a bend.
+fn Turns.add(edit self, now: Bearing, bend_end: Distance?, limits: Limits) -> Hazard? {
+  span = feeds.nanometres(limits.turn_span)
+  (earliest, end) = (now.at - span, bend_end else now.at)
   while @spent.first() is some(first) and first.at < earliest { _ = @spent.pop_front() }
   while @recent.first() is some(first) and first.at < earliest { _ = @recent.pop_front() }
   if @recent.last() is some(last) and last.heading == now.heading { _ = @recent.pop_back() }
   sharp = most_alike(limits.turn_angle)
   start = @spend_start_of_turn(now.heading, sharp)
   @recent.push_back(now)
-  if start is some(before) and (before.is_cutting or now.is_cutting) { return before.at }
+  if start is some(before) and (before.is_cutting or now.is_cutting) {
+    return Hazard { from: before.at, to: min(end, before.at + span), limit: limits.corner_feed }
+  }
 
   // Above the stone, a bend can only carry on a turn that's been slowed.
-  is_turning = @slowed_to is some(end) and end >= earliest
-  if not is_bend or not (now.is_cutting or is_turning) { return none }
+  is_turning = @slowed_to is some(slowed) and slowed >= earliest
+  if bend_end is none or not (now.is_cutting or is_turning) { return none }
   for i in reverse 0..@spent.size {
     before = @spent[i]
     if before.heading.dot(now.heading) <= sharp and (before.is_cutting or now.is_cutting) {
-      return max(before.at, @slowed_to else before.at)
+      from = max(before.at, @slowed_to else before.at)
+      return Hazard { from, to: min(end, before.at + span), limit: limits.corner_feed }
     }
   }
 
