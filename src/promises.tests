@@ -25,6 +25,7 @@ data Sample {
   is_slowed: Bool,
   spread: F64,  // How far a slowdown may have grown to get here.
   last_place: F64,
+  is_along_axis: Bool,
   finished: Int,  // How much of the trail had been finished by then.
 }
 
@@ -73,6 +74,8 @@ fn Setup.sample(
 ) {
   is_rounded = last_place > 0.0
   may_be_whole = legs.size == 1 and (is_steep_helix(move) or @is_coarse(last_place))
+  is_along_axis =
+    move.turn is none and [0, 1, 2].count(axis => move.from[axis] != move.to[axis]) == 1
   start = cut.last()?.travelled else 0.0
   programmed = move.feed else panic("only cuts are sampled")
   total = legs.sum(leg => leg.length())
@@ -111,6 +114,7 @@ fn Setup.sample(
         is_slowed: feed < programmed - last_place,
         spread: (if may_be_whole { length + 0.21 } else { 0.21 }) + last_place,
         last_place,
+        is_along_axis,
         finished,
       })
     }
@@ -124,9 +128,15 @@ fn Setup.sample(
 // rounding. If the hazard lies just past the sample, the lead is measured from the one after it.
 fn Setup.expect_slow(self, cut: [Sample], last: Int, limit: Limit, hazard: Int? = none) {
   rounding = min(@limits.tolerance, max(0.01, min(cut[last].last_place, @limits.lead / 10.0)))
-  lead_starts = cut[hazard else last].travelled - @limits.lead + rounding
+
+  // Along one axis, the nearest point may take more than the tolerance off a lead.
+  shift = max(rounding, min(cut[last].last_place / 2.0, @limits.lead / 10.0) + 1e-6)
+  lead_starts = cut[hazard else last].travelled - @limits.lead
   for earlier in reverse cut[..last + 1] {
-    if earlier.travelled < lead_starts { return }
+    if earlier.travelled < lead_starts + (if earlier.is_along_axis { shift } else { rounding }) {
+      return
+    }
+
     expect earlier.feed <= F64(limit)
   }
 }
@@ -403,8 +413,8 @@ test "every rule holds where rounding changes a tiny arc, or the height of a gen
   }
 }
 
-test "every rule holds where the nearest new point is just at the top" {
-  seed = 21810861915903788
+test "every rule holds where the nearest new point is just at the top, or within a lead" {
+  seed = each(21810861915903788, 1966116)
   check(setups.from_seed(seed).with_decimals(seed), seed, 15)
 }
 
