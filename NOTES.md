@@ -1,9 +1,9 @@
 # Notes
 
 ## Open questions
-- **Should `--decimals` ever round an endpoint?** The ticket shortens any number that's too long,
-  but `X40.1234` can't be written with three places without breaking rule 2. So its line is refused,
-  even if it's a rapid. Rounding it would take a looser rule 2.
+- **Should a slanting move or an arc be split as freely as a move along one axis?** The ticket names
+  only the last. For the others, a new point that shifts along the path still counts as straying, so
+  with three places or fewer in inches they often run whole at their slowest feed.
 
 ## Rules that must always hold
 1. The cutter follows my path, within the tolerance that I state.
@@ -48,6 +48,10 @@
   as a zone, at or below the slab's top.
 - The defaults for the lead, the angles, the turn span and the edge width stay as they are. The
   feeds and the cutter have none.
+- An endpoint is never rounded. With `--decimals`, an X, Y or Z only loses zeros. If any other digit
+  is past the last place, its line is refused, even if it's a rapid.
+- The limits that README.md lists stay as they are: other slips in a shape's corners, one name for
+  each `--after`, arcs that a strict controller may reject, the missing warnings and the slow slabs.
 
 ### Through cuts, slots and ribs
 - Each part of a cutting move that's at or below the bottom leaves a slot as wide as the cutter,
@@ -67,15 +71,14 @@
 ### With `--decimals`
 - An X, Y, Z, I, J, K, R or F is too long if it's spelled with more places, even if they're zeros.
   It's then spelled as in a split line. The slab file and earlier programs aren't affected.
-- An X, Y or Z only loses zeros. If any other digit is past the last place, its line is refused.
 - A feed is rounded down, whether it's the program's or a limit, and a move that this slows is
   counted as slowed. A line is refused if its feed would become zero.
 - A centre or a radius is rounded to the nearest. The arc is refused if it would then stray from its
   path, or be refused as it's written. That's so even if it would have been split.
 - A move isn't split if rounding would make a piece stray, miss its endpoint by over the tolerance,
   or shift by over a tenth of the lead or of its own length. It runs whole at its slowest feed.
-- A new point on a move along one axis doesn't stray. If the nearest would leave part of a slow place
-  fast, not counting its lead or widening, it's rounded to lengthen the slower piece.
+- A new point on a move along one axis doesn't stray. If the nearest would leave part of a slow
+  place fast, not counting its lead or widening, it's rounded to lengthen the slower piece.
 - For that, a place includes its border, so a rise stays slow until it's above the top. Beside a
   curved or slanting slot, it includes as much as chords and rounding leave in doubt.
 - A path strays if it moves by over 98% of the tolerance. With a rib feed, a slot and a cut may both

@@ -75,6 +75,7 @@ are cut with no lift between them don't slow each other.
 
 If other programs have already run on this slab, name each with `--after`, and their slots are
 finished from the start. They have to be in the slab's coordinates, and for the same `--cutter`.
+If one ran with `--decimals`, name its eased copy, since that's the path that was cut.
 
     tmp/main --slab slab.txt --cutter 6 --corner-feed 400 --plunge-feed 150 --edge-feed 250 \
       --through-feed 500 --rib-feed 200 --rib-width 8 --after openings.nc carving.nc
@@ -83,7 +84,7 @@ Both feeds need a `bottom` in the slab file. If no cut reaches it, in this progr
 one, the summary ends with `Warning: no cut reaches the bottom.`
 
 With a rib feed, every slot is remembered. A million straight moves that all cut through took 3 s
-and 160 MB. An arc counts as one of those for every 3°, or more often if it's wide or the tolerance
+and 170 MB. An arc counts as one of those for every 3°, or more often if it's wide or the tolerance
 is fine, and a million quarter circles took 19 s, against 5 s with no rib feed.
 
 ## An old controller
@@ -94,7 +95,7 @@ programs may have longer numbers.
 
 | Number | At three places |
 |-|-|
-| A new point | `X96.4645` becomes `X96.464`, rounded to the nearest |
+| A new point | `X96.4645` becomes `X96.464`, which is the nearest, but see below |
 | One that's padded | `X40.0000` becomes `X40.0`, and `F150.0000` becomes `F150` |
 | One that fits, in a line that isn't split | `Z-2.50` stays as it is |
 | A feed, yours or a limit | `F150.9999` becomes `F150.999`, so that nothing gets faster |
@@ -102,8 +103,13 @@ programs may have longer numbers.
 | An endpoint with more digits | `X40.1234` is refused, since endpoints are kept exactly |
 
 If a move's new points can't be written closely enough, it isn't split, and runs whole at its
-slowest feed. At the usual tolerance, that's rare with three places in mm or four in inches, and
-common with three or fewer in inches. A wider `--tolerance` lets more be split.
+slowest feed. For a slanting move or an arc at the usual tolerance, that's rare with three places in
+mm or four in inches, and common with three or fewer in inches. A wider `--tolerance` lets more be
+split.
+
+A move along one axis stays on its path, so it's split unless a point would shift by over a tenth of
+the lead or of a piece. If the nearest point would leave part of a slow place fast, it's rounded to
+lengthen the slower piece.
 
 ## The slab file
 
@@ -129,6 +135,17 @@ relative numbers. Comments, dwells, homing, tool changes and spindle or coolant 
 It refuses whatever would hide where the tool goes or how fast, such as cutter compensation, canned
 cycles, G92, subroutines, variables and rotary axes. NOTES.md has the details.
 
+## Limits
+
+- It refuses a crossed shape, and corners that run on past a comment. Other slips in a shape's
+  corners go unnoticed.
+- Each `--after` takes one name, and a second name is the program. So `--after a.nc b.nc` sends b.nc
+  to the cutter. Write `--after a.nc --after b.nc`.
+- A strict controller may reject an arc that `--decimals` has rounded.
+- Nothing warns of a rapid through the slab's middle, a program that's cut short or never reaches
+  the top, or one earlier program that leaves no slot.
+- Finely traced holes and long diagonal zones can take tens of seconds per million moves.
+
 ## How sure it is
 
 ### Proved
@@ -146,7 +163,8 @@ and never a rapid.
   programmed, even if that feed carries over from an earlier line.
 - **Every place that's found is slowed.** The planned feed is within its limit from the lead before
   it to its end, in mm or inches, and even across several moves. A lead doesn't reach back over a
-  rapid. Finding turns, plunges and where the tool leaves the top or the bottom is only tested.
+  rapid. Finding turns and their last bends, plunges, and where the tool leaves the top or the
+  bottom is only tested.
 - **No edge, and no border of a marked zone, is missed.** A place is found wherever a cut is at or
   below the top, with any of the cutter within `edge-width` of the outline or a hole, or over a
   zone's border. That a cut is slow while it's wholly inside a zone, as after a plunge into the
@@ -169,8 +187,8 @@ The proofs stop here:
   to G3, an arc's plane and centre, the spindle speed and M codes.
 - They're about where a slowdown is planned, on the path that you programmed. New points are then
   rounded, and with `--decimals` so is an arc's centre or radius. How far that moves the path is
-  checked as below. That the rounded path is still slow in every zone and at every rib is only
-  tested, and with `--decimals` a rib can be missed in the last 0.005 mm of the rib width.
+  checked as below. That the rounded path is still slow in every zone, at every rib and in every
+  through cut is only tested.
 - They rely on knowing where the tool is. Which lines are cuts and which are rapids, and where a
   rapid, homing or a tool change leaves the tool, is only tested.
 - They take the slab as it was read, an arc as short straight chords, and lengths in whole
@@ -191,7 +209,8 @@ Besides those above: that nothing is slowed without a reason, what's accepted an
 the warnings, and the times.
 
 Along with examples, generated programs are run before and after on a separate model of a
-controller, on generated slabs and with generated limits, and measured point by point. Scripts run a
-million moves, which take about a second, a lattice of 4,900 holes or zones, a million moves that
-cut 5,041 openings, a million padded moves with `--decimals`, and two million lines that wait behind
-a move. Memory was measured by hand. It hasn't been tried on a real machine.
+controller, on generated slabs and with generated limits, and measured point by point. Others are
+crowded with bends, or pass within microns of a zone's or a rib's border. Scripts run a million
+moves, which take about a second, a lattice of 4,900 holes or zones, outlines of 100,000 corners, a
+million moves that cut 5,041 openings, a million padded moves with `--decimals`, and two million
+lines that wait behind a move. Memory was measured by hand. It hasn't been tried on a real machine.
