@@ -92,8 +92,8 @@
 - A lead doesn't reach back over a rapid. A cut that starts closer than that just starts slow.
 - Zones and faces are widened by the tolerance plus 0.005 mm.
 - Arcs are examined every 3°, so a curve within 6° of the turn angle may not count as sharp, and an
-  arc within 2° of the plunge angle may not count as a plunge. In a tight arc, the corner feed may
-  be held for up to 3° past the end of the turn.
+  arc within 2° of the plunge angle may not count as a plunge. In a tight arc, the corner feed
+  may be held for up to 3° past the end of the turn.
 - A turn counts if either of its ends is at or below the top. So the corner feed is held for a bend
   above the stone, if that's sharp against a bend in the stone within the turn span.
 - If rounding ever leaves it in doubt where a move is near a side, all of that move is slowed.

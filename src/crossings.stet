@@ -2,8 +2,7 @@
 // this sweeps a line from west to east, and compares the sides that become neighbours along it.
 import ./numbers { Coordinate }
 
-// Just as the slab file gives it, since rounding could push a corner through a side that it
-// touches.
+// This is exact, since rounding could push a corner through a side that it only touches.
 pub data Corner { x: Coordinate, y: Coordinate }
 
 Corner is Ordered
@@ -11,8 +10,7 @@ Corner is Ordered
 // Its ends are in the order that the sweep reaches them.
 data Side { first: Corner, last: Corner }
 
-// This is 1 for a corner on the side's left, -1 for one on its right, and 0 for one in line with
-// it.
+// This is 1 if the corner is on the side's left, -1 if it's on the right, and 0 if it's in line.
 fn Side.hand_of(self, corner: Corner) -> Int {
   area = i128((@last.x - @first.x).units) * (corner.y - @first.y).units
     - i128((@last.y - @first.y).units) * (corner.x - @first.x).units
@@ -37,8 +35,8 @@ data Event { corner: Corner, is_start: Bool, index: u32 }
 
 Event is Ordered
 
-// Returns the index of the corner that each of two such sides leaves, the lower one first. Sides
-// that only touch, or that run along each other, don't cross.
+// Returns the index of the corner that each of two crossing sides leaves, the lower one first.
+// Sides that only touch, or that run along each other, don't cross.
 pub fn find(corners: [Corner]) -> (Int, Int)? {
   var sides = List<Side>(), events = List<Event>()
   for index, from in corners {

@@ -147,8 +147,7 @@ fn split(move: Move, pieces: [Stretch], places: [Hazard], limits: Limits) -> Lis
   legs
 }
 
-// The new point after piece `i`. It's the nearest, unless that would leave part of a place too
-// fast.
+// The new point after piece `i`. It's the nearest, unless that leaves part of a place too fast.
 fn end_of(
   i: Int,
   move: Move,
