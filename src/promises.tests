@@ -1,7 +1,9 @@
 // Checks the rules in NOTES.md on generated programs, by running both the original and the revised
 // one on a model controller, and measuring them point by point.
+import codec
 import math { tau }
 import random
+import sha256
 import ./controller { Spot, Travel, distance }
 import ./filter { Filter }
 import ./limits { Limits }
@@ -397,41 +399,60 @@ test "every rule holds for a generated program, with few decimal places" (seed: 
   check(setups.from_seed(seed).with_lattice_limits(seed).with_decimals(seed), seed, 10)
 }
 
-fn check_with_decimals(seed: Int) {
+fn setup_with_decimals(seed: Int) -> Setup {
   setup = setups.from_seed(seed).with_decimals(seed)
-  check(if seed % 3 == 0 { setup.with_lattice_limits(seed) } else { setup }, seed, 25)
+  if seed % 3 == 0 { setup.with_lattice_limits(seed) } else { setup }
 }
 
 test "every rule holds on the same three hundred slabs, with few decimal places" {
   set_time_limit(120s)
-  for seed in 600..900 { check_with_decimals(seed) }
+  for seed in 600..900 { check(setup_with_decimals(seed), seed, 25) }
+}
+
+// An old failure is kept only as its seed, which would draw something else after a change to
+// setups.tests or toolpaths.tests. If this digest of its inputs stops matching, write those inputs
+// out in a plain test before you make that change.
+fn check_old_failure(setup: Setup, seed: Int, lines: Int, digest: Str) {
+  inputs = "{setup.limits}\n{setup.slab_text()}{toolpaths.from_seed(seed, lines, setup)}"
+  expect codec.hex(sha256.sha256(inputs)[..4]) == digest
+  check(setup, seed, lines)
 }
 
 test "every rule holds where rounding changes a tiny arc, or the height of a gentle ramp" {
-  for seed in [1026, 1164, 3446, 4908, 6438, 8413, 9530, 10077, 11044, 12501] {
-    check_with_decimals(seed)
-  }
+  (seed, digest) = each(
+    (1026, "53a289b5"),
+    (1164, "81558ca3"),
+    (3446, "bb3e1471"),
+    (4908, "ef67add5"),
+    (6438, "59e50f8b"),
+    (8413, "35896b60"),
+    (9530, "af29a494"),
+    (10077, "87ba32b9"),
+    (11044, "8dd3467c"),
+    (12501, "a72a6bfe"),
+  )
+  check_old_failure(setup_with_decimals(seed), seed, 25, digest)
 }
 
 test "every rule holds where the nearest new point is just at the top, or within a lead" {
-  seed = each(21810861915903788, 1966116)
-  check(setups.from_seed(seed).with_decimals(seed), seed, 15)
+  (seed, digest) = each((21810861915903788, "5e7ed6d9"), (1966116, "3a1e2850"))
+  check_old_failure(setups.from_seed(seed).with_decimals(seed), seed, 15, digest)
 }
 
 test "every rule holds where a tight arc rises out of the stone for over a turn span" {
   seed = 1982346580
-  check(setups.from_seed(seed).with_decimals(seed), seed, 15)
+  check_old_failure(setups.from_seed(seed).with_decimals(seed), seed, 15, "c416ead5")
 }
 
 test "every rule holds where a tiny arc that widens is split as it levels out" {
   seed = -897633884
-  check(setups.from_seed(seed).with_lattice_limits(seed), seed, 15)
+  check_old_failure(setups.from_seed(seed).with_lattice_limits(seed), seed, 15, "f1f0488a")
 }
 
 test "every rule holds where an arc grazes through a face" {
-  check(setups.from_seed(-835629740), -835629740, 25)
-  for seed in [3859505316353802255, -106120] {
-    check(setups.from_seed(seed).with_lattice_limits(seed), seed, 15)
+  check_old_failure(setups.from_seed(-835629740), -835629740, 25, "04449a70")
+  for (seed, digest) in [(3859505316353802255, "87353758"), (-106120, "1d42ef68")] {
+    check_old_failure(setups.from_seed(seed).with_lattice_limits(seed), seed, 15, digest)
   }
 }
 
