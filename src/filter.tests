@@ -1,26 +1,5 @@
-const square = "top 0\noutline 0,0 200,0 200,200 0,200\n"
-
-// With these, the band along an edge is 13 mm on each side, and its margin is 0.015 mm.
-const usual = Limits {
-  cutter: 6.0,
-  edge_feed: 250,
-  plunge_feed: 150,
-  plunge_angle: 30.0,
-  corner_feed: 400,
-  turn_angle: 30.0,
-  turn_span: 2.0,
-  lead: 5.0,
-  tolerance: 0.01,
-}
-
-// The first line only places the tool, so it's left out.
-fn eased(program: Str, slab_text: Str = square, chosen: Limits = usual) -> List<Text> {
-  var filter = Filter(slab.read(slab_text), chosen)
-  for line in program.lines() { filter.add_line(line) }
-  filter.end_cut()
-  lines = filter.take_output().utf8_lossy().lines().map(line => Text(line))
-  copy lines[1..]
-}
+import ./easing { add_lines, eased, feeds_of }
+import ./samples { square, square_with_bottom, usual }
 
 test "the feed drops a lead before the slab's edge zone, and comes back after it" {
   expect eased("G0 X100 Y100 Z-2\nG1 X300 F1000")
@@ -73,19 +52,19 @@ test "limits are in millimetres, even for a program in inches" {
 }
 
 test "a move is written as soon as the look-ahead has passed it" {
-  var filter = Filter(slab.read(square), usual)
-  for line in ["G0 X50 Y50 Z-1", "G1 X60 F900", "X64"] { filter.add_line(line) }
+  var filter = easing.start()
+  add_lines(edit filter, ["G0 X50 Y50 Z-1", "G1 X60 F900", "X64"])
   expect filter.take_output() == "G0 X50 Y50 Z-1\n".bytes
   filter.add_line("X68")
   expect filter.take_output() == "G1 X60 F900\n".bytes
 }
 
 test "the lines that wait behind a move share its entry, and come out as they went in" {
-  var filter = Filter(slab.read(square), usual)
+  var filter = easing.start()
   waiting = "M8 (water)\nF700\r\n\nG1 X60\n".repeat(100)
-  for line in "G0 X50 Y50 Z-1\nG1 X60 F900\n{waiting}X90".split('\n') { filter.add_line(line) }
+  add_lines(edit filter, "G0 X50 Y50 Z-1\nG1 X60 F900\n{waiting}X90".split('\n').list())
   expect filter.take_output() == "G0 X50 Y50 Z-1\nG1 X60 F900\n{waiting}".bytes
-  for line in waiting.replace("X60", "X90").lines() { filter.add_line(line) }
+  add_lines(edit filter, waiting.replace("X60", "X90").lines())
   expect filter.held.size == 1
 }
 
@@ -98,8 +77,6 @@ test "inside the stone, a descent is a plunge from the operator's angle on" {
   expect eased(ramp, square, Limits { ..usual, plunge_angle: 45.0 }) == ["G1 X110 Z-11 F150"]
   expect eased(ramp, square, Limits { ..usual, plunge_angle: 46.0 })[0].ends_with("F1000")
 }
-
-fn feeds_of(lines: [Text]) -> Text { lines.filter_map(line => line.cut('F').1).join(" ") }
 
 test "a gentle ramp is slow only as it goes through a face" {
   through = square + "bottom -2"
@@ -117,7 +94,7 @@ test "an arc that only grazes through a face is slow for both crossings" {
   )
   chosen = Limits { ..usual, plunge_feed: Limit(numbers.Number(plunge_feed)), lead: 0.1 }
   program = "G0 X54.4 Y100 Z{z}\nG18 {arc} F1000"
-  expect eased(program, screen, chosen)[0].ends_with(feed)
+  expect eased(program, square_with_bottom, chosen)[0].ends_with(feed)
 }
 
 test "the top needn't be at zero" {
@@ -217,9 +194,9 @@ test "a corner in the air is left alone" {
 }
 
 fn warnings(program: Str, chosen: Limits = usual, slab_text: Str = square) -> List<Text> {
-  var filter = Filter(slab.read(slab_text), chosen)
-  for line in program.lines() { filter.add_line(line) }
-  filter.report.text().lines().filter_map(line => line.strip_prefix("Warning: ").map(s => Text(s)))
+  easing.run(program, slab_text, chosen).summary
+    .lines()
+    .filter_map(line => line.strip_prefix("Warning: ").map(s => Text(s)))
 }
 
 fn warning(place: Str, line_number: Int) -> Text {
@@ -314,25 +291,25 @@ test "the largest and smallest moves" {
   expect eased("G0 X50 Y50 Z-1\nG2 I0.000000001 F900") == ["G2 I0.000000001 F250"]
 }
 
-const screen = square + "bottom -12"
 const with_through_feed = Limits { ..usual, through_feed: 500 }
 
 test "a move is a through cut if it's within the margin of the bottom, even beyond the outline" {
   (z, feed) = each(("-13", "500 250"), ("-11.985", "500 250"), ("-11.984", "1000 250"))
   program = "G0 X50 Y{each(100, 300)} Z{z}\nG1 X150 F1000"
-  expect feeds_of(eased(program, screen, with_through_feed)) == feed
+  expect feeds_of(eased(program, square_with_bottom, with_through_feed)) == feed
 }
 
 test "a ramp is at the through feed from a lead before the bottom, until it's back above it" {
   slow = Limits { ..usual, through_feed: 200 }
-  expect eased("G0 X50 Y100 Z-3\nG1 X98 Z-17 F1000", screen, slow)
+  expect eased("G0 X50 Y100 Z-3\nG1 X98 Z-17 F1000", square_with_bottom, slow)
     == ["G1 X76.0057 Z-10.585 F1000", "G1 X98.0 Z-17.0 F200"]
-  expect eased("G0 X50 Y100 Z-17\nG1 X98 Z-3 F1000", screen, slow)[0] == "G1 X67.1943 Z-11.985 F200"
+  expect eased("G0 X50 Y100 Z-17\nG1 X98 Z-3 F1000", square_with_bottom, slow)[0]
+    == "G1 X67.1943 Z-11.985 F200"
 }
 
 test "an arc that dips through the bottom is slowed there, though its ends are above it" {
   dip = "G0 X50 Y100 Z-2\nG18 G2 X150 R100 F1000"
-  expect feeds_of(eased(dip, screen, with_through_feed)) == "1000 250 500 1000 250"
+  expect feeds_of(eased(dip, square_with_bottom, with_through_feed)) == "1000 250 500 1000 250"
 }
 
 // With these, the rib feed holds within 14.015 mm of a slot's centre line.
@@ -340,7 +317,7 @@ const with_ribs = Limits { ..usual, ribs: limits.Ribs { feed: 90, width: 8.0 } }
 const slot = "G0 X50 Y100 Z5\nG1 Z-13 F1000\nX100\n"
 
 fn has_rib_feed(program: Str, chosen: Limits = with_ribs) -> Bool {
-  eased(program, screen, chosen).any(line => line.ends_with("F90"))
+  eased(program, square_with_bottom, chosen).any(line => line.ends_with("F90"))
 }
 
 test "a slot is finished once the tool stops at or above the top, or is taken to be there" {
@@ -378,7 +355,7 @@ test "a move is at a rib if it's within the margin of the band, and not above th
 
 test "a plunge leaves a round slot, even beyond the outline, and a rapid leaves none" {
   across = "G0 Z5\nG0 X250 Y100 Z-1\nG1 X350 F1000"
-  expect eased("G0 X300 Y100 Z5\nG1 Z-13 F100\n{across}", screen, with_ribs)[3..5]
+  expect eased("G0 X300 Y100 Z5\nG1 Z-13 F100\n{across}", square_with_bottom, with_ribs)[3..5]
     == ["G1 X280.985 F1000", "G1 X314.015 F90"]
   expect not has_rib_feed("G0 X300 Y100 Z5\nG0 Z-13\nG0 X310\n{across}")
 }
@@ -392,13 +369,14 @@ test "a tab leaves a gap in the slot" {
 test "a rapid that runs sideways or down near a finished slot is warned of" {
   program =
     slot + each("G0 Z5\nZ-1", "G0 Z5\nY150\nZ-1\nY50", "M6 G0 X100 Y110 Z-1", "G28 Z5\nG0 Z-1")
-  expect warnings(program, with_ribs, screen) == [warning("in an edge zone", program.lines().size)]
-  expect warnings(program, with_through_feed, screen) == []
+  expect warnings(program, with_ribs, square_with_bottom)
+    == [warning("in an edge zone", program.lines().size)]
+  expect warnings(program, with_through_feed, square_with_bottom) == []
 }
 
 test "a rapid isn't warned of in its own trail, above a slot, clear of it or lifting out" {
   lines = each("G0 X60", "G0 X60 Z5", "G0 Z0\nX60", "G0 Z5\nY114.016\nZ-1", "Z5\nZ-1\nG0 Z5")
-  expect warnings(slot + lines, with_ribs, screen) == []
+  expect warnings(slot + lines, with_ribs, square_with_bottom) == []
 }
 
 // The chords of both circles lie inside them, so their errors add up across the rib.
@@ -449,7 +427,7 @@ test "where one slowdown gives way to a milder one, rounding lengthens the slowe
 test "a new point isn't rounded back into the band beside a curved slot" {
   chosen = Limits { ..two_places, ribs: limits.Ribs { feed: 127, width: 6.7005 } }
   program = "G20 G0 X3 Y4 Z-0.5\nG2 I1 F4\nG0 Z1\nG0 X5 Z-0.1\nG1 X7 F40"
-  expect eased(program, screen, chosen)[3] == "G1 X5.51 F5"
+  expect eased(program, square_with_bottom, chosen)[3] == "G1 X5.51 F5"
 }
 
 const three_places = Limits { ..usual, decimals: 3 }
@@ -473,7 +451,7 @@ test "a feed that's rounded down carries over, and comes back after a slowdown" 
 }
 
 test "a line that's too long to write is refused, and nothing is written for it" {
-  var filter = Filter(slab.read(square), three_places)
+  var filter = easing.start(square, three_places)
   filter.add_line("G0 X50 Y50 Z5 F100")
   expect filter.add_line(each("G0 X1.0001", "G91 G1 Y1.0001", "G28 Z1.0001", "F0.0001")) fails _
   filter.end_cut()
@@ -516,10 +494,7 @@ test "an arc with a long centre is split like any other" {
 }
 
 fn summary_of(program: Str, chosen: Limits) -> List<Text> {
-  var filter = Filter(slab.read(square), chosen)
-  for line in program.lines() { filter.add_line(line) }
-  filter.end_cut()
-  filter.summary().lines().map(line => Text(line))
+  easing.run(program, square, chosen).summary.lines().map(line => Text(line))
 }
 
 // The last 5 mm become 0.2 inches, which take 400 s at F0.03, and 0.3 s at F40.

@@ -1,11 +1,9 @@
 import vectors { vec3 }
-import ./setups
+import ./setups { small_cutter }
 import ./words
 
-const usual = setups.usual.limits
-
 // Splits the program's last move at this fraction, and slows the rest.
-fn legs_of(program: Str, fraction: F64, chosen: Limits = usual) -> List<Leg> {
+fn legs_of(program: Str, fraction: F64, chosen: Limits = small_cutter) -> List<Leg> {
   var follower = machine.Machine.new(0.01), action = machine.Action.stay
   for line in program.lines() { action = follower.run(words.read(line)) }
   :feed(move) = action else panic("the last line should cut")
@@ -40,10 +38,22 @@ test "a helix too tight to split runs whole at its slowest feed" {
 test "a leg that strays, or goes the wrong way round, doesn't follow its path" {
   (east, north) = (vec3(10.0, 0.0, 0.0), vec3(0.0, 10.0, 0.0))
   half = paths.arc(east, -east, :xy, vec2(0.0, 0.0), is_clockwise: false)
-  expect follows(paths.arc(east, north, :xy, vec2(0.0, 0.0), false), half, 0.0, 0.5, usual)
-  expect not follows(paths.arc(east, north, :xy, vec2(0.0, 0.0), true), half, 0.0, 0.5, usual)
-  expect not follows(paths.arc(east, north, :xy, vec2(0.02, 0.02), false), half, 0.0, 0.5, usual)
-  expect not follows(Path { from: east, to: north }, half, 0.0, 0.5, usual)
+  expect follows(paths.arc(east, north, :xy, vec2(0.0, 0.0), false), half, 0.0, 0.5, small_cutter)
+  expect not follows(
+    paths.arc(east, north, :xy, vec2(0.0, 0.0), true),
+    half,
+    0.0,
+    0.5,
+    small_cutter,
+  )
+  expect not follows(
+    paths.arc(east, north, :xy, vec2(0.02, 0.02), false),
+    half,
+    0.0,
+    0.5,
+    small_cutter,
+  )
+  expect not follows(Path { from: east, to: north }, half, 0.0, 0.5, small_cutter)
 }
 
 test "a very wide arc isn't split into a leg that could be taken for a full circle" {
@@ -54,11 +64,12 @@ test "a very wide arc isn't split into a leg that could be taken for a full circ
 test "a new point has the controller's places, or the usual number if that's fewer" {
   (units, decimals, x) =
     each((21, 2, 6.67), (21, 3, 6.667), (21, 5, 6.6667), (20, 4, 6.6667), (20, 5, 6.66667))
-  legs = legs_of("G{units} G0 X0 Y0 Z0\nG1 X10 F900", 2.0 / 3.0, Limits { ..usual, decimals })
+  legs =
+    legs_of("G{units} G0 X0 Y0 Z0\nG1 X10 F900", 2.0 / 3.0, Limits { ..small_cutter, decimals })
   expect legs[0].to[0].text().to_float() == x
 }
 
-const two_places = Limits { ..usual, decimals: 2 }
+const two_places = Limits { ..small_cutter, decimals: 2 }
 
 // The point is rounded by 0.0047 mm on each axis, and so by 0.0081 mm in all.
 test "rounding may use nearly all of the tolerance, unless there are ribs to share it" {

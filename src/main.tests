@@ -2,9 +2,9 @@
 import server/scenarios {
   CommandResult, becomes_true, read_file, run_command, start_command, write_file,
 }
+import ./samples { screen, square }
 
 const options = "--slab slab --cutter 6 --edge-feed 250 --plunge-feed 150 --corner-feed 400"
-const square = "top 0\noutline 0,0 200,0 200,200 0,200\n"
 const program = "G0 X100 Y100 Z-2\nG1 X200 F1000\n"
 const revised = "G0 X100 Y100 Z-2\nG1 X181.985 F1000\nG1 X200.0 F250\n"
 
@@ -188,7 +188,6 @@ test "a byte-order mark is refused after the first line" with scenarios {
   with_tool(() => expect run_command(options, input: "M8\n\u{feff}M9").exit_code == 1)
 }
 
-const screen = "top 0\nedge-width 8\noutline 0,0 200,0 200,200 0,200\nbottom -12\n"
 const ribs = "--rib-feed 200 --rib-width 8"
 
 fn with_screen(scene: fn()) {

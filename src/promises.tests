@@ -5,11 +5,10 @@ import math { tau }
 import random
 import sha256
 import ./controller { Spot, Travel, distance }
-import ./filter { Filter }
+import ./easing { Eased }
 import ./limits { Limits }
 import ./numbers { Limit }
 import ./setups { Setup }
-import ./slab
 import ./toolpaths
 import ./refusal
 
@@ -278,6 +277,7 @@ fn Setup.is_risky(self, rapid: Travel, trail: [Spot], slack: F64) -> Bool {
 fn warned_rapids(report: Str) -> Int {
   report.lines()
     .filter_map(line => line.strip_prefix("Warning: "))
+    .filter(warning => warning != "no cut reaches the bottom.")
     .sum(warning => { warning.cut(' ').0.to_int() else panic("that's a number") })
 }
 
@@ -301,15 +301,13 @@ fn reported_seconds(report: Str, label: Str) -> F64 {
 // The program, up to any arc that's refused for what rounding would do to it.
 fn Setup.accepted_part(self, program: Str) -> Text {
   decimals = @limits.decimals else return program
-  var easer = Filter(slab.read(@slab_text()), @limits), kept = ""
-  for line in program.split('\n') {
-    easer.add_line(line) catch refusal.Refusal(e) {
-      expect e.reason.starts_with("with {decimals} decimal places, ")
-      expect @is_coarse(@last_place(program)) or line.upper_ascii().has('R')
-      return kept
-    }
-
-    kept += "{line}\n"
+  lines = program.split('\n').list()
+  var easer = easing.start(@slab_text(), @limits)
+  easing.add_lines(edit easer, lines) catch refusal.Refusal(e) {
+    refused = easer.line_number - 1
+    expect e.reason.starts_with("with {decimals} decimal places, ")
+    expect @is_coarse(@last_place(program)) or lines[refused].upper_ascii().has('R')
+    return lines[..refused].map(line => "{line}\n").join("")
   }
 
   program
@@ -317,11 +315,8 @@ fn Setup.accepted_part(self, program: Str) -> Text {
 
 fn check(setup: Setup, seed: Int, lines: Int) {
   program = setup.accepted_part(toolpaths.from_seed(seed, lines, setup))
-  var easer = Filter(slab.read(setup.slab_text()), setup.limits)
-  for line in program.lines() { easer.add_line(line) }
-  easer.end_cut()
+  Eased { output, summary } = easing.run(program, setup.slab_text(), setup.limits)
   original = controller.run(program)
-  output = easer.take_output().utf8_lossy()
   if setup.limits.decimals is some(decimals) { expect controller.most_places(output) <= decimals }
   revised = controller.run(output)
   expect revised.events == original.events
@@ -357,25 +352,24 @@ fn check(setup: Setup, seed: Int, lines: Int) {
 
   slack = setup.limits.tolerance + 0.25
   expect rapids.count(((rapid, done)) => setup.is_risky(rapid, trail[..done], 0.0))
-    <= warned_rapids(easer.report.text())
+    <= warned_rapids(summary)
     <= rapids.count(((rapid, done)) => setup.is_risky(rapid, trail[..done], slack))
 
   // The report is rounded to a tenth of a second.
   added = cutting_seconds(after) - cutting_seconds(before)
-  report = easer.report.text()
-  expect reported_seconds(report, "Added time: ").is_near(added, 0.06)
-  expect reported_seconds(report, "Cutting time: ").is_near(cutting_seconds(before), 0.06)
-  expect reported_seconds(report, "before, ").is_near(cutting_seconds(after), 0.06)
+  expect reported_seconds(summary, "Added time: ").is_near(added, 0.06)
+  expect reported_seconds(summary, "Cutting time: ").is_near(cutting_seconds(before), 0.06)
+  expect reported_seconds(summary, "before, ").is_near(cutting_seconds(after), 0.06)
 }
 
 test "every rule holds for a generated program" (seed: Int) {
-  check(setups.usual, seed, 25)
+  check(setups.offcut, seed, 25)
   check(setups.from_seed(seed), seed, 25)
 }
 
 test "every rule holds for the same hundred programs on each run" {
   set_time_limit(120s)
-  for seed in 0..100 { check(setups.usual, seed, 40) }
+  for seed in 0..100 { check(setups.offcut, seed, 40) }
 }
 
 test "every rule holds on the same three hundred slabs, each with its own limits" {
@@ -474,17 +468,13 @@ test "no arc of any size is written that a controller could take round either wa
   program = "G0 X30 Y30 Z-1 F900\nG{2 + rng.below(2)} X{x.to_fixed(9)} Y{y.to_fixed(9)}"
     + " I{i.to_fixed(9)} J{j.to_fixed(9)}"
 
-  var easer =
-    Filter(slab.read(setups.usual.slab_text()), Limits { ..setups.usual.limits, lead: 0.1 })
-  for line in program.lines() {
-    easer.add_line(line) catch _ {
-      expect end - start < 2e-6
-      return
-    }
+  chosen = Limits { ..setups.small_cutter, lead: 0.1 }
+  eased = easing.run(program, setups.offcut.slab_text(), chosen) catch _ {
+    expect end - start < 2e-6
+    return
   }
 
-  easer.end_cut()
-  revised = controller.run(easer.take_output().utf8_lossy())
+  revised = controller.run(eased.output)
   expect revised.travels.filter_map(travel => opening(travel)).all(angle => angle > 5e-7)
 }
 
@@ -492,19 +482,16 @@ test "a damaged program is refused or rewritten, and never crashes the filter" (
   seed: Int,
   damage: List<(u16, u8)>,
 ) {
-  var bytes = toolpaths.from_seed(seed, 10, setups.usual).into_bytes()
+  var bytes = toolpaths.from_seed(seed, 10, setups.offcut).into_bytes()
   for (place, pick) in damage {
     replacements = "0123456789.-GXYZIJKRFM( \n"
     at = Int(place) % bytes.size
     bytes[at] = replacements[Int(pick) % replacements.size]
   }
 
-  chosen = Limits { ..setups.usual.limits, decimals: each(none, 3) }
-  var easer = Filter(slab.read(setups.usual.slab_text()), chosen)
-  for line in bytes.split('\n') {
-    easer.add_line(line) catch _ { return }
-  }
-
+  chosen = Limits { ..setups.small_cutter, decimals: each(none, 3) }
+  var easer = easing.start(setups.offcut.slab_text(), chosen)
+  easing.add_lines(edit easer, bytes.utf8_lossy().split('\n').list()) catch _ { return }
   easer.end_cut()
-  expect easer.report.text().contains("Added time")
+  expect easer.summary().contains("Added time")
 }

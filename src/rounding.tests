@@ -4,21 +4,17 @@ import math { tau }
 import random { Rng }
 import ./clearance { nanometres }
 import ./controller { Spot, Travel, distance }
-import ./filter { Filter }
+import ./easing
 import ./limits { Limits, Ribs }
 import ./numbers { Decimals }
-import ./setups
-import ./slab
+import ./setups { small_cutter }
 
 const wide_slab = "top 0\nbottom -12\noutline -900,-900 900,-900 900,900 -900,900\n"
-const usual = setups.usual.limits
 
 // The cuts of the eased program, each of which is the moves between two rapids.
 fn cuts_of(program: Str, slab_text: Str, chosen: Limits) -> List<List<Travel>> {
-  var easer = Filter(slab.read(slab_text), chosen), cuts = List<List<Travel>>()
-  for line in program.lines() { easer.add_line(line) }
-  easer.end_cut()
-  travels = controller.run(easer.take_output().utf8_lossy()).travels
+  var cuts = List<List<Travel>>()
+  travels = controller.run(easing.run(program, slab_text, chosen).output).travels
   for cut in travels.split_where(travel => travel.feed is none) {
     if not cut.is_empty() { cuts.push(cut) }
   }
@@ -84,7 +80,7 @@ fn check_rib(seed: Int) {
   decimals = Decimals(2 + rng.below(2))
   program = any_cut(edit rng, 0.0, 12, decimals) + any_cut(edit rng, 70.0, 2, decimals)
   var chosen = Limits {
-    ..usual,
+    ..small_cutter,
     edge_feed: if rng.chance(0.5) { 250 } else { 2000 },
     tolerance: if decimals == 2 { 0.01 } else { 0.002 },
     ribs: Ribs { feed: 200, width: 0.0 },
@@ -93,7 +89,7 @@ fn check_rib(seed: Int) {
 
   first = cuts_of(program, wide_slab, chosen)
   reach = (first[1].map(leg => gap_between(leg, first[0])).min() else panic("it cuts")) + 1e-5
-  chosen.ribs = Ribs { feed: 200, width: reach - usual.cutter }
+  chosen.ribs = Ribs { feed: 200, width: reach - small_cutter.cutter }
   cuts = cuts_of(program, wide_slab, chosen)
   for leg in cuts[1] {
     if leg.feed != 200.0 { expect gap_between(leg, cuts[0]) > reach }
@@ -162,7 +158,7 @@ test "a move along one axis is split at the nearest points that keep a slow plac
   for _ in 0..20 {
     lead = 0.1 + (5000.0 * rng.float().powi(2)).round() / 1000.0
     tolerance = [0.001, 0.01, 0.3][rng.below(3)]
-    chosen = Limits { ..usual, edge_feed: 2000, lead, tolerance, decimals }
+    chosen = Limits { ..small_cutter, edge_feed: 2000, lead, tolerance, decimals }
     trip = any_trip(edit rng, chosen, spacing)
 
     (start, to) = (max(nanometres(trip.from) - nanometres(lead), 0), nanometres(trip.to))

@@ -19,24 +19,27 @@ pub data Setup {
   limits: Limits,
 }
 
-pub const usual = Setup {
+pub const small_cutter = Limits {
+  cutter: 3.0,
+  edge_feed: 250,
+  plunge_feed: 150,
+  plunge_angle: 30.0,
+  corner_feed: 400,
+  turn_angle: 30.0,
+  turn_span: 2.0,
+  lead: 4.0,
+  tolerance: 0.01,
+}
+
+// The one setup that isn't drawn.
+pub const offcut = Setup {
   top: 0.0,
   bottom: -6.0,
   edge_width: 2.0,
   outline: [(0.0, 0.0), (60.0, 0.0), (60.0, 35.0), (40.0, 40.0), (38.0, 60.0), (0.0, 60.0)],
   holes: [[(15.0, 40.0), (20.0, 42.0), (16.0, 46.0)]],
   zones: [Marked { shape: [(20.0, 10.0), (45.0, 14.0), (30.0, 30.0)], feed: 120 }],
-  limits: Limits {
-    cutter: 3.0,
-    edge_feed: 250,
-    plunge_feed: 150,
-    plunge_angle: 30.0,
-    corner_feed: 400,
-    turn_angle: 30.0,
-    turn_span: 2.0,
-    lead: 4.0,
-    tolerance: 0.01,
-  },
+  limits: small_cutter,
 }
 
 fn one_of(edit rng: Rng, choices: [F64]) -> F64 { choices[rng.below(choices.size)] }
@@ -79,7 +82,7 @@ pub fn from_seed(seed: Int) -> Setup {
     top,
     bottom: if rng.chance(0.7) { top - thickness } else { none },
     edge_width: one_of(edit rng, [0.0, 0.5, 2.0, 6.0]),
-    outline: if rng.chance(0.5) { usual.outline } else { any_shape(edit rng, 65) },
+    outline: if rng.chance(0.5) { offcut.outline } else { any_shape(edit rng, 65) },
     holes: List.filled_by(rng.below(3), _ => any_shape(edit rng, 8)),
     zones: List.filled_by(rng.below(4), _ => {
       shape = any_shape(edit rng, 40)

@@ -2,7 +2,7 @@
 // belong to a sharp turn.
 import random { Rng }
 import ./controller
-import ./filter { Filter }
+import ./easing
 import ./setups
 
 // A move, with its place along the cut. Its heading is in degrees, and changes by `sweep`.
@@ -52,12 +52,10 @@ fn program_of(strokes: [Stroke]) -> Text {
 
 // The parts of the cut that the filter puts at the corner feed.
 fn slow_parts(strokes: [Stroke], chosen: Limits) -> List<(F64, F64)> {
-  var easer = Filter(slab.read("top 0\noutline -200,-200 200,-200 200,200 -200,200"), chosen)
-  for line in program_of(strokes).lines() { easer.add_line(line) }
-  easer.end_cut()
-
+  wide_slab = "top 0\noutline -200,-200 200,-200 200,200 -200,200"
+  output = easing.run(program_of(strokes), wide_slab, chosen).output
   var parts = List<(F64, F64)>(), done = 0.0
-  for travel in controller.run(easer.take_output().utf8_lossy()).travels[1..] {
+  for travel in controller.run(output).travels[1..] {
     if travel.feed == F64(chosen.corner_feed) { parts.push((done, done + travel.length())) }
     done += travel.length()
   }
@@ -101,7 +99,7 @@ fn bends_past(angle: F64, strokes: [Stroke], chosen: Limits) -> List<F64> {
 
 fn any_limits(edit rng: Rng) -> Limits {
   Limits {
-    ..setups.usual.limits,
+    ..setups.small_cutter,
     edge_feed: 2000,
     turn_angle: 10.0 + 80.0 * rng.float(),
     turn_span: 5.0 * rng.float(),

@@ -11,7 +11,7 @@ fn rewritten(program: Str, feeds: [List<Feed>]) -> Text {
     if follower.run(line) is :feed(move) {
       var pieces = List<Stretch>()
       for at, feed in feeds[moves] { pieces.push(Stretch { from: at, to: at + 1, feed }) }
-      writer.write_move(line, move, legs.of_move(move, pieces, setups.usual.limits))
+      writer.write_move(line, move, legs.of_move(move, pieces, setups.small_cutter))
       moves += 1
     } else if i > 0 {
       writer.write_unchanged(line)
