@@ -193,197 +193,12 @@ test "a corner in the air is left alone" {
   expect eased("G0 X50 Y50 Z2\nG1 X100 F1000\nY100") == ["G1 X100 F1000", "Y100"]
 }
 
-fn warnings(program: Str, chosen: Limits = usual, slab_text: Str = square) -> List<Text> {
-  easing.run(program, slab_text, chosen).summary
-    .lines()
-    .filter_map(line => line.strip_prefix("Warning: ").map(s => Text(s)))
-}
-
-fn warning(place: Str, line_number: Int) -> Text {
-  "1 rapid runs below the top {place}, starting at line {line_number}. Rapids aren't slowed."
-}
-
-test "a rapid down into an edge zone is warned of, even from a height that isn't known" {
-  program = each(
-    "G0 X2 Y2\nG0 Z-3",
-    "G0 Z5\nG0 X2 Y2 Z5\nG43 H1 Z-3",
-    "G0 X100 Y100 Z5\nM6 T2\nG0 X2 Y2 Z-3",
-    "G0 X2 Y2 Z5\nG53 G0 Z0\nG0 Z-3",
-    "G20 G0 X0.4 Y4\nZ-0.1",
-    "G0 X2 Y2 Z5\nG28 Z-3",
-  )
-  expect warnings(program) == [warning("in an edge zone", program.lines().size)]
-}
-
-test "a change of tool length doesn't hide a rapid that starts in the stone" {
-  (lines, place) = each(
-    ("G49\nG0 X300", "in an edge zone"),
-    ("G43 H2\nG91 G0 X200", "in an edge zone"),
-    ("M5\nG49 G28", "to or from an unknown place"),
-  )
-  expect warnings("G0 X100 Y100 Z5\nG1 Z-3 F100\n{lines}") == [warning(place, 4)]
-}
-
-table Wander  | line: Str {
-  lift        | "G90 G0 Z5"
-  drop        | "G90 G0 Z-3"
-  step_up     | "G91 G0 Z6"
-  step_down   | "G91 G0 Z-6"
-  to_edge     | "G90 G0 X2 Y2"
-  to_middle   | "G90 G0 X100 Y100"
-  slant       | "G90 G0 X100 Y100 Z-1"
-  home        | "G28"
-  home_up     | "G91 G28 Z0"
-  park        | "G90 G53 G0 X0"
-  change_tool | "M6"
-}
-
-test "a line that doesn't move the tool makes no difference to the warnings" (
-  steps: List<(Wander, Bool)>,
-) {
-  idle = each("G43 H1", "G49", "G54", "G80", "G4 P1", "T2", "M0", "M62 P1")
-  var plain = "G0 X100 Y100 Z-1\n", mixed = "G0 X100 Y100 Z-1\n"
-  for (step, is_after_idle) in steps {
-    plain += "\n{step.line}\n"
-    mixed += "{if is_after_idle { idle } else { "" }}\n{step.line}\n"
-  }
-
-  expect warnings(mixed) == warnings(plain)
-}
-
-test "the tolerance doesn't hide a shallow rapid" {
-  expect warnings("G0 X2 Y2 Z5\nZ-0.001", Limits { ..usual, tolerance: 1.0 }).size == 1
-}
-
-test "a rapid below the top is warned of if it isn't known what it crosses" {
-  program = each(
-    "G0 Z-3",
-    "G0 Z5\nG0 X100 Y100 Z-3",
-    "G0 X100 Y100 Z-3\nG28",
-    "G0 X100 Y100 Z-3\nG53 G0 X0",
-    "G0 X100 Y100 Z-3\nG91 G30 Y0",
-  )
-  expect warnings(program) == [warning("to or from an unknown place", program.lines().size)]
-}
-
-test "a homing line that earns both warnings gets the one for where it goes first" {
-  expect warnings("G0 X100 Y100 Z-3\nG28 X195") == [warning("in an edge zone", 2)]
-}
-
-test "a rapid that lifts, stays above the stone or comes down clear of the edge isn't warned of" {
-  expect warnings(
-    each(
-      "G0 X2 Y2\nG0 Z5\nG28",
-      "G0 Z5\nX2 Y2",
-      "G0 X100 Y100\nZ-3",
-      "G0 X2 Y2 Z5\nG1 Z-3 F100\nG91 G28 Z0\nG28 X0 Y0",
-      "G0 X2 Y2 Z5\nG1 Z-3 F100\nG53 G0 Z0",
-      "G0 X2 Y2 Z5\nG1 Z-3 F100\nG0 X2 Y2 Z-1",
-    )
-  ) == []
-}
-
 test "the largest and smallest moves" {
   expect feeds_of(eased("G20 G0 X-1000000 Y4 Z-1\nG1 X1000000 F1000000"))
     == "1000000 9.842 1000000 9.842 1000000 9.842"
   crawl = "G2 I1000000 J1000000 F0.000000001"
   expect eased("G20 G0 X0 Y0 Z-1\n{crawl}") == [crawl]
   expect eased("G0 X50 Y50 Z-1\nG2 I0.000000001 F900") == ["G2 I0.000000001 F250"]
-}
-
-const with_through_feed = Limits { ..usual, through_feed: 500 }
-
-test "a move is a through cut if it's within the margin of the bottom, even beyond the outline" {
-  (z, feed) = each(("-13", "500 250"), ("-11.985", "500 250"), ("-11.984", "1000 250"))
-  program = "G0 X50 Y{each(100, 300)} Z{z}\nG1 X150 F1000"
-  expect feeds_of(eased(program, square_with_bottom, with_through_feed)) == feed
-}
-
-test "a ramp is at the through feed from a lead before the bottom, until it's back above it" {
-  slow = Limits { ..usual, through_feed: 200 }
-  expect eased("G0 X50 Y100 Z-3\nG1 X98 Z-17 F1000", square_with_bottom, slow)
-    == ["G1 X76.0057 Z-10.585 F1000", "G1 X98.0 Z-17.0 F200"]
-  expect eased("G0 X50 Y100 Z-17\nG1 X98 Z-3 F1000", square_with_bottom, slow)[0]
-    == "G1 X67.1943 Z-11.985 F200"
-}
-
-test "an arc that dips through the bottom is slowed there, though its ends are above it" {
-  dip = "G0 X50 Y100 Z-2\nG18 G2 X150 R100 F1000"
-  expect feeds_of(eased(dip, square_with_bottom, with_through_feed)) == "1000 250 500 1000 250"
-}
-
-// With these, the rib feed holds within 14.015 mm of a slot's centre line.
-const with_ribs = Limits { ..usual, ribs: limits.Ribs { feed: 90, width: 8.0 } }
-const slot = "G0 X50 Y100 Z5\nG1 Z-13 F1000\nX100\n"
-
-fn has_rib_feed(program: Str, chosen: Limits = with_ribs) -> Bool {
-  eased(program, square_with_bottom, chosen).any(line => line.ends_with("F90"))
-}
-
-test "a slot is finished once the tool stops at or above the top, or is taken to be there" {
-  (lines, is_finished) = each(
-    ("G0 Z0", true),
-    ("G0 Z-0.001", false),
-    ("G1 Z0", true),
-    ("G1 Z-0.001", false),
-    ("G18 G3 X140 I20", false),
-    ("M6", true),
-    ("G49\nM6", true),
-    ("G43 H1", false),
-    ("G53 G0 Z0", true),
-    ("G53 G0 X0", false),
-    ("G28", true),
-    ("M0", false),
-  )
-  expect has_rib_feed("{slot}{lines}\nG0 X100 Y110 Z-2\nG1 X50") == is_finished
-}
-
-test "a cut isn't slowed by its own trail, even as it rises out, but its next pass is" {
-  expect not has_rib_feed("{slot}Y105\nX50\nY100\nX100 Z5")
-  expect has_rib_feed("{slot}Z5\nZ-1")
-}
-
-test "a move is at a rib if it's within the margin of the band, and not above the top" {
-  (place, is_slowed) = each(
-    ("Y114.014 Z-1", true),
-    ("Y114.016 Z-1", false),
-    ("Y100 Z0.015", true),
-    ("Y100 Z0.016", false),
-  )
-  expect has_rib_feed("{slot}G0 Z5\nG0 {place}\nG1 X50") == is_slowed
-}
-
-test "a plunge leaves a round slot, even beyond the outline, and a rapid leaves none" {
-  across = "G0 Z5\nG0 X250 Y100 Z-1\nG1 X350 F1000"
-  expect eased("G0 X300 Y100 Z5\nG1 Z-13 F100\n{across}", square_with_bottom, with_ribs)[3..5]
-    == ["G1 X280.985 F1000", "G1 X314.015 F90"]
-  expect not has_rib_feed("G0 X300 Y100 Z5\nG0 Z-13\nG0 X310\n{across}")
-}
-
-test "a tab leaves a gap in the slot" {
-  tabbed = "G0 X20 Y100 Z-13\nG1 X80 F100\nZ-9\nX120\nZ-13\nX180\nG0 Z5\n"
-  expect not has_rib_feed("{tabbed}G0 X100 Y50 Z-1\nG1 Y150 F1000")
-  expect has_rib_feed("{tabbed}G0 X94 Y50 Z-1\nG1 Y150 F1000")
-}
-
-test "a rapid that runs sideways or down near a finished slot is warned of" {
-  program =
-    slot + each("G0 Z5\nZ-1", "G0 Z5\nY150\nZ-1\nY50", "M6 G0 X100 Y110 Z-1", "G28 Z5\nG0 Z-1")
-  expect warnings(program, with_ribs, square_with_bottom)
-    == [warning("in an edge zone", program.lines().size)]
-  expect warnings(program, with_through_feed, square_with_bottom) == []
-}
-
-test "a rapid isn't warned of in its own trail, above a slot, clear of it or lifting out" {
-  lines = each("G0 X60", "G0 X60 Z5", "G0 Z0\nX60", "G0 Z5\nY114.016\nZ-1", "Z5\nZ-1\nG0 Z5")
-  expect warnings(slot + lines, with_ribs, square_with_bottom) == []
-}
-
-// The chords of both circles lie inside them, so their errors add up across the rib.
-test "a rib between two curves is found, even at the finest tolerance" {
-  (x, is_slowed) = each(("224", true), ("224.007", false))
-  circles = "G0 X10 Y100 Z-13\nG2 I50 F1000\nG0 Z5\nG0 X{x} Z-1\nG2 I-50"
-  expect has_rib_feed(circles, Limits { ..with_ribs, tolerance: 0.001 }) == is_slowed
 }
 
 test "a limit is rounded down to the controller's places" {

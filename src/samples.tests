@@ -21,3 +21,8 @@ pub const usual = Limits {
   lead: 5.0,
   tolerance: 0.01,
 }
+
+pub const rib_options = "--rib-feed 200 --rib-width 8"
+
+// One cut, from the middle of the slab to its east edge.
+pub const to_the_edge = "G0 X100 Y100 Z-2\nG1 X200 F1000\n"
