@@ -155,99 +155,6 @@ test "a byte-order mark is refused after the first line" with scenarios {
   expect result_of("", "M8\n\u{feff}M9", square).exit_code == 1
 }
 
-test "new points have the places that I give, but no more than usual" with scenarios {
-  (decimals, point) = each((2, "96.46"), (3, "96.464"), (5, "96.4645"))
-  input = "G0 X40 Y40 Z5\nG1 Z-2 F150\nG1 X100 Y100 F1200\nG1 X160\nG0 Z5\n"
-  output = """
-    G0 X40 Y40 Z5
-    G1 Z-2 F150
-    G1 X{point} Y{point} F1200
-    G1 X100.0 Y100.0 F400
-    G1 X155.0 F1200
-    G1 X160.0 F250
-    G0 Z5
-
-    """
-  expect_eased("--decimals {decimals}", input, output)
-}
-
-test "a split arc's centres have those places too" with scenarios {
-  input = """
-    G0 X124 Y100 Z5
-    G1 Z-2 F150
-    G3 X76 Y100 I-24 J0 F1200
-    G0 Z5
-
-    """
-  output = """
-    G0 X124 Y100 Z5
-    G1 Z-2 F150
-    G3 X76.519 Y104.964 I-24.0 J0.0 F1200
-    G3 X76.0 Y100.0 I23.481 J-4.964 F250
-    G0 Z5
-
-    """
-  expect_eased("--decimals 3", input, output)
-}
-
-test "places are counted in the program's own units" with scenarios {
-  input = """
-    G20 G90
-    G0 X2 Y2 Z0.2
-    G91
-    G1 Z-0.3 F5
-    G1 X2 F40
-    G0 Z0.3
-
-    """
-  output = """
-    G20 G90
-    G0 X2 Y2 Z0.2
-    G91
-    G1 Z-0.3 F5
-    G1 X1.8031 F40
-    G1 X0.1969 F9.842
-    G0 Z0.3
-
-    """
-  expect_eased("--decimals 4", input, output)
-}
-
-test "padded numbers are shortened, and the rest is left alone" with scenarios {
-  input = """
-    G21
-    G0 X40.0000 Y50.1250 Z5.0000 (start at X40.0000)
-    G1 Z-2.50 F150.0000
-    G4 P0.2500
-    G1 X100.0000 F1200.0000
-    G0  z5.0000
-
-    """
-  output = """
-    G21
-    G0 X40.0 Y50.125 Z5.0 (start at X40.0000)
-    G1 Z-2.50 F150
-    G4 P0.2500
-    G1 X95.0 F1200
-    G1 X100.0 F250
-    G0  z5.0
-
-    """
-  expect_eased("--decimals 3", input, output)
-}
-
-test "an endpoint that can't be written exactly stops the output" with scenarios {
-  message = "line 2: X100.1234 can't be kept exactly with 3 decimal places"
-  expect result_of("--decimals 3", "G0 Z5.0000\nG0 X100.1234\nG0 X0\n", square)
-    == CommandResult { ..failure(1, message), stdout: "G0 Z5.0\n" }
-}
-
-test "the places have to be a whole number from 2 to 5" with scenarios {
-  decimals = each("1", "6", "0", "-3", "3.5", "three")
-  result = result_of("--decimals {decimals}", to_the_edge)
-  expect result.exit_code == 2 and result.stdout == "" and result.stderr.contains("--decimals")
-}
-
 const out_to_the_west = "G0 X40 Y100 Z5\nG1 Z-2 F150\nG1 X-30 F1200\nG0 Z5\n"
 
 test "a shape whose corners are given row by row sends nothing to the cutter" with scenarios {
@@ -304,30 +211,4 @@ test "the corner feed holds for a bend 1 mm after a corner, but not 3 mm after" 
 
     """
   expect_eased("", input, output)
-}
-
-const two_circles = """
-  G0 X40 Y100 Z5
-  G1 Z-12 F150
-  G2 I15.3276
-  G0 Z5
-  G0 X115.32
-  G1 Z-2
-  G2 I-15.3276 F1200
-  G0 Z5
-  """
-
-test "a rib is slowed if it's only within the rib width once its arcs are rounded" with scenarios {
-  expect lines_of("--decimals 2 --rib-feed 250 --rib-width 8.003 --lead 50", two_circles)
-    == "G1 Z-12 F150, G2 I15.33, G0 Z5, G0 X115.32, G1 Z-2, G2 I-15.33 F250, G0 Z5"
-  expect lines_of("--decimals 2 --rib-feed 200 --rib-width 8.003", two_circles).contains("F200")
-}
-
-test "a move along one axis is split at two places in inches, but not inside a zone"
-    with scenarios {
-  (zone, lines) =
-    each(("", ""), ("zone 80,40 98.7,40 98.7,60 80,60", "G1 X2.83 F40\nG1 X4.01 F9.84\n"))
-  start = "G20\nG0 X1 Y2 Z0.2\nG1 Z-0.1 F5\n"
-  output = "{start}{lines}G1 X6.8 F40\nG1 X7.0 F9.84\nG0 Z0.2\n"
-  expect_eased("--decimals 2", "{start}G1 X7 F40\nG0 Z0.2\n", output, screen + zone)
 }

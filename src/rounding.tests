@@ -1,13 +1,77 @@
-// Measures the path as it's written, where a slow place is so near that rounding decides whether
-// the tool is in it. Programs that are drawn freely hardly ever come that close.
+// What rounding does to where a move is split and slowed. The generated tests measure the path as
+// it's written, where a slow place is so near that rounding decides whether the tool is in it.
+// Programs that are drawn freely hardly ever come that close.
 import math { tau }
 import random { Rng }
+import server/scenarios
 import ./clearance { nanometres }
 import ./controller { Spot, Travel, distance }
-import ./easing
+import ./easing { eased }
 import ./limits { Limits, Ribs }
+import ./main { expect_eased, lines_of }
 import ./numbers { Decimals }
+import ./samples { screen, square, square_with_bottom, two_places }
 import ./setups { small_cutter }
+
+test "a move along one axis is split at two places in inches, but not inside a zone"
+    with scenarios {
+  (zone, lines) =
+    each(("", ""), ("zone 80,40 98.7,40 98.7,60 80,60", "G1 X2.83 F40\nG1 X4.01 F9.84\n"))
+  start = "G20\nG0 X1 Y2 Z0.2\nG1 Z-0.1 F5\n"
+  output = "{start}{lines}G1 X6.8 F40\nG1 X7.0 F9.84\nG0 Z0.2\n"
+  expect_eased("--decimals 2", "{start}G1 X7 F40\nG0 Z0.2\n", output, screen + zone)
+}
+
+// The nearest point to the end of the slowdown is X8.38, where the cutter is still in the edge
+// zone.
+test "a new point is rounded away from an edge zone that it would fall back into" {
+  expect eased("G20 G0 X4 Y4 Z-0.1\nG1 X12 F40", square + "edge-width 9.9", two_places)
+    == ["G1 X7.17 F40", "G1 X8.39 F9.84", "G1 X11.8 F40", "G1 X12.0 F9.84"]
+}
+
+test "a move runs whole at its slowest feed if its new points can't be written closely enough" {
+  (end, lead) = each(("X12", 1.9), ("X12 Y4.5", 5.0))
+  program = "G20 G0 X4 Y4 Z-0.1\nG1 {end} F40"
+  expect eased(program, square + "edge-width 9.9", Limits { ..two_places, lead })
+    == ["G1 {end} F9.84"]
+}
+
+test "a rise is slow until it's above the top, however its new point is rounded" {
+  (top, z) = each(("0", "0.01"), ("0.1", "0.01"), ("-0.001", "0.0"))
+  raised = square.replace("top 0", "top {top}")
+  expect eased("G20 G0 X4 Y4 Z-0.15\nG1 Z1 F40", raised, two_places)
+    == ["G1 Z{z} F9.84", "G1 Z1.0 F40"]
+}
+
+test "where one slowdown gives way to a milder one, rounding lengthens the slower" {
+  marked = square + "zone 60,40 150,40 150,60 60,60\nzone feed 127 80,40 98.7,40 98.7,60 80,60"
+  expect eased("G20 G0 X1 Y2 Z-0.1\nG1 X7 F40", marked, two_places)[1..4]
+    == ["G1 X2.83 F9.84", "G1 X4.01 F5", "G1 X6.03 F9.84"]
+}
+
+// The band ends 0.0005 mm past X5.5, but that around the circle's chords ends before it.
+test "a new point isn't rounded back into the band beside a curved slot" {
+  chosen = Limits { ..two_places, ribs: Ribs { feed: 127, width: 6.7005 } }
+  program = "G20 G0 X3 Y4 Z-0.5\nG2 I1 F4\nG0 Z1\nG0 X5 Z-0.1\nG1 X7 F40"
+  expect eased(program, square_with_bottom, chosen)[3] == "G1 X5.51 F5"
+}
+
+const two_circles = """
+  G0 X40 Y100 Z5
+  G1 Z-12 F150
+  G2 I15.3276
+  G0 Z5
+  G0 X115.32
+  G1 Z-2
+  G2 I-15.3276 F1200
+  G0 Z5
+  """
+
+test "a rib is slowed if it's only within the rib width once its arcs are rounded" with scenarios {
+  expect lines_of("--decimals 2 --rib-feed 250 --rib-width 8.003 --lead 50", two_circles)
+    == "G1 Z-12 F150, G2 I15.33, G0 Z5, G0 X115.32, G1 Z-2, G2 I-15.33 F250, G0 Z5"
+  expect lines_of("--decimals 2 --rib-feed 200 --rib-width 8.003", two_circles).contains("F200")
+}
 
 const wide_slab = "top 0\nbottom -12\noutline -900,-900 900,-900 900,900 -900,900\n"
 

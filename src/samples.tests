@@ -26,3 +26,6 @@ pub const rib_options = "--rib-feed 200 --rib-width 8"
 
 // One cut, from the middle of the slab to its east edge.
 pub const to_the_edge = "G0 X100 Y100 Z-2\nG1 X200 F1000\n"
+
+pub const two_places = Limits { ..usual, decimals: 2 }
+pub const three_places = Limits { ..usual, decimals: 3 }
