@@ -1,7 +1,5 @@
 // These tests run the real main on a simulated machine. Those of other topics use the helpers too.
-import server/scenarios {
-  CommandResult, becomes_true, read_file, run_command, start_command, write_file,
-}
+import server/scenarios { CommandResult, read_file, run_command, start_command, write_file }
 import ./samples { screen, square, to_the_edge }
 
 pub const options = "--slab slab --cutter 6 --edge-feed 250 --plunge-feed 150 --corner-feed 400"
@@ -153,62 +151,4 @@ test "the tolerance that I give decides how far an arc may miss its endpoint" wi
 
 test "a byte-order mark is refused after the first line" with scenarios {
   expect result_of("", "M8\n\u{feff}M9", square).exit_code == 1
-}
-
-const out_to_the_west = "G0 X40 Y100 Z5\nG1 Z-2 F150\nG1 X-30 F1200\nG0 Z5\n"
-
-test "a shape whose corners are given row by row sends nothing to the cutter" with scenarios {
-  (shapes, line_number, sides) = each(
-    ("outline 0,0 200,0 0,200 200,200", 4, "200,0 to 0,200 and 200,200 to 0,0"),
-    (
-      "outline 0,0 200,0 200,200 0,200\nzone feed 120 60,60 140,60\n60,140 140,140",
-      5,
-      "140,60 to 60,140 and 140,140 to 60,60",
-    ),
-  )
-  expect result_of("", out_to_the_west, "top 0\nedge-width 8\nbottom -12\n{shapes}\n")
-    == failure(2, "slab, line {line_number}: its sides cross: {sides}")
-}
-
-test "a shape may repeat a corner, touch itself or overlap another" with scenarios {
-  shapes = """
-    # the slab
-    outline 0,0 200,0 # front
-
-    200,200 200,200 0,200 0,0
-    # a frame
-    zone 100,20 160,20 160,80 100,80 100,20 120,40 120,60 140,60 140,40 120,40
-    hole 150,50 210,50 210,60
-    """
-  expect lines_of("", out_to_the_west, "top 0\nedge-width 8\nbottom -12\n{shapes}\n")
-    == "G1 Z-2 F150, G1 X16.015 F1200, G1 X-11.015 F250, G1 X-25.0 F1200, G1 X-30.0 F250, G0 Z5"
-}
-
-test "a hole that's only half commented out sends nothing to the cutter" with scenarios {
-  slab_text = "bottom -12\nedge-width 8\n{square}# hole 90,90 110,90\n110,110 90,110\n"
-  expect result_of("", out_to_the_west, slab_text)
-    == failure(2, "slab, line 6: corners can't run on past a whole-line comment")
-}
-
-test "the corner feed holds for a bend 1 mm after a corner, but not 3 mm after" with scenarios {
-  start = "G0 X40 Y40 Z5\nG1 Z-2 F150\n"
-  corner = "{start}G1 X100 F1200\nG1 X100.8 Y40.6\n"
-  input = "{corner}G1 X130.8 Y80.6\nG0 Z5\n{corner}G1 X102.4 Y41.8\nG1 X132.4 Y81.8\nG0 Z5\n"
-  output = """
-    {start}G1 X95.0 F1200
-    G1 X100.0 F400
-    G1 X100.8 Y40.6
-    G1 X127.8 Y76.6 F1200
-    G1 X130.8 Y80.6 F250
-    G0 Z5
-    {start}G1 X95.0 F1200
-    G1 X100.0 F400
-    G1 X100.8 Y40.6 F1200
-    G1 X102.4 Y41.8
-    G1 X129.4 Y77.8 F1200
-    G1 X132.4 Y81.8 F250
-    G0 Z5
-
-    """
-  expect_eased("", input, output)
 }

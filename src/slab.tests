@@ -1,6 +1,9 @@
 import random
 import vectors { vec2 }
+import server/scenarios
 import ./clearance { Pass }
+import ./main { failure, lines_of, result_of }
+import ./samples { square }
 
 fn has_edge_at(slab: Slab, x: F64, y: F64) -> Bool {
   spot = clearance.spot(vec2(x, y))
@@ -136,4 +139,39 @@ test "a shape on several lines is read whole, or refused at the first corner pas
     expect slab.zones.all.map(zone => zone.shape.sides)
       == plain.zones.all.map(zone => zone.shape.sides)
   }
+}
+
+const out_to_the_west = "G0 X40 Y100 Z5\nG1 Z-2 F150\nG1 X-30 F1200\nG0 Z5\n"
+
+test "a shape whose corners are given row by row sends nothing to the cutter" with scenarios {
+  (shapes, line_number, sides) = each(
+    ("outline 0,0 200,0 0,200 200,200", 4, "200,0 to 0,200 and 200,200 to 0,0"),
+    (
+      "outline 0,0 200,0 200,200 0,200\nzone feed 120 60,60 140,60\n60,140 140,140",
+      5,
+      "140,60 to 60,140 and 140,140 to 60,60",
+    ),
+  )
+  expect result_of("", out_to_the_west, "top 0\nedge-width 8\nbottom -12\n{shapes}\n")
+    == failure(2, "slab, line {line_number}: its sides cross: {sides}")
+}
+
+test "a shape may repeat a corner, touch itself or overlap another" with scenarios {
+  shapes = """
+    # the slab
+    outline 0,0 200,0 # front
+
+    200,200 200,200 0,200 0,0
+    # a frame
+    zone 100,20 160,20 160,80 100,80 100,20 120,40 120,60 140,60 140,40 120,40
+    hole 150,50 210,50 210,60
+    """
+  expect lines_of("", out_to_the_west, "top 0\nedge-width 8\nbottom -12\n{shapes}\n")
+    == "G1 Z-2 F150, G1 X16.015 F1200, G1 X-11.015 F250, G1 X-25.0 F1200, G1 X-30.0 F250, G0 Z5"
+}
+
+test "a hole that's only half commented out sends nothing to the cutter" with scenarios {
+  slab_text = "bottom -12\nedge-width 8\n{square}# hole 90,90 110,90\n110,110 90,110\n"
+  expect result_of("", out_to_the_west, slab_text)
+    == failure(2, "slab, line 6: corners can't run on past a whole-line comment")
 }

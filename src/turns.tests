@@ -1,9 +1,114 @@
-// Draws level paths that are crowded with bends, and works out from their angles which of those
-// belong to a sharp turn.
+// Sharp turns: first worked examples, and then generated paths.
 import random { Rng }
+import server/scenarios
 import ./controller
-import ./easing
+import ./easing { eased, feeds_of }
+import ./main { expect_eased }
+import ./samples { square, usual }
 import ./setups
+
+test "the feed drops a lead before a corner, and comes back after it" {
+  expect eased("G0 X50 Y50 Z-2\nG1 X100 F1000\nY100")[..3]
+    == ["G1 X95.0 F1000", "G1 X100.0 F400", "G1 Y95.0 F1000"]
+}
+
+// Goes east to 100,100, and then on by these lines. The last slowdown is for lifting out.
+fn feeds_turning(lines: Str, chosen: Limits = usual) -> Text {
+  feeds_of(eased("G0 X50 Y100 Z-2\nG1 X100 F1000\n{lines}", square, chosen))
+}
+
+test "a turn is sharp from the operator's angle on" {
+  expect feeds_turning("X130 Y130", Limits { ..usual, turn_angle: 45.0 }) == "1000 400 1000 250"
+  expect feeds_turning("X130 Y130", Limits { ..usual, turn_angle: 45.1 }) == "1000 1000 250"
+  expect feeds_turning("X50", Limits { ..usual, turn_angle: 180.0 }) == "1000 400 1000 250"
+}
+
+test "a corner isn't hidden by a repeated point, a pause or a tiny move" {
+  expect feeds_turning("{each("X100", "G4 P1", "G0 Z-2", "X100.000000001")}\nG1 Y150")
+    == "1000 400 1000 250"
+}
+
+test "a rounded corner is sharp only if it's tight" {
+  expect feeds_turning("G3 X101 Y101 J1\nG1 Y150") == "1000 400 1000 250"
+  expect feeds_turning("G3 X120 Y120 J20\nG1 Y150") == "1000 1000 250"
+}
+
+test "small turns that are close together add up" {
+  steps = "X100.47 Y100.17\nX100.85 Y100.49\nX125 Y142"
+  expect feeds_turning(steps) == "1000 400 1000 250"
+  expect feeds_turning(steps, Limits { ..usual, turn_span: 0.0 }) == "1000 1000 250"
+}
+
+test "a rounded corner is slow from a lead before it starts to turn" {
+  expect eased("G0 X50 Y100 Z-2\nG1 X100 F1000\nG3 X101 Y101 J1\nG1 Y150")[0] == "G1 X95.0 F1000"
+}
+
+test "a turn counts if either end of it is in the stone" {
+  (z, first, second) = each(("-0.1", "0.1", "0.1"), ("0.1", "0.1", "-0.1"))
+  gentle = Limits { ..usual, edge_feed: 900, plunge_feed: 900 }
+  bends = "X100.47 Y100.17 Z{first}\nX100.85 Y100.49 Z{second}\nX125 Y142"
+  expect feeds_of(eased("G0 X50 Y100 Z{z}\nG1 X100 F1000\n{bends}", square, gentle)).contains("400")
+}
+
+// Turns north at 100,100, and goes on by these lines. Returns them, up to the first at full feed.
+fn held_after_corner(lines: Str) -> List<Text> {
+  after = copy eased("G0 X50 Y100 Z-2\nG1 X100 F1000\n{lines}")[2..]
+  copy after[..(after.find_where(line => line.ends_with("F1000")) else after.size)]
+}
+
+test "a corner's feed is held for a junction of 1 degree within the span, and nothing gentler" {
+  expect held_after_corner("Y102\nX100.873 Y152") == ["Y102"]
+  expect held_after_corner("Y102\nX100.872 Y152") == []
+  expect held_after_corner("Y102.001\nX101 Y152") == []
+}
+
+test "a junction of under 1 degree can still complete a turn" {
+  expect feeds_turning("X100.87 Y100.493\nX144.04 Y125.72") == "1000 400 1000 250"
+}
+
+test "a corner's feed isn't held for a bend that leaves the heading near all the recent ones" {
+  expect held_after_corner("X100.8 Y100.6\nX140 Y115") == []
+}
+
+// A radius of 3.82 mm makes 30 degrees in 2 mm.
+test "a corner's feed is held through an arc, if that's tight enough to be a turn itself" {
+  expect held_after_corner("G3 X99.866 Y101 R3.81\nG1 X86.4 Y151") == ["G3 X99.866 Y101 R3.81"]
+  expect held_after_corner("G3 X99.866 Y101 R3.83\nG1 X86.4 Y151") == []
+}
+
+test "a turn that starts in the stone is held for a bend above it" {
+  expect eased("G0 X50 Y100 Z-0.5\nG1 X100 F1000\nZ1\nY150")[4..] == ["G1 Z1.0 F400", "Y150 F1000"]
+}
+
+test "a corner in the air is left alone" {
+  expect eased("G0 X50 Y50 Z2\nG1 X100 F1000\nY100") == ["G1 X100 F1000", "Y100"]
+}
+
+test "the corner feed holds for a bend 1 mm after a corner, but not 3 mm after" with scenarios {
+  start = "G0 X40 Y40 Z5\nG1 Z-2 F150\n"
+  corner = "{start}G1 X100 F1200\nG1 X100.8 Y40.6\n"
+  input = "{corner}G1 X130.8 Y80.6\nG0 Z5\n{corner}G1 X102.4 Y41.8\nG1 X132.4 Y81.8\nG0 Z5\n"
+  output = """
+    {start}G1 X95.0 F1200
+    G1 X100.0 F400
+    G1 X100.8 Y40.6
+    G1 X127.8 Y76.6 F1200
+    G1 X130.8 Y80.6 F250
+    G0 Z5
+    {start}G1 X95.0 F1200
+    G1 X100.0 F400
+    G1 X100.8 Y40.6 F1200
+    G1 X102.4 Y41.8
+    G1 X129.4 Y77.8 F1200
+    G1 X132.4 Y81.8 F250
+    G0 Z5
+
+    """
+  expect_eased("", input, output)
+}
+
+// The rest draws level paths that are crowded with bends, and works out from their angles which of
+// those belong to a sharp turn.
 
 // A move, with its place along the cut. Its heading is in degrees, and changes by `sweep`.
 data Stroke { from: F64, length: F64, heading: F64, sweep: F64 }
