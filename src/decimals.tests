@@ -94,6 +94,12 @@ test "an endpoint that can't be written exactly stops the output" with scenarios
     == CommandResult { ..failure(1, message), stdout: "G0 Z5.0\n" }
 }
 
+test "a rapid's endpoint is refused too, after the lines before it are shortened" with scenarios {
+  message = "line 2: X50.1234 can't be kept exactly with 3 decimal places"
+  expect result_of("--decimals 3", "G0 X40.0000 Y40 Z5\nG0 X50.1234\nG0 X60\n")
+    == CommandResult { ..failure(1, message), stdout: "G0 X40.0 Y40 Z5\n" }
+}
+
 test "the places have to be a whole number from 2 to 5" with scenarios {
   decimals = each("1", "6", "0", "-3", "3.5", "three")
   result = result_of("--decimals {decimals}", to_the_edge)

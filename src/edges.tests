@@ -1,6 +1,8 @@
 // The band along the slab's edges, and the marked zones.
+import server/scenarios
 import ./easing { eased, feeds_of }
-import ./samples { square }
+import ./main { expect_eased }
+import ./samples { screen, square }
 
 test "the feed drops a lead before the slab's edge zone, and comes back after it" {
   expect eased("G0 X100 Y100 Z-2\nG1 X300 F1000")
@@ -31,4 +33,28 @@ test "a move along an edge is slowed if it's within the margin of the band" {
 test "an arc that bulges into the zone is slowed there, though its ends are clear of it" {
   lines = eased("G0 X150 Y60 Z-2\nG3 Y140 J40 F1000")
   expect lines[..3].map(line => line.cut('F').1) == ["1000", "250", "1000"]
+}
+
+test "a zone and a hole are each slowed, by the lead and the tolerance that I give" with scenarios {
+  shapes = "zone feed 120 60,90 80,90 80,110 60,110\nhole 130,90 140,90 140,110 130,110\n"
+  input = """
+    G0 X30 Y100 Z5
+    G1 Z-2 F150
+    G1 X170 F1200
+    G0 Z5
+
+    """
+  output = """
+    G0 X30 Y100 Z5
+    G1 Z-2 F150
+    G1 X54.895 F1200
+    G1 X83.105 F120
+    G1 X116.895 F1200
+    G1 X151.105 F250
+    G1 X168.0 F1200
+    G1 X170.0 F250
+    G0 Z5
+
+    """
+  expect_eased("--lead 2 --tolerance 0.1", input, output, screen + shapes)
 }

@@ -90,6 +90,12 @@ test "a refused line stops the output, and leaves an output file as it was" with
   })
 }
 
+test "a move that's still held isn't written once a line is refused" with scenarios {
+  start = "G0 X40 Y40 Z5\nG1 Z-2 F150\n"
+  expect result_of("", "{start}G1 X100 F1200\nG41 X120\nG0 Z5\n")
+    == CommandResult { ..failure(1, "line 4: G41 isn't supported"), stdout: start }
+}
+
 test "a wrong setup is reported before anything is written" with scenarios {
   with_tool(square, () => {
     expect run_command("{options} x") == failure(2, `"x": no such file or folder`)

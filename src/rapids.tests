@@ -141,3 +141,10 @@ test "each kind of risky rapid is warned of by the time that one goes out" with 
     process.signal(:kill)
   })
 }
+
+test "homing from the stone ends the cut slowly, and is warned of" with scenarios {
+  start = "G0 X40 Y40 Z5\nG1 Z-2 F150\n"
+  output = "{start}G1 X95.0 F1200\nG1 X100.0 F250\nG28\n"
+  stderr = expect_eased("", "{start}G1 X100 F1200\nG28\n", output)
+  expect stderr.lines().last() == "Warning: {warning("to or from an unknown place", 4)}"
+}

@@ -22,6 +22,12 @@ test "a move along one axis is split at two places in inches, but not inside a z
   expect_eased("--decimals 2", "{start}G1 X7 F40\nG0 Z0.2\n", output, screen + zone)
 }
 
+test "a slanting move runs whole at two places in inches" with scenarios {
+  start = "G20\nG0 X1 Y2 Z0.2\nG1 Z-0.1 F5\n"
+  output = "{start}G1 X7 Y3 F9.84\nG0 Z0.2\n"
+  expect_eased("--decimals 2", "{start}G1 X7 Y3 F40\nG0 Z0.2\n", output)
+}
+
 // The nearest point to the end of the slowdown is X8.38, where the cutter is still in the edge
 // zone.
 test "a new point is rounded away from an edge zone that it would fall back into" {

@@ -107,6 +107,44 @@ test "the corner feed holds for a bend 1 mm after a corner, but not 3 mm after" 
   expect_eased("", input, output)
 }
 
+test "the corner feed holds through a tight arc after a corner, but not a wide one" with scenarios {
+  input = """
+    G0 X40 Y40 Z5
+    G1 Z-2 F150
+    G1 X100 F1200
+    G3 X99 Y41 I-1 J0
+    G1 X60
+    G0 Z5
+    G0 X40 Y40 Z5
+    G1 Z-2 F150
+    G1 X100 F1200
+    G3 X80 Y60 I-20 J0
+    G1 X60
+    G0 Z5
+
+    """
+  output = """
+    G0 X40 Y40 Z5
+    G1 Z-2 F150
+    G1 X95.0 F1200
+    G1 X100.0 F400
+    G3 X99 Y41 I-1 J0
+    G1 X65.0 F1200
+    G1 X60.0 F250
+    G0 Z5
+    G0 X40 Y40 Z5
+    G1 Z-2 F150
+    G1 X95.0 F1200
+    G1 X100.0 F400
+    G3 X80 Y60 I-20 J0 F1200
+    G1 X65.0 F1200
+    G1 X60.0 F250
+    G0 Z5
+
+    """
+  expect_eased("", input, output)
+}
+
 // The rest draws level paths that are crowded with bends, and works out from their angles which of
 // those belong to a sharp turn.
 

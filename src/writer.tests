@@ -1,4 +1,6 @@
+import server/scenarios
 import ./feeds { Stretch }
+import ./main { expect_eased }
 import ./numbers { Feed }
 import ./setups
 import ./words
@@ -54,4 +56,29 @@ test "whatever stops the machine, the spindle or the water waits for the last le
   stop = each("M0", "M1", "M2", "M5", "M9", "M30")
   expect rewritten(placed + "{stop} G1 X8 F900", [[900, 200]])
     == "G1 X4.0 F900\nG1 X8.0 F200 {stop}\n"
+}
+
+test "a split line keeps its other words, and the last line gets its ending" with scenarios {
+  start = "G0 X40 Y40 Z5\nG1 Z-2 F150\n"
+  input = "{start}N7 M8 G01 X100 (rib) F1200 S8000 M9\nG0 Z5"
+  expect_eased("", input, "{start}N7 M8 S8000 G1 X95.0 F1200 (rib)\nG1 X100.0 F250 M9\nG0 Z5\n")
+}
+
+test "an arc that's given by its radius is split with its centre" with scenarios {
+  input = """
+    G0 X60 Y100 Z5
+    G1 Z-2 F150
+    G2 X100 R20 F1200
+    G0 Z5
+
+    """
+  output = """
+    G0 X60 Y100 Z5
+    G1 Z-2 F150
+    G2 X99.3782 Y104.9481 I20.0 J0.0 F1200
+    G2 X100.0 Y100.0 I-19.3782 J-4.9481 F250
+    G0 Z5
+
+    """
+  expect_eased("", input, output)
 }
