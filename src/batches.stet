@@ -28,10 +28,10 @@ pub fn Batch.new(take slots: List<Slot>) -> Batch {
   Batch { slots, tree, most_blur }
 }
 
-// A part of the pass that isn't near any side in the tree's nodes before `node`.
+// A part of the pass that isn't near any slot in the tree's nodes before `node`.
 data Gap { part: Part, node: Size }
 
-// Whether, after `at` steps, the tool is within reach of a side in the nodes from this one on.
+// Whether, after `at` steps, the tool is within reach of a slot in the nodes from this one on.
 spec fn Batch.is_near_from(self, node: Int, pass: Pass, at: Int, reach: Int) -> Bool {
   any leaf in node..@tree.nodes.size { @is_near_leaf(leaf, pass, at, reach) }
 }
@@ -42,7 +42,7 @@ spec fn Batch.is_near_leaf(self, leaf: Int, pass: Pass, at: Int, reach: Int) -> 
     and clearance.is_near(pass, at, @slots[item].side, reach)
 }
 
-// The parts of the pass that are within reach of a side, widened by the margin. They may overlap.
+// The parts of the pass that are within reach of a slot, widened by the margin. They may overlap.
 pub fn Batch.parts_near(self, pass: Pass, reach: Size, margin: Margin) -> List<Part> {
   claim every at in 0..=pass.steps {
     every slot in @slots {
@@ -84,7 +84,7 @@ pub fn Batch.parts_near(self, pass: Pass, reach: Size, margin: Margin) -> List<P
   parts
 }
 
-// Finds the next side that's near any of the gap. Returns where the pass is near it, and the node
+// Finds the next slot that's near any of the gap. Returns where the pass is near it, and the node
 // to go on from.
 fn Batch.first_near(self, pass: Pass, gap: Gap, reach: Size, margin: Margin) -> (Part, Size)? {
   proved require 0 <= gap.part.from and gap.part.to <= pass.steps

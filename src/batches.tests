@@ -1,10 +1,10 @@
-// A small grid gives many passes that are parallel to a side, or that go through its end.
+// A small grid gives many passes that are parallel to a slot, or that go through its end.
 type Step = Int where 0 <= it <= 12
 type Place = (Step, Step)
 
 fn on_grid(place: Place) -> Spot { Spot { x: place.0 * 1_000_000, y: place.1 * 1_000_000 } }
 
-test "the search finds what looking at every side finds" (
+test "the search finds what looking at every slot finds" (
   ends: List<(Place, Place, Step)>,
   from: Place,
   to: Place,
@@ -27,7 +27,7 @@ test "the search finds what looking at every side finds" (
   }
 }
 
-test "a move that's near a thousand sides is settled by a few" {
+test "a move that's near a thousand slots is settled by a few" {
   sides = List.filled_by(1000, i => Side { from: Spot { x: i, y: 0 }, to: Spot { x: i + 1, y: 0 } })
   pass = Pass { from: Spot { x: 400, y: 50 }, to: Spot { x: 600, y: 50 }, steps: 200 }
   batch = Batch(sides.map(side => Slot { side, blur: 0 }))

@@ -4,7 +4,8 @@ import ./numbers { Feed }
 
 pub type Distance = Int where 0 <= it <= 1 << 62
 
-pub fn nanometres(millimetres: F64) -> Distance {
+// A length along the cut, which is never negative. For a coordinate, use `clearance.nanometres`.
+pub fn distance(millimetres: F64) -> Distance {
   (millimetres * 1e6).round().to_int(0, 1 << 62)
     else panic("a length is bounded by its coordinates")
 }

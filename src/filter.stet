@@ -183,7 +183,7 @@ pub fn Filter.summary(self) -> Text {
 
 // How far back from the end of what's been read a later line could start a slowdown.
 fn Filter.look_ahead(self) -> Int {
-  feeds.nanometres(@limits.lead) + feeds.nanometres(@limits.turn_span)
+  feeds.distance(@limits.lead) + feeds.distance(@limits.turn_span)
 }
 
 // allow(slow-guard): it looks only at the words of one line, and only with --decimals.
@@ -256,7 +256,7 @@ fn Filter.add_move(edit self, take line: Line, move: Move, rounding: Rounding) {
       and move.feed < held.stretch.feed + numbers.last_place(@limits.decimals)
   }
 
-  length = feeds.nanometres(move.path.length())
+  length = feeds.distance(move.path.length())
 
   // A move that's under a nanometre still needs a place of its own along the cut.
   end = Distance.of(@cut.length + max(length, 1)) else fail because("the cut is too long")
@@ -293,7 +293,7 @@ fn Filter.places_at_risk(self, move: Move, stretch: Stretch, found: [Hazard]) ->
 
 // Whether the schedule has the hazard's limit, from a lead before it to its end.
 spec fn Filter.is_slow_for(self, hazard: Hazard) -> Bool {
-  from = max(hazard.from - feeds.nanometres(@limits.lead), 0)
+  from = max(hazard.from - feeds.distance(@limits.lead), 0)
   @cut.schedule.covers(from, hazard.to, @machine.modes.units.feed(hazard.limit, @limits.decimals))
 }
 
@@ -303,8 +303,8 @@ spec fn Filter.is_slow_along(self, step: Chord) -> Bool {
   every at in 0..=step.pass.steps {
     every limit: Limit {
       place = step.start + at
-      from = max(place - feeds.nanometres(@limits.lead), 0)
-      if hazards.is_limited(step, at, @stone, @slots, @limits, limit) {
+      from = max(place - feeds.distance(@limits.lead), 0)
+      if hazards.limit_applies(step, at, @stone, @slots, @limits, limit) {
         @cut.schedule.covers(from, place, @machine.modes.units.feed(limit, @limits.decimals))
       }
     }
@@ -323,7 +323,7 @@ fn Filter.slow_for(edit self, found: [Hazard]) {
   claim (old @cut.schedule.requested).is_prefix_of(@cut.schedule.requested)
 
   for hazard in found {
-    if slowdown_for(hazard, feeds.nanometres(@limits.lead), @machine.modes.units, @limits.decimals)
+    if slowdown_for(hazard, feeds.distance(@limits.lead), @machine.modes.units, @limits.decimals)
         is some(slowdown) {
       @cut.schedule.slow(slowdown)
     }

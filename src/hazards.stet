@@ -102,7 +102,7 @@ spec fn Chord.is_down_to(self, level: F64, at: Int) -> Bool {
       <= nanometres(level) * @pass.steps
 }
 
-pub spec fn is_limited(
+pub spec fn limit_applies(
   step: Chord,
   at: Int,
   stone: Slab,
@@ -131,7 +131,7 @@ pub spec fn has_limits_of(
 
   every at in 0..=step.pass.steps {
     every limit: Limit {
-      if is_limited(step, at, stone, slots, limits, limit) {
+      if limit_applies(step, at, stone, slots, limits, limit) {
         is_found(found, step.start + at, limit)
       }
     }
@@ -320,7 +320,7 @@ pub fn risk_of(rapid: Rapid, stone: Slab, slots: Slots, limits: Limits) -> Risk?
 
   from = known(if rapid.from[2] is none { rapid.to } else { rapid.from }) else return :unknown_place
   to = known(rapid.to) else return :unknown_place
-  step = Chord(from, to, 0, feeds.nanometres((to - from).length()))
+  step = Chord(from, to, 0, feeds.distance((to - from).length()))
   var found = List<Hazard>()
   below = try step.part_below(nanometres(depth))
   reach = Reach(stone, limits, blur: 0.0)

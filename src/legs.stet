@@ -139,7 +139,7 @@ fn split(move: Move, pieces: [Stretch], places: [Hazard], limits: Limits) -> Lis
 
     path = try path_of(move, from, leg)
     if not follows(path, move.path, first, last, limits) { return none }
-    if limits.decimals is not none { leg.excess = feeds.nanometres(path.length()) - leg.length }
+    if limits.decimals is not none { leg.excess = feeds.distance(path.length()) - leg.length }
     legs.push(leg)
     from = to
   }
@@ -160,8 +160,7 @@ fn end_of(
   (piece, next) = (pieces[i], pieces[i + 1])
   var position = try position_at(move, fraction_at(piece.to, pieces), decimals)
   axis = move.path.only_axis() else return position
-  reached =
-    pieces[0].from + feeds.nanometres((move.modes.point(position) - move.path.from).length())
+  reached = pieces[0].from + feeds.distance((move.modes.point(position) - move.path.from).length())
   falls_short = places.any(place => {
     place.from <= piece.to
       and reached < min(place.to, piece.to)

@@ -8,12 +8,12 @@ import ./refusal { because }
 import ./words { Line, Word, value_of }
 
 // Whether the letter is for a coordinate, a centre, a radius or a feed.
-fn is_limited(letter: u8) -> Bool { letter is 'X' | 'Y' | 'Z' | 'I' | 'J' | 'K' | 'R' | 'F' }
+fn is_length_or_feed(letter: u8) -> Bool { letter is 'X' | 'Y' | 'Z' | 'I' | 'J' | 'K' | 'R' | 'F' }
 
 // Whether the controller takes every number in the line, as it's spelled.
 pub fn is_short(line: Line, decimals: Decimals?) -> Bool {
   places = decimals else return true
-  line.words.all(word => not is_limited(word.letter) or line.places_in(word) <= places)
+  line.words.all(word => not is_length_or_feed(word.letter) or line.places_in(word) <= places)
 }
 
 // Whether one number may stand for another. Only a feed, a centre or a radius can differ at all,
@@ -37,7 +37,7 @@ pub fn shortened(take line: Line, decimals: Decimals?) -> Line {
 
   claim if succeeds {
     every word in result.words {
-      not is_limited(word.letter) or numbers.fits(word.value, decimals)
+      not is_length_or_feed(word.letter) or numbers.fits(word.value, decimals)
     }
   }
 
@@ -53,14 +53,14 @@ pub fn shortened(take line: Line, decimals: Decimals?) -> Line {
       long = (old line).words[i]
       if i < at {
         stands_for(word, long, decimals)
-          and (not is_limited(word.letter) or numbers.fits(word.value, decimals))
+          and (not is_length_or_feed(word.letter) or numbers.fits(word.value, decimals))
       } else {
         word.letter == long.letter and word.value == long.value
       }
     }
 
     word = line.words[at]
-    if not is_limited(word.letter) { continue }
+    if not is_length_or_feed(word.letter) { continue }
     value = short_value(word, places)
     if value != word.value or line.places_in(word) > places { line.respell(at, value) }
   }
@@ -89,7 +89,7 @@ pub data Rounding { excess: Int, drift: F64 }
 
 pub fn rounding_of(line: Line, move: Move, controller: Machine, limits: Limits) -> Rounding {
   rounded = rounded_arc(line, move, controller, limits)
-  excess = rounded.map(arc => feeds.nanometres(arc.length()) - feeds.nanometres(move.path.length()))
+  excess = rounded.map(arc => feeds.distance(arc.length()) - feeds.distance(move.path.length()))
   room = limits.room_to_round(is_arc: move.path.arc is not none)
   Rounding { excess: excess else 0, drift: min(unchecked_drift(move, rounded, limits), room) }
 }

@@ -70,7 +70,7 @@ fn Turns.bends_to(self, heading: Point) -> Bool {
 // Returns the sharp turn that this bearing completes or carries on, unless both its ends are above
 // the stone. `bend_end` is none if the bearing isn't at a bend.
 fn Turns.add(edit self, now: Bearing, bend_end: Distance?, limits: Limits) -> Hazard? {
-  span = feeds.nanometres(limits.turn_span)
+  span = feeds.distance(limits.turn_span)
   (earliest, end) = (now.at - span, bend_end else now.at)
   while @spent.first() is some(first) and first.at < earliest { _ = @spent.pop_front() }
   while @recent.first() is some(first) and first.at < earliest { _ = @recent.pop_front() }
