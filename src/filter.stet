@@ -52,7 +52,7 @@ pub type Filter {
   held: Deque<Held> = Deque(),
   pub readonly writer: Writer,
   pub readonly line_number: Int = 0,
-  pub readonly report: Report = Report.new(),
+  report: Report = Report.new(),
 }
   claim every held in @held { held.stretch.to <= @cut.length }
   claim every method {
@@ -176,9 +176,7 @@ pub fn Filter.take_output(edit self) -> List<u8> { @writer.take_output() }
 pub fn Filter.take_warnings(edit self) -> List<Text> { @report.take_warnings() }
 
 pub fn Filter.summary(self) -> Text {
-  text = @report.text()
-  if @slots.has_reached_bottom or not @limits.needs_bottom() { return text }
-  "{text}\nWarning: no cut reaches the bottom."
+  @report.text(misses_bottom: @limits.needs_bottom() and not @slots.has_reached_bottom)
 }
 
 // How far back from the end of what's been read a later line could start a slowdown.

@@ -1,4 +1,5 @@
-// Adds up the time that was added. It's distance over feed, so it leaves out acceleration.
+// Tells the operator the time that was added, and words every warning. A time is distance over
+// feed, so it leaves out acceleration.
 import ./hazards { Risk }
 import ./legs { Leg }
 import ./machine { Move }
@@ -59,7 +60,8 @@ fn seconds(millimetres: F64, feed: Feed, units: Units) -> F64 {
   60.0 * millimetres / (F64(feed) * units.millimetres)
 }
 
-pub fn Report.text(self) -> Text {
+// `misses_bottom` is true if a feed was given for through cuts or ribs, and no cut went that deep.
+pub fn Report.text(self, misses_bottom: Bool) -> Text {
   var text = "Slowed {@slowed_moves.with_commas()} of {@moves.with_noun("move", "moves")}.\n"
   var added = @excess_seconds
   for entry in @by_feed.entry_list().sorted_by(entry => entry.key) {
@@ -77,6 +79,7 @@ pub fn Report.text(self) -> Text {
     text.add("{place_of(risk)}, starting at line {rapids.first_line}. Rapids aren't slowed.")
   }
 
+  if misses_bottom { text.add("\nWarning: no cut reaches the bottom.") }
   text
 }
 
