@@ -8,6 +8,7 @@ import ./limits { Limits }
 import ./machine { Action, Machine, Move, Rapid }
 import ./numbers { Decimals, Limit, Units }
 import ./paths
+import ./reader { Reader }
 import ./refusal { because }
 import ./report { Report }
 import ./schedule { Schedule }
@@ -46,12 +47,11 @@ type Cut {
 pub type Filter {
   stone: Slab,
   limits: Limits,
-  machine: Machine,
+  pub readonly reader: Reader,
   slots: Slots,
   cut: Cut = Cut {},
   held: Deque<Held> = Deque(),
   pub readonly writer: Writer,
-  pub readonly line_number: Int = 0,
   report: Report = Report.new(),
 }
   claim every held in @held { held.stretch.to <= @cut.length }
@@ -77,15 +77,10 @@ pub fn Filter.new(take stone: Slab, limits: Limits, take earlier: Slots = Slots.
   Filter {
     stone,
     limits,
-    machine: Machine(limits.tolerance),
+    reader: Reader(limits.tolerance),
     slots: earlier,
     writer: Writer(limits.decimals),
   }
-}
-
-// Drops a byte-order mark from the start of the program.
-pub fn without_mark(raw: [u8], line_number: Int) -> [u8] {
-  if line_number == 1 { raw.strip_prefix("\u{feff}") else raw } else { raw }
 }
 
 spec fn cut_in(action: Action) -> Move? {
@@ -95,10 +90,8 @@ spec fn cut_in(action: Action) -> Move? {
 // `raw` has no LF. If it's refused, neither it nor the moves that are held get written.
 pub fn Filter.add_line(edit self, raw: [u8]) {
   claim if succeeds {
-    last words.read(text) returned line
-      and text == without_mark(raw, @line_number)
-      and last Machine.run(_, followed) returned action
-      and followed == line
+    last Reader.read(_, text) returned (line, action)
+      and text == raw
       and last shortening.shortened(long, decimals) returned short
       and long == line
       and decimals == @limits.decimals
@@ -126,7 +119,7 @@ pub fn Filter.add_line(edit self, raw: [u8]) {
   }
 
   // None is left open once the tool is out of the stone.
-  claim if succeeds and slots.is_lifted(@machine.height(), @stone) {
+  claim if succeeds and slots.is_lifted(@reader.machine.height(), @stone) {
     every slot: Slot { not @slots.is_open(slot) }
   }
 
@@ -134,21 +127,19 @@ pub fn Filter.add_line(edit self, raw: [u8]) {
     identical(@originals(), old @originals()) and @writer.sent == old @writer.sent
   }
 
-  @line_number += 1
-  given = words.read(without_mark(raw, @line_number))
-  action = @machine.run(given)
+  (given, action) = @reader.read(raw)
   line = shortening.shortened(given, @limits.decimals)
   match action {
     :stay => @add_unchanged(line)
     :feed(move) => {
-      rounding = shortening.rounding_of(line, move, @machine, @limits)
+      rounding = shortening.rounding_of(line, move, @reader.machine, @limits)
       @add_move(line, move, rounding)
       @slots.add_cut(move.path, rounding.drift, @stone, @limits)
     }
     :travel(rapids) => @add_travel(line, rapids)
   }
 
-  @slots.finish_if_lifted(@machine.height(), @stone)
+  @slots.finish_if_lifted(@reader.machine.height(), @stone)
   @release(through: @cut.length - @look_ahead())
 }
 
@@ -211,7 +202,7 @@ fn Filter.add_travel(edit self, line: Line, rapids: [Rapid]) {
     if hazards.risk_of(rapid, @stone, @slots, @limits) is some(risk) { risks.push(risk) }
   }
 
-  if risks.first() is some(risk) { @report.add_risky_rapid(risk, @line_number) }
+  if risks.first() is some(risk) { @report.add_risky_rapid(risk, @reader.line_number) }
   @end_cut()
   @add_unchanged(line)
 }
@@ -292,7 +283,11 @@ fn Filter.places_at_risk(self, move: Move, stretch: Stretch, found: [Hazard]) ->
 // Whether the schedule has the hazard's limit, from a lead before it to its end.
 spec fn Filter.is_slow_for(self, hazard: Hazard) -> Bool {
   from = max(hazard.from - feeds.distance(@limits.lead), 0)
-  @cut.schedule.covers(from, hazard.to, @machine.modes.units.feed(hazard.limit, @limits.decimals))
+  @cut.schedule.covers(
+    from,
+    hazard.to,
+    @reader.machine.modes.units.feed(hazard.limit, @limits.decimals),
+  )
 }
 
 spec fn Filter.is_slow_along(self, step: Chord) -> Bool {
@@ -303,7 +298,7 @@ spec fn Filter.is_slow_along(self, step: Chord) -> Bool {
       place = step.start + at
       from = max(place - feeds.distance(@limits.lead), 0)
       if hazards.limit_applies(step, at, @stone, @slots, @limits, limit) {
-        @cut.schedule.covers(from, place, @machine.modes.units.feed(limit, @limits.decimals))
+        @cut.schedule.covers(from, place, @reader.machine.modes.units.feed(limit, @limits.decimals))
       }
     }
   }
@@ -321,8 +316,12 @@ fn Filter.slow_for(edit self, found: [Hazard]) {
   claim (old @cut.schedule.requested).is_prefix_of(@cut.schedule.requested)
 
   for hazard in found {
-    if slowdown_for(hazard, feeds.distance(@limits.lead), @machine.modes.units, @limits.decimals)
-        is some(slowdown) {
+    if slowdown_for(
+      hazard,
+      feeds.distance(@limits.lead),
+      @reader.machine.modes.units,
+      @limits.decimals,
+    ) is some(slowdown) {
       @cut.schedule.slow(slowdown)
     }
   }

@@ -4,12 +4,11 @@ import io
 import system
 import ./filter { Filter }
 import ./limits { Lead, Length, Limits, Ribs, Slope, Tolerance, Turn }
-import ./machine { Machine }
 import ./meaning
 import ./numbers { Decimals, Limit }
+import ./reader { Reader }
 import ./slab { Slab }
 import ./slots { Slots }
-import ./words
 
 // Rewrites G-code so that the cutter slows before corners, plunges and the slab's edges.
 // The added time goes to standard error.
@@ -104,11 +103,10 @@ fn read_slab(file: cli.File) -> Slab {
 
 // Follows a program that has already run, just for its slots.
 fn add_earlier(edit earlier: Slots, file: cli.File, stone: Slab, chosen: Limits) {
-  var input = io.reader(file.path()), controller = Machine(chosen.tolerance), line_number = 0
+  var input = io.reader(file.path()), program = Reader(chosen.tolerance)
   while input.read_until('\n') is some(raw) {
-    line_number += 1
-    action = controller.run(words.read(filter.without_mark(raw, line_number))) catch e {
-      fail bad_setup("{file.text()}, line {line_number}: {e.reason}")
+    (_, action) = program.read(raw) catch e {
+      fail bad_setup("{file.text()}, line {program.line_number}: {e.reason}")
     }
 
     if action is :feed(move) { earlier.add_cut(move.path, drift: 0.0, stone, chosen) }
@@ -140,7 +138,8 @@ fn ease(edit input: io.Reader, edit easer: Filter, write: fn([u8]) fails io.Erro
   loop {
     line = (input.read_until('\n') catch e { fail bad_setup("{e}") }) else break
     easer.add_line(line) catch e {
-      fail Failure { trouble: :refused_program, message: "line {easer.line_number}: {e.reason}" }
+      message = "line {easer.reader.line_number}: {e.reason}"
+      fail Failure { trouble: :refused_program, message }
     }
 
     for warning in easer.take_warnings() { io.print_error(warning) }

@@ -304,7 +304,7 @@ fn Setup.accepted_part(self, program: Str) -> Text {
   lines = program.split('\n').list()
   var easer = easing.start(@slab_text(), @limits)
   easing.add_lines(edit easer, lines) catch refusal.Refusal(e) {
-    refused = easer.line_number - 1
+    refused = easer.reader.line_number - 1
     expect e.reason.starts_with("with {decimals} decimal places, ")
     expect @is_coarse(@last_place(program)) or lines[refused].upper_ascii().has('R')
     return lines[..refused].map(line => "{line}\n").join("")
