@@ -7,25 +7,27 @@ import ./paths { FlatPoint }
 import ./shapes
 
 // A slot's centre line, and how far from it the real one may be, for a chord and for rounding.
-pub data Slot { side: Side, blur: Size }
+pub data Slot { side: Side, drift: Size }
 
 fn Slot.bounds(self) -> Bounds { boxes.around(@side.from, @side.to) }
 
-// How far the band beside a slot is widened. `blur` is that of the move that passes it.
-pub data Margin { least: Size, blur: Size }
+// What a search allows for, so that neither a chord nor a rounded point can put the tool on the
+// wrong side of a border. Every border is pushed out by `margin`. `drift` is how far the move can
+// really be from the chord that's searched.
+pub data Leeway { margin: Size, drift: Size }
 
-// The slot and the move may each be nearer to the other than they seem.
-fn Margin.beside(self, slot_blur: Size) -> Size { max(@least, @blur + slot_blur) }
+// The margin beside a slot, which may have drifted toward the move as the move did toward it.
+fn Leeway.beside(self, slot_drift: Size) -> Size { max(@margin, @drift + slot_drift) }
 
-pub type Batch { pub readonly slots: List<Slot>, tree: BoxTree, most_blur: Size }
+pub type Batch { pub readonly slots: List<Slot>, tree: BoxTree, most_drift: Size }
   claim @tree.boxes == @slots.map(slot => slot.bounds())
 
 pub fn Batch.new(take slots: List<Slot>) -> Batch {
   claim result.slots == old slots
 
   tree = BoxTree(slots.map(slot => slot.bounds()))
-  most_blur = slots.max_by(slot => slot.blur)?.blur else 0
-  Batch { slots, tree, most_blur }
+  most_drift = slots.max_by(slot => slot.drift)?.drift else 0
+  Batch { slots, tree, most_drift }
 }
 
 // A part of the pass that isn't near any slot in the tree's nodes before `node`.
@@ -43,14 +45,14 @@ spec fn Batch.is_near_leaf(self, leaf: Int, pass: Pass, at: Int, reach: Int) -> 
 }
 
 // The parts of the pass that are within reach of a slot, widened by the margin. They may overlap.
-pub fn Batch.parts_near(self, pass: Pass, reach: Size, margin: Margin) -> List<Part> {
+pub fn Batch.parts_near(self, pass: Pass, reach: Size, leeway: Leeway) -> List<Part> {
   claim every at in 0..=pass.steps {
     every slot in @slots {
       not clearance.is_near(pass, at, slot.side, reach) or shapes.covers(result, at)
     }
   }
 
-  area = boxes.around(pass.from, pass.to, reach + margin.beside(@most_blur))
+  area = boxes.around(pass.from, pass.to, reach + leeway.beside(@most_drift))
   prove every at in 0..=pass.steps {
     every slot in @slots {
       if clearance.is_near(pass, at, slot.side, reach) { slot.bounds().overlaps(area) }
@@ -70,7 +72,7 @@ pub fn Batch.parts_near(self, pass: Pass, reach: Size, margin: Margin) -> List<P
       }
     }
 
-    (near, node) = @first_near(pass, gap, reach, margin) else continue
+    (near, node) = @first_near(pass, gap, reach, leeway) else continue
     parts.push(near)
     if gap.part.from < near.from {
       gaps.push(Gap { part: Part { ..gap.part, to: near.from - 1 }, node })
@@ -86,7 +88,7 @@ pub fn Batch.parts_near(self, pass: Pass, reach: Size, margin: Margin) -> List<P
 
 // Finds the next slot that's near any of the gap. Returns where the pass is near it, and the node
 // to go on from.
-fn Batch.first_near(self, pass: Pass, gap: Gap, reach: Size, margin: Margin) -> (Part, Size)? {
+fn Batch.first_near(self, pass: Pass, gap: Gap, reach: Size, leeway: Leeway) -> (Part, Size)? {
   proved require 0 <= gap.part.from and gap.part.to <= pass.steps
 
   claim every at in gap.part.from..=gap.part.to {
@@ -96,7 +98,7 @@ fn Batch.first_near(self, pass: Pass, gap: Gap, reach: Size, margin: Margin) -> 
   }
 
   probe = Probe(pass, gap.part, reach)
-  widest = margin.beside(@most_blur)
+  widest = leeway.beside(@most_drift)
   area = boxes.around(pass.from, pass.to, reach + widest)
   prove every at in 0..=pass.steps {
     every slot in @slots {
@@ -120,7 +122,7 @@ fn Batch.first_near(self, pass: Pass, gap: Gap, reach: Size, margin: Margin) -> 
 
     next += 1
     if node.item is some(item)
-        and shapes.part_near(pass, @slots[item].side, reach, margin.beside(@slots[item].blur))
+        and shapes.part_near(pass, @slots[item].side, reach, leeway.beside(@slots[item].drift))
           is some(near)
         and near.shared_with(gap.part) is not none {
       return (near, next)

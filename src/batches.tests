@@ -9,16 +9,16 @@ test "the search finds what looking at every slot finds" (
   from: Place,
   to: Place,
 ) {
-  (reach, margin) = (Size(each(0, 700_000, 3_100_000)), Margin { least: 7100, blur: 3000 })
-  slots = ends.map(((a, b, blur)) => {
-    Slot { side: Side { from: on_grid(a), to: on_grid(b) }, blur: blur * 2100 }
+  (reach, leeway) = (Size(each(0, 700_000, 3_100_000)), Leeway { margin: 7100, drift: 3000 })
+  slots = ends.map(((a, b, drift)) => {
+    Slot { side: Side { from: on_grid(a), to: on_grid(b) }, drift: drift * 2100 }
   })
 
   pass = Pass { from: on_grid(from), to: on_grid(to), steps: 1_000_000_000 }
   expected = shapes.merged(
-    slots.filter_map(slot => shapes.part_near(pass, slot.side, reach, max(7100, 3000 + slot.blur)))
+    slots.filter_map(slot => shapes.part_near(pass, slot.side, reach, max(7100, 3000 + slot.drift)))
   )
-  found = shapes.merged(Batch(slots).parts_near(pass, reach, margin))
+  found = shapes.merged(Batch(slots).parts_near(pass, reach, leeway))
 
   // Floats put a part's ends at the nearest step, where the exact check may find it clear.
   expect found.size == expected.size
@@ -30,6 +30,6 @@ test "the search finds what looking at every slot finds" (
 test "a move that's near a thousand slots is settled by a few" {
   sides = List.filled_by(1000, i => Side { from: Spot { x: i, y: 0 }, to: Spot { x: i + 1, y: 0 } })
   pass = Pass { from: Spot { x: 400, y: 50 }, to: Spot { x: 600, y: 50 }, steps: 200 }
-  batch = Batch(sides.map(side => Slot { side, blur: 0 }))
-  expect batch.parts_near(pass, 1000, Margin { least: 10, blur: 0 }) == [pass.whole()]
+  batch = Batch(sides.map(side => Slot { side, drift: 0 }))
+  expect batch.parts_near(pass, 1000, Leeway { margin: 10, drift: 0 }) == [pass.whole()]
 }

@@ -2,10 +2,11 @@
 import ./filter { Filter }
 import ./limits { Limits }
 import ./samples { square, usual }
+import ./site { Site }
 import ./slab
 
 pub fn start(slab_text: Str = square, chosen: Limits = usual) -> Filter {
-  Filter(slab.read(slab_text), chosen)
+  Filter(Site(slab.read(slab_text), chosen))
 }
 
 pub fn add_lines(edit easer: Filter, lines: [Str]) {

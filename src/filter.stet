@@ -4,7 +4,6 @@ import ./batches { Slot }
 import ./feeds { Distance, Stretch }
 import ./hazards { Chord, Hazard, Risk }
 import ./legs
-import ./limits { Limits }
 import ./machine { Action, Machine, Move, Rapid }
 import ./numbers { Decimals, Limit, Units }
 import ./paths
@@ -13,8 +12,8 @@ import ./refusal { because }
 import ./report { Report }
 import ./schedule { Schedule }
 import ./shortening { Rounding }
-import ./slab { Slab }
-import ./slots { Slots }
+import ./site { Site }
+import ./slots
 import ./turns { Turns }
 import ./words { Line }
 import ./writer { Original, Passage, Writer }
@@ -45,10 +44,8 @@ type Cut {
 }
 
 pub type Filter {
-  stone: Slab,
-  limits: Limits,
+  site: Site,
   pub readonly reader: Reader,
-  slots: Slots,
   cut: Cut = Cut {},
   held: Deque<Held> = Deque(),
   pub readonly writer: Writer,
@@ -56,11 +53,11 @@ pub type Filter {
 }
   claim every held in @held { held.stretch.to <= @cut.length }
   claim every method {
-    identical(@stone, old @stone) and identical(@limits, old @limits)
+    identical(@site.stone, old @site.stone) and identical(@site.limits, old @site.limits)
   }
 
   // No slot is forgotten, and one that's finished stays so.
-  claim every method { @slots.keeps(old @slots) }
+  claim every method { @site.slots.keeps(old @site.slots) }
 
 // The lines that have gone to the writer, and then those that are held. Each line that's read joins
 // the end of this, and nothing else changes it. So none is lost, repeated or written out of turn.
@@ -68,19 +65,12 @@ pub spec fn Filter.originals(self) -> [Original] {
   @writer.given + @held.items().flat_map(held => held.originals())
 }
 
-// `earlier` has the slots that other programs have cut in this slab.
-pub fn Filter.new(take stone: Slab, limits: Limits, take earlier: Slots = Slots.new()) -> Filter {
-  claim result.originals().is_empty()
-  claim identical(result.stone, old stone) and identical(result.limits, limits)
-  claim identical(result.slots, old earlier)
+// The site may already have the slots of other programs.
+pub fn Filter.new(take site: Site) -> Filter {
+  claim result.originals().is_empty() and identical(result.site, old site)
 
-  Filter {
-    stone,
-    limits,
-    reader: Reader(limits.tolerance),
-    slots: earlier,
-    writer: Writer(limits.decimals),
-  }
+  (reader, output) = (Reader(site.limits.tolerance), Writer(site.limits.decimals))
+  Filter { site, reader, writer: output }
 }
 
 spec fn cut_in(action: Action) -> Move? {
@@ -94,7 +84,7 @@ pub fn Filter.add_line(edit self, raw: [u8]) {
       and text == raw
       and last shortening.shortened(long, decimals) returned short
       and long == line
-      and decimals == @limits.decimals
+      and decimals == @site.limits.decimals
       and identical(
         @originals(),
         old @originals() + [Original { line: short, move: cut_in(action) }],
@@ -107,20 +97,20 @@ pub fn Filter.add_line(edit self, raw: [u8]) {
   }
 
   // A move is judged by the slots that were finished before its line, and then leaves its own.
-  claim before Filter.add_move(filter, _, _, _) { identical(filter.slots, old @slots) }
-  claim if succeeds and @limits.ribs is not none {
+  claim before Filter.add_move(filter, _, _, _) { identical(filter.site.slots, old @site.slots) }
+  claim if succeeds and @site.limits.ribs is not none {
     last Machine.run returned action
       and if action is :feed(move) {
         last shortening.rounding_of returned rounding
-          and every slot in slots.left_by(move.path, rounding.drift, @stone, @limits) {
-            @slots.has(slot)
+          and every slot in slots.left_by(move.path, rounding.drift, @site.stone, @site.limits) {
+            @site.slots.has(slot)
           }
       }
   }
 
   // None is left open once the tool is out of the stone.
-  claim if succeeds and slots.is_lifted(@reader.machine.height(), @stone) {
-    every slot: Slot { not @slots.is_open(slot) }
+  claim if succeeds and slots.is_lifted(@reader.machine.height(), @site.stone) {
+    every slot: Slot { not @site.slots.is_open(slot) }
   }
 
   claim if fails {
@@ -128,18 +118,18 @@ pub fn Filter.add_line(edit self, raw: [u8]) {
   }
 
   (given, action) = @reader.read(raw)
-  line = shortening.shortened(given, @limits.decimals)
+  line = shortening.shortened(given, @site.limits.decimals)
   match action {
     :stay => @add_unchanged(line)
     :feed(move) => {
-      rounding = shortening.rounding_of(line, move, @reader.machine, @limits)
+      rounding = shortening.rounding_of(line, move, @reader.machine, @site.limits)
       @add_move(line, move, rounding)
-      @slots.add_cut(move.path, rounding.drift, @stone, @limits)
+      @site.add_cut(move.path, rounding.drift)
     }
     :travel(rapids) => @add_travel(line, rapids)
   }
 
-  @slots.finish_if_lifted(@reader.machine.height(), @stone)
+  @site.finish_slots_if_lifted(@reader.machine.height())
   @release(through: @cut.length - @look_ahead())
 }
 
@@ -157,7 +147,7 @@ pub fn Filter.end_cut(edit self) {
 
 // The end of the cut, where the tool is lifted out by a move that has no feed to lower.
 fn Filter.lift_out(self) -> Hazard {
-  Hazard { from: @cut.length, to: @cut.length, limit: @limits.edge_feed }
+  Hazard { from: @cut.length, to: @cut.length, limit: @site.limits.edge_feed }
 }
 
 // Returns the lines that are ready, and that haven't been taken yet.
@@ -166,19 +156,17 @@ pub fn Filter.take_output(edit self) -> List<u8> { @writer.take_output() }
 // Show these before the output that's ready, since the summary would come too late.
 pub fn Filter.take_warnings(edit self) -> List<Text> { @report.take_warnings() }
 
-pub fn Filter.summary(self) -> Text {
-  @report.text(misses_bottom: @limits.needs_bottom() and not @slots.has_reached_bottom)
-}
+pub fn Filter.summary(self) -> Text { @report.text(@site.misses_bottom()) }
 
 // How far back from the end of what's been read a later line could start a slowdown.
 fn Filter.look_ahead(self) -> Int {
-  feeds.distance(@limits.lead) + feeds.distance(@limits.turn_span)
+  feeds.distance(@site.limits.lead) + feeds.distance(@site.limits.turn_span)
 }
 
 // allow(slow-guard): it looks only at the words of one line, and only with --decimals.
 fn Filter.add_unchanged(edit self, line: Line) {
   // The writer checks this too, but not for a line that waits behind a move.
-  require shortening.is_short(line, @limits.decimals)
+  require shortening.is_short(line, @site.limits.decimals)
 
   claim identical(@originals(), old @originals() + [Original { line, move: none }])
 
@@ -198,8 +186,8 @@ fn Filter.add_travel(edit self, line: Line, rapids: [Rapid]) {
   var risks = List<Risk>()
   for rapid in rapids {
     // The line may have lifted the tool already, by a tool change or on its way home.
-    @slots.finish_if_lifted(rapid.from[2], @stone)
-    if hazards.risk_of(rapid, @stone, @slots, @limits) is some(risk) { risks.push(risk) }
+    @site.finish_slots_if_lifted(rapid.from[2])
+    if hazards.risk_of(rapid, @site) is some(risk) { risks.push(risk) }
   }
 
   if risks.first() is some(risk) { @report.add_risky_rapid(risk, @reader.line_number) }
@@ -219,9 +207,7 @@ fn Filter.add_move(edit self, take line: Line, move: Move, rounding: Rounding) {
   // Every place that's found on the move, or that it completes, reaches the schedule.
   claim if succeeds {
     @held.last() is some(held)
-      and every hazard in hazards.along(
-        move.path, rounding.drift, held.stretch, @stone, @slots, @limits,
-      ) {
+      and every hazard in hazards.along(move.path, rounding.drift, held.stretch, @site) {
         @is_slow_for(hazard)
       }
       and last Turns.follow returned turns
@@ -237,31 +223,31 @@ fn Filter.add_move(edit self, take line: Line, move: Move, rounding: Rounding) {
   }
 
   claim (old @cut.schedule.requested).is_prefix_of(@cut.schedule.requested)
-  claim identical(@slots, old @slots)
+  claim identical(@site.slots, old @site.slots)
 
   // It keeps its own feed wherever it isn't slowed, but for what the controller can't be told.
   claim if succeeds {
     @held.last() is some(held)
-      and move.feed < held.stretch.feed + numbers.last_place(@limits.decimals)
+      and move.feed < held.stretch.feed + numbers.last_place(@site.limits.decimals)
   }
 
   length = feeds.distance(move.path.length())
 
   // A move that's under a nanometre still needs a place of its own along the cut.
   end = Distance.of(@cut.length + max(length, 1)) else fail because("the cut is too long")
-  feed = numbers.round_down(move.feed, @limits.decimals)
+  feed = numbers.round_down(move.feed, @site.limits.decimals)
     else panic("a feed that's too slow to write is refused on its own line")
   stretch = Stretch { from: @cut.length, to: end, feed }
   @cut.length = end
-  @cut.ends_in_stone = move.path.to.z <= hazards.cutting_height(@stone, @limits)
-  turns = @cut.turns.follow(move.path, stretch, @stone, @limits)
-  found = hazards.along(move.path, rounding.drift, stretch, @stone, @slots, @limits)
+  @cut.ends_in_stone = @site.is_cutting_at(move.path.to.z)
+  turns = @cut.turns.follow(move.path, stretch, @site)
+  found = hazards.along(move.path, rounding.drift, stretch, @site)
   places = @places_at_risk(move, stretch, found)
   @held.push_back(Held { line, move, stretch, excess: rounding.excess, places })
   @slow_for(found)
   @slow_for(turns)
   prove every step: Chord {
-    if hazards.has_limits_of(found, step, @stone, @slots, @limits) { @is_slow_along(step) }
+    if hazards.has_limits_of(found, step, @site) { @is_slow_along(step) }
   } by {
     limits_are_scheduled(self, found, step)
   }
@@ -272,21 +258,17 @@ fn Filter.add_move(edit self, take line: Line, move: Move, rounding: Rounding) {
 fn Filter.places_at_risk(self, move: Move, stretch: Stretch, found: [Hazard]) -> List<Hazard> {
   is_at_risk = found.any(hazard => hazard.to < stretch.to)
     and move.path.only_axis() is not none
-    and move.modes.units.spacing(@limits.decimals) / 2.0 > paths.chord_error
-  if is_at_risk {
-    hazards.unwidened(move.path, stretch, @stone, @slots, @limits)
-  } else {
-    []
-  }
+    and move.modes.units.spacing(@site.limits.decimals) / 2.0 > paths.chord_error
+  if is_at_risk { hazards.unwidened(move.path, stretch, @site) } else { [] }
 }
 
 // Whether the schedule has the hazard's limit, from a lead before it to its end.
 spec fn Filter.is_slow_for(self, hazard: Hazard) -> Bool {
-  from = max(hazard.from - feeds.distance(@limits.lead), 0)
+  from = max(hazard.from - feeds.distance(@site.limits.lead), 0)
   @cut.schedule.covers(
     from,
     hazard.to,
-    @reader.machine.modes.units.feed(hazard.limit, @limits.decimals),
+    @reader.machine.modes.units.feed(hazard.limit, @site.limits.decimals),
   )
 }
 
@@ -296,16 +278,20 @@ spec fn Filter.is_slow_along(self, step: Chord) -> Bool {
   every at in 0..=step.pass.steps {
     every limit: Limit {
       place = step.start + at
-      from = max(place - feeds.distance(@limits.lead), 0)
-      if hazards.limit_applies(step, at, @stone, @slots, @limits, limit) {
-        @cut.schedule.covers(from, place, @reader.machine.modes.units.feed(limit, @limits.decimals))
+      from = max(place - feeds.distance(@site.limits.lead), 0)
+      if hazards.limit_applies(step, at, @site, limit) {
+        @cut.schedule.covers(
+          from,
+          place,
+          @reader.machine.modes.units.feed(limit, @site.limits.decimals),
+        )
       }
     }
   }
 }
 
 proof fn limits_are_scheduled(filter: Filter, found: [Hazard], step: Chord) {
-  require hazards.has_limits_of(found, step, filter.stone, filter.slots, filter.limits)
+  require hazards.has_limits_of(found, step, filter.site)
   require every hazard in found { filter.is_slow_for(hazard) }
 
   claim filter.is_slow_along(step)
@@ -318,9 +304,9 @@ fn Filter.slow_for(edit self, found: [Hazard]) {
   for hazard in found {
     if slowdown_for(
       hazard,
-      feeds.distance(@limits.lead),
+      feeds.distance(@site.limits.lead),
       @reader.machine.modes.units,
-      @limits.decimals,
+      @site.limits.decimals,
     ) is some(slowdown) {
       @cut.schedule.slow(slowdown)
     }
@@ -358,7 +344,7 @@ fn Filter.write(edit self, held: Held) {
   claim identical(@writer.given, old @writer.given + held.originals())
   claim @cut.schedule.requested == old @cut.schedule.requested
 
-  claim before legs.of_move(_, _, chosen, _, _) { identical(chosen, old @limits) }
+  claim before legs.of_move(_, _, chosen, _, _) { identical(chosen, old @site.limits) }
 
   // What's written is as long as the move, and obeys every slowdown that the cut has had.
   claim before Writer.write_move(_, _, _, planned) {
@@ -367,7 +353,7 @@ fn Filter.write(edit self, held: Held) {
   }
 
   pieces = @cut.schedule.release(held.stretch)
-  planned = legs.of_move(held.move, pieces, @limits, held.excess, held.places)
+  planned = legs.of_move(held.move, pieces, @site.limits, held.excess, held.places)
   @writer.write_move(held.line, held.move, planned)
   @writer.write_passage(held.after)
   @report.add_move(held.move, planned)

@@ -1,15 +1,14 @@
 // Finds the places along a move where the stone could chip.
 import vectors { vec3 }
-import ./batches { Margin }
+import ./batches { Leeway }
 import ./clearance { Nanometres, Part, Pass, nanometres }
 import ./feeds { Distance, Stretch }
-import ./limits { Limits, Ribs }
+import ./limits { Limits }
 import ./machine { Rapid }
 import ./numbers { Limit }
 import ./paths { Path, Point }
 import ./shapes
-import ./slab { Slab }
-import ./slots { Slots }
+import ./site { Site }
 
 // A part of the cut, or just a point on it, that the tool has to be slow for.
 pub data Hazard { from: Distance, to: Distance, limit: Limit }
@@ -35,21 +34,6 @@ fn Chord.part_above(self, level: Int) -> Part? {
   @pass.part_below(nanometres(-@from.z), nanometres(-@to.z), -level)
 }
 
-// How near the tool's centre has to be to a marked zone or to an edge. Every boundary is pushed out
-// by `margin`, so that neither a chord nor a rounded split point can put the tool on the wrong
-// side. `blur` is how far those can really put it from the chord that's searched.
-data Reach { zone: Size, edge: Size, margin: Size, blur: Size }
-
-fn Reach.new(stone: Slab, limits: Limits, blur: F64) -> Reach {
-  radius = nanometres(limits.cutter / 2.0)
-  Reach {
-    zone: Size(radius),
-    edge: Size(radius + nanometres(stone.edge_width)),
-    margin: Size(nanometres(limits.margin())),
-    blur: Size(nanometres(blur)),
-  }
-}
-
 // One of the equal chords that stand in for a move. A straight move has just one, which is itself.
 // Only claims call this, since `along` can share each end between two chords.
 pub fn chord(path: Path, stretch: Stretch, index: Int) -> Chord {
@@ -64,36 +48,31 @@ pub fn chord(path: Path, stretch: Stretch, index: Int) -> Chord {
 
 // Whether this limit applies after `at` steps of a chord. It does if the tool is at or below the
 // top, and any of the cutter is in the band along an edge or over the border of a marked zone.
-spec fn is_in_zone(step: Chord, at: Int, stone: Slab, limits: Limits, limit: Limit) -> Bool {
-  (pass, radius) = (step.pass, nanometres(limits.cutter / 2.0))
-  is_at_edge = limit == limits.edge_feed
-    and stone.edges.is_near(pass, at, radius + nanometres(stone.edge_width))
-  is_at_mark = any zone in stone.zones.all {
-    (limit == limits.edge_feed or zone.feed == limit) and zone.shape.is_near(pass, at, radius)
+spec fn is_in_zone(step: Chord, at: Int, site: Site, limit: Limit) -> Bool {
+  (pass, radius) = (step.pass, nanometres(site.limits.cutter / 2.0))
+  is_at_edge = limit == site.limits.edge_feed
+    and site.stone.edges.is_near(pass, at, radius + nanometres(site.stone.edge_width))
+  is_at_mark = any zone in site.stone.zones.all {
+    (limit == site.limits.edge_feed or zone.feed == limit) and zone.shape.is_near(pass, at, radius)
   }
 
-  step.is_down_to(stone.top, at) and (is_at_edge or is_at_mark)
+  step.is_down_to(site.stone.top, at) and (is_at_edge or is_at_mark)
 }
 
 // Whether it applies because the tool is at or below the bottom there.
-spec fn is_through(step: Chord, at: Int, stone: Slab, limits: Limits, limit: Limit) -> Bool {
-  limits.through_feed == limit and stone.bottom is some(bottom) and step.is_down_to(bottom, at)
+spec fn is_through(step: Chord, at: Int, site: Site, limit: Limit) -> Bool {
+  site.limits.through_feed == limit
+    and site.stone.bottom is some(bottom)
+    and step.is_down_to(bottom, at)
 }
 
 // Whether it applies because the tool is cutting with no more than the rib width between it and a
 // finished slot. Half of the cutter and half of the slot lie between their centres too.
-spec fn is_at_rib(
-  step: Chord,
-  at: Int,
-  stone: Slab,
-  slots: Slots,
-  limits: Limits,
-  limit: Limit,
-) -> Bool {
-  limits.ribs is some(ribs)
+spec fn is_at_rib(step: Chord, at: Int, site: Site, limit: Limit) -> Bool {
+  site.limits.ribs is some(ribs)
     and ribs.feed == limit
-    and step.is_down_to(stone.top, at)
-    and slots.is_near(step.pass, at, nanometres(limits.cutter) + nanometres(ribs.width))
+    and step.is_down_to(site.stone.top, at)
+    and site.slots.is_near(step.pass, at, nanometres(site.limits.cutter) + nanometres(ribs.width))
 }
 
 spec fn Chord.is_down_to(self, level: F64, at: Int) -> Bool {
@@ -102,17 +81,10 @@ spec fn Chord.is_down_to(self, level: F64, at: Int) -> Bool {
       <= nanometres(level) * @pass.steps
 }
 
-pub spec fn limit_applies(
-  step: Chord,
-  at: Int,
-  stone: Slab,
-  slots: Slots,
-  limits: Limits,
-  limit: Limit,
-) -> Bool {
-  is_in_zone(step, at, stone, limits, limit)
-    or is_through(step, at, stone, limits, limit)
-    or is_at_rib(step, at, stone, slots, limits, limit)
+pub spec fn limit_applies(step: Chord, at: Int, site: Site, limit: Limit) -> Bool {
+  is_in_zone(step, at, site, limit)
+    or is_through(step, at, site, limit)
+    or is_at_rib(step, at, site, limit)
 }
 
 // Whether a hazard covers this place along the cut, with this limit or a lower one.
@@ -120,54 +92,37 @@ pub spec fn is_found(found: [Hazard], place: Int, limit: Limit) -> Bool {
   any hazard in found { hazard.from <= place <= hazard.to and hazard.limit <= limit }
 }
 
-pub spec fn has_limits_of(
-  found: [Hazard],
-  step: Chord,
-  stone: Slab,
-  slots: Slots,
-  limits: Limits,
-) -> Bool {
+pub spec fn has_limits_of(found: [Hazard], step: Chord, site: Site) -> Bool {
   opaque
 
   every at in 0..=step.pass.steps {
     every limit: Limit {
-      if limit_applies(step, at, stone, slots, limits, limit) {
-        is_found(found, step.start + at, limit)
-      }
+      if limit_applies(step, at, site, limit) { is_found(found, step.start + at, limit) }
     }
   }
 }
 
 // `stretch` says where the move is along the cut, and `drift` how far from its path it may be
 // written.
-pub fn along(
-  path: Path,
-  drift: F64,
-  stretch: Stretch,
-  stone: Slab,
-  slots: Slots,
-  limits: Limits,
-) -> List<Hazard> {
+pub fn along(path: Path, drift: F64, stretch: Stretch, site: Site) -> List<Hazard> {
   claim every index in 0..path.chord_count() {
-    has_limits_of(result, chord(path, stretch, index), stone, slots, limits)
+    has_limits_of(result, chord(path, stretch, index), site)
   }
 
   var found = List<Hazard>()
   count = path.chord_count()
-  reach = Reach(stone, limits, blur: drift + path.chord_gap(count))
+  leeway = site.leeway(Size(nanometres(drift + path.chord_gap(count))))
   var from = path.at_step(0, count)
   for index in 0..count {
     invariant identical(from, path.at_step(index, count))
-    invariant every done in 0..index {
-      has_limits_of(found, chord(path, stretch, done), stone, slots, limits)
-    }
+    invariant every done in 0..index { has_limits_of(found, chord(path, stretch, done), site) }
 
     to = path.at_step(index + 1, count)
     step = Chord(from, to, stretch.at_step(index, count), stretch.at_step(index + 1, count))
     prove identical(step, chord(path, stretch, index))
-    add_hazards(edit found, step, stone, slots, reach, limits)
+    add_hazards(edit found, step, site, leeway)
     if path.turns_on(2) {
-      add_graze(edit found, step, path, index, stone, reach.margin, limits)
+      add_graze(edit found, step, path, index, site, leeway.margin)
     }
 
     from = to
@@ -180,50 +135,30 @@ pub fn along(
 const least_margin = 10
 
 // The places on a straight move that's written exactly on its path, without their widening.
-pub fn unwidened(
-  path: Path,
-  stretch: Stretch,
-  stone: Slab,
-  slots: Slots,
-  limits: Limits,
-) -> List<Hazard> {
+pub fn unwidened(path: Path, stretch: Stretch, site: Site) -> List<Hazard> {
   require path.arc is none
 
   var found = List<Hazard>()
-  reach = Reach { ..Reach(stone, limits, blur: 0.0), margin: least_margin, blur: least_margin }
+  leeway = Leeway { margin: least_margin, drift: least_margin }
   step = Chord(path.from, path.to, stretch.from, stretch.to)
-  add_hazards(edit found, step, stone, slots, reach, limits)
+  add_hazards(edit found, step, site, leeway)
   found
 }
 
-fn add_hazards(
-  edit found: List<Hazard>,
-  step: Chord,
-  stone: Slab,
-  slots: Slots,
-  reach: Reach,
-  limits: Limits,
-) {
-  proved require reach.zone == nanometres(limits.cutter / 2.0)
-  proved require reach.edge == reach.zone + nanometres(stone.edge_width)
+fn add_hazards(edit found: List<Hazard>, step: Chord, site: Site, leeway: Leeway) {
+  claim (old found).is_prefix_of(found) and has_limits_of(found, step, site)
 
-  claim (old found).is_prefix_of(found) and has_limits_of(found, step, stone, slots, limits)
-
-  if limits.through_feed is some(feed)
-      and stone.bottom is some(bottom)
-      and step.part_below(nanometres(bottom) + reach.margin) is some(through) {
+  if site.limits.through_feed is some(feed)
+      and site.stone.bottom is some(bottom)
+      and step.part_below(nanometres(bottom) + leeway.margin) is some(through) {
     found.push(step.hazard(through, feed))
   }
 
-  top = nanometres(stone.top)
-  cutting = step.part_below(top + reach.margin) else return
-  add_zones(edit found, step, cutting, stone, reach, limits.edge_feed)
-  if limits.ribs is some(ribs) {
-    add_ribs(edit found, step, cutting, slots, ribs, reach, limits)
-  }
-
-  if step.is_plunge(limits) { found.push(step.hazard(cutting, limits.plunge_feed)) }
-  add_face_crossings(edit found, step, stone, reach.margin, limits)
+  cutting = step.part_below(nanometres(site.stone.top) + leeway.margin) else return
+  add_zones(edit found, step, cutting, site, leeway)
+  add_ribs(edit found, step, cutting, site, leeway)
+  if step.is_plunge(site.limits) { found.push(step.hazard(cutting, site.limits.plunge_feed)) }
+  add_face_crossings(edit found, step, site, leeway.margin)
 }
 
 // The allowance keeps a slope of exactly the operator's angle from being lost to rounding.
@@ -234,25 +169,21 @@ fn Chord.is_plunge(self, limits: Limits) -> Bool {
 }
 
 // The tool chips a face as it passes through it, however gently it slopes.
-fn add_face_crossings(
-  edit found: List<Hazard>,
-  step: Chord,
-  stone: Slab,
-  margin: Size,
-  limits: Limits,
-) {
+fn add_face_crossings(edit found: List<Hazard>, step: Chord, site: Site, margin: Size) {
   claim (old found).is_prefix_of(found)
 
   if step.to.z == step.from.z { return }
   is_descending = step.to.z < step.from.z
-  if step.part_at_face(nanometres(stone.top), margin) is some(part) {
-    found.push(step.hazard(part, if is_descending { limits.plunge_feed } else { limits.edge_feed }))
+  if step.part_at_face(nanometres(site.stone.top), margin) is some(part) {
+    found.push(
+      step.hazard(part, if is_descending { site.limits.plunge_feed } else { site.limits.edge_feed })
+    )
   }
 
   if is_descending
-      and stone.bottom is some(bottom)
+      and site.stone.bottom is some(bottom)
       and step.part_at_face(nanometres(bottom), margin) is some(part) {
-    found.push(step.hazard(part, limits.edge_feed))
+    found.push(step.hazard(part, site.limits.edge_feed))
   }
 }
 
@@ -263,27 +194,26 @@ fn add_graze(
   step: Chord,
   path: Path,
   index: Int,
-  stone: Slab,
+  site: Site,
   margin: Size,
-  limits: Limits,
 ) {
   claim (old found).is_prefix_of(found)
 
   // A chord with a turn in it is nearly level, or it would be further from its arc than it may be.
   if (step.to.z - step.from.z).abs() > 5.0 * paths.chord_error { return }
 
-  top = nanometres(stone.top)
+  top = nanometres(site.stone.top)
   if step.part_at_face(top, margin) is some(part) {
     for (from, to) in heights_around_turn(step, path, index) {
-      if from <= top < to { found.push(step.hazard(part, limits.edge_feed)) }
-      if to <= top < from { found.push(step.hazard(part, limits.plunge_feed)) }
+      if from <= top < to { found.push(step.hazard(part, site.limits.edge_feed)) }
+      if to <= top < from { found.push(step.hazard(part, site.limits.plunge_feed)) }
     }
   }
 
-  bottom = nanometres(stone.bottom else return)
+  bottom = nanometres(site.stone.bottom else return)
   if step.part_at_face(bottom, margin) is some(part)
       and heights_around_turn(step, path, index).any(((from, to)) => to < bottom <= from) {
-    found.push(step.hazard(part, limits.edge_feed))
+    found.push(step.hazard(part, site.limits.edge_feed))
   }
 }
 
@@ -303,18 +233,15 @@ fn Chord.part_at_face(self, height: Nanometres, margin: Size) -> Part? {
   (try @part_above(height - margin)).shared_with(try @part_below(height + margin))
 }
 
-// The tool is taken to be cutting wherever it's no higher than this, even beyond the outline.
-pub fn cutting_height(stone: Slab, limits: Limits) -> F64 { stone.top + limits.margin() }
-
 // Why a rapid earns a warning. It has no feed to lower, and it's harmless if it stays in a slot
 // that's been cut, so it isn't refused. The band around a finished slot counts as an edge zone.
 pub type Risk = edge_zone | unknown_place
 
 // Judges a rapid that moves sideways or down below the top. Where the tool's height isn't known,
 // it's taken to be above the stone, and to come straight down from there.
-pub fn risk_of(rapid: Rapid, stone: Slab, slots: Slots, limits: Limits) -> Risk? {
+pub fn risk_of(rapid: Rapid, site: Site) -> Risk? {
   // The allowance keeps a rapid that's level with the top from being rounded below it.
-  depth = stone.top - 1e-6
+  depth = site.stone.top - 1e-6
   (start, end) = (rapid.from[2] else F64.infinity(), rapid.to[2] else F64.infinity())
   if min(start, end) > depth or (end >= start and not rapid.is_sideways) { return none }
 
@@ -323,71 +250,51 @@ pub fn risk_of(rapid: Rapid, stone: Slab, slots: Slots, limits: Limits) -> Risk?
   step = Chord(from, to, 0, feeds.distance((to - from).length()))
   var found = List<Hazard>()
   below = try step.part_below(nanometres(depth))
-  reach = Reach(stone, limits, blur: 0.0)
-  add_zones(edit found, step, below, stone, reach, limits.edge_feed)
-  if limits.ribs is some(ribs) {
-    add_ribs(edit found, step, below, slots, ribs, reach, limits)
-  }
-
+  add_zones(edit found, step, below, site, site.leeway(0))
+  add_ribs(edit found, step, below, site, site.leeway(0))
   if found.is_empty() { none } else { :edge_zone }
 }
 
 fn known(place: [F64?; 3]) -> Point? { vec3(try place[0], try place[1], try place[2]) }
 
 // Adds each place in this part of the chord where any of the cutter is over an edge zone.
-fn add_zones(
-  edit found: List<Hazard>,
-  step: Chord,
-  within: Part,
-  stone: Slab,
-  reach: Reach,
-  edge_feed: Limit,
-) {
+fn add_zones(edit found: List<Hazard>, step: Chord, within: Part, site: Site, leeway: Leeway) {
   claim (old found).is_prefix_of(found)
   claim every at in max(within.from, 0)..=min(within.to, step.pass.steps) {
-    if stone.edges.is_near(step.pass, at, reach.edge) {
-      is_found(found, step.start + at, edge_feed)
+    if site.stone.edges.is_near(step.pass, at, site.reach.edge) {
+      is_found(found, step.start + at, site.limits.edge_feed)
     }
   }
 
-  claim every zone in stone.zones.all {
+  claim every zone in site.stone.zones.all {
     every at in max(within.from, 0)..=min(within.to, step.pass.steps) {
-      if zone.shape.is_near(step.pass, at, reach.zone) {
+      if zone.shape.is_near(step.pass, at, site.reach.zone) {
+        edge_feed = site.limits.edge_feed
         is_found(found, step.start + at, min(zone.feed else edge_feed, edge_feed))
       }
     }
   }
 
-  near_edges = stone.edges.parts_near(step.pass, reach.edge, reach.margin)
-  add_parts(edit found, step, within, near_edges, edge_feed)
-  for item in stone.zones.around(step.pass, reach.zone, reach.margin) {
-    zone = stone.zones.all[item]
-    parts = zone.shape.parts_near_or_inside(step.pass, reach.zone, reach.margin)
-    add_parts(edit found, step, within, parts, min(zone.feed else edge_feed, edge_feed))
+  edge_feed = site.limits.edge_feed
+  add_parts(edit found, step, within, site.parts_at_edges(step.pass, leeway), edge_feed)
+  for index in site.zones_around(step.pass, leeway) {
+    limit = min(site.stone.zones.all[index].feed else edge_feed, edge_feed)
+    add_parts(edit found, step, within, site.parts_over_zone(index, step.pass, leeway), limit)
   }
 }
 
 // Adds each place in this part of the chord where the cutter is within the rib width of a finished
 // slot.
-fn add_ribs(
-  edit found: List<Hazard>,
-  step: Chord,
-  within: Part,
-  slots: Slots,
-  ribs: Ribs,
-  reach: Reach,
-  limits: Limits,
-) {
+fn add_ribs(edit found: List<Hazard>, step: Chord, within: Part, site: Site, leeway: Leeway) {
   claim (old found).is_prefix_of(found)
   claim every at in max(within.from, 0)..=min(within.to, step.pass.steps) {
-    if slots.is_near(step.pass, at, nanometres(limits.cutter) + nanometres(ribs.width)) {
+    if site.limits.ribs is some(ribs) and site.slots.is_near(step.pass, at, site.reach.rib) {
       is_found(found, step.start + at, ribs.feed)
     }
   }
 
-  band = Size(nanometres(limits.cutter) + nanometres(ribs.width))
-  parts = slots.parts_near(step.pass, band, Margin { least: reach.margin, blur: reach.blur })
-  add_parts(edit found, step, within, parts, ribs.feed)
+  ribs = site.limits.ribs else return
+  add_parts(edit found, step, within, site.parts_at_ribs(step.pass, leeway), ribs.feed)
 }
 
 fn add_parts(edit found: List<Hazard>, step: Chord, within: Part, parts: [Part], limit: Limit) {

@@ -7,8 +7,8 @@ import ./limits { Lead, Length, Limits, Ribs, Slope, Tolerance, Turn }
 import ./meaning
 import ./numbers { Decimals, Limit }
 import ./reader { Reader }
+import ./site { Site }
 import ./slab { Slab }
-import ./slots { Slots }
 
 // Rewrites G-code so that the cutter slows before corners, plunges and the slab's edges.
 // The added time goes to standard error.
@@ -102,17 +102,17 @@ fn read_slab(file: cli.File) -> Slab {
 }
 
 // Follows a program that has already run, just for its slots.
-fn add_earlier(edit earlier: Slots, file: cli.File, stone: Slab, chosen: Limits) {
-  var input = io.reader(file.path()), program = Reader(chosen.tolerance)
+fn add_earlier(edit site: Site, file: cli.File) {
+  var input = io.reader(file.path()), program = Reader(site.limits.tolerance)
   while input.read_until('\n') is some(raw) {
     (_, action) = program.read(raw) catch e {
       fail bad_setup("{file.text()}, line {program.line_number}: {e.reason}")
     }
 
-    if action is :feed(move) { earlier.add_cut(move.path, drift: 0.0, stone, chosen) }
+    if action is :feed(move) { site.add_cut(move.path, drift: 0.0) }
   }
 
-  earlier.finish()
+  site.finish_slots()
 }
 
 // The original feeds can't be worked out again from the revised program.
@@ -157,12 +157,12 @@ fn run(options: Options) {
   }
 
   protect_inputs(options) catch io.Error(e) { fail bad_setup("{e}") }
-  var earlier = Slots.new()
+  var site = Site(stone, chosen)
   for file in options.after {
-    add_earlier(edit earlier, file, stone, chosen) catch io.Error(e) { fail bad_setup("{e}") }
+    add_earlier(edit site, file) catch io.Error(e) { fail bad_setup("{e}") }
   }
 
-  var easer = Filter(stone, chosen, earlier)
+  var easer = Filter(site)
   var input = io.reader_or_stdin(options.program?.path()) catch e { fail bad_setup("{e}") }
   io.save_or_print(
     options.out?.path(),

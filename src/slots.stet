@@ -1,6 +1,6 @@
 // Remembers where the slab has been cut through. A slot is kept as its centre line, and only counts
 // once it's finished, so that a cut isn't slowed by its own trail.
-import ./batches { Batch, Margin, Slot }
+import ./batches { Batch, Leeway, Slot }
 import ./clearance { Part, Pass, Side, nanometres }
 import ./limits { Limits }
 import ./paths { Path, Point }
@@ -86,7 +86,7 @@ pub fn Slots.finish(edit self) {
 }
 
 // The parts of the pass that are within reach of a finished slot's centre line, and the margin.
-pub fn Slots.parts_near(self, pass: Pass, reach: Size, margin: Margin) -> List<Part> {
+pub fn Slots.parts_near(self, pass: Pass, reach: Size, leeway: Leeway) -> List<Part> {
   claim every at in 0..=pass.steps { not @is_near(pass, at, reach) or shapes.covers(result, at) }
 
   var parts = List<Part>()
@@ -99,7 +99,7 @@ pub fn Slots.parts_near(self, pass: Pass, reach: Size, margin: Margin) -> List<P
       }
     }
 
-    parts.append(batch.parts_near(pass, reach, margin))
+    parts.append(batch.parts_near(pass, reach, leeway))
   }
 
   shapes.merged(parts)
@@ -114,14 +114,14 @@ pub fn left_by(path: Path, drift: F64, stone: Slab, limits: Limits) -> List<Slot
   bottom = stone.bottom else return []
   level = nanometres(bottom) + Size(nanometres(limits.margin()))
   count = chord_count(path, limits)
-  blur = Size(nanometres(drift + path.chord_gap(count)))
+  slot_drift = Size(nanometres(drift + path.chord_gap(count)))
   var slots = List<Slot>(), from = path.at_step(0, count)
   for index in 0..count {
     invariant identical(from, path.at_step(index, count))
     invariant every done in 0..index { has_slot_of(slots, path, done, count, bottom) }
 
     to = path.at_step(index + 1, count)
-    if side_below(from, to, level) is some(side) { slots.push(Slot { side, blur }) }
+    if side_below(from, to, level) is some(side) { slots.push(Slot { side, drift: slot_drift }) }
     from = to
   }
 

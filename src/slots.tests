@@ -18,7 +18,7 @@ test "slots that are finished one at a time are all kept, in few batches" {
   var slots = Slots.new()
   for i in 0..1000 {
     place = clearance.Spot { x: 100 * i, y: 0 }
-    slots.open.push(Slot { side: Side { from: place, to: place }, blur: 0 })
+    slots.open.push(Slot { side: Side { from: place, to: place }, drift: 0 })
     slots.finish()
     expect slots.finished.size <= 10
   }
@@ -29,6 +29,6 @@ test "slots that are finished one at a time are all kept, in few batches" {
     steps: 100_000,
   }
 
-  expect slots.parts_near(across, 5, Margin { least: 5, blur: 0 })
+  expect slots.parts_near(across, 5, Leeway { margin: 5, drift: 0 })
     == List.filled_by(1000, i => Part { from: 100 * i + 40, to: 100 * i + 60 })
 }

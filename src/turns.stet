@@ -4,7 +4,7 @@ import ./feeds { Distance, Stretch }
 import ./hazards { Hazard }
 import ./limits { Limits }
 import ./paths { Path, Point }
-import ./slab { Slab }
+import ./site { Site }
 
 // Which way the tool is going at a place along the cut.
 data Bearing { at: Distance, heading: Point, is_cutting: Bool }
@@ -27,15 +27,9 @@ pub type Turns {
 pub fn Turns.new() -> Turns { Turns {} }
 
 // Takes the next move of the cut, and returns the sharp turns that it completes or carries on.
-pub fn Turns.follow(
-  edit self,
-  path: Path,
-  stretch: Stretch,
-  stone: Slab,
-  limits: Limits,
-) -> List<Hazard> {
+pub fn Turns.follow(edit self, path: Path, stretch: Stretch, site: Site) -> List<Hazard> {
   var found = List<Hazard>()
-  count = path.chord_count()
+  (count, limits) = (path.chord_count(), site.limits)
   is_tight =
     path.arc is not none and path.likeness_over(limits.turn_span) <= most_alike(limits.turn_angle)
   for step in 0..=count {
@@ -43,7 +37,7 @@ pub fn Turns.follow(
     bearing = Bearing {
       at: stretch.at_step(step, count),
       heading: path.heading_at(fraction),
-      is_cutting: path.point_at(fraction).z <= hazards.cutting_height(stone, limits),
+      is_cutting: site.is_cutting_at(path.point_at(fraction).z),
     }
 
     // A tight arc goes on bending until it's next looked at.
