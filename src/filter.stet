@@ -1,12 +1,14 @@
 // Takes a program a line at a time, and gives back the revised one. It holds a move only until it
 // has seen far enough past it to know that nothing more can slow it.
 import ./batches { Slot }
+import ./chords { Chord }
 import ./feeds { Distance, Stretch }
-import ./hazards { Chord, Hazard, Risk }
+import ./hazards { Hazard }
 import ./legs
 import ./machine { Action, Machine, Move, Rapid }
 import ./numbers { Decimals, Limit, Units }
 import ./paths
+import ./rapids { Risk }
 import ./reader { Reader }
 import ./refusal { because }
 import ./report { Report }
@@ -126,7 +128,7 @@ pub fn Filter.add_line(edit self, raw: [u8]) {
       @add_move(line, move, rounding)
       @site.add_cut(move.path, rounding.drift)
     }
-    :travel(rapids) => @add_travel(line, rapids)
+    :travel(moves) => @add_travel(line, moves)
   }
 
   @site.finish_slots_if_lifted(@reader.machine.height())
@@ -180,14 +182,14 @@ fn Filter.add_unchanged(edit self, line: Line) {
   prove identical(now.originals(), was.originals() + [Original { line, move: none }])
 }
 
-fn Filter.add_travel(edit self, line: Line, rapids: [Rapid]) {
+fn Filter.add_travel(edit self, line: Line, moves: [Rapid]) {
   claim identical(@originals(), old @originals() + [Original { line, move: none }])
 
   var risks = List<Risk>()
-  for rapid in rapids {
+  for rapid in moves {
     // The line may have lifted the tool already, by a tool change or on its way home.
     @site.finish_slots_if_lifted(rapid.from[2])
-    if hazards.risk_of(rapid, @site) is some(risk) { risks.push(risk) }
+    if rapids.risk_of(rapid, @site) is some(risk) { risks.push(risk) }
   }
 
   if risks.first() is some(risk) { @report.add_risky_rapid(risk, @reader.line_number) }
@@ -218,7 +220,7 @@ fn Filter.add_move(edit self, take line: Line, move: Move, rounding: Rounding) {
   // limit for a whole lead before.
   claim if succeeds and @held.last() is some(held) and move.path.chord_count() returns count {
     every index in 0..count {
-      if hazards.chord(move.path, held.stretch, index) returns step { @is_slow_along(step) }
+      if chords.of_move(move.path, held.stretch, index) returns step { @is_slow_along(step) }
     }
   }
 

@@ -1,49 +1,19 @@
 // Finds the places along a move where the stone could chip.
-import vectors { vec3 }
 import ./batches { Leeway }
-import ./clearance { Nanometres, Part, Pass, nanometres }
+import ./chords { Chord }
+import ./clearance { Part, nanometres }
 import ./feeds { Distance, Stretch }
 import ./limits { Limits }
-import ./machine { Rapid }
 import ./numbers { Limit }
-import ./paths { Path, Point }
+import ./paths { Path }
 import ./shapes
 import ./site { Site }
 
 // A part of the cut, or just a point on it, that the tool has to be slow for.
 pub data Hazard { from: Distance, to: Distance, limit: Limit }
 
-// A straight move, or a short part of an arc. It has a step for each nanometre of the cut, from
-// `start` on.
-pub data Chord { from: Point, to: Point, start: Distance, pass: Pass }
-
-fn Chord.new(from: Point, to: Point, start: Distance, end: Distance) -> Chord {
-  (first, last) = (clearance.spot(from.xy()), clearance.spot(to.xy()))
-  Chord { from, to, start, pass: Pass { from: first, to: last, steps: max(end - start, 1) } }
-}
-
-fn Chord.hazard(self, part: Part, limit: Limit) -> Hazard {
-  Hazard { from: @start + part.from, to: @start + part.to, limit }
-}
-
-fn Chord.part_below(self, level: Int) -> Part? {
-  @pass.part_below(nanometres(@from.z), nanometres(@to.z), level)
-}
-
-fn Chord.part_above(self, level: Int) -> Part? {
-  @pass.part_below(nanometres(-@from.z), nanometres(-@to.z), -level)
-}
-
-// One of the equal chords that stand in for a move. A straight move has just one, which is itself.
-// Only claims call this, since `along` can share each end between two chords.
-pub fn chord(path: Path, stretch: Stretch, index: Int) -> Chord {
-  count = path.chord_count()
-  Chord(
-    path.at_step(index, count),
-    path.at_step(index + 1, count),
-    stretch.at_step(index, count),
-    stretch.at_step(index + 1, count),
-  )
+pub fn Hazard.new(step: Chord, part: Part, limit: Limit) -> Hazard {
+  Hazard { from: step.start + part.from, to: step.start + part.to, limit }
 }
 
 // Whether this limit applies after `at` steps of a chord. It does if the tool is at or below the
@@ -75,12 +45,6 @@ spec fn is_at_rib(step: Chord, at: Int, site: Site, limit: Limit) -> Bool {
     and site.slots.is_near(step.pass, at, nanometres(site.limits.cutter) + nanometres(ribs.width))
 }
 
-spec fn Chord.is_down_to(self, level: F64, at: Int) -> Bool {
-  0 <= at <= @pass.steps
-    and clearance.mix(nanometres(@from.z), nanometres(@to.z), at, @pass.steps)
-      <= nanometres(level) * @pass.steps
-}
-
 pub spec fn limit_applies(step: Chord, at: Int, site: Site, limit: Limit) -> Bool {
   is_in_zone(step, at, site, limit)
     or is_through(step, at, site, limit)
@@ -106,7 +70,7 @@ pub spec fn has_limits_of(found: [Hazard], step: Chord, site: Site) -> Bool {
 // written.
 pub fn along(path: Path, drift: F64, stretch: Stretch, site: Site) -> List<Hazard> {
   claim every index in 0..path.chord_count() {
-    has_limits_of(result, chord(path, stretch, index), site)
+    has_limits_of(result, chords.of_move(path, stretch, index), site)
   }
 
   var found = List<Hazard>()
@@ -115,11 +79,13 @@ pub fn along(path: Path, drift: F64, stretch: Stretch, site: Site) -> List<Hazar
   var from = path.at_step(0, count)
   for index in 0..count {
     invariant identical(from, path.at_step(index, count))
-    invariant every done in 0..index { has_limits_of(found, chord(path, stretch, done), site) }
+    invariant every done in 0..index {
+      has_limits_of(found, chords.of_move(path, stretch, done), site)
+    }
 
     to = path.at_step(index + 1, count)
     step = Chord(from, to, stretch.at_step(index, count), stretch.at_step(index + 1, count))
-    prove identical(step, chord(path, stretch, index))
+    prove identical(step, chords.of_move(path, stretch, index))
     add_hazards(edit found, step, site, leeway)
     if path.turns_on(2) {
       add_graze(edit found, step, path, index, site, leeway.margin)
@@ -151,19 +117,19 @@ fn add_hazards(edit found: List<Hazard>, step: Chord, site: Site, leeway: Leeway
   if site.limits.through_feed is some(feed)
       and site.stone.bottom is some(bottom)
       and step.part_below(nanometres(bottom) + leeway.margin) is some(through) {
-    found.push(step.hazard(through, feed))
+    found.push(Hazard(step, through, feed))
   }
 
   cutting = step.part_below(nanometres(site.stone.top) + leeway.margin) else return
   add_zones(edit found, step, cutting, site, leeway)
   add_ribs(edit found, step, cutting, site, leeway)
-  if step.is_plunge(site.limits) { found.push(step.hazard(cutting, site.limits.plunge_feed)) }
+  if is_plunge(step, site.limits) { found.push(Hazard(step, cutting, site.limits.plunge_feed)) }
   add_face_crossings(edit found, step, site, leeway.margin)
 }
 
 // The allowance keeps a slope of exactly the operator's angle from being lost to rounding.
-fn Chord.is_plunge(self, limits: Limits) -> Bool {
-  travel = @to - @from
+fn is_plunge(step: Chord, limits: Limits) -> Bool {
+  travel = step.to - step.from
   travel.z < 0.0
     and (-travel.z).atan2(travel.xy().length()).to_degrees() >= limits.plunge_angle - 1e-6
 }
@@ -176,14 +142,18 @@ fn add_face_crossings(edit found: List<Hazard>, step: Chord, site: Site, margin:
   is_descending = step.to.z < step.from.z
   if step.part_at_face(nanometres(site.stone.top), margin) is some(part) {
     found.push(
-      step.hazard(part, if is_descending { site.limits.plunge_feed } else { site.limits.edge_feed })
+      Hazard(
+        step,
+        part,
+        if is_descending { site.limits.plunge_feed } else { site.limits.edge_feed },
+      )
     )
   }
 
   if is_descending
       and site.stone.bottom is some(bottom)
       and step.part_at_face(nanometres(bottom), margin) is some(part) {
-    found.push(step.hazard(part, site.limits.edge_feed))
+    found.push(Hazard(step, part, site.limits.edge_feed))
   }
 }
 
@@ -205,15 +175,15 @@ fn add_graze(
   top = nanometres(site.stone.top)
   if step.part_at_face(top, margin) is some(part) {
     for (from, to) in heights_around_turn(step, path, index) {
-      if from <= top < to { found.push(step.hazard(part, site.limits.edge_feed)) }
-      if to <= top < from { found.push(step.hazard(part, site.limits.plunge_feed)) }
+      if from <= top < to { found.push(Hazard(step, part, site.limits.edge_feed)) }
+      if to <= top < from { found.push(Hazard(step, part, site.limits.plunge_feed)) }
     }
   }
 
   bottom = nanometres(site.stone.bottom else return)
   if step.part_at_face(bottom, margin) is some(part)
       and heights_around_turn(step, path, index).any(((from, to)) => to < bottom <= from) {
-    found.push(step.hazard(part, site.limits.edge_feed))
+    found.push(Hazard(step, part, site.limits.edge_feed))
   }
 }
 
@@ -228,34 +198,6 @@ fn heights_around_turn(step: Chord, path: Path, index: Int) -> List<(Int, Int)> 
   turn = nanometres(path.point_at((F64(index) + before / (before - after)) / count).z)
   [(nanometres(step.from.z), turn), (turn, nanometres(step.to.z))]
 }
-
-fn Chord.part_at_face(self, height: Nanometres, margin: Size) -> Part? {
-  (try @part_above(height - margin)).shared_with(try @part_below(height + margin))
-}
-
-// Why a rapid earns a warning. It has no feed to lower, and it's harmless if it stays in a slot
-// that's been cut, so it isn't refused. The band around a finished slot counts as an edge zone.
-pub type Risk = edge_zone | unknown_place
-
-// Judges a rapid that moves sideways or down below the top. Where the tool's height isn't known,
-// it's taken to be above the stone, and to come straight down from there.
-pub fn risk_of(rapid: Rapid, site: Site) -> Risk? {
-  // The allowance keeps a rapid that's level with the top from being rounded below it.
-  depth = site.stone.top - 1e-6
-  (start, end) = (rapid.from[2] else F64.infinity(), rapid.to[2] else F64.infinity())
-  if min(start, end) > depth or (end >= start and not rapid.is_sideways) { return none }
-
-  from = known(if rapid.from[2] is none { rapid.to } else { rapid.from }) else return :unknown_place
-  to = known(rapid.to) else return :unknown_place
-  step = Chord(from, to, 0, feeds.distance((to - from).length()))
-  var found = List<Hazard>()
-  below = try step.part_below(nanometres(depth))
-  add_zones(edit found, step, below, site, site.leeway(0))
-  add_ribs(edit found, step, below, site, site.leeway(0))
-  if found.is_empty() { none } else { :edge_zone }
-}
-
-fn known(place: [F64?; 3]) -> Point? { vec3(try place[0], try place[1], try place[2]) }
 
 // Adds each place in this part of the chord where any of the cutter is over an edge zone.
 fn add_zones(edit found: List<Hazard>, step: Chord, within: Part, site: Site, leeway: Leeway) {
@@ -304,6 +246,6 @@ fn add_parts(edit found: List<Hazard>, step: Chord, within: Part, parts: [Part],
   }
 
   for part in parts {
-    if part.shared_with(within) is some(shared) { found.push(step.hazard(shared, limit)) }
+    if part.shared_with(within) is some(shared) { found.push(Hazard(step, shared, limit)) }
   }
 }

@@ -1,9 +1,9 @@
 // Tells the operator the time that was added, and words every warning. A time is distance over
 // feed, so it leaves out acceleration.
-import ./hazards { Risk }
 import ./legs { Leg }
 import ./machine { Move }
 import ./numbers { Feed, Units }
+import ./rapids { Risk }
 
 type Slowed { millimetres: F64 = 0.0, added_seconds: F64 = 0.0 }
 type RiskyRapids { first_line: Int, count: Int }
