@@ -13,6 +13,7 @@ import ./reader { Reader }
 import ./refusal { because }
 import ./report { Report }
 import ./schedule { Schedule }
+import ./search
 import ./shortening { Rounding }
 import ./site { Site }
 import ./slots
@@ -209,7 +210,7 @@ fn Filter.add_move(edit self, take line: Line, move: Move, rounding: Rounding) {
   // Every place that's found on the move, or that it completes, reaches the schedule.
   claim if succeeds {
     @held.last() is some(held)
-      and every hazard in hazards.along(move.path, rounding.drift, held.stretch, @site) {
+      and every hazard in search.along(move.path, rounding.drift, held.stretch, @site) {
         @is_slow_for(hazard)
       }
       and last Turns.follow returned turns
@@ -243,7 +244,7 @@ fn Filter.add_move(edit self, take line: Line, move: Move, rounding: Rounding) {
   @cut.length = end
   @cut.ends_in_stone = @site.is_cutting_at(move.path.to.z)
   turns = @cut.turns.follow(move.path, stretch, @site)
-  found = hazards.along(move.path, rounding.drift, stretch, @site)
+  found = search.along(move.path, rounding.drift, stretch, @site)
   places = @places_at_risk(move, stretch, found)
   @held.push_back(Held { line, move, stretch, excess: rounding.excess, places })
   @slow_for(found)
@@ -261,7 +262,7 @@ fn Filter.places_at_risk(self, move: Move, stretch: Stretch, found: [Hazard]) ->
   is_at_risk = found.any(hazard => hazard.to < stretch.to)
     and move.path.only_axis() is not none
     and move.modes.units.spacing(@site.limits.decimals) / 2.0 > paths.chord_error
-  if is_at_risk { hazards.unwidened(move.path, stretch, @site) } else { [] }
+  if is_at_risk { search.unwidened(move.path, stretch, @site) } else { [] }
 }
 
 // Whether the schedule has the hazard's limit, from a lead before it to its end.
