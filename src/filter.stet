@@ -7,32 +7,30 @@ import ./hazards { Hazard }
 import ./legs
 import ./machine { Action, Machine, Move, Rapid }
 import ./numbers { Decimals, Limit, Units }
-import ./paths
 import ./rapids { Risk }
 import ./reader { Reader }
 import ./refusal { because }
 import ./report { Report }
+import ./rounding { Rounding }
 import ./schedule { Schedule }
 import ./search
-import ./shortening { Rounding }
+import ./shortening
 import ./site { Site }
 import ./slots
 import ./turns { Turns }
 import ./words { Line }
 import ./writer { Original, Passage, Writer }
 
-// A move that's been read and not yet written, with the lines that wait behind it. `excess` is
-// how many nanometres longer it is for a centre or a radius that's been rounded. `places` are
-// those that a new point mustn't be rounded back into.
+// A move that's been read and not yet written, with the lines that wait behind it.
 type Held {
   line: Line,
   move: Move,
   stretch: Stretch,
-  excess: Int,
-  places: List<Hazard>,
+  rounding: Rounding,
   after: Passage = Passage.new(),
 }
   claim machine.is_given_by(@move, @line) and @stretch.feed <= @move.feed
+  claim @rounding.is_for(@move.path)
 
 spec fn Held.originals(self) -> [Original] {
   [Original { line: @line, move: @move }] + writer.without_moves(@after.lines)
@@ -104,8 +102,10 @@ pub fn Filter.add_line(edit self, raw: [u8]) {
   claim if succeeds and @site.limits.ribs is not none {
     last Machine.run returned action
       and if action is :feed(move) {
-        last shortening.rounding_of returned rounding
-          and every slot in slots.left_by(move.path, rounding.drift, @site.stone, @site.limits) {
+        last Rounding.new returned rounding
+          and every slot in slots.left_by(
+            move.path, rounding.slot_drift, @site.stone, @site.limits,
+          ) {
             @site.slots.has(slot)
           }
       }
@@ -125,9 +125,9 @@ pub fn Filter.add_line(edit self, raw: [u8]) {
   match action {
     :stay => @add_unchanged(line)
     :feed(move) => {
-      rounding = shortening.rounding_of(line, move, @reader.machine, @site.limits)
+      rounding = Rounding(line, move, @reader.machine, @site.limits)
       @add_move(line, move, rounding)
-      @site.add_cut(move.path, rounding.drift)
+      @site.add_cut(move.path, rounding.slot_drift)
     }
     :travel(moves) => @add_travel(line, moves)
   }
@@ -199,7 +199,7 @@ fn Filter.add_travel(edit self, line: Line, moves: [Rapid]) {
 }
 
 fn Filter.add_move(edit self, take line: Line, move: Move, rounding: Rounding) {
-  proved require machine.is_given_by(move, line)
+  proved require machine.is_given_by(move, line) and rounding.is_for(move.path)
 
   claim if succeeds {
     identical(@originals(), old @originals() + [Original { line, move }])
@@ -210,7 +210,12 @@ fn Filter.add_move(edit self, take line: Line, move: Move, rounding: Rounding) {
   // Every place that's found on the move, or that it completes, reaches the schedule.
   claim if succeeds {
     @held.last() is some(held)
-      and every hazard in search.along(move.path, rounding.drift, held.stretch, @site) {
+      and every hazard in search.along(
+        move.path,
+        held.stretch,
+        @site,
+        @site.leeway(rounding.cut_drift),
+      ) {
         @is_slow_for(hazard)
       }
       and last Turns.follow returned turns
@@ -244,9 +249,9 @@ fn Filter.add_move(edit self, take line: Line, move: Move, rounding: Rounding) {
   @cut.length = end
   @cut.ends_in_stone = @site.is_cutting_at(move.path.to.z)
   turns = @cut.turns.follow(move.path, stretch, @site)
-  found = search.along(move.path, rounding.drift, stretch, @site)
-  places = @places_at_risk(move, stretch, found)
-  @held.push_back(Held { line, move, stretch, excess: rounding.excess, places })
+  found = search.along(move.path, stretch, @site, @site.leeway(rounding.cut_drift))
+  guarded = rounding.guarding(move, stretch, found, @site)
+  @held.push_back(Held { line, move, stretch, rounding: guarded })
   @slow_for(found)
   @slow_for(turns)
   prove every step: Chord {
@@ -254,15 +259,6 @@ fn Filter.add_move(edit self, take line: Line, move: Move, rounding: Rounding) {
   } by {
     limits_are_scheduled(self, found, step)
   }
-}
-
-// Only along one axis can a new point shift by more than the widening has to spare. These have to
-// be found as the move is read, since its own slot may be finished by the time that it's written.
-fn Filter.places_at_risk(self, move: Move, stretch: Stretch, found: [Hazard]) -> List<Hazard> {
-  is_at_risk = found.any(hazard => hazard.to < stretch.to)
-    and move.path.only_axis() is not none
-    and move.modes.units.spacing(@site.limits.decimals) / 2.0 > paths.chord_error
-  if is_at_risk { search.unwidened(move.path, stretch, @site) } else { [] }
 }
 
 // Whether the schedule has the hazard's limit, from a lead before it to its end.
@@ -347,7 +343,7 @@ fn Filter.write(edit self, held: Held) {
   claim identical(@writer.given, old @writer.given + held.originals())
   claim @cut.schedule.requested == old @cut.schedule.requested
 
-  claim before legs.of_move(_, _, chosen, _, _) { identical(chosen, old @site.limits) }
+  claim before legs.of_move(_, _, _, chosen) { identical(chosen, old @site.limits) }
 
   // What's written is as long as the move, and obeys every slowdown that the cut has had.
   claim before Writer.write_move(_, _, _, planned) {
@@ -356,7 +352,7 @@ fn Filter.write(edit self, held: Held) {
   }
 
   pieces = @cut.schedule.release(held.stretch)
-  planned = legs.of_move(held.move, pieces, @site.limits, held.excess, held.places)
+  planned = legs.of_move(held.move, held.rounding, pieces, @site.limits)
   @writer.write_move(held.line, held.move, planned)
   @writer.write_passage(held.after)
   @report.add_move(held.move, planned)

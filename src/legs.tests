@@ -1,18 +1,18 @@
-import vectors { vec3 }
 import ./setups { small_cutter }
 import ./words
 
 // Splits the program's last move at this fraction, and slows the rest.
 fn legs_of(program: Str, fraction: F64, chosen: Limits = small_cutter) -> List<Leg> {
   var follower = machine.Machine.new(0.01), action = machine.Action.stay
-  for line in program.lines() { action = follower.run(words.read(line)) }
+  lines = program.lines().map(text => words.read(text))
+  for line in lines { action = follower.run(line) }
   :feed(move) = action else panic("the last line should cut")
   at = (fraction * 1e9).to_int() else panic("that's a fraction")
   pieces = [
     Stretch { from: 0, to: at, feed: 900 },
     Stretch { from: at, to: 1_000_000_000, feed: 200 },
   ]
-  of_move(move, pieces, chosen)
+  of_move(move, Rounding(lines[lines.size - 1], move, follower, chosen), pieces, chosen)
 }
 
 test "a new point is rounded, but an endpoint and an idle axis aren't" {
@@ -35,27 +35,6 @@ test "a helix too tight to split runs whole at its slowest feed" {
     == [Leg { to: [0, 0, -50], length: 1_000_000_000, feed: 200 }]
 }
 
-test "a leg that strays, or goes the wrong way round, doesn't follow its path" {
-  (east, north) = (vec3(10.0, 0.0, 0.0), vec3(0.0, 10.0, 0.0))
-  half = paths.arc(east, -east, :xy, vec2(0.0, 0.0), is_clockwise: false)
-  expect follows(paths.arc(east, north, :xy, vec2(0.0, 0.0), false), half, 0.0, 0.5, small_cutter)
-  expect not follows(
-    paths.arc(east, north, :xy, vec2(0.0, 0.0), true),
-    half,
-    0.0,
-    0.5,
-    small_cutter,
-  )
-  expect not follows(
-    paths.arc(east, north, :xy, vec2(0.02, 0.02), false),
-    half,
-    0.0,
-    0.5,
-    small_cutter,
-  )
-  expect not follows(Path { from: east, to: north }, half, 0.0, 0.5, small_cutter)
-}
-
 test "a very wide arc isn't split into a leg that could be taken for a full circle" {
   expect legs_of("G0 X0 Y0 Z0\nG2 X100 R500000 F900", 0.002)
     == [Leg { to: [100, 0, 0], length: 1_000_000_000, feed: 200 }]
@@ -69,32 +48,23 @@ test "a new point has the controller's places, or the usual number if that's few
   expect legs[0].to[0].text().to_float() == x
 }
 
-const two_places = Limits { ..small_cutter, decimals: 2 }
+const coarse = Limits { ..small_cutter, decimals: 2 }
 
 // The point is rounded by 0.0047 mm on each axis, and so by 0.0081 mm in all.
 test "rounding may use nearly all of the tolerance, unless there are ribs to share it" {
   program = "G0 X0 Y0 Z0\nG1 X10 Y10 Z10 F900"
-  expect legs_of(program, 0.50047, two_places)[0].to == [5, 5, 5]
-  expect legs_of(program, 0.50047, Limits { ..two_places, tolerance: 0.008 }).size == 1
+  expect legs_of(program, 0.50047, coarse)[0].to == [5, 5, 5]
+  expect legs_of(program, 0.50047, Limits { ..coarse, tolerance: 0.008 }).size == 1
 
-  with_ribs = Limits { ..two_places, ribs: limits.Ribs { feed: 100, width: 8.0 } }
+  with_ribs = Limits { ..coarse, ribs: limits.Ribs { feed: 100, width: 8.0 } }
   expect legs_of(program, 0.50047, with_ribs).size == 1
   expect legs_of(program, 0.50042, with_ribs).size == 2
 }
 
 // At 0.996 inches, the point would be rounded to the move's end.
 test "however wide the tolerance, rounding doesn't swallow a lead or a short leg" {
-  (program, wide) = ("G20 G0 X0 Y0 Z0\nG1 X1 F900", Limits { ..two_places, tolerance: 1.0 })
+  (program, wide) = ("G20 G0 X0 Y0 Z0\nG1 X1 F900", Limits { ..coarse, tolerance: 1.0 })
   expect legs_of(program, 0.504, wide)[0].to == [0.5, 0, 0]
   expect legs_of(program, 0.504, Limits { ..wide, lead: 0.1 }).map(leg => leg.feed) == [200]
   expect legs_of(program, each(0.004, 0.996), wide).map(leg => leg.feed) == [200]
-}
-
-// These centres move the middle of the leg by 0.0083 mm and by 0.0104 mm.
-test "a rounded arc follows its path until it strays by the tolerance" {
-  (east, north) = (vec3(10.0, 0.0, 0.0), vec3(0.0, 10.0, 0.0))
-  half = paths.arc(east, -east, :xy, vec2(0.0, 0.0), is_clockwise: false)
-  (shift, is_close) = each((0.02, true), (0.025, false))
-  leg = paths.arc(east, north, :xy, vec2(shift, shift), is_clockwise: false)
-  expect follows(leg, half, 0.0, 0.5, two_places) == is_close
 }

@@ -26,14 +26,7 @@ pub data Limits {
   decimals: Decimals? = none,
 }
 
-// How far every zone and face is widened.
+// How far every zone, face and rib band is widened.
 pub fn Limits.margin(self) -> F64 { @tolerance + paths.chord_error }
-
-// How far rounding to `decimals` may move a path. A slot and a cut can move toward each other, so
-// with ribs each has less.
-pub fn Limits.room_to_round(self, is_arc: Bool) -> F64 {
-  if @ribs is none { return @tolerance }
-  if is_arc { @tolerance / 2.0 } else { min(@tolerance, @margin() / 2.0) }
-}
 
 pub fn Limits.needs_bottom(self) -> Bool { @through_feed is not none or @ribs is not none }

@@ -41,6 +41,15 @@ pub spec fn is_given_by(move: Move, line: Line) -> Bool {
   meaning.goes(line, move.from, move.to, move.modes.endpoints)
 }
 
+// Whether a position is where the move started, on each axis that the move leaves alone.
+pub spec fn keeps_idle_axes(position: Position, move: Move) -> Bool {
+  every axis in 0..3 {
+    move.from[axis] != move.to[axis]
+      or move.path.turns_on(axis)
+      or position[axis] == move.from[axis]
+  }
+}
+
 // Whether the path, which is what's searched for hazards, has the move's own ends and kind.
 spec fn has_own_path(move: Move) -> Bool {
   identical(move.path.from, move.modes.point(move.from))

@@ -7,6 +7,7 @@ import ./limits { Lead, Length, Limits, Ribs, Slope, Tolerance, Turn }
 import ./meaning
 import ./numbers { Decimals, Limit }
 import ./reader { Reader }
+import ./rounding
 import ./site { Site }
 import ./slab { Slab }
 
@@ -109,7 +110,9 @@ fn add_earlier(edit site: Site, file: cli.File) {
       fail bad_setup("{file.text()}, line {program.line_number}: {e.reason}")
     }
 
-    if action is :feed(move) { site.add_cut(move.path, drift: 0.0) }
+    if action is :feed(move) {
+      site.add_cut(move.path, rounding.earlier_slot_drift(move.path, site.limits))
+    }
   }
 
   site.finish_slots()

@@ -129,35 +129,6 @@ pub fn Path.turns_on(self, axis: Axis) -> Bool {
   @arc is some(curve) and curve.plane.normal != axis
 }
 
-// Whether the path keeps within `room` of another, from that one's fraction `first` to its `last`.
-// This compares them at least every 45 degrees, and keeps half of the room for what lies between.
-pub fn Path.is_well_within(self, room: F64, other: Path, first: F64, last: F64) -> Bool {
-  @is_near_at_steps(8, room / 2.0, other, first, last)
-}
-
-// The same, but if need be it compares them every 6 degrees, and so keeps back only a fiftieth.
-pub fn Path.is_within(self, room: F64, other: Path, first: F64, last: F64) -> Bool {
-  @is_well_within(room, other, first, last)
-    or @is_near_at_steps(64, room * 0.98, other, first, last)
-}
-
-pub fn Path.is_near_at_steps(
-  self,
-  count: Int,
-  most: F64,
-  other: Path,
-  first: F64,
-  last: F64,
-) -> Bool {
-  for step in 0..=count {
-    fraction = F64(step) / F64(count)
-    gap = @point_at(fraction) - other.point_at(first + (last - first) * fraction)
-    if gap.length() > most { return false }
-  }
-
-  true
-}
-
 // In radians. Grbl takes an arc of under half of this for a full circle.
 const least_sweep = 1e-6
 

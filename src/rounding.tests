@@ -3,13 +3,12 @@
 // Programs that are drawn freely hardly ever come that close.
 import math { tau }
 import random { Rng }
+import vectors { vec2, vec3 }
 import server/scenarios
-import ./clearance { nanometres }
 import ./controller { Spot, Travel, distance }
 import ./easing { eased }
-import ./limits { Limits, Ribs }
+import ./limits { Ribs }
 import ./main { expect_eased, lines_of }
-import ./numbers { Decimals }
 import ./samples { screen, square, square_with_bottom, two_places }
 import ./setups { small_cutter }
 
@@ -77,6 +76,31 @@ test "a rib is slowed if it's only within the rib width once its arcs are rounde
   expect lines_of("--decimals 2 --rib-feed 250 --rib-width 8.003 --lead 50", two_circles)
     == "G1 Z-12 F150, G2 I15.33, G0 Z5, G0 X115.32, G1 Z-2, G2 I-15.33 F250, G0 Z5"
   expect lines_of("--decimals 2 --rib-feed 200 --rib-width 8.003", two_circles).contains("F200")
+}
+
+const east = vec3(10.0, 0.0, 0.0)
+const north = vec3(0.0, 10.0, 0.0)
+
+// Whether this may be written for the part of a half circle that goes from east to north.
+fn follows_first_quarter(written: Path, chosen: Limits) -> Bool {
+  programmed = paths.arc(east, -east, :xy, vec2(0.0, 0.0), is_clockwise: false)
+  leg = Comparison { written, programmed, first: 0.0, last: 0.5 }
+  Rounding { effect: :strays }.allows(leg, chosen)
+}
+
+test "a leg that strays, or goes the wrong way round, doesn't follow its path" {
+  (centre, off_centre) = (vec2(0.0, 0.0), vec2(0.02, 0.02))
+  expect follows_first_quarter(paths.arc(east, north, :xy, centre, false), small_cutter)
+  expect not follows_first_quarter(paths.arc(east, north, :xy, centre, true), small_cutter)
+  expect not follows_first_quarter(paths.arc(east, north, :xy, off_centre, false), small_cutter)
+  expect not follows_first_quarter(Path { from: east, to: north }, small_cutter)
+}
+
+// These centres move the middle of the leg by 0.0083 mm and by 0.0104 mm.
+test "a rounded arc follows its path until it strays by the tolerance" {
+  (shift, is_close) = each((0.02, true), (0.025, false))
+  leg = paths.arc(east, north, :xy, vec2(shift, shift), is_clockwise: false)
+  expect follows_first_quarter(leg, Limits { ..small_cutter, decimals: 2 }) == is_close
 }
 
 const wide_slab = "top 0\nbottom -12\noutline -900,-900 900,-900 900,900 -900,900\n"
@@ -215,7 +239,7 @@ fn any_trip(edit rng: Rng, take chosen: Limits, spacing: F64) -> Trip {
   }
 }
 
-fn nearest_point(place: Int, spacing: F64) -> Int {
+fn nearest_multiple(place: Int, spacing: F64) -> Int {
   step = nanometres(spacing)
   step * (place.mul_div(1, step, :half_even) else panic("that's a small number"))
 }
@@ -232,7 +256,7 @@ test "a move along one axis is split at the nearest points that keep a slow plac
     trip = any_trip(edit rng, chosen, spacing)
 
     (start, to) = (max(nanometres(trip.from) - nanometres(lead), 0), nanometres(trip.to))
-    (first, nearest) = (nearest_point(start, spacing), nearest_point(to, spacing))
+    (first, nearest) = (nearest_multiple(start, spacing), nearest_multiple(to, spacing))
     last = if nearest <= nanometres(trip.end) { nearest + nanometres(spacing) } else { nearest }
     var expected: List<Int> = if start > 0 { [first, last] } else { [last] }
     if 10 * max((first - start).abs(), (last - to).abs()) > nanometres(lead) { expected = [] }

@@ -10,16 +10,14 @@ import ./hazards { Hazard, has_limits_of }
 import ./paths { Path }
 import ./site { Site }
 
-// `stretch` says where the move is along the cut, and `drift` how far from its path it may be
-// written.
-pub fn along(path: Path, drift: F64, stretch: Stretch, site: Site) -> List<Hazard> {
+// `stretch` says where the move is along the cut.
+pub fn along(path: Path, stretch: Stretch, site: Site, leeway: Leeway) -> List<Hazard> {
   claim every index in 0..path.chord_count() {
     has_limits_of(result, chords.of_move(path, stretch, index), site)
   }
 
   var found = List<Hazard>()
   count = path.chord_count()
-  leeway = site.leeway(Size(nanometres(drift + path.chord_gap(count))))
   var from = path.at_step(0, count)
   for index in 0..count {
     invariant identical(from, path.at_step(index, count))
@@ -38,20 +36,6 @@ pub fn along(path: Path, drift: F64, stretch: Stretch, site: Site) -> List<Hazar
     from = to
   }
 
-  found
-}
-
-// In nanometres. It keeps a place's border inside it, and lets a search confirm where a part ends.
-const least_margin = 10
-
-// The places on a straight move that's written exactly on its path, without their widening.
-pub fn unwidened(path: Path, stretch: Stretch, site: Site) -> List<Hazard> {
-  require path.arc is none
-
-  var found = List<Hazard>()
-  leeway = Leeway { margin: least_margin, drift: least_margin }
-  step = Chord(path.from, path.to, stretch.from, stretch.to)
-  add_hazards(edit found, step, site, leeway)
   found
 }
 

@@ -1,9 +1,6 @@
 // Shortens a program's own numbers, for a controller that takes only so many decimal places.
-import ./feeds
-import ./limits { Limits }
-import ./machine { Machine, Move }
+import ./machine
 import ./numbers { Decimals, Feed, Number }
-import ./paths { Path }
 import ./refusal { because }
 import ./words { Line, Word, value_of }
 
@@ -81,44 +78,4 @@ fn short_value(word: Word, places: Decimals) -> Number {
     }
     else => word.value.round(places, :half_even) else fail machine.out_of_range(word)
   }
-}
-
-// What rounding does to a move. `excess` is how many nanometres longer its own line makes it.
-// `drift` is the furthest that it can be written from its path, in millimetres, even if it's split.
-pub data Rounding { excess: Int, drift: F64 }
-
-pub fn rounding_of(line: Line, move: Move, controller: Machine, limits: Limits) -> Rounding {
-  rounded = rounded_arc(line, move, controller, limits)
-  excess = rounded.map(arc => feeds.distance(arc.length()) - feeds.distance(move.path.length()))
-  room = limits.room_to_round(is_arc: move.path.arc is not none)
-  Rounding { excess: excess else 0, drift: min(unchecked_drift(move, rounded, limits), room) }
-}
-
-// How far rounding could take a move from its path, if what strays weren't turned down.
-fn unchecked_drift(move: Move, rounded: Path?, limits: Limits) -> F64 {
-  if move.path.only_axis() is not none { return 0.0 }
-
-  // A new point or centre moves by up to half of this on each axis.
-  spacing = move.modes.units.spacing(limits.decimals)
-  arc = move.path.arc else return spacing
-
-  // An arc moves with its ends, and twice as far as its centre. One that widens magnifies that.
-  shift = max(0.75 * spacing, ((rounded?.arc?.centre else arc.centre) - arc.centre).length())
-  (start, end) = (arc.radius, arc.radius + arc.widening)
-  3.0 * shift * max(start, end) / min(start, end)
-}
-
-// The path that the controller makes of a shortened line, if the move that it just ran is an arc.
-// A centre or a radius that's rounded can move an arc by far more than it changes itself.
-fn rounded_arc(line: Line, move: Move, controller: Machine, limits: Limits) -> Path? {
-  (some(places), some(_)) = (limits.decimals, move.path.arc) else return none
-  path = controller.arc(line, move.path, move.motion is :clockwise) catch e {
-    fail because("with {places} decimal places, {e.reason}")
-  }
-
-  if not path.is_within(limits.room_to_round(is_arc: true), move.path, 0.0, 1.0) {
-    fail because("with {places} decimal places, the arc strays too far for --tolerance")
-  }
-
-  path
 }

@@ -62,7 +62,7 @@ pub fn Site.parts_at_ribs(self, pass: Pass, leeway: Leeway) -> List<Part> {
   @slots.parts_near(pass, @reach.rib, leeway)
 }
 
-pub fn Site.add_cut(edit self, path: Path, drift: F64) {
+pub fn Site.add_cut(edit self, path: Path, drift: Size) {
   @slots.add_cut(path, drift, @stone, @limits)
 }
 

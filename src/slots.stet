@@ -39,8 +39,8 @@ pub spec fn Slots.is_near(self, pass: Pass, at: Int, reach: Int) -> Bool {
 
 pub fn Slots.new() -> Slots { Slots {} }
 
-// `drift` is how far from its path the cut may be written.
-pub fn Slots.add_cut(edit self, path: Path, drift: F64, stone: Slab, limits: Limits) {
+// `drift` is how far from its chords the cut may be written.
+pub fn Slots.add_cut(edit self, path: Path, drift: Size, stone: Slab, limits: Limits) {
   claim identical(@finished, old @finished) and (old @open).is_prefix_of(@open)
   claim if limits.ribs is not none { @open == old @open + left_by(path, drift, stone, limits) }
 
@@ -106,7 +106,7 @@ pub fn Slots.parts_near(self, pass: Pass, reach: Size, leeway: Leeway) -> List<P
 }
 
 // The slots that a cutting move leaves. A plunge's is just a point.
-pub fn left_by(path: Path, drift: F64, stone: Slab, limits: Limits) -> List<Slot> {
+pub fn left_by(path: Path, drift: Size, stone: Slab, limits: Limits) -> List<Slot> {
   claim if stone.bottom is some(bottom) and chord_count(path, limits) returns count {
     every index in 0..count { has_slot_of(result, path, index, count, bottom) }
   }
@@ -114,14 +114,13 @@ pub fn left_by(path: Path, drift: F64, stone: Slab, limits: Limits) -> List<Slot
   bottom = stone.bottom else return []
   level = nanometres(bottom) + Size(nanometres(limits.margin()))
   count = chord_count(path, limits)
-  slot_drift = Size(nanometres(drift + path.chord_gap(count)))
   var slots = List<Slot>(), from = path.at_step(0, count)
   for index in 0..count {
     invariant identical(from, path.at_step(index, count))
     invariant every done in 0..index { has_slot_of(slots, path, done, count, bottom) }
 
     to = path.at_step(index + 1, count)
-    if side_below(from, to, level) is some(side) { slots.push(Slot { side, drift: slot_drift }) }
+    if side_below(from, to, level) is some(side) { slots.push(Slot { side, drift }) }
     from = to
   }
 
@@ -138,7 +137,7 @@ spec fn has_slot_of(slots: [Slot], path: Path, index: Int, count: Int, bottom: F
 
 // The margin allows for the chords of the move that's being slowed, so a slot's have to fit in the
 // tolerance. Half of that is for the split.
-fn chord_count(path: Path, limits: Limits) -> Size {
+pub fn chord_count(path: Path, limits: Limits) -> Size {
   path.chord_count(min(limits.tolerance / 2.0, paths.chord_error))
 }
 

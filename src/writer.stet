@@ -1,7 +1,7 @@
 // Writes the revised program, and changes each line as little as it can.
 import ./codes
-import ./legs { Leg, keeps_idle_axes, make_up }
-import ./machine { Move, Position, axis_letters, centre_letters, is_given_by }
+import ./legs { Leg, make_up }
+import ./machine { Move, Position, axis_letters, centre_letters, is_given_by, keeps_idle_axes }
 import ./meaning { bytes_of, feed_after, goes, measure_in, moves_axis }
 import ./numbers { Coordinate, Decimals, Number }
 import ./paths { Plane }

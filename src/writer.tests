@@ -2,7 +2,8 @@ import server/scenarios
 import ./feeds { Stretch }
 import ./main { expect_eased }
 import ./numbers { Feed }
-import ./setups
+import ./rounding { Rounding }
+import ./setups { small_cutter }
 import ./words
 
 // Writes each line after the first. It cuts the nth move into equal legs, at the nth list of feeds.
@@ -13,7 +14,8 @@ fn rewritten(program: Str, feeds: [List<Feed>]) -> Text {
     if follower.run(line) is :feed(move) {
       var pieces = List<Stretch>()
       for at, feed in feeds[moves] { pieces.push(Stretch { from: at, to: at + 1, feed }) }
-      writer.write_move(line, move, legs.of_move(move, pieces, setups.small_cutter))
+      rounding = Rounding(line, move, follower, small_cutter)
+      writer.write_move(line, move, legs.of_move(move, rounding, pieces, small_cutter))
       moves += 1
     } else if i > 0 {
       writer.write_unchanged(line)
