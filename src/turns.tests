@@ -6,6 +6,7 @@ import ./easing { eased, feeds_of }
 import ./main { expect_eased }
 import ./samples { square, usual }
 import ./setups
+import ./limits { Limits }
 
 test "the feed drops a lead before a corner, and comes back after it" {
   expect eased("G0 X50 Y50 Z-2\nG1 X100 F1000\nY100")[..3]
