@@ -4,6 +4,7 @@ import ./batches { Leeway }
 import ./clearance { Part, Pass, nanometres }
 import ./limits { Limits }
 import ./paths { Path }
+import ./shapes
 import ./slab { Slab }
 import ./slots { Slots }
 
@@ -50,10 +51,20 @@ pub fn Site.parts_at_edges(self, pass: Pass, leeway: Leeway) -> List<Part> {
 
 // The index of each marked zone that the cutter may be over.
 pub fn Site.zones_around(self, pass: Pass, leeway: Leeway) -> List<Int> {
+  claim every at in 0..=pass.steps {
+    every index, zone in @stone.zones.all {
+      if zone.shape.is_near(pass, at, @reach.zone) { result.has(index) }
+    }
+  }
+
   @stone.zones.around(pass, @reach.zone, leeway.margin)
 }
 
 pub fn Site.parts_over_zone(self, index: Int, pass: Pass, leeway: Leeway) -> List<Part> {
+  claim every at in 0..=pass.steps {
+    if @stone.zones.all[index].shape.is_near(pass, at, @reach.zone) { shapes.covers(result, at) }
+  }
+
   @stone.zones.all[index].shape.parts_near_or_inside(pass, @reach.zone, leeway.margin)
 }
 
