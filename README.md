@@ -77,8 +77,17 @@ If other programs have already run on this slab, name each with `--after`, and t
 finished from the start. They have to be in the slab's coordinates, and for the same `--cutter`.
 If one ran with `--decimals`, name its eased copy, since that's the path that was cut.
 
-    tmp/main --slab slab.txt --cutter 6 --corner-feed 400 --plunge-feed 150 --edge-feed 250 \
-      --through-feed 500 --rib-feed 200 --rib-width 8 --after openings.nc carving.nc
+In this example, openings.nc has already cut two openings, and carving.nc carves a groove past them.
+
+    tmp/main --slab examples/slab.txt --cutter 6 \
+      --corner-feed 400 --plunge-feed 150 --edge-feed 250 \
+      --through-feed 500 --rib-feed 200 --rib-width 8 \
+      --after examples/openings.nc examples/carving.nc -o tmp/carved.nc
+
+The groove, `X20 F1200`, slows before it comes within 8 mm of the first opening:
+
+    G1 X91.8194 F1200
+    G1 X20.0 F200
 
 Both feeds need a `bottom` in the slab file. If no cut reaches it, in this program or an earlier
 one, the summary ends with `Warning: no cut reaches the bottom.`
