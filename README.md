@@ -1,18 +1,42 @@
 # ease-feed
 
-Rewrites a carving machine's G-code on its way to the cutter, so that it slows before the places
-where sandstone chips. It splits moves and lowers their feed. It keeps the path and every endpoint,
-and tells you how much time it added.
+Sandstone chips when a cutter meets a corner, a plunge or the slab's edge at full speed. ease-feed
+rewrites a carving machine's program, which is in G-code, so that the cutter slows before those
+places. It splits moves and lowers their speed. It keeps the path and every endpoint, and tells you
+how much time it added.
+
+This page uses a few of the trade's words:
+- The **feed** is how fast the cutter travels. In G-code, `F1200` sets it to 1,200 mm per minute.
+- A **cut** is a move at a feed, either straight (G1) or along an arc (G2 or G3).
+- A **rapid** is a move at the machine's top speed (G0), such as from one cut to the next.
+- A **plunge** is a cut that goes steeply down into the stone.
+- The **lead** is how far before a risky place the cutter slows.
+- An **edge zone** is the fragile band along the slab's edges, or any area that you mark as fragile.
+- A **slot** is what a cut leaves where it goes right through the slab.
+- A **rib** is the strip of stone that's left beside a slot, such as a bar of a lattice.
 
 ## Running it
 
-Build it with `stet build`, which writes tmp/main. Then:
+Build it with `stet build`, which writes tmp/main. Then run this from the project's folder, to ease
+the program examples/jaali.nc:
 
     tmp/main --slab examples/slab.txt --cutter 6 \
       --corner-feed 400 --plunge-feed 150 --edge-feed 250 \
       examples/jaali.nc -o tmp/eased.nc
 
-The star's first side, `G1 X69.212 Y63.786 F1200`, becomes
+These five options are required. The rest can be left out, and `tmp/main --help` lists them all.
+
+| Option | What it gives |
+|-|-|
+| `--slab` | The [slab file](#the-slab-file), which has the stone's height, outline and marked zones |
+| `--cutter` | The diameter of the widest tool |
+| `--corner-feed` | The highest feed in a sharp turn |
+| `--plunge-feed` | The highest feed in a plunge |
+| `--edge-feed` | The highest feed in an edge zone, and where the tool leaves the stone |
+
+Options are in mm and mm per minute, even for a program in inches.
+
+The example begins with a star. Its first side, `G1 X69.212 Y63.786 F1200`, becomes
 
     G1 X72.7479 Y60.2509 F1200
     G1 X69.212 Y63.786 F400
@@ -41,8 +65,8 @@ exits with 141.
 
 ## Where it slows
 
-Each slowdown starts `--lead` (5 mm) before the place, and the lowest feed wins. Options are in mm
-and mm per minute, even for a program in inches.
+Each slowdown starts `--lead` (5 mm) before the place, and the lowest feed wins. A number in
+brackets is that option's default.
 
 | Place | Feed |
 |-|-|
@@ -57,7 +81,7 @@ The corner feed holds until the turn's last bend. A bend is a junction of 1° or
 an arc that's tight enough to make the turn angle within the turn span. It belongs to the turn if it
 leaves the heading at least the turn angle from some heading within the turn span before it.
 
-`--cutter` is the diameter of the widest tool, and `--tolerance` (0.01 mm) is how far the path may
+The new points in a split move are rounded, and `--tolerance` (0.01 mm) is how far the path may
 move.
 
 Rapids are never slowed, but you're warned of any that run sideways or down below the top, either
@@ -71,11 +95,12 @@ Wherever a cut is at or below the slab's bottom, it leaves a slot as wide as the
 finished when a move next ends at or above the top, or the tool's height is lost, as in a tool
 change. From then on, `--rib-feed` applies within `--rib-width` (0 to 1000 mm) of it, and a rapid
 there gets the warning for an edge zone. So a cut isn't slowed by its own trail, and openings that
-are cut with no lift between them don't slow each other.
+are cut with no lift between them don't slow each other. Give both of those options, or neither.
 
 If other programs have already run on this slab, name each with `--after`, and their slots are
 finished from the start. They have to be in the slab's coordinates, and for the same `--cutter`.
-If one ran with `--decimals`, name its eased copy, since that's the path that was cut.
+If one ran with `--decimals`, name its eased copy, since that's the path that was cut. `--after`
+needs the two rib options.
 
 In this example, openings.nc has already cut two openings, and carving.nc carves a groove past them.
 
@@ -89,8 +114,8 @@ The groove, `X20 F1200`, slows before it comes within 8 mm of the first opening:
     G1 X91.8194 F1200
     G1 X20.0 F200
 
-Both feeds need a `bottom` in the slab file. If no cut reaches it, in this program or an earlier
-one, the summary ends with `Warning: no cut reaches the bottom.`
+`--through-feed` and `--rib-feed` each need a `bottom` in the slab file. If no cut reaches it, in
+this program or an earlier one, the summary ends with `Warning: no cut reaches the bottom.`
 
 With a rib feed, every slot is remembered. A million straight moves that all cut through took 3 s
 and 170 MB. An arc counts as one of those for every 3°, or more often if it's wide or the tolerance
@@ -111,10 +136,9 @@ programs may have longer numbers.
 | A centre or a radius | `I1.2346` becomes `I1.235`, unless the arc would stray, and then it's refused |
 | An endpoint with more digits | `X40.1234` is refused, since endpoints are kept exactly |
 
-If a move's new points can't be written closely enough, it isn't split, and runs whole at its
-slowest feed. For a slanting move or an arc at the usual tolerance, that's rare with three places in
-mm or four in inches, and common with three or fewer in inches. A wider `--tolerance` lets more be
-split.
+If a move's new points are too coarse, it isn't split, and runs whole at its slowest feed. For a
+slanting move or an arc at the usual tolerance, that's rare with three places in mm or four in
+inches, and common with three or fewer in inches. A wider `--tolerance` lets more be split.
 
 A move along one axis stays on its path, so it's split unless a point would shift by over a tenth of
 the lead or of a piece. If the nearest point would leave part of a slow place fast, it's rounded to
@@ -139,8 +163,10 @@ touch or run along each other, and it may overlap another shape.
 
 ## The G-code that it reads
 
-G0 to G3, with arcs and helixes in any plane, by centre or by radius; mm or inches; and absolute or
-relative numbers. Comments, dwells, homing, tool changes and spindle or coolant codes pass through.
+It reads G0 to G3, with arcs and helixes in any plane, given by centre or by radius. Numbers may be
+in mm or inches, and absolute or relative. Comments, dwells, homing, tool changes and spindle or
+coolant codes pass through.
+
 It refuses whatever would hide where the tool goes or how fast, such as cutter compensation, canned
 cycles, G92, subroutines, variables and rotary axes. NOTES.md has the details.
 
