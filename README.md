@@ -184,8 +184,11 @@ cycles, G92, subroutines, variables and rotary axes. NOTES.md has the details.
 ## How sure it is
 
 ### Proved
-These hold for every program that it accepts, unless it crashes first. A cut is a G1, G2 or G3 move,
-and never a rapid.
+These hold for every program that it accepts, unless it crashes first. They're about the easing
+itself, from the words that are read in each line, such as X and its number, to the words that are
+written. A slowdown is the one that's planned on the path that you programmed, before any rounding.
+The proofs take the slab as it was read, the tool's position as it was tracked, an arc as short
+straight chords, and lengths in whole nanometres.
 
 - **Every line is written once, and in order.** Without `--decimals`, a line that isn't a cut keeps
   its bytes. A refused line isn't written, and nor are the lines that were still held back.
@@ -198,37 +201,17 @@ and never a rapid.
   programmed, even if that feed carries over from an earlier line.
 - **Every place that's found is slowed.** The planned feed is within its limit from the lead before
   it to its end, in mm or inches, and even across several moves. A lead doesn't reach back over a
-  rapid. Finding turns and their last bends, plunges, and where the tool leaves the top or the
-  bottom is only tested.
+  rapid.
 - **No edge, and no border of a marked zone, is missed.** A place is found wherever a cut is at or
   below the top, with any of the cutter within `edge-width` of the outline or a hole, or over a
-  zone's border. That a cut is slow while it's wholly inside a zone, as after a plunge into the
-  middle of one, is only tested.
+  zone's border.
 - **No through cut is missed.** With a through feed, a place is found wherever a cut is at or below
   the bottom.
 - **No rib beside a remembered slot is missed.** With a rib feed, a place is found wherever a cut is
   at or below the top, and within the rib width of a finished slot.
-- **A cut that's wholly at or below the bottom is remembered as a slot,** with a rib feed. That's
-  finished once a line leaves the tool at or above the top, or at an unknown height, and it stays
-  so. The slot of a plunge or a ramp that crosses the bottom is only tested. So are reading an
-  earlier program's slots, and that no slot is finished too soon.
-
-The proofs stop here:
-- They cover the easing itself. That the command gives it your options and every line, and writes
-  out all that it gives back, is only tested.
-- They're about a line's words, such as X and its number. Reading and spelling those is only tested,
-  as is that shortening leaves a line's other bytes alone.
-- In a split line, they cover X, Y, Z, F, G90 and G91. Its other words are only tested, such as G1
-  to G3, an arc's plane and centre, the spindle speed and M codes.
-- They're about where a slowdown is planned, on the path that you programmed. New points are then
-  rounded, and with `--decimals` so is an arc's centre or radius. How far that moves the path is
-  checked as below. That the rounded path is still slow in every zone, at every rib and in every
-  through cut is only tested.
-- They rely on knowing where the tool is. Which lines are cuts and which are rapids, and where a
-  rapid, homing or a tool change leaves the tool, is only tested.
-- They take the slab as it was read, an arc as short straight chords, and lengths in whole
-  nanometres. Reading the slab file, working out those lengths from your program and options, and
-  that an arc stays within 0.005 mm of its chords, is only tested.
+- **A cut that's wholly at or below the bottom is remembered as a slot,** if there's a rib feed and
+  the cut is in the program that's being eased. The slot is finished once a line leaves the tool at
+  or above the top, or at an unknown height, and it stays so.
 
 ### Checked on every run
 - Each piece of a split move is compared with the original path at nine points or more, with its
@@ -240,8 +223,23 @@ The proofs stop here:
 - No slowdown is found for a move that's already been written. If one were, it would stop.
 
 ### Only tested
-Besides those above: that nothing is slowed without a reason, what's accepted and what's refused,
-the warnings, and the times.
+Tests check each of these, and no proof does.
+
+- Every sharp turn is found, up to its last bend. So is every plunge, and every place where the tool
+  passes through the top or the bottom.
+- A cut is slow while it's wholly inside a marked zone, as after a plunge into the middle of one.
+- Once the path is rounded, it's still slow in every zone, at every rib and in every through cut.
+- Nothing is slowed without a reason.
+- A plunge or a ramp that crosses the bottom leaves its slot, and so do the cuts of an earlier
+  program. No slot is finished too soon.
+- In a split line, the words other than X, Y, Z, F, G90 and G91 are right. Those include G1 to G3,
+  an arc's plane and centre, the spindle speed and M codes.
+- A line's words are read and spelled correctly, and shortening leaves its other bytes alone.
+- It tells cuts from rapids, and knows where a rapid, homing or a tool change leaves the tool.
+- The slab file is read correctly, and lengths are worked out correctly from your program and
+  options. An arc stays within 0.005 mm of its chords.
+- The command gives the easing your options and every line, and writes out all that comes back.
+- It accepts and refuses what it should, and its warnings and times are right.
 
 Along with examples, generated programs are run before and after on a separate model of a
 controller, on generated slabs and with generated limits, and measured point by point. Others are
