@@ -247,3 +247,18 @@ crowded with bends, or pass within microns of a zone's or a rib's border. Script
 moves, which take about a second, a lattice of 4,900 holes or zones, outlines of 100,000 corners, a
 million moves that cut 5,041 openings, a million padded moves with `--decimals`, and two million
 lines that wait behind a move. Memory was measured by hand. It hasn't been tried on a real machine.
+
+## Finding your way in the code
+
+Everything here is in src/. main.stet reads the options and the files, and gives each line to
+filter.stet, which takes it through these steps:
+1. reader.stet works out what the line does, and shortening.stet applies `--decimals` to it.
+2. search.stet and turns.stet find the places to slow for, which the code calls hazards, and
+   rapids.stet judges a rapid. They get the stone, the slots and the limits from site.stet.
+3. schedule.stet decides where a move's feed changes, and legs.stet splits it there. rounding.stet
+   says what rounding may do to it.
+4. writer.stet writes the revised lines, and report.stet writes the times and the warnings.
+
+The tests of a topic are in the file that's named for it, such as ribs.tests or decimals.tests, and
+promises.tests checks the rules in NOTES.md on generated programs. `stet prove --thorough` checks
+the proofs, and `stet test --thorough --scripts` runs all the tests.
