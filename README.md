@@ -95,7 +95,8 @@ Wherever a cut is at or below the slab's bottom, it leaves a slot as wide as the
 finished when a move next ends at or above the top, or the tool's height is lost, as in a tool
 change. From then on, `--rib-feed` applies within `--rib-width` (0 to 1000 mm) of it, and a rapid
 there gets the warning for an edge zone. So a cut isn't slowed by its own trail, and openings that
-are cut with no lift between them don't slow each other. Give both of those options, or neither.
+are cut with no lift between them don't slow each other. Give `--rib-feed` and `--rib-width`
+together, or leave both out.
 
 If other programs have already run on this slab, name each with `--after`, and their slots are
 finished from the start. They have to be in the slab's coordinates, and for the same `--cutter`.
